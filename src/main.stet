@@ -10,9 +10,11 @@ import server/saved_state
 import ./access
 import ./hotels
 import ./state { database }
+import ./stays
 
 fn add_routes(edit router: http.Router<Text>) {
   hotels.add_routes(edit router)
+  stays.add_routes(edit router)
   router.health("/healthz", () => true)
 }
 

@@ -1,6 +1,7 @@
 // Helpers for the tests that run the real server on a simulated network, disk and clock.
 import json
-import server/scenarios { Reply, TestClient, as_user }
+import time
+import server/scenarios { Reply, TestClient, as_user, checkpoint, day }
 import ./main
 
 const booking_token = "booking-token-for-tests"
@@ -15,4 +16,22 @@ pub fn booking() -> TestClient {
 
 pub fn add_hotel(id: Str, town: Str = "bath") -> Reply {
   booking().put("/hotels/{id}", json.object().put("name", "The {id}").put("town", town).finish())
+}
+
+// A scene begins on 2027-03-01.
+pub fn date(days_ago: Int) -> Text {
+  "{time.date(Moment.from_ms(checkpoint().at) - day * days_ago)}"
+}
+
+pub fn add_stay(id: Str, hotel: Str, days_ago: Int = 0) -> Reply {
+  body =
+    json.object().put("hotel", hotel).put("guest", "guest-{id}").put("checked_out", date(days_ago))
+  booking().put("/stays/{id}", body.finish())
+}
+
+// Gives the same stars for all three aspects.
+pub fn rate(stay: Str, stars: Int, days_ago: Int = 0) -> Reply {
+  all = json.object().put("cleanliness", stars).put("service", stars).put("location", stars)
+  body = json.object().object("stars", all).put("rated_on", date(days_ago))
+  booking().put("/stays/{stay}/rating", body.finish())
 }

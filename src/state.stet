@@ -1,8 +1,10 @@
 // The stored data, and the rules that every change to it has to follow.
+import time { Date }
 import server/saved_state { Tx }
 import server/store
 import ./access
-import ./ids { Town }
+import ./ids { Id, Town }
+import ./stars { Stars }
 
 pub type HotelName = Text
   where 1 <= it.char_count() <= 200 and not it.is_blank(),
@@ -10,18 +12,60 @@ pub type HotelName = Text
 
 pub data Hotel { name: HotelName, town: Town }
 
-pub type State { pub hotels: store.Table<Text, Hotel> = store.Table() }
+// Only completed stays are stored.
+pub data Stay { hotel: Id, guest: Id, checked_out: Date }
+
+pub data Rating { hotel: Id, stars: Stars, rated_on: Date }
+
+pub data RatingIndexes { hotel_day: store.Index<(Text, Int)> }
+
+pub RatingIndexes is store.Indexes<Text, Rating> {
+  fn add_keys(edit self, _stay: Text, rating: Rating) {
+    @hotel_day.add((rating.hotel, rating.rated_on.day_number()))
+  }
+}
+
+pub type State {
+  pub hotels: store.Table<Text, Hotel> = store.Table(),
+  pub stays: store.Table<Text, Stay> = store.Table(),
+  // A rating's key is its stay's id, so a stay has no room for a second one.
+  pub ratings: store.Table<Text, Rating, store.InMemory, RatingIndexes> = store.Table(),
+}
+
 pub State is store.Tables
 
 pub const database = saved_state.Database<State>.new()
 
 pub State is saved_state.Stored {
   fn rules(before: State, after: State, edit tx: Tx) {
-    State { hotels } = after  // A new table won't compile until it's listed here.
+    State { hotels, stays, ratings } = after  // A new table won't compile until it's listed here.
     is_booking_system = tx.role == access.booking_role
 
     hotels_stay =
       hotels.all_changes(before.hotels, (_, _, now) => is_booking_system and now is not none)
     tx.guard_rule("only the booking system saves hotels, and none is removed", hotels_stay)
+
+    stays_are_final =
+      stays.all_changes(before.stays, (_, was, _) => is_booking_system and was is none)
+    tx.guard_rule("only the booking system adds stays, and none changes", stays_are_final)
+
+    ratings_have_stays = ratings.all_changes(before.ratings, (id, was, now) => {
+      was is not none
+        or (now is some(rating) and is_booking_system and after.has_stay_for(id, rating))
+    })
+
+    kept_stays =
+      tx.keeps_rule("the booking system adds each rating, for a completed stay", ratings_have_stays)
+    proved require kept_stays
+
+    ratings_are_final = ratings.all_changes(before.ratings, (_, was, _) => was is none)
+    kept_final = tx.keeps_rule("a rating is never replaced, redated or removed", ratings_are_final)
+    proved require kept_final
   }
+}
+
+fn State.has_stay_for(self, id: Text, rating: Rating) -> Bool {
+  @stays.get(id) is some(stay)
+    and stay.hotel == rating.hotel
+    and stay.checked_out <= rating.rated_on
 }

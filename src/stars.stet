@@ -1,0 +1,6 @@
+// What a guest gives a hotel.
+import json { Json }
+
+pub type Star = Int where 1 <= it <= 5
+
+pub data Stars is Json { cleanliness: Star, service: Star, location: Star }

@@ -1,0 +1,62 @@
+import tasks
+import server/scenarios { day, move_clock, stored_rows }
+import ./scenes { add_hotel, add_stay, booking, rate, with_server }
+
+with scenarios
+
+test "a stay has to be over, and at a hotel that's listed" {
+  with_server(() => {
+    _ = add_hotel("ritz")
+    expect add_stay("s1", "savoy").text_at("error") == "unknown_hotel"
+    expect add_stay("s1", "ritz", days_ago: -1).text_at("error") == "stay_not_completed"
+    expect add_stay("s1", "ritz").status() == 201
+  })
+}
+
+test "a stay can be sent again, but not changed" {
+  with_server(() => {
+    _ = add_hotel("ritz")
+    expect add_stay("s1", "ritz").status() == 201
+    expect add_stay("s1", "ritz").status() == 200
+    expect add_stay("s1", "ritz", days_ago: 1).text_at("error") == "stay_differs"
+  })
+}
+
+test "a rating needs a stay, 1 to 5 stars, and a date from the check-out to today" {
+  with_server(() => {
+    _ = add_hotel("ritz")
+    expect rate("s1", 4).status() == 404
+    _ = add_stay("s1", "ritz", days_ago: 2)
+    for stars in [0, 6] { expect rate("s1", stars).status() == 400 }
+    for days_ago in [3, -1] {
+      expect rate("s1", 4, days_ago).text_at("error") == "bad_date"
+    }
+
+    expect rate("s1", 4, days_ago: 2).text_at("rated_on") == "2027-02-27"
+  })
+}
+
+test "a stay gets one rating, which can be sent again on a later day" {
+  with_server(() => {
+    _ = add_hotel("ritz")
+    _ = add_stay("s1", "ritz")
+    undated = `{"stars":{"cleanliness":4,"service":4,"location":4}}`
+    expect booking().put("/stays/s1/rating", undated).status() == 201
+
+    move_clock(day * 2)
+    repeat = booking().put("/stays/s1/rating", undated)
+    expect repeat.status() == 200 and repeat.text_at("rated_on") == "2027-03-01"
+    expect rate("s1", 5, days_ago: 2).text_at("error") == "already_rated"
+    expect rate("s1", 4).text_at("error") == "already_rated"
+  })
+}
+
+test "of three ratings that race for a stay, one is saved" {
+  with_server(() => {
+    _ = add_hotel("ritz")
+    _ = add_stay("s1", "ritz")
+    statuses = simulate(only: [], () => tasks.map_index(3, i => rate("s1", i + 1).status()))
+    expect statuses.sorted() == [201, 409, 409]
+    expect stored_rows("ratings").size == 1
+  })
+}
