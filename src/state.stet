@@ -39,28 +39,30 @@ pub const database = saved_state.Database<State>.new()
 pub State is saved_state.Stored {
   fn rules(before: State, after: State, edit tx: Tx) {
     State { hotels, stays, ratings } = after  // A new table won't compile until it's listed here.
-    is_booking_system = tx.role == access.booking_role
 
-    hotels_stay =
-      hotels.all_changes(before.hotels, (_, _, now) => is_booking_system and now is not none)
-    tx.guard_rule("only the booking system saves hotels, and none is removed", hotels_stay)
+    adds_bookings = not (hotels.all_changes(before.hotels, (_, _, _) => false)
+      and stays.all_changes(before.stays, (_, _, _) => false)
+      and ratings.all_changes(before.ratings, (_, was, _) => was is not none))
+    tx.guard_rule(
+      "only the booking system posts hotels, stays and ratings",
+      tx.role == access.booking_role or not adds_bookings,
+    )
 
-    stays_are_final =
-      stays.all_changes(before.stays, (_, was, _) => is_booking_system and was is none)
-    tx.guard_rule("only the booking system adds stays, and none changes", stays_are_final)
-
-    ratings_have_stays = ratings.all_changes(before.ratings, (id, was, now) => {
-      was is not none
-        or (now is some(rating) and is_booking_system and after.has_stay_for(id, rating))
-    })
-
-    kept_stays =
-      tx.keeps_rule("the booking system adds each rating, for a completed stay", ratings_have_stays)
+    stays_are_final = stays.all_old_rows(before.stays, _ => false)
+    kept_stays = tx.keeps_rule("a stay is never changed or removed", stays_are_final)
     proved require kept_stays
 
+    ratings_have_stays = ratings.all_changes(before.ratings, (id, was, now) => {
+      was is not none or (now is some(rating) and after.has_stay_for(id, rating))
+    })
+
+    kept_link = tx.keeps_rule("a rating follows a stay at its hotel", ratings_have_stays)
+    proved require kept_link
+
     ratings_are_final = ratings.all_changes(before.ratings, (_, was, _) => was is none)
-    kept_final = tx.keeps_rule("a rating is never replaced, redated or removed", ratings_are_final)
-    proved require kept_final
+    kept_ratings =
+      tx.keeps_rule("a rating is never replaced, redated or removed", ratings_are_final)
+    proved require kept_ratings
   }
 }
 
