@@ -4,3 +4,6 @@ import json { Json }
 pub type Star = Int where 1 <= it <= 5
 
 pub data Stars is Json { cleanliness: Star, service: Star, location: Star }
+
+// What a score is about. `overall` is the mean of the other three.
+pub type Aspect = overall | cleanliness | service | location
