@@ -1,5 +1,5 @@
 import server/scenarios { anonymous, kill, start }
-import ./scenes { booking, add_hotel, with_server }
+import ./scenes { booking, add_hotel, add_ratings, with_server }
 
 with scenarios
 
@@ -18,5 +18,15 @@ test "a hotel needs a name, a well-formed town and the booking system's token" {
     expect add_hotel("ritz", "Bath").status() == 400
     expect booking().put("/hotels/ritz", `{"name":" ","town":"bath"}`).status() == 400
     expect anonymous().put("/hotels/ritz", `{"name":"Ritz","town":"bath"}`).status() == 401
+  })
+}
+
+test "a hotel's town can be corrected until it has a rating" {
+  with_server(() => {
+    _ = add_hotel("ritz", "barth")
+    expect add_hotel("ritz", "bath").status() == 200
+    add_ratings("ritz", "s", 1, stars: 4)
+    expect add_hotel("ritz", "york").status() == 409
+    expect add_hotel("ritz", "bath").status() == 200
   })
 }

@@ -9,12 +9,14 @@ import server/http
 import server/saved_state
 import ./access
 import ./hotels
+import ./listings
 import ./state { database }
 import ./stays
 
 fn add_routes(edit router: http.Router<Text>) {
   hotels.add_routes(edit router)
   stays.add_routes(edit router)
+  listings.add_routes(edit router)
   router.health("/healthz", () => true)
 }
 

@@ -1,7 +1,7 @@
 // Helpers for the tests that run the real server on a simulated network, disk and clock.
 import json
 import time
-import server/scenarios { Reply, TestClient, as_user, checkpoint, day }
+import server/scenarios { Reply, TestClient, anonymous, as_user, checkpoint, day }
 import ./main
 
 const booking_token = "booking-token-for-tests"
@@ -35,3 +35,13 @@ pub fn rate(stay: Str, stars: Int, days_ago: Int = 0) -> Reply {
   body = json.object().object("stars", all).put("rated_on", date(days_ago))
   booking().put("/stays/{stay}/rating", body.finish())
 }
+
+// Posts stays and their ratings. The stays' ids are the prefix and a number from 0.
+pub fn add_ratings(hotel: Str, prefix: Str, count: Int, stars: Int, days_ago: Int = 0) {
+  for number in 0..count {
+    expect add_stay("{prefix}{number}", hotel, days_ago).status() == 201
+    expect rate("{prefix}{number}", stars, days_ago).status() == 201
+  }
+}
+
+pub fn overall(hotel: Str) -> Text { anonymous().get("/hotels/{hotel}").json_at("scores.overall") }

@@ -4,7 +4,9 @@ import server/saved_state { Tx }
 import server/store
 import ./access
 import ./ids { Id, Town }
+import ./ledger { Ledger, Moves }
 import ./stars { Stars }
+import ./tally { Tally }
 
 pub type HotelName = Text
   where 1 <= it.char_count() <= 200 and not it.is_blank(),
@@ -12,10 +14,16 @@ pub type HotelName = Text
 
 pub data Hotel { name: HotelName, town: Town }
 
+pub data HotelIndexes { town: store.Index<Text> }
+
+pub HotelIndexes is store.Indexes<Text, Hotel> {
+  fn add_keys(edit self, _id: Text, hotel: Hotel) { @town.add(hotel.town) }
+}
+
 // Only completed stays are stored.
 pub data Stay { hotel: Id, guest: Id, checked_out: Date }
 
-pub data Rating { hotel: Id, stars: Stars, rated_on: Date }
+pub data Rating { hotel: Id, town: Town, stars: Stars, rated_on: Date }
 
 pub data RatingIndexes { hotel_day: store.Index<(Text, Int)> }
 
@@ -26,19 +34,35 @@ pub RatingIndexes is store.Indexes<Text, Rating> {
 }
 
 pub type State {
-  pub hotels: store.Table<Text, Hotel> = store.Table(),
+  pub hotels: store.Table<Text, Hotel, store.InMemory, HotelIndexes> = store.Table(),
   pub stays: store.Table<Text, Stay> = store.Table(),
   // A rating's key is its stay's id, so a stay has no room for a second one.
-  pub ratings: store.Table<Text, Rating, store.InMemory, RatingIndexes> = store.Table(),
+  pub readonly ratings: store.Table<Text, Rating, store.InMemory, RatingIndexes> = store.Table(),
+  pub readonly hotel_ledger: Ledger = Ledger(),
+  pub readonly town_ledger: Ledger = Ledger(),
 }
 
 pub State is store.Tables
 
 pub const database = saved_state.Database<State>.new()
 
+// The only way to save a rating, which keeps both ledgers in step with it.
+pub fn State.save_rating(edit self, stay: Str, rating: Rating, today: Date) {
+  moves = Moves { added: Tally.of_one(rating.stars) }
+  (moved, rated) = (today.day_number(), rating.rated_on.day_number())
+  @hotel_ledger.record(rating.hotel, moved, rated, moves)
+  @town_ledger.record(rating.town, moved, rated, moves)
+  @ratings.insert(stay, rating)
+}
+
+pub fn State.has_ratings(self, hotel: Str) -> Bool {
+  @ratings.all_by(it => it.hotel_day).under(hotel).limit(1).count() > 0
+}
+
 pub State is saved_state.Stored {
   fn rules(before: State, after: State, edit tx: Tx) {
-    State { hotels, stays, ratings } = after  // A new table won't compile until it's listed here.
+    // A new table won't compile until it's listed here.
+    State { hotels, stays, ratings, hotel_ledger: _, town_ledger: _ } = after
 
     adds_bookings = not (hotels.all_changes(before.hotels, (_, _, _) => false)
       and stays.all_changes(before.stays, (_, _, _) => false)
@@ -46,6 +70,16 @@ pub State is saved_state.Stored {
     tx.guard_rule(
       "only the booking system posts hotels, stays and ratings",
       tx.role == access.booking_role or not adds_bookings,
+    )
+
+    towns_are_fixed = hotels.all_changes(before.hotels, (id, was, now) => {
+      was?.town == now?.town or not after.has_ratings(id)
+    })
+
+    tx.guard_rule(
+      "a hotel stays in the town whose average has its ratings",
+      towns_are_fixed,
+      message: "A hotel can't change its town once it has ratings.",
     )
 
     stays_are_final = stays.all_old_rows(before.stays, _ => false)

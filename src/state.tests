@@ -7,7 +7,7 @@ const sunday = Date { year: 2027, month: 2, day: 28 }
 const ritz = Hotel { name: "Ritz", town: "bath" }
 const stay = Stay { hotel: "ritz", guest: "ann", checked_out: monday }
 const five_stars = Stars { cleanliness: 5, service: 5, location: 5 }
-const rating = Rating { hotel: "ritz", stars: five_stars, rated_on: monday }
+const rating = Rating { hotel: "ritz", town: "bath", stars: five_stars, rated_on: monday }
 
 fn sample_state() -> State {
   var state = State {}

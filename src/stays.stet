@@ -81,8 +81,9 @@ fn put_rating(by: BookingSystem, request: Request, id: Id, new: NewRating) -> Re
       fail error.conflict("this hotel has too many ratings of that date", code: "over_quota")
     }
 
-    rating = Rating { hotel: stay.hotel, stars: new.stars, rated_on }
-    state.ratings.insert(id, rating)
+    hotel = state.hotels.get(stay.hotel) else panic("a hotel is never removed")
+    rating = Rating { hotel: stay.hotel, town: hotel.town, stars: new.stars, rated_on }
+    state.save_rating(id, rating, today)
     http.json_of(201, RatingReply(id, rating))
   })
 }

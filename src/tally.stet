@@ -11,7 +11,12 @@ pub data Tally { size: Int = 0, cleanliness: Int = 0, service: Int = 0, location
     and size <= location <= 5 * size
 
 pub fn Tally.of_one(stars: Stars) -> Tally {
-  Tally { size: 1, cleanliness: stars.cleanliness, service: stars.service, location: stars.location }
+  Tally {
+    size: 1,
+    cleanliness: stars.cleanliness,
+    service: stars.service,
+    location: stars.location,
+  }
 }
 
 pub fn Tally.plus(self, other: Tally) -> Tally {

@@ -1,0 +1,38 @@
+// Every movement of ratings into or out of a score, summed by day. A score on any day can be worked
+// out from these sums, without reading each rating. Days here are `Date.day_number()`s.
+import server/store
+import ./score { Weight }
+import ./tally { Tally }
+
+pub data Moves { added: Tally = Tally {} }
+
+// The ratings that count once these moves have been made.
+pub fn Moves.net(self) -> Tally { @added }
+
+fn Moves.plus(self, other: Moves) -> Moves { Moves { added: @added.plus(other.added) } }
+
+fn Moves.times(self, weight: Weight) -> Moves { Moves { added: @added.times(weight) } }
+
+pub type Ledger {
+  // By hotel or town, the day of the move, and the day that the ratings are dated.
+  rows: store.Table<(Text, Int, Int), Moves> = store.Table(),
+}
+
+pub Ledger is store.Tables
+
+pub fn Ledger.new() -> Ledger { Ledger {} }
+
+pub fn Ledger.record(edit self, place: Str, moved: Int, rated: Int, moves: Moves) {
+  key = (Text(place), moved, rated)
+  @rows.put(key, (@rows.get(key) else Moves {}).plus(moves))
+}
+
+// Adds up a hotel's or a town's moves to the end of a day. `weight_of` is given the ratings' day.
+pub fn Ledger.sum(self, place: Str, through: Int, weight_of: fn(Int) -> Weight) -> Moves {
+  var total = Moves {}
+  for row in @rows.all().under(place).through((place, through)) {
+    total = total.plus(row.value().times(weight_of(row.key().2)))
+  }
+
+  total
+}
