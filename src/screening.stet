@@ -1,0 +1,89 @@
+// What counts as a burst: a week with far more ratings than a hotel usually gets, many of which
+// lean the same way from its usual scores. Days here are `Date.day_number()`s.
+import json { Json }
+import ./score { Scores }
+import ./stars { Aspect, Stars }
+import ./tally { Tally }
+
+pub const week = 7
+
+// The usual pace is taken over this many weeks.
+pub const pace_weeks = 12
+
+pub const least_burst = 5
+
+pub type Lean = high | low
+pub Lean is Json
+
+// A rating leans if it's half a star from the usual overall score. One that isn't can still lean
+// by a star and a half in one aspect, so an attack on that aspect can't hide behind the other two.
+pub fn lean(stars: Stars, usual: Scores) -> Lean? {
+  // One star throughout leans at any hotel that scores 1.50 or more, and five at any up to 4.50.
+  claim if Tally.of_one(stars).thirds(:overall) == 3 and usual.overall >= 1.5 {
+    result is some(:low)
+  }
+
+  claim if Tally.of_one(stars).thirds(:overall) == 15 and usual.overall <= 4.5 {
+    result is some(:high)
+  }
+
+  overall = gap(stars, usual, :overall)
+  if overall <= -half_star { return :low }
+  if overall >= half_star { return :high }
+  if Aspect.all.any(aspect => gap(stars, usual, aspect) <= -3 * half_star) { return :low }
+  if Aspect.all.any(aspect => gap(stars, usual, aspect) >= 3 * half_star) { return :high }
+  none
+}
+
+// Gaps are in 300ths of a star, which both a mean of three and a score fit exactly.
+const half_star = 150
+
+fn gap(stars: Stars, usual: Scores, aspect: Aspect) -> Int {
+  100 * Tally.of_one(stars).thirds(aspect) - 3 * usual.get(aspect).units
+}
+
+// One of a hotel's ratings. A suspect leans the way that's being looked at.
+pub data Seen { day: Int, is_suspect: Bool }
+
+// The first and last days of a burst.
+pub data Span { first: Int, last: Int }
+
+// `usual_count` is how many ratings the hotel got in `pace_weeks`. The suspects are compared with
+// that pace, and not with the week's other ratings, so padding can't dilute them.
+fn is_burst_week(seen: [Seen], start: Int, usual_count: Size) -> Bool {
+  size = seen.count(it => start <= it.day < start + week)
+  suspects = seen.count(it => start <= it.day < start + week and it.is_suspect)
+  suspects >= least_burst
+    and suspects * pace_weeks >= usual_count
+    and size * pace_weeks >= 2 * usual_count
+}
+
+// Looks at every week that includes `day`, since ratings don't always arrive in the order of their
+// dates. Returns the days that the weeks with a burst cover.
+pub fn find_burst(seen: [Seen], day: Int, usual_count: Size) -> Span? {
+  // A dozen suspects in one week are caught at any hotel that usually gets up to six ratings a
+  // week.
+  claim every start in day - 6..=day {
+    if usual_count <= 72 and suspects_in_week(seen, start) >= 12 {
+      result is some(span) and span.first <= start and start + 6 <= span.last
+    }
+  }
+
+  // Fewer than five suspects in a week are left alone.
+  claim if result is some(span) {
+    suspects_in_week(seen, span.first) >= 5 and suspects_in_week(seen, span.last - 6) >= 5
+  }
+
+  var found: Span? = none
+  for start in day - week + 1..day + 1 {
+    if is_burst_week(seen, start, usual_count) {
+      found = Span { first: found?.first else start, last: start + week - 1 }
+    }
+  }
+
+  found
+}
+
+spec fn suspects_in_week(seen: [Seen], start: Int) -> Int {
+  seen.count(it => start <= it.day < start + 7 and it.is_suspect)
+}
