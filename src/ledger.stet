@@ -4,14 +4,19 @@ import server/store
 import ./score { Weight }
 import ./tally { Tally }
 
-pub data Moves { added: Tally = Tally {} }
+// Every rating is added when it arrives, even if the same change goes on to hold it.
+pub data Moves { added: Tally = Tally {}, held: Tally = Tally {} }
 
 // The ratings that count once these moves have been made.
-pub fn Moves.net(self) -> Tally { @added }
+pub fn Moves.net(self) -> Tally { @added.minus(@held) }
 
-fn Moves.plus(self, other: Moves) -> Moves { Moves { added: @added.plus(other.added) } }
+fn Moves.plus(self, other: Moves) -> Moves {
+  Moves { added: @added.plus(other.added), held: @held.plus(other.held) }
+}
 
-fn Moves.times(self, weight: Weight) -> Moves { Moves { added: @added.times(weight) } }
+fn Moves.times(self, weight: Weight) -> Moves {
+  Moves { added: @added.times(weight), held: @held.times(weight) }
+}
 
 pub type Ledger {
   // By hotel or town, the day of the move, and the day that the ratings are dated.

@@ -45,3 +45,12 @@ pub fn add_ratings(hotel: Str, prefix: Str, count: Int, stars: Int, days_ago: In
 }
 
 pub fn overall(hotel: Str) -> Text { anonymous().get("/hotels/{hotel}").json_at("scores.overall") }
+
+// A hotel in Bath with 20 four-star ratings, which are too old to count toward its pace. It scores
+// 4.00, and so does Bath.
+pub fn add_usual_hotel(id: Str) {
+  expect add_hotel(id).status() == 201
+  for week in 0..5 {
+    add_ratings(id, "{id}-{week}-", 4, stars: 4, days_ago: 130 - 7 * week)
+  }
+}

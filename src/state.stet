@@ -5,7 +5,9 @@ import server/store
 import ./access
 import ./ids { Id, Town }
 import ./ledger { Ledger, Moves }
-import ./stars { Stars }
+import ./rating { Rating, Status }
+import ./score { Scores }
+import ./screening { Lean }
 import ./tally { Tally }
 
 pub type HotelName = Text
@@ -23,21 +25,24 @@ pub HotelIndexes is store.Indexes<Text, Hotel> {
 // Only completed stays are stored.
 pub data Stay { hotel: Id, guest: Id, checked_out: Date }
 
-pub data Rating { hotel: Id, town: Town, stars: Stars, rated_on: Date }
-
-pub data RatingIndexes { hotel_day: store.Index<(Text, Int)> }
+pub data RatingIndexes { hotel_day: store.Index<(Text, Int)>, burst: store.Index<Text> }
 
 pub RatingIndexes is store.Indexes<Text, Rating> {
   fn add_keys(edit self, _stay: Text, rating: Rating) {
     @hotel_day.add((rating.hotel, rating.rated_on.day_number()))
+    if rating.status.burst() is some(id) { @burst.add(id) }
   }
 }
+
+// `usual` and `usual_count` are what its first ratings were compared with.
+pub data Burst { hotel: Id, lean: Lean, opened_on: Date, usual: Scores, usual_count: Int }
 
 pub type State {
   pub hotels: store.Table<Text, Hotel, store.InMemory, HotelIndexes> = store.Table(),
   pub stays: store.Table<Text, Stay> = store.Table(),
   // A rating's key is its stay's id, so a stay has no room for a second one.
   pub readonly ratings: store.Table<Text, Rating, store.InMemory, RatingIndexes> = store.Table(),
+  pub bursts: store.Table<Text, Burst> = store.Table(),
   pub readonly hotel_ledger: Ledger = Ledger(),
   pub readonly town_ledger: Ledger = Ledger(),
 }
@@ -46,14 +51,43 @@ pub State is store.Tables
 
 pub const database = saved_state.Database<State>.new()
 
-// The only way to save a rating, which keeps both ledgers in step with it.
-pub fn State.save_rating(edit self, stay: Str, rating: Rating, today: Date) {
-  moves = Moves { added: Tally.of_one(rating.stars) }
-  (moved, rated) = (today.day_number(), rating.rated_on.day_number())
+// This and `move_rating` are the only ways to save a rating, and keep both ledgers in step with it.
+pub fn State.add_rating(edit self, stay: Str, rating: Rating) {
+  require rating.status is :counted
+
+  @ratings.insert(stay, rating)
+  @record(rating)
+}
+
+pub fn State.move_rating(edit self, stay: Str, status: Status, today: Date) {
+  was = @ratings.get(stay) else panic("only a saved rating is moved")
+  if not was.status.may_become(status) { panic("a rating can't skip or repeat a stage") }
+
+  // If the clock has been set back, a rating still can't leave a score before it has entered it.
+  rating = Rating {
+    ..was,
+    status,
+    moved_on: if today < was.moved_on { was.moved_on } else { today },
+  }
+
+  @ratings.put(stay, rating)
+  @record(rating)
+}
+
+// Records the move that gave a rating its status, under the rating's original date.
+fn State.record(edit self, rating: Rating) {
+  one = Tally.of_one(rating.stars)
+  moves = match rating.status {
+    :counted => Moves { added: one }
+    :held(_) => Moves { held: one }
+  }
+
+  (moved, rated) = (rating.moved_on.day_number(), rating.rated_on.day_number())
   @hotel_ledger.record(rating.hotel, moved, rated, moves)
   @town_ledger.record(rating.town, moved, rated, moves)
-  @ratings.insert(stay, rating)
 }
+
+pub fn State.burst_size(self, id: Str) -> Int { @ratings.count_by(it => it.burst, id) }
 
 pub fn State.has_ratings(self, hotel: Str) -> Bool {
   @ratings.all_by(it => it.hotel_day).under(hotel).limit(1).count() > 0
@@ -62,7 +96,7 @@ pub fn State.has_ratings(self, hotel: Str) -> Bool {
 pub State is saved_state.Stored {
   fn rules(before: State, after: State, edit tx: Tx) {
     // A new table won't compile until it's listed here.
-    State { hotels, stays, ratings, hotel_ledger: _, town_ledger: _ } = after
+    State { hotels, stays, ratings, bursts: _, hotel_ledger: _, town_ledger: _ } = after
 
     adds_bookings = not (hotels.all_changes(before.hotels, (_, _, _) => false)
       and stays.all_changes(before.stays, (_, _, _) => false)
@@ -93,7 +127,10 @@ pub State is saved_state.Stored {
     kept_link = tx.keeps_rule("a rating follows a stay at its hotel", ratings_have_stays)
     proved require kept_link
 
-    ratings_are_final = ratings.all_changes(before.ratings, (_, was, _) => was is none)
+    ratings_are_final = ratings.all_changes(before.ratings, (_, was, now) => {
+      was is none or (was is some(earlier) and now is some(later) and earlier.may_become(later))
+    })
+
     kept_ratings =
       tx.keeps_rule("a rating is never replaced, redated or removed", ratings_are_final)
     proved require kept_ratings

@@ -1,19 +1,27 @@
 // These tests break each rule in `State.rules` on purpose. The routes never do, so nothing else
 // would notice if a rule were weakened or removed.
 import ./access { booking_role }
+import ./stars { Stars }
 
 const monday = Date { year: 2027, month: 3, day: 1 }
 const sunday = Date { year: 2027, month: 2, day: 28 }
 const ritz = Hotel { name: "Ritz", town: "bath" }
 const stay = Stay { hotel: "ritz", guest: "ann", checked_out: monday }
 const five_stars = Stars { cleanliness: 5, service: 5, location: 5 }
-const rating = Rating { hotel: "ritz", town: "bath", stars: five_stars, rated_on: monday }
+
+const given = Rating {
+  hotel: "ritz",
+  town: "bath",
+  stars: five_stars,
+  rated_on: monday,
+  moved_on: monday,
+}
 
 fn sample_state() -> State {
   var state = State {}
   state.hotels.insert("ritz", ritz)
   for id in ["rated", "unrated"] { state.stays.insert(id, stay) }
-  state.ratings.insert("rated", rating)
+  state.ratings.insert("rated", given)
   state
 }
 
@@ -30,7 +38,7 @@ test "only the booking system posts hotels, stays and ratings" {
   may = role == booking_role
   expect is_allowed(role, state => state.hotels.insert("savoy", ritz)) == may
   expect is_allowed(role, state => state.stays.insert("new", stay)) == may
-  expect is_allowed(role, state => state.ratings.insert("unrated", rating)) == may
+  expect is_allowed(role, state => state.ratings.insert("unrated", given)) == may
 }
 
 test "a stay is never changed or removed" {
@@ -42,16 +50,16 @@ test "a stay is never changed or removed" {
 }
 
 test "a rating follows a stay at its hotel" {
-  expect not is_allowed(booking_role, state => state.ratings.insert("no-stay", rating))
-  wrong = each(Rating { ..rating, hotel: "savoy" }, Rating { ..rating, rated_on: sunday })
+  expect not is_allowed(booking_role, state => state.ratings.insert("no-stay", given))
+  wrong = each(Rating { ..given, hotel: "savoy" }, Rating { ..given, rated_on: sunday })
   expect not is_allowed(booking_role, state => state.ratings.insert("unrated", wrong))
 }
 
 test "a rating is never replaced, redated or removed" {
   expect not is_allowed(booking_role, state => state.ratings.remove("rated"))
   changed = each(
-    Rating { ..rating, rated_on: sunday },
-    Rating { ..rating, stars: Stars { ..five_stars, service: 1 } },
+    Rating { ..given, rated_on: sunday },
+    Rating { ..given, stars: Stars { ..five_stars, service: 1 } },
   )
   expect not is_allowed(booking_role, state => state.ratings.put("rated", changed))
 }

@@ -6,9 +6,11 @@ import time { Date }
 import server/http { Request, Response }
 import server/verbs { Verbs }
 import ./access { BookingSystem }
+import ./holding
 import ./ids { Id }
+import ./rating { Rating }
 import ./stars { Stars }
-import ./state { database, Rating, Stay }
+import ./state { database, Stay }
 
 // Several times what the largest hotel could get. It bounds the work of looking for a burst.
 const max_daily_ratings = 1_000
@@ -82,8 +84,16 @@ fn put_rating(by: BookingSystem, request: Request, id: Id, new: NewRating) -> Re
     }
 
     hotel = state.hotels.get(stay.hotel) else panic("a hotel is never removed")
-    rating = Rating { hotel: stay.hotel, town: hotel.town, stars: new.stars, rated_on }
-    state.save_rating(id, rating, today)
+    rating = Rating {
+      hotel: stay.hotel,
+      town: hotel.town,
+      stars: new.stars,
+      rated_on,
+      moved_on: today,
+    }
+
+    state.add_rating(id, rating)
+    holding.screen(edit state, edit tx, rating)
     http.json_of(201, RatingReply(id, rating))
   })
 }

@@ -1,0 +1,90 @@
+import tasks
+import server/scenarios { anonymous, day, move_clock, stored_rows }
+import ./scenes { add_hotel, add_ratings, add_stay, add_usual_hotel, overall, rate, with_server }
+
+with scenarios
+
+fn count(hotel: Str) -> Int { anonymous().get("/hotels/{hotel}").int_at("ratings") }
+
+test "a dozen planted ratings leave the hotel and its town as they were" {
+  with_server(() => {
+    add_usual_hotel("ritz")
+    _ = add_hotel("inn")
+    before = anonymous().get("/towns/bath").body
+    add_ratings("ritz", "planted", 12, stars: each(1, 5))
+    expect anonymous().get("/towns/bath").body == before
+    expect stored_rows("bursts").size == 1
+  })
+}
+
+test "the fifth suspect in a week takes the first four out of the score" {
+  with_server(() => {
+    add_usual_hotel("ritz")
+    add_ratings("ritz", "early", 4, stars: 1)
+    expect count("ritz") == 24 and overall("ritz") != "4.00"
+    move_clock(day * 6)
+    add_ratings("ritz", "late", 1, stars: 1)
+    expect count("ritz") == 20 and overall("ritz") == "4.00"
+  })
+}
+
+test "a rush of usual ratings counts, and so does a trickle of low ones" {
+  with_server(() => {
+    add_usual_hotel("ritz")
+    add_ratings("ritz", "rush", 12, stars: 4)
+    add_ratings("ritz", "early", 4, stars: 1)
+    move_clock(day * 7)
+    add_ratings("ritz", "late", 4, stars: 1)
+    expect count("ritz") == 40
+  })
+}
+
+test "padding doesn't hide a burst, and isn't held with it" {
+  with_server(() => {
+    add_usual_hotel("ritz")
+    for round in 0..6 {
+      for stars in [1, 4, 5] { add_ratings("ritz", "s{round}-{stars}-", 1, stars) }
+    }
+
+    expect count("ritz") == 26 and overall("ritz") == "4.00"
+    expect stored_rows("bursts").size == 2
+  })
+}
+
+test "a burst is held when its ratings arrive latest first" {
+  with_server(() => {
+    add_usual_hotel("ritz")
+    for days_ago in 0..7 { add_ratings("ritz", "s{days_ago}-", 1, stars: 1, days_ago) }
+    expect count("ritz") == 20 and stored_rows("bursts").size == 1
+  })
+}
+
+test "a new hotel's first ratings are compared with its town" {
+  with_server(() => {
+    add_usual_hotel("ritz")
+    _ = (add_hotel("fair"), add_hotel("puffed"))
+    add_ratings("fair", "f", 6, stars: 4)
+    add_ratings("puffed", "p", 6, stars: 5)
+    expect count("fair") == 6 and count("puffed") == 0
+  })
+}
+
+test "a busy hotel's bad week isn't held until its pace has doubled" {
+  with_server(() => {
+    add_usual_hotel("ritz")
+    add_ratings("ritz", "busy", 60, stars: 4, days_ago: 7)
+    add_ratings("ritz", "bad", 9, stars: 1)
+    expect count("ritz") == 89
+    add_ratings("ritz", "tenth", 1, stars: 4)
+    expect count("ritz") == 81
+  })
+}
+
+test "ratings that arrive together make one burst" {
+  with_server(() => {
+    _ = add_hotel("ritz")
+    for number in 0..6 { _ = add_stay("s{number}", "ritz") }
+    _ = simulate(only: [], () => tasks.map_index(6, number => rate("s{number}", 5).status()))
+    expect count("ritz") == 0 and stored_rows("bursts").size == 1
+  })
+}

@@ -1,0 +1,36 @@
+// A guest's rating, and the stages that it goes through.
+import time { Date }
+import ./ids { Id, Town }
+import ./stars { Stars }
+
+// Each case but the first has the id of the rating's burst.
+pub type Status = counted | held(Text)
+
+pub fn Status.burst(self) -> Text? {
+  match self {
+    :counted => none
+    :held(burst) => burst
+  }
+}
+
+pub fn Status.may_become(self, next: Status) -> Bool {
+  match self {
+    :counted => next is :held(_)
+    :held(_) => false
+  }
+}
+
+// `rated_on` is the guest's date, which sets its weight. `moved_on` is when it got its status.
+pub data Rating {
+  hotel: Id,
+  town: Town,
+  stars: Stars,
+  rated_on: Date,
+  status: Status = :counted,
+  moved_on: Date,
+}
+
+pub fn Rating.may_become(self, next: Rating) -> Bool {
+  next == Rating { ..self, status: next.status, moved_on: next.moved_on }
+    and @status.may_become(next.status)
+}
