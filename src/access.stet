@@ -1,5 +1,6 @@
 // Who may do what. Each route's first parameter is one of the callers that are declared here.
 import error
+import settings
 import server/auth
 import server/config
 import server/http { SignedIn }
@@ -7,15 +8,26 @@ import server/verbs { NoDatabase }
 
 // Roles aren't ranks, so they're always compared with `==`.
 pub const booking_role = 1
+pub const moderator_role = 2
 
-pub data Tokens { booking: config.Tokens }
+pub data Tokens { booking: config.Tokens, moderators: config.Tokens }
 
 pub fn tokens_from_settings() -> Tokens {
-  Tokens { booking: config.tokens_from_env("BOOKING_TOKENS") }
+  booking = config.tokens_from_env("BOOKING_TOKENS")
+  moderators = config.tokens_from_env("MODERATOR_TOKENS")
+  if moderators.overlaps(booking) or moderators.names().any(name => booking.has(name)) {
+    fail settings.invalid("MODERATOR_TOKENS", "shares a name or a token with BOOKING_TOKENS")
+  }
+
+  Tokens { booking, moderators }
 }
 
 pub fn sign_in(tokens: Tokens, request: http.SignInRequest) -> auth.SignIn<Text> {
-  auth.by_proof(auth.verify_token(request.bearer(), tokens.booking), booking_role)
+  if auth.verify_token(request.bearer(), tokens.booking) is some(proof) {
+    return auth.by_proof(proof, booking_role)
+  }
+
+  auth.by_proof(auth.verify_token(request.bearer(), tokens.moderators), moderator_role)
 }
 
 pub check BookingSystem { pub caller: SignedIn<Text> }
@@ -26,5 +38,16 @@ pub BookingSystem is verbs.Caller<Text> {
   fn admit(take by: SignedIn<Text>, _given: (), edit _tx: NoDatabase) -> BookingSystem {
     if by.role != booking_role { fail error.forbidden("only the booking system may do this") }
     BookingSystem { caller: by }
+  }
+}
+
+pub check Moderator { pub caller: SignedIn<Text> }
+
+pub Moderator is verbs.Caller<Text> {
+  checks = ["moderator"]
+
+  fn admit(take by: SignedIn<Text>, _given: (), edit _tx: NoDatabase) -> Moderator {
+    if by.role != moderator_role { fail error.forbidden("only a moderator may do this") }
+    Moderator { caller: by }
   }
 }

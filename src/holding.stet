@@ -23,9 +23,11 @@ pub fn screen(edit state: State, edit tx: Tx, new: Rating) {
   usual = usual_scores(state, new, day)
   usual_count = count_for_pace(state, new.hotel, day)
   for lean in Lean.all {
+    // Held and rejected ratings are still suspects, so a run that goes on is caught at once.
     seen = nearby.map(((_, rating)) => Seen {
       day: rating.rated_on.day_number(),
-      is_suspect: screening.lean(rating.stars, usual) == some(lean),
+      is_suspect: rating.status is not :released(_)
+        and screening.lean(rating.stars, usual) == some(lean),
     })
 
     span = screening.find_burst(seen, day, usual_count) else continue

@@ -5,17 +5,25 @@ import ./score { Weight }
 import ./tally { Tally }
 
 // Every rating is added when it arrives, even if the same change goes on to hold it.
-pub data Moves { added: Tally = Tally {}, held: Tally = Tally {} }
+pub data Moves { added: Tally = Tally {}, held: Tally = Tally {}, released: Tally = Tally {} }
 
 // The ratings that count once these moves have been made.
-pub fn Moves.net(self) -> Tally { @added.minus(@held) }
+pub fn Moves.net(self) -> Tally { @added.minus(@held).plus(@released) }
 
 fn Moves.plus(self, other: Moves) -> Moves {
-  Moves { added: @added.plus(other.added), held: @held.plus(other.held) }
+  Moves {
+    added: @added.plus(other.added),
+    held: @held.plus(other.held),
+    released: @released.plus(other.released),
+  }
 }
 
 fn Moves.times(self, weight: Weight) -> Moves {
-  Moves { added: @added.times(weight), held: @held.times(weight) }
+  Moves {
+    added: @added.times(weight),
+    held: @held.times(weight),
+    released: @released.times(weight),
+  }
 }
 
 pub type Ledger {

@@ -10,6 +10,7 @@ import server/saved_state
 import ./access
 import ./hotels
 import ./listings
+import ./moderation
 import ./state { database }
 import ./stays
 
@@ -17,6 +18,7 @@ fn add_routes(edit router: http.Router<Text>) {
   hotels.add_routes(edit router)
   stays.add_routes(edit router)
   listings.add_routes(edit router)
+  moderation.add_routes(edit router)
   router.health("/healthz", () => true)
 }
 

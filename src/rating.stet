@@ -1,22 +1,37 @@
 // A guest's rating, and the stages that it goes through.
+import json { Json }
 import time { Date }
 import ./ids { Id, Town }
 import ./stars { Stars }
 
 // Each case but the first has the id of the rating's burst.
-pub type Status = counted | held(Text)
+pub type Status = counted | held(Text) | released(Text) | rejected(Text)
+
+// A status as callers see it.
+pub type Stage = counted | held | released | rejected
+pub Stage is Json
+
+pub fn Status.stage(self) -> Stage {
+  match self {
+    :counted => :counted
+    :held(_) => :held
+    :released(_) => :released
+    :rejected(_) => :rejected
+  }
+}
 
 pub fn Status.burst(self) -> Text? {
   match self {
     :counted => none
-    :held(burst) => burst
+    :held(burst) | :released(burst) | :rejected(burst) => burst
   }
 }
 
 pub fn Status.may_become(self, next: Status) -> Bool {
   match self {
     :counted => next is :held(_)
-    :held(_) => false
+    :held(burst) => next == :released(burst) or next == :rejected(burst)
+    :released(_) | :rejected(_) => false
   }
 }
 

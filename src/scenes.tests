@@ -5,13 +5,19 @@ import server/scenarios { Reply, TestClient, anonymous, as_user, checkpoint, day
 import ./main
 
 const booking_token = "booking-token-for-tests"
+const moderator_token = "moderator-token-for-tests"
 
 pub fn with_server(scene: fn()) {
-  scenarios.run(main.main, settings: ["BOOKING_TOKENS=site:{booking_token}"], scene)
+  settings = ["BOOKING_TOKENS=site:{booking_token}", "MODERATOR_TOKENS=mo:{moderator_token}"]
+  scenarios.run(main.main, settings: settings, scene)
 }
 
 pub fn booking() -> TestClient {
   as_user("site").with_header("authorization", "Bearer {booking_token}")
+}
+
+pub fn moderator() -> TestClient {
+  as_user("mo").with_header("authorization", "Bearer {moderator_token}")
 }
 
 pub fn add_hotel(id: Str, town: Str = "bath") -> Reply {
@@ -53,4 +59,12 @@ pub fn add_usual_hotel(id: Str) {
   for week in 0..5 {
     add_ratings(id, "{id}-{week}-", 4, stars: 4, days_ago: 130 - 7 * week)
   }
+}
+
+// The id of the oldest burst that has no ruling.
+pub fn open_burst() -> Text { moderator().get("/bursts").text_at("bursts.0.id") }
+
+pub fn rule_on(burst: Str, verdict: Str, size: Int, except: List<Text> = []) -> Reply {
+  body = json.object().put("verdict", verdict).put("size", size).put("except", except)
+  moderator().post("/bursts/{burst}/ruling", body.finish())
 }

@@ -1,4 +1,5 @@
 // The stored data, and the rules that every change to it has to follow.
+import json { Json }
 import time { Date }
 import server/saved_state { Tx }
 import server/store
@@ -34,15 +35,31 @@ pub RatingIndexes is store.Indexes<Text, Rating> {
   }
 }
 
+pub type Verdict = release | reject
+pub data Ruling is Json { verdict: Verdict, moderator: Text, ruled_on: Date }
+
 // `usual` and `usual_count` are what its first ratings were compared with.
-pub data Burst { hotel: Id, lean: Lean, opened_on: Date, usual: Scores, usual_count: Int }
+pub data Burst {
+  hotel: Id,
+  lean: Lean,
+  opened_on: Date,
+  usual: Scores,
+  usual_count: Int,
+  ruling: Ruling? = none,
+}
+
+pub data BurstIndexes { is_open: store.Index<Bool> }
+
+pub BurstIndexes is store.Indexes<Text, Burst> {
+  fn add_keys(edit self, _id: Text, burst: Burst) { @is_open.add(burst.ruling is none) }
+}
 
 pub type State {
   pub hotels: store.Table<Text, Hotel, store.InMemory, HotelIndexes> = store.Table(),
   pub stays: store.Table<Text, Stay> = store.Table(),
   // A rating's key is its stay's id, so a stay has no room for a second one.
   pub readonly ratings: store.Table<Text, Rating, store.InMemory, RatingIndexes> = store.Table(),
-  pub bursts: store.Table<Text, Burst> = store.Table(),
+  pub bursts: store.Table<Text, Burst, store.InMemory, BurstIndexes> = store.Table(),
   pub readonly hotel_ledger: Ledger = Ledger(),
   pub readonly town_ledger: Ledger = Ledger(),
 }
@@ -80,6 +97,8 @@ fn State.record(edit self, rating: Rating) {
   moves = match rating.status {
     :counted => Moves { added: one }
     :held(_) => Moves { held: one }
+    :released(_) => Moves { released: one }
+    :rejected(_) => return  // It left the scores when it was held.
   }
 
   (moved, rated) = (rating.moved_on.day_number(), rating.rated_on.day_number())
@@ -96,7 +115,7 @@ pub fn State.has_ratings(self, hotel: Str) -> Bool {
 pub State is saved_state.Stored {
   fn rules(before: State, after: State, edit tx: Tx) {
     // A new table won't compile until it's listed here.
-    State { hotels, stays, ratings, bursts: _, hotel_ledger: _, town_ledger: _ } = after
+    State { hotels, stays, ratings, bursts, hotel_ledger: _, town_ledger: _ } = after
 
     adds_bookings = not (hotels.all_changes(before.hotels, (_, _, _) => false)
       and stays.all_changes(before.stays, (_, _, _) => false)
@@ -134,6 +153,30 @@ pub State is saved_state.Stored {
     kept_ratings =
       tx.keeps_rule("a rating is never replaced, redated or removed", ratings_are_final)
     proved require kept_ratings
+
+    ends_no_hold = ratings.all_new_values(
+      before.ratings,
+      it => it.status,
+      status => { status is :counted | :held(_) },
+    )
+    tx.guard_rule("only a moderator ends a hold", tx.role == access.moderator_role or ends_no_hold)
+
+    rulings_are_final = bursts.all_old_rows(before.bursts, burst => burst.ruling is none)
+    tx.guard_rule("a ruling is final", rulings_are_final)
+
+    // Otherwise a held rating would be in no moderator's queue.
+    holds_are_open = ratings.all_new_values(
+      before.ratings,
+      it => it.status,
+      status => {
+        if status is :held(id) { after.is_open(id) } else { true }
+      },
+    )
+      and bursts.all_changes(
+        before.bursts,
+        (id, _, _) => after.is_open(id) or not after.holds_any(id),
+      )
+    tx.guard_rule("every held rating is in an open burst", holds_are_open)
   }
 }
 
@@ -141,4 +184,10 @@ fn State.has_stay_for(self, id: Text, rating: Rating) -> Bool {
   @stays.get(id) is some(stay)
     and stay.hotel == rating.hotel
     and stay.checked_out <= rating.rated_on
+}
+
+fn State.is_open(self, id: Str) -> Bool { @bursts.get(id) is some(burst) and burst.ruling is none }
+
+fn State.holds_any(self, burst: Str) -> Bool {
+  @ratings.all_with_key(it => it.burst, burst).values().any(rating => rating.status is :held(_))
 }

@@ -1,6 +1,6 @@
 // These tests break each rule in `State.rules` on purpose. The routes never do, so nothing else
 // would notice if a rule were weakened or removed.
-import ./access { booking_role }
+import ./access { booking_role, moderator_role }
 import ./stars { Stars }
 
 const monday = Date { year: 2027, month: 3, day: 1 }
@@ -17,11 +17,28 @@ const given = Rating {
   moved_on: monday,
 }
 
+const burst = Burst {
+  hotel: "ritz",
+  lean: :high,
+  opened_on: monday,
+  usual: Scores { overall: 3, cleanliness: 3, service: 3, location: 3 },
+  usual_count: 0,
+}
+
+const ruled = Burst {
+  ..burst,
+  ruling: Ruling { verdict: :reject, moderator: "mo", ruled_on: monday },
+}
+
 fn sample_state() -> State {
   var state = State {}
   state.hotels.insert("ritz", ritz)
   for id in ["rated", "unrated"] { state.stays.insert(id, stay) }
   state.ratings.insert("rated", given)
+  state.bursts.insert("open", burst)
+  state.bursts.insert("ruled", ruled)
+  set_status(edit state, "held", :held("open"))
+  set_status(edit state, "rejected", :rejected("ruled"))
   state
 }
 
@@ -62,4 +79,34 @@ test "a rating is never replaced, redated or removed" {
     Rating { ..given, stars: Stars { ..five_stars, service: 1 } },
   )
   expect not is_allowed(booking_role, state => state.ratings.put("rated", changed))
+}
+
+fn set_status(edit state: State, id: Str, status: Status) {
+  state.ratings.put(id, Rating { ..given, status })
+}
+
+test "a rating can't be redated as it's released, or go back a stage" {
+  redated = Rating { ..given, status: :released("open"), rated_on: sunday }
+  expect not is_allowed(moderator_role, state => state.ratings.put("held", redated))
+  expect not is_allowed(moderator_role, state => set_status(edit state, "held", :counted))
+  expect not is_allowed(
+    moderator_role,
+    state => set_status(edit state, "rejected", :released("ruled")),
+  )
+}
+
+test "only a moderator ends a hold" {
+  (role, status) = (each(0..3), each(Status.released("open"), Status.rejected("open")))
+  expect is_allowed(role, state => set_status(edit state, "held", status))
+    == (role == moderator_role)
+}
+
+test "a ruling is final" {
+  expect not is_allowed(moderator_role, state => state.bursts.put("ruled", burst))
+}
+
+test "every held rating is in an open burst" {
+  expect is_allowed(booking_role, state => set_status(edit state, "rated", :held("open")))
+  expect not is_allowed(booking_role, state => set_status(edit state, "rated", :held("ruled")))
+  expect not is_allowed(moderator_role, state => state.bursts.put("open", ruled))
 }

@@ -8,7 +8,7 @@ import server/verbs { Verbs }
 import ./access { BookingSystem }
 import ./holding
 import ./ids { Id }
-import ./rating { Rating }
+import ./rating { Rating, Stage }
 import ./stars { Stars }
 import ./state { database, Stay }
 
@@ -50,10 +50,15 @@ fn put_stay(by: BookingSystem, request: Request, id: Id, new: NewStay) -> Respon
 }
 
 data NewRating is Json { stars: Stars, rated_on: Date? }
-data RatingReply is Json { stay: Text, stars: Stars, rated_on: Date }
+data RatingReply is Json { stay: Text, stars: Stars, rated_on: Date, status: Stage }
 
 fn RatingReply.new(stay: Str, rating: Rating) -> RatingReply {
-  RatingReply { stay, stars: rating.stars, rated_on: rating.rated_on }
+  RatingReply {
+    stay,
+    stars: rating.stars,
+    rated_on: rating.rated_on,
+    status: rating.status.stage(),
+  }
 }
 
 // A request with no date is still a repeat when it's retried on a later day.
@@ -94,6 +99,7 @@ fn put_rating(by: BookingSystem, request: Request, id: Id, new: NewRating) -> Re
 
     state.add_rating(id, rating)
     holding.screen(edit state, edit tx, rating)
-    http.json_of(201, RatingReply(id, rating))
+    screened = state.ratings.get(id) else panic("the rating was just added")
+    http.json_of(201, RatingReply(id, screened))
   })
 }

@@ -1,0 +1,120 @@
+import tasks
+import server/scenarios { anonymous, day, move_clock }
+import ./scenes {
+  add_hotel, add_ratings, add_usual_hotel, booking, moderator, open_burst, overall, rate, rule_on,
+  with_server,
+}
+
+with scenarios
+
+fn plant_burst() -> Text {
+  add_usual_hotel("ritz")
+  add_ratings("ritz", "p", 6, stars: 1)
+  open_burst()
+}
+
+test "a moderator sees a burst's ratings, and what they were compared with" {
+  with_server(() => {
+    add_usual_hotel("ritz")
+    add_ratings("ritz", "usual", 6, stars: 4, days_ago: 10)
+    add_ratings("ritz", "p", 5, stars: 1)
+    shown = moderator().get("/bursts/{open_burst()}")
+    expect shown.text_at("burst.lean") == "low" and shown.int_at("burst.size") == 5
+    expect shown.json_at("burst.usual_scores.overall") == "4.00"
+    expect shown.json_at("burst.usual_per_week") == "0.5"
+    expect shown.text_at("ratings.4.guest") == "guest-p4"
+      and shown.text_at("ratings.4.status") == "held"
+  })
+}
+
+test "released ratings count from their original dates" {
+  with_server(() => {
+    burst = plant_burst()
+    move_clock(day * 365)
+    expect rule_on(burst, "release", 6).status() == 200
+
+    // The 4s have the weight of 8.02 fresh ratings, and the 1s of 3. Dated today, they'd give 2.72.
+    expect overall("ritz") == "3.18"
+    expect rate("p0", 1, days_ago: 365).text_at("rated_on") == "2027-03-01"
+  })
+}
+
+test "rejected ratings stay out, and the next one like them is held at once" {
+  with_server(() => {
+    expect rule_on(plant_burst(), "reject", 6).text_at("ruling.moderator") == "mo"
+    expect moderator().get("/bursts").int_at("bursts.size") == 0
+    expect moderator().get("/bursts?status=ruled").int_at("bursts.size") == 1
+    expect rate("p0", 5).status() == 409
+
+    add_ratings("ritz", "again", 1, stars: 1)
+    expect overall("ritz") == "4.00"
+    expect moderator().get("/bursts").int_at("bursts.0.size") == 1
+  })
+}
+
+test "released ratings are never held again, and don't make others suspect" {
+  with_server(() => {
+    _ = rule_on(plant_burst(), "release", 6)
+    add_ratings("ritz", "more", 4, stars: 1)
+    expect moderator().get("/bursts").int_at("bursts.size") == 0
+    add_ratings("ritz", "fifth", 1, stars: 1)
+    expect moderator().get("/bursts").int_at("bursts.0.size") == 5
+    expect rate("p0", 1).text_at("status") == "released"
+  })
+}
+
+test "the exceptions to a ruling get the other verdict" {
+  with_server(() => {
+    burst = plant_burst()
+    (verdict, most, one) =
+      each(("reject", "rejected", "released"), ("release", "released", "rejected"))
+    expect rule_on(burst, verdict, 6, except: ["ritz-0-0"]).text_at("error") == "not_in_burst"
+    expect rule_on(burst, verdict, 6, except: ["p1", "p1"]).status() == 200
+    expect rate("p0", 1).text_at("status") == most and rate("p1", 1).text_at("status") == one
+  })
+}
+
+test "a ruling is refused if the burst has grown since it was read" {
+  with_server(() => {
+    burst = plant_burst()
+    add_ratings("ritz", "late", 1, stars: 1)
+    expect rule_on(burst, "release", 6).text_at("error") == "burst_changed"
+    expect overall("ritz") == "4.00"
+  })
+}
+
+test "of two rulings that race, one stands" {
+  with_server(() => {
+    _ = add_hotel("ritz")
+    add_ratings("ritz", "p", 5, stars: 5)
+    (burst, verdicts) = (open_burst(), ["release", "reject"])
+    statuses =
+      simulate(only: [], () => tasks.map_index(2, i => rule_on(burst, verdicts[i], 5).status()))
+    expect statuses.sorted() == [200, 409]
+    expect anonymous().get("/hotels/ritz").int_at("ratings")
+      == if statuses[0] == 200 { 5 } else { 0 }
+  })
+}
+
+test "setting the clock back doesn't bring held ratings back, or lose released ones" {
+  with_server(() => {
+    add_usual_hotel("ritz")
+    add_ratings("ritz", "early", 4, stars: 1)
+    move_clock(day * 3)
+    add_ratings("ritz", "late", 1, stars: 1)
+    move_clock(day * -2)
+    expect overall("ritz") == "4.00"
+    expect rule_on(open_burst(), "release", 5).status() == 200
+    expect anonymous().get("/hotels/ritz").int_at("ratings") == 25
+  })
+}
+
+test "the booking system can't moderate, and a moderator can't post" {
+  with_server(() => {
+    burst = plant_burst()
+    expect booking().get("/bursts").status() == 403
+    expect booking().post("/bursts/{burst}/ruling", `{"verdict":"release","size":6}`).status()
+      == 403
+    expect moderator().put("/hotels/inn", `{"name":"Inn","town":"bath"}`).status() == 403
+  })
+}
