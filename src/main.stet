@@ -11,6 +11,7 @@ import ./access
 import ./hotels
 import ./listings
 import ./moderation
+import ./reports
 import ./state { database }
 import ./stays
 
@@ -19,6 +20,7 @@ fn add_routes(edit router: http.Router<Text>) {
   stays.add_routes(edit router)
   listings.add_routes(edit router)
   moderation.add_routes(edit router)
+  reports.add_routes(edit router)
   router.health("/healthz", () => true)
 }
 

@@ -20,6 +20,11 @@ pub fn moderator() -> TestClient {
   as_user("mo").with_header("authorization", "Bearer {moderator_token}")
 }
 
+// Gives the hotel a new key, and signs in with it.
+pub fn hotelier(hotel: Str) -> TestClient {
+  as_user(hotel).with_login(booking().post("/hotels/{hotel}/key", ""), token_at: "key")
+}
+
 pub fn add_hotel(id: Str, town: Str = "bath") -> Reply {
   booking().put("/hotels/{id}", json.object().put("name", "The {id}").put("town", town).finish())
 }

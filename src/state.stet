@@ -1,4 +1,5 @@
 // The stored data, and the rules that every change to it has to follow.
+import error
 import json { Json }
 import time { Date }
 import server/saved_state { Tx }
@@ -21,6 +22,15 @@ pub data HotelIndexes { town: store.Index<Text> }
 
 pub HotelIndexes is store.Indexes<Text, Hotel> {
   fn add_keys(edit self, _id: Text, hotel: Hotel) { @town.add(hotel.town) }
+}
+
+// The key itself is never stored.
+pub data HotelierKey { hash: Text }
+
+pub data KeyIndexes { hash: store.Index<Text> }
+
+pub KeyIndexes is store.Indexes<Text, HotelierKey> {
+  fn add_keys(edit self, _hotel: Text, key: HotelierKey) { @hash.add_unique(key.hash) }
 }
 
 // Only completed stays are stored.
@@ -56,6 +66,7 @@ pub BurstIndexes is store.Indexes<Text, Burst> {
 
 pub type State {
   pub hotels: store.Table<Text, Hotel, store.InMemory, HotelIndexes> = store.Table(),
+  pub hotelier_keys: store.Table<Text, HotelierKey, store.InMemory, KeyIndexes> = store.Table(),
   pub stays: store.Table<Text, Stay> = store.Table(),
   // A rating's key is its stay's id, so a stay has no room for a second one.
   pub readonly ratings: store.Table<Text, Rating, store.InMemory, RatingIndexes> = store.Table(),
@@ -113,15 +124,21 @@ pub fn State.has_ratings(self, hotel: Str) -> Bool {
 }
 
 pub State is saved_state.Stored {
+  // Only hoteliers sign in with a stored key, and they only read.
+  fn check_caller(self, user: saved_state.AppUser, _now: Moment) {
+    if user.key_hash is not none { fail error.forbidden() }
+  }
+
   fn rules(before: State, after: State, edit tx: Tx) {
     // A new table won't compile until it's listed here.
-    State { hotels, stays, ratings, bursts, hotel_ledger: _, town_ledger: _ } = after
+    State { hotels, hotelier_keys, stays, ratings, bursts, hotel_ledger: _, town_ledger: _ } = after
 
     adds_bookings = not (hotels.all_changes(before.hotels, (_, _, _) => false)
+      and hotelier_keys.all_changes(before.hotelier_keys, (_, _, _) => false)
       and stays.all_changes(before.stays, (_, _, _) => false)
       and ratings.all_changes(before.ratings, (_, was, _) => was is not none))
     tx.guard_rule(
-      "only the booking system posts hotels, stays and ratings",
+      "only the booking system posts hotels, keys, stays and ratings",
       tx.role == access.booking_role or not adds_bookings,
     )
 

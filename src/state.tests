@@ -50,10 +50,12 @@ fn is_allowed(role: Int, make_edit: fn(edit State)) -> Bool {
   tx.broken_rule is none
 }
 
-test "only the booking system posts hotels, stays and ratings" {
+test "only the booking system posts hotels, keys, stays and ratings" {
   role = each(0..3)
   may = role == booking_role
   expect is_allowed(role, state => state.hotels.insert("savoy", ritz)) == may
+  expect is_allowed(role, state => state.hotelier_keys.put("ritz", HotelierKey { hash: "00" }))
+    == may
   expect is_allowed(role, state => state.stays.insert("new", stay)) == may
   expect is_allowed(role, state => state.ratings.insert("unrated", given)) == may
 }
