@@ -1,12 +1,15 @@
 // The routes that show a hotelier how their scores have moved. Moderators may read them too.
 import error
+import format
 import json { Json }
 import time { Date }
 import server/http { Request }
 import server/verbs { Verbs }
 import ./access { ReportReader }
+import ./explanation { Explanation, Facts }
 import ./score { Scores }
 import ./standings { AsOf }
+import ./stars { Aspect }
 import ./state { database }
 
 const default_period_days = 30
@@ -14,6 +17,7 @@ const max_points = 366
 
 pub fn add_routes(edit router: http.Router<Text>) {
   router.read("GET /hotels/:id/trend", show_trend)
+  router.read("GET /hotels/:id/breakdown", show_breakdown)
 }
 
 // From the end of one day to the end of another, or to now if that's today.
@@ -73,5 +77,47 @@ fn show_trend(reader: ReportReader, request: Request, wanted: WantedTrend) -> Tr
     })
 
     Trend { hotel: reader.hotel, points }
+  })
+}
+
+data WantedBreakdown is http.Query { from: Date?, to: Date?, aspect: Aspect = :overall }
+
+// How many ratings were added, held and released in a period.
+data Activity is Json { new: Int, held: Int, released: Int }
+
+data Breakdown is Json {
+  hotel: Text,
+  aspect: Aspect,
+  from: Date,
+  to: Date,
+  explanation: format.Flat<Explanation>,
+  ratings: Activity,
+}
+
+fn show_breakdown(reader: ReportReader, request: Request, wanted: WantedBreakdown) -> Breakdown {
+  today = time.date(Clock.now())
+  Period { from, to } = Period(wanted.from, wanted.to, today)
+  (start, end) = (AsOf(from, today), AsOf(to, today))
+  database.read(request, state => {
+    id = reader.hotel
+    hotel = error.found(state.hotels.get(id))
+    facts = Facts {
+      start: standings.faded(state.hotel_ledger, id, start).net(),
+      aged: standings.faded(state.hotel_ledger, id, AsOf { ..start, day: end.day }),
+      end: standings.faded(state.hotel_ledger, id, end),
+      town_start: standings.town_average(state, hotel.town, start),
+      town_end: standings.town_average(state, hotel.town, end),
+    }
+
+    earlier = standings.unfaded(state.hotel_ledger, id, start)
+    later = standings.unfaded(state.hotel_ledger, id, end)
+    ratings = Activity {
+      new: later.added.size - earlier.added.size,
+      held: later.held.size - earlier.held.size,
+      released: later.released.size - earlier.released.size,
+    }
+
+    explained = format.Flat(explanation.explain(facts, wanted.aspect))
+    Breakdown { hotel: id, aspect: wanted.aspect, from, to, explanation: explained, ratings }
   })
 }

@@ -1,7 +1,7 @@
 import server/scenarios { anonymous, day, move_clock }
 import ./scenes {
-  add_hotel, add_ratings, add_usual_hotel, booking, hotelier, moderator, open_burst, overall,
-  rule_on, with_server,
+  add_hotel, add_ratings, add_stay, add_usual_hotel, booking, hotelier, moderator, open_burst,
+  overall, rule_on, with_server,
 }
 
 with scenarios
@@ -50,10 +50,11 @@ test "a trend includes both ends of its period, which has to make sense" {
 test "a hotel's reports are for its hotelier and the moderators" {
   with_server(() => {
     _ = (add_hotel("ritz"), add_hotel("inn"))
+    report = each("trend", "breakdown")
     clients = [hotelier("ritz"), moderator(), hotelier("inn"), booking(), anonymous()]
-    expect clients.map(client => client.get("/hotels/ritz/trend").status())
+    expect clients.map(client => client.get("/hotels/ritz/{report}").status())
       == [200, 200, 403, 403, 401]
-    expect moderator().get("/hotels/savoy/trend").status() == 404
+    expect moderator().get("/hotels/savoy/{report}").status() == 404
   })
 }
 
@@ -66,5 +67,52 @@ test "a hotelier's key ends when it's replaced or revoked" {
     expect booking().delete("/hotels/ritz/key").status() == 204
     expect second.get("/hotels/ritz/trend").status() == 401
     expect booking().post("/hotels/savoy/key", "").status() == 404
+  })
+}
+
+// The change, and then those of fading, new, held and released ratings, and the town's average.
+fn changes(hotel: Str, query: Str) -> Text {
+  reply = moderator().get("/hotels/{hotel}/breakdown?{query}")
+  causes = List.filled_by(5, at => reply.json_at("causes.{at}.change"))
+  "{reply.json_at("change")} = {causes.join(" ")}"
+}
+
+test "a breakdown puts each day's change down to what happened that day" {
+  with_server(() => {
+    add_usual_hotel("ritz")
+    _ = add_hotel("inn")
+    move_clock(day)
+    add_ratings("ritz", "early", 4, stars: 1)
+    move_clock(day)
+    add_ratings("ritz", "late", 1, stars: 1)
+    move_clock(day)
+    _ = rule_on(open_burst(), "release", 5)
+
+    // The Ritz's 4s have the weight of 16 fresh ratings, so it gets (64 + 4 + 20 * 4) / 40 = 3.70,
+    // and then Bath's average falls to 3.40.
+    expect changes("ritz", "from=2027-03-01&to=2027-03-02") == "-0.60 = 0.00 -0.30 0.00 0.00 -0.30"
+    expect changes("ritz", "from=2027-03-02&to=2027-03-03") == "0.60 = 0.00 -0.06 0.33 0.00 0.33"
+    expect changes("ritz", "from=2027-03-03") == "-0.71 = 0.00 0.00 0.00 -0.37 -0.34"
+    expect changes("inn", "from=2027-03-03") == "-0.71 = 0.00 0.00 0.00 0.00 -0.71"
+    expect changes("ritz", "from=2027-03-04") == "0.00 = 0.00 0.00 0.00 0.00 0.00"
+
+    whole = hotelier("ritz").get("/hotels/ritz/breakdown?from=2027-03-01")
+    expect whole.json_at("before") == "4.00" and whole.json_at("after") == overall("ritz")
+    expect whole.json_at("ratings") == `{"new":5,"held":5,"released":5}`
+  })
+}
+
+test "a breakdown shows fading, for the aspect that's asked for" {
+  with_server(() => {
+    _ = add_hotel("ritz")
+    _ = add_stay("s", "ritz")
+    _ = booking().put("/stays/s/rating", `{"stars":{"cleanliness":5,"service":1,"location":3}}`)
+    move_clock(day * 365)
+
+    // (5 + 20 * 3.2) / 21 = 3.29, then (2.5 + 20 * 3.2) / 20.5 = 3.24, then with 3.1 it's 3.15.
+    expect changes("ritz", "from=2027-03-01&aspect=cleanliness")
+      == "-0.14 = -0.05 0.00 0.00 0.00 -0.09"
+    expect changes("ritz", "from=2027-03-01&aspect=service") == "0.14 = 0.05 0.00 0.00 0.00 0.09"
+    expect changes("ritz", "from=2027-03-01") == "0.00 = 0.00 0.00 0.00 0.00 0.00"
   })
 }

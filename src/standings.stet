@@ -19,9 +19,13 @@ pub fn faded(book: Ledger, place: Str, at: AsOf) -> Moves {
   book.sum(place, at.moves_through, rated => score.weight(at.day - rated))
 }
 
+pub fn unfaded(book: Ledger, place: Str, at: AsOf) -> Moves {
+  book.sum(place, at.moves_through, _ => 1)
+}
+
 // How many ratings count, however much they've faded.
 pub fn rating_count(book: Ledger, place: Str, at: AsOf) -> Int {
-  book.sum(place, at.moves_through, _ => 1).net().size
+  unfaded(book, place, at).net().size
 }
 
 pub fn town_average(state: State, town: Str, at: AsOf) -> Scores {

@@ -1,0 +1,63 @@
+// Why a score moved. The causes are applied one after another, and each is given the difference
+// that it makes to the rounded score. So they add up exactly, with no remainder to share out.
+import json { Json }
+import ./ledger { Moves }
+import ./score { Points, Score, Scores, hotel_scores }
+import ./stars { Aspect }
+import ./tally { Tally }
+
+pub type Cause = fading | new_ratings | held_ratings | released_ratings | town_average
+pub data Effect is Json { cause: Cause, change: Points }
+
+pub type Explanation {
+  pub readonly before: Score,
+  pub readonly after: Score,
+  pub readonly change: Points,
+  pub readonly causes: List<Effect>,
+}
+  claim @change == @after - @before
+  claim @causes.sum(effect => effect.change) == @change
+
+pub Explanation is Json
+
+// A hotel's faded ratings, and its town's average, at the start and the end of a period. `aged` has
+// only the moves that were made by the start, but with the weights of the end.
+pub data Facts { start: Tally, aged: Moves, end: Moves, town_start: Scores, town_end: Scores }
+
+pub fn explain(facts: Facts, aspect: Aspect) -> Explanation {
+  claim result.before == hotel_scores(facts.start, facts.town_start).get(aspect)
+  claim result.after == hotel_scores(facts.end.net(), facts.town_end).get(aspect)
+
+  // Nothing is put down to a cause that didn't happen.
+  claim every effect in result.causes {
+    if not happened(facts, effect.cause) { effect.change == 0 }
+  }
+
+  Facts { start, aged, end, town_start, town_end } = facts
+  before = hotel_scores(start, town_start).get(aspect)
+  faded = hotel_scores(aged.net(), town_start).get(aspect)
+  with_new = hotel_scores(Moves { ..aged, added: end.added }.net(), town_start).get(aspect)
+  with_holds = hotel_scores(Moves { ..end, released: aged.released }.net(), town_start).get(aspect)
+  with_releases = hotel_scores(end.net(), town_start).get(aspect)
+  after = hotel_scores(end.net(), town_end).get(aspect)
+
+  causes: List<Effect> = [
+    Effect { cause: :fading, change: faded - before },
+    Effect { cause: :new_ratings, change: with_new - faded },
+    Effect { cause: :held_ratings, change: with_holds - with_new },
+    Effect { cause: :released_ratings, change: with_releases - with_holds },
+    Effect { cause: :town_average, change: after - with_releases },
+  ]
+
+  Explanation { before, after, change: after - before, causes }
+}
+
+spec fn happened(facts: Facts, cause: Cause) -> Bool {
+  match cause {
+    :fading => facts.aged.net() != facts.start
+    :new_ratings => facts.end.added != facts.aged.added
+    :held_ratings => facts.end.held != facts.aged.held
+    :released_ratings => facts.end.released != facts.aged.released
+    :town_average => facts.town_end != facts.town_start
+  }
+}
