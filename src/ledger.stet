@@ -2,6 +2,7 @@
 // out from these sums, without reading each rating. Days here are `Date.day_number()`s.
 import server/store
 import ./score { Weight }
+import ./stars { Stars }
 import ./tally { Tally }
 
 // Every rating is added when it arrives, even if the same change goes on to hold it.
@@ -48,4 +49,27 @@ pub fn Ledger.sum(self, place: Str, through: Int, weight_of: fn(Int) -> Weight) 
   }
 
   total
+}
+
+// Says that the ledger is as it was `before`, except that one row counts `copies` more ratings with
+// these stars. A negative number takes them out.
+pub spec fn Ledger.gained(
+  self,
+  before: Ledger,
+  row: (Text, Int, Int),
+  copies: Int,
+  stars: Stars,
+) -> Bool {
+  spec was = before.rows.row(row) else Moves {}
+  spec now = @rows.row(row) else Moves {}
+  every other: (Text, Int, Int) { other == row or @rows.row(other) == before.rows.row(other) }
+    and balance(now, it => it.size) == balance(was, it => it.size) + copies
+    and balance(now, it => it.cleanliness)
+      == balance(was, it => it.cleanliness) + copies * stars.cleanliness
+    and balance(now, it => it.service) == balance(was, it => it.service) + copies * stars.service
+    and balance(now, it => it.location) == balance(was, it => it.location) + copies * stars.location
+}
+
+spec fn balance(moves: Moves, part: fn(Tally) -> Int) -> Int {
+  part(moves.added) - part(moves.held) + part(moves.released)
 }

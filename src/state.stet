@@ -82,12 +82,25 @@ pub const database = saved_state.Database<State>.new()
 // This and `move_rating` are the only ways to save a rating, and keep both ledgers in step with it.
 pub fn State.add_rating(edit self, stay: Str, rating: Rating) {
   require rating.status is :counted
+  claim @ledgers_gained(old self, rating, 1)
 
   @ratings.insert(stay, rating)
   @record(rating)
 }
 
 pub fn State.move_rating(edit self, stay: Str, status: Status, today: Date) {
+  // A hold takes just this rating out of both ledgers, a release puts it back under its original
+  // date, and a rejection leaves it out.
+  claim (old @ratings).row(stay) is some(earlier)
+    and @ratings.row(stay) is some(later)
+    and later.status == status
+    and later.rated_on == earlier.rated_on
+    and @ledgers_gained(
+      old self,
+      Rating { ..earlier, moved_on: later.moved_on },
+      copies(status) - copies(earlier.status),
+    )
+
   was = @ratings.get(stay) else panic("only a saved rating is moved")
   if not was.status.may_become(status) { panic("a rating can't skip or repeat a stage") }
 
@@ -115,6 +128,18 @@ fn State.record(edit self, rating: Rating) {
   (moved, rated) = (rating.moved_on.day_number(), rating.rated_on.day_number())
   @hotel_ledger.record(rating.hotel, moved, rated, moves)
   @town_ledger.record(rating.town, moved, rated, moves)
+}
+
+// How many times a rating should count.
+spec fn copies(status: Status) -> Int {
+  if status is :held(_) | :rejected(_) { 0 } else { 1 }
+}
+
+spec fn State.ledgers_gained(self, before: State, rating: Rating, count: Int) -> Bool {
+  spec moved = rating.moved_on.day_number()
+  spec rated = rating.rated_on.day_number()
+  @hotel_ledger.gained(before.hotel_ledger, (rating.hotel, moved, rated), count, rating.stars)
+    and @town_ledger.gained(before.town_ledger, (rating.town, moved, rated), count, rating.stars)
 }
 
 pub fn State.burst_size(self, id: Str) -> Int { @ratings.count_by(it => it.burst, id) }
