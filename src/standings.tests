@@ -1,0 +1,162 @@
+// Compares the server with a slow model of README.md's rules, over long random histories. The model
+// keeps a plain list of ratings, and shares no code with the server.
+import json
+import random
+import server/scenarios { anonymous, day, move_clock }
+import ./scenes { add_hotel, add_stay, booking, date, moderator, rule_on, with_server }
+
+with scenarios
+
+// Each hotel's id and town.
+const hotels: [(Str, Str); 3] = [("a", "bath"), ("b", "bath"), ("c", "york")]
+const aspects: [Str; 4] = ["overall", "cleanliness", "service", "location"]
+
+type Fate = counted | held | released | rejected
+data Review { hotel: Int, dated: Int, stars: List<Int>, fate: Fate = :counted }
+
+fn Review.counts(self) -> Bool { @fate is :counted | :released }
+
+fn Review.thirds(self, aspect: Int) -> Int {
+  if aspect == 0 { @stars.sum() } else { 3 * @stars[aspect - 1] }
+}
+
+fn Review.weight(self, on: Int) -> Int {
+  if @dated > on or not @counts() { return 0 }
+  (1e6 / F64(2).pow(F64(on - @dated) / 365)).round().to_int() else panic("it's at most a million")
+}
+
+// In hundredths.
+fn mean(reviews: [Review], on: Int, aspect: Int, extra_weight: Int, extra_at: Int) -> Int {
+  total = reviews.sum(it => 100 * it.weight(on) * it.thirds(aspect)) + 3 * extra_weight * extra_at
+  weight = reviews.sum(it => it.weight(on)) + extra_weight
+  total.mul_div(1, 3 * weight, :half_up) else panic("it's at most 500")
+}
+
+fn model_score(reviews: [Review], hotel: Int, on: Int, aspect: Int) -> Int {
+  town = reviews.filter(it => hotels[it.hotel].1 == hotels[hotel].1)
+  missing = max(0, 10_000_000 - town.sum(it => it.weight(on)))
+  average = mean(town, on, aspect, missing, 300)
+  mean(reviews.filter(it => it.hotel == hotel), on, aspect, 20_000_000, average)
+}
+
+// 1 for high, -1 for low and 0 for neither.
+fn model_lean(review: Review, usual: [Int]) -> Int {
+  gaps = List.filled_by(4, aspect => 100 * review.thirds(aspect) - 3 * usual[aspect])
+  if gaps[0].abs() >= 150 { return gaps[0].sign() }
+  if gaps.any(gap => gap <= -450) { -1 } else if gaps.any(gap => gap >= 450) { 1 } else { 0 }
+}
+
+fn model_screen(edit reviews: List<Review>, hotel: Int, dated: Int) {
+  baseline = reviews.filter(it => it.hotel != hotel or it.dated < dated - 6)
+  usual = List.filled_by(4, aspect => model_score(baseline, hotel, dated, aspect))
+  in_12_weeks = baseline.count(it => it.hotel == hotel and it.counts() and it.dated >= dated - 90)
+  for start in dated - 6..=dated {
+    week = positions_where(reviews, it => it.hotel == hotel and start <= it.dated <= start + 6)
+    for way in [-1, 1] {
+      suspects =
+        week.filter(at => reviews[at].fate != :released and model_lean(reviews[at], usual) == way)
+      if suspects.size < 5 or 12 * suspects.size < in_12_weeks or 6 * week.size < in_12_weeks {
+        continue
+      }
+
+      for at in suspects {
+        if reviews[at].fate is :counted { reviews[at].fate = :held }
+      }
+    }
+  }
+}
+
+fn positions_where(reviews: [Review], is_wanted: fn(Review) -> Bool) -> List<Int> {
+  List.filled_by(reviews.size, at => at).filter(at => is_wanted(reviews[at]))
+}
+
+// A stay's id is its review's position.
+fn post_some(edit reviews: List<Review>, edit rng: random.Rng, today: Int) {
+  (hotel, level) = (rng.below(3), 1 + rng.below(5))
+  for _ in 0..=rng.below(12) {
+    (stay, days_ago) = ("{reviews.size}", rng.below(9))
+    stars = List.filled_by(3, _ => if rng.below(4) == 0 { 1 + rng.below(5) } else { level })
+    given =
+      json.object().put("cleanliness", stars[0]).put("service", stars[1]).put("location", stars[2])
+    body = json.object().object("stars", given).put("rated_on", date(days_ago)).finish()
+    _ = add_stay(stay, hotels[hotel].0, days_ago)
+    expect booking().put("/stays/{stay}/rating", body).status() == 201
+
+    reviews.push(Review { hotel, dated: today - days_ago, stars })
+    model_screen(edit reviews, hotel, today - days_ago)
+  }
+}
+
+// Rules on the oldest open burst, and makes its first rating an exception.
+fn rule_on_one(edit reviews: List<Review>, releases: Bool) {
+  queue = moderator().get("/bursts")
+  if queue.int_at("bursts.size") == 0 {
+    expect not reviews.any(it => it.fate is :held)
+    return
+  }
+
+  id = queue.text_at("bursts.0.id")
+  burst = moderator().get("/bursts/{id}")
+  stays = List.filled_by(burst.int_at("ratings.size"), at => burst.text_at("ratings.{at}.stay"))
+  expect rule_on(id, if releases { "release" } else { "reject" }, stays.size, [stays[0]]).status()
+    == 200
+  for position, stay in stays {
+    edit review = reviews[stay.to_int() else panic("a stay's id is a number")]
+    expect review.fate is :held
+    review.fate = if releases == (position > 0) { :released } else { :rejected }
+  }
+}
+
+fn hundredths(number: Str) -> Int {
+  number.replace(".", "").to_int() else panic("it has two places")
+}
+
+// A past day's date, and the model's overall score for each hotel when it ended.
+data Past { date: Text, scores: List<Int> }
+
+fn check_hotel(reviews: [Review], hotel: Int, today: Int, since: Past) {
+  id = hotels[hotel].0
+  shown = anonymous().get("/hotels/{id}")
+  expect shown.int_at("ratings") == reviews.count(it => it.hotel == hotel and it.counts())
+  for at, aspect in aspects {
+    expect hundredths(shown.json_at("scores.{aspect}")) == model_score(reviews, hotel, today, at)
+  }
+
+  trend = moderator().get("/hotels/{id}/trend?from={since.date}&step_days=366")
+  expect hundredths(trend.json_at("points.0.scores.overall")) == since.scores[hotel]
+
+  breakdown = moderator().get("/hotels/{id}/breakdown?from={since.date}")
+  change = model_score(reviews, hotel, today, 0) - since.scores[hotel]
+  expect hundredths(breakdown.json_at("change")) == change
+  expect List.filled_by(5, at => hundredths(breakdown.json_at("causes.{at}.change"))).sum()
+    == change
+}
+
+test "scores, holds, trends and breakdowns match the model" {
+  set_time_limit(120s)
+  seed = each(0..8)
+  with_server(() => {
+    for (id, town) in hotels { _ = add_hotel(id, town) }
+    var rng = random.new(u64(seed)), reviews = List<Review>(), today = 0
+    var pasts: List<Past> = [Past { date: date(1), scores: [300, 300, 300] }]
+    for _ in 0..80 {
+      match rng.below(10) {
+        0..=4 => post_some(edit reviews, edit rng, today)
+        5..=6 => rule_on_one(edit reviews, rng.below(3) > 0)
+        else => {
+          scores = List.filled_by(3, hotel => model_score(reviews, hotel, today, 0))
+          pasts.push(Past { date: date(0), scores })
+          days = 1 + rng.below(if rng.below(8) == 0 { 400 } else { 8 })
+          move_clock(day * days)
+          today += days
+        }
+      }
+
+      for hotel in 0..3 {
+        check_hotel(reviews, hotel, today, pasts[rng.below(pasts.size)])
+      }
+    }
+
+    expect Fate.all.all(fate => reviews.any(it => it.fate == fate))
+  })
+}
