@@ -1,8 +1,8 @@
 import tasks
 import server/scenarios { anonymous, day, move_clock }
 import ./scenes {
-  add_hotel, add_ratings, add_usual_hotel, booking, moderator, open_burst, overall, rate, rule_on,
-  with_server,
+  add_hotel, add_ratings, add_usual_hotel, booking, hotelier, moderator, open_burst, overall, rate,
+  rule_on, with_server,
 }
 
 with scenarios
@@ -116,5 +116,13 @@ test "the booking system can't moderate, and a moderator can't post" {
     expect booking().post("/bursts/{burst}/ruling", `{"verdict":"release","size":6}`).status()
       == 403
     expect moderator().put("/hotels/inn", `{"name":"Inn","town":"bath"}`).status() == 403
+  })
+}
+
+test "a hotelier can't read or release their own burst" {
+  with_server(() => {
+    (burst, ritz) = (plant_burst(), hotelier("ritz"))
+    expect ritz.get("/bursts/{burst}").status() == 403
+    expect ritz.post("/bursts/{burst}/ruling", `{"verdict":"release","size":6}`).status() == 403
   })
 }

@@ -1,0 +1,83 @@
+// Tests of the whole server: faults, who may see what, and generated requests.
+import tasks
+import server/access_test { Customer }
+import server/request_search
+import server/scenarios { anonymous, stored_rows }
+import ./scenes {
+  add_hotel, add_ratings, add_stay, booking, hotelier, moderator, open_burst, overall, rate,
+  rule_on, with_server,
+}
+
+with scenarios
+
+fn count() -> Int { anonymous().get("/hotels/ritz").int_at("ratings") }
+
+test "whatever fails, acknowledged ratings are kept, and a burst is held whole or not at all" {
+  with_server(() => {
+    _ = add_hotel("ritz")
+    add_ratings("ritz", "early", 3, stars: 5)
+    for number in 0..2 { _ = add_stay("s{number}", "ritz") }
+    replies = simulate(() => tasks.map_index(2, number => rate("s{number}", 5)))
+
+    saved = stored_rows("ratings").size
+    expect count() == if saved == 5 { 0 } else { saved }
+    for number, reply in replies {
+      retry = rate("s{number}", 5).status()
+      expect retry == 200 or (retry == 201 and reply.end is not :status(201))
+    }
+
+    expect count() == 0 and moderator().get("/bursts").int_at("bursts.0.size") == 5
+  })
+}
+
+test "whatever fails, a release is saved whole and counts once" {
+  with_server(() => {
+    _ = add_hotel("ritz")
+    add_ratings("ritz", "s", 5, stars: 5)
+    burst = open_burst()
+    reply = simulate(() => rule_on(burst, "release", 5))
+
+    was_saved = count() == 5
+    expect was_saved or (count() == 0 and reply.end is not :status(200))
+    expect rule_on(burst, "release", 5).status() == if was_saved { 409 } else { 200 }
+    expect count() == 5 and overall("ritz") == "4.20"
+  })
+}
+
+// A hotel with an open burst, and a stay that hasn't been rated.
+fn set_up_hotel(name: Str) -> Customer {
+  _ = add_hotel(name, town: name)
+  add_ratings(name, "{name}-ruled", 5, stars: 1, days_ago: 30)
+  _ = rule_on(newest_burst(), "release", 5)
+  add_ratings(name, "{name}-held", 5, stars: 5)
+  _ = add_stay("{name}-unrated", name)
+  Customer {
+    people: [hotelier(name)],
+    staff: [booking(), moderator()],
+    staff_only: ["PUT /hotels/:id", "/hotels/:id/key", "/stays/*", "/bursts/*"],
+  }
+}
+
+fn newest_burst() -> Text {
+  queue = moderator().get("/bursts")
+  queue.text_at("bursts.{queue.int_at("bursts.size") - 1}.id")
+}
+
+test "a hotelier can't change anything, or see another hotel's reports" {
+  set_time_limit(5m)
+  access_test.run(with_server, set_up_hotel, [
+    :shared("GET /hotels/:id"),
+    :shared("GET /towns/:town"),
+  ])
+}
+
+// The search sends its requests as `people`, and only the staff can write.
+fn set_up_writers(name: Str) -> Customer {
+  hotel = set_up_hotel(name)
+  Customer { people: hotel.staff + hotel.people }
+}
+
+test "no sequence of requests breaks a rule" (seed: request_search.Seed) {
+  set_time_limit(5m)
+  request_search.run(with_server, seed, set_up_writers)
+}
