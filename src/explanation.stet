@@ -20,26 +20,26 @@ pub type Explanation {
 
 pub Explanation is Json
 
-// A hotel's faded ratings, and its town's average, at the start and the end of a period. `aged` has
-// only the moves that were made by the start, but with the weights of the end.
-pub data Facts { start: Tally, aged: Moves, end: Moves, town_start: Scores, town_end: Scores }
+// What happened to a hotel over a period. `start` is its faded ratings at the start, and `aged` is
+// the same ratings with the weights that they have at the end, which `moves` has too.
+pub data Facts { start: Tally, aged: Tally, moves: Moves, town_start: Scores, town_end: Scores }
 
 pub fn explain(facts: Facts, aspect: Aspect) -> Explanation {
   claim result.before == hotel_scores(facts.start, facts.town_start).get(aspect)
-  claim result.after == hotel_scores(facts.end.net(), facts.town_end).get(aspect)
+  claim result.after == hotel_scores(facts.moves.applied_to(facts.aged), facts.town_end).get(aspect)
 
   // Nothing is put down to a cause that didn't happen.
   claim every effect in result.causes {
     if not happened(facts, effect.cause) { effect.change == 0 }
   }
 
-  Facts { start, aged, end, town_start, town_end } = facts
+  Facts { start, aged, moves, town_start, town_end } = facts
   before = hotel_scores(start, town_start).get(aspect)
-  faded = hotel_scores(aged.net(), town_start).get(aspect)
-  with_new = hotel_scores(Moves { ..aged, added: end.added }.net(), town_start).get(aspect)
-  with_holds = hotel_scores(Moves { ..end, released: aged.released }.net(), town_start).get(aspect)
-  with_releases = hotel_scores(end.net(), town_start).get(aspect)
-  after = hotel_scores(end.net(), town_end).get(aspect)
+  faded = hotel_scores(aged, town_start).get(aspect)
+  with_new = hotel_scores(aged.plus(moves.added), town_start).get(aspect)
+  with_holds = hotel_scores(aged.plus(moves.added).minus(moves.held), town_start).get(aspect)
+  with_releases = hotel_scores(moves.applied_to(aged), town_start).get(aspect)
+  after = hotel_scores(moves.applied_to(aged), town_end).get(aspect)
 
   causes: List<Effect> = [
     Effect { cause: :fading, change: faded - before },
@@ -54,10 +54,10 @@ pub fn explain(facts: Facts, aspect: Aspect) -> Explanation {
 
 spec fn happened(facts: Facts, cause: Cause) -> Bool {
   match cause {
-    :fading => facts.aged.net() != facts.start
-    :new_ratings => facts.end.added != facts.aged.added
-    :held_ratings => facts.end.held != facts.aged.held
-    :released_ratings => facts.end.released != facts.aged.released
+    :fading => facts.aged != facts.start
+    :new_ratings => facts.moves.added.size > 0
+    :held_ratings => facts.moves.held.size > 0
+    :released_ratings => facts.moves.released.size > 0
     :town_average => facts.town_end != facts.town_start
   }
 }

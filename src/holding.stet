@@ -1,6 +1,7 @@
 // Screens a hotel's ratings as each one arrives, and holds those that are part of a burst.
 import time { Date }
 import server/saved_state { Tx }
+import ./ledger { Sample }
 import ./rating { Rating }
 import ./score { Scores }
 import ./screening { Lean, Seen, least_burst, pace_weeks, week }
@@ -20,8 +21,9 @@ pub fn screen(edit state: State, edit tx: Tx, new: Rating) {
     .to_list()
   if nearby.size < least_burst { return }
 
-  usual = usual_scores(state, new, day)
-  usual_count = count_for_pace(state, new.hotel, day)
+  own = state.hotel_ledger.present(new.hotel)
+  usual = usual_scores(own, state.town_ledger.present(new.town), day)
+  usual_count = count_for_pace(own, day)
   for lean in Lean.all {
     // Held and rejected ratings are still suspects, so a run that goes on is caught at once.
     seen = nearby.map(((_, rating)) => Seen {
@@ -43,27 +45,16 @@ pub fn screen(edit state: State, edit tx: Tx, new: Rating) {
 
 // The hotel's scores on `day` without its ratings of the week up to then, which are left out of the
 // town's average too. Otherwise a burst would help to make itself look usual.
-fn usual_scores(state: State, new: Rating, day: Int) -> Scores {
-  every_move = Int.max_value()
-  town = state.town_ledger.sum(new.town, every_move, rated => score.weight(day - rated)).net()
-  own = state.hotel_ledger.sum(new.hotel, every_move, rated => score.weight(day - rated)).net()
-  earlier = state.hotel_ledger
-    .sum(new.hotel, every_move, rated => {
-      if rated <= day - week { score.weight(day - rated) } else { 0 }
-    })
-    .net()
-
-  score.hotel_scores(earlier, score.town_average(town.minus(own).plus(earlier)))
+fn usual_scores(own: Sample, town: Sample, day: Int) -> Scores {
+  earlier = own.sum(rated => if rated <= day - week { score.weight(day - rated) } else { 0 })
+  average = score.town_average(town.faded(day).minus(own.faded(day)).plus(earlier))
+  score.hotel_scores(earlier, average)
 }
 
 // How many ratings count from the weeks before that week.
-fn count_for_pace(state: State, hotel: Str, day: Int) -> Size {
+fn count_for_pace(own: Sample, day: Int) -> Size {
   last = day - week
-  state.hotel_ledger
-    .sum(hotel, Int.max_value(), rated => {
-      if last - pace_weeks * week < rated <= last { 1 } else { 0 }
-    })
-    .net().size
+  own.sum(rated => if last - pace_weeks * week < rated <= last { 1 } else { 0 }).size
 }
 
 // Holds the suspects that still count. They join an open burst that has one of the others, or else

@@ -106,6 +106,7 @@ test "setting the clock back doesn't bring held ratings back, or lose released o
     expect overall("ritz") == "4.00"
     expect rule_on(open_burst(), "release", 5).status() == 200
     expect anonymous().get("/hotels/ritz").int_at("ratings") == 25
+    expect moderator().get("/hotels/ritz/breakdown").json_at("after") == overall("ritz")
   })
 }
 

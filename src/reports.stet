@@ -7,8 +7,9 @@ import server/http { Request }
 import server/verbs { Verbs }
 import ./access { ReportReader }
 import ./explanation { Explanation, Facts }
+import ./ledger { Moves }
 import ./score { Scores }
-import ./standings { AsOf }
+import ./standings { AsOf, Standing }
 import ./stars { Aspect }
 import ./state { database }
 
@@ -65,18 +66,15 @@ fn show_trend(reader: ReportReader, request: Request, wanted: WantedTrend) -> Tr
   dates = Period(wanted.from, wanted.to, today).dates(wanted.step_days)
   database.read(request, state => {
     hotel = error.found(state.hotels.get(reader.hotel))
-    points = dates.map(date => {
-      at = AsOf(date, today)
-      town_average = standings.town_average(state, hotel.town, at)
-      Point {
-        date,
-        ratings: standings.rating_count(state.hotel_ledger, reader.hotel, at),
-        scores: standings.hotel_scores(state, reader.hotel, town_average, at),
-        town_average,
-      }
-    })
+    var standing = Standing(state, reader.hotel, hotel.town, today), points = List<Point>()
+    for date in reverse dates {
+      standing.rewind(state, AsOf(date, today))
+      town_average = standing.town_average()
+      scores = score.hotel_scores(standing.hotel.faded(standing.at.day), town_average)
+      points.push(Point { date, ratings: standing.hotel.size(), scores, town_average })
+    }
 
-    Trend { hotel: reader.hotel, points }
+    Trend { hotel: reader.hotel, points: points.reversed() }
   })
 }
 
@@ -101,22 +99,22 @@ fn show_breakdown(reader: ReportReader, request: Request, wanted: WantedBreakdow
   database.read(request, state => {
     id = reader.hotel
     hotel = error.found(state.hotels.get(id))
+    var standing = Standing(state, id, hotel.town, today)
+    standing.rewind(state, end)
+    town_end = standing.town_average()
+    standing.rewind(state, start)
+
+    (after, through) = (start.moves_through, end.moves_through)
     facts = Facts {
-      start: standings.faded(state.hotel_ledger, id, start).net(),
-      aged: standings.faded(state.hotel_ledger, id, AsOf { ..start, day: end.day }),
-      end: standings.faded(state.hotel_ledger, id, end),
-      town_start: standings.town_average(state, hotel.town, start),
-      town_end: standings.town_average(state, hotel.town, end),
+      start: standing.hotel.faded(start.day),
+      aged: standing.hotel.faded(end.day),
+      moves: state.hotel_ledger.moves(id, after, through, rated => score.weight(end.day - rated)),
+      town_start: standing.town_average(),
+      town_end,
     }
 
-    earlier = standings.unfaded(state.hotel_ledger, id, start)
-    later = standings.unfaded(state.hotel_ledger, id, end)
-    ratings = Activity {
-      new: later.added.size - earlier.added.size,
-      held: later.held.size - earlier.held.size,
-      released: later.released.size - earlier.released.size,
-    }
-
+    Moves { added, held, released } = state.hotel_ledger.moves(id, after, through, _ => 1)
+    ratings = Activity { new: added.size, held: held.size, released: released.size }
     explained = format.Flat(explanation.explain(facts, wanted.aspect))
     Breakdown { hotel: id, aspect: wanted.aspect, from, to, explanation: explained, ratings }
   })

@@ -1,6 +1,6 @@
-// The scores of hotels and towns, as they're displayed on a given day.
+// The scores of a hotel and its town, as they were displayed at a given time.
 import time { Date }
-import ./ledger { Ledger, Moves }
+import ./ledger { Sample }
 import ./score { Scores }
 import ./state { State }
 
@@ -8,30 +8,39 @@ import ./state { State }
 pub data AsOf { day: Int, moves_through: Int }
 
 // The present takes in every move, so that setting the clock back can't undo one.
+const every_move = Int.max_value()
+
 pub fn AsOf.new(date: Date, today: Date) -> AsOf {
   day = date.day_number()
-  AsOf { day, moves_through: if date < today { day } else { Int.max_value() } }
+  AsOf { day, moves_through: if date < today { day } else { every_move } }
 }
 
-pub fn AsOf.now(now: Moment) -> AsOf { AsOf(time.date(now), time.date(now)) }
-
-pub fn faded(book: Ledger, place: Str, at: AsOf) -> Moves {
-  book.sum(place, at.moves_through, rated => score.weight(at.day - rated))
+// The ratings that count for a hotel and for its town at one time.
+pub type Standing {
+  hotel_id: Text,
+  town_id: Text,
+  pub readonly at: AsOf,
+  pub readonly hotel: Sample,
+  pub readonly town: Sample,
 }
 
-pub fn unfaded(book: Ledger, place: Str, at: AsOf) -> Moves {
-  book.sum(place, at.moves_through, _ => 1)
+// The present ratings, weighed as they are on `date`.
+pub fn Standing.new(state: State, hotel_id: Str, town_id: Str, date: Date) -> Standing {
+  Standing {
+    hotel_id,
+    town_id,
+    at: AsOf(date, date),
+    hotel: state.hotel_ledger.present(hotel_id),
+    town: state.town_ledger.present(town_id),
+  }
 }
 
-// How many ratings count, however much they've faded.
-pub fn rating_count(book: Ledger, place: Str, at: AsOf) -> Int {
-  unfaded(book, place, at).net().size
+pub fn Standing.rewind(edit self, state: State, to: AsOf) {
+  require to.moves_through <= @at.moves_through
+
+  state.hotel_ledger.rewind(edit @hotel, @hotel_id, @at.moves_through, to.moves_through)
+  state.town_ledger.rewind(edit @town, @town_id, @at.moves_through, to.moves_through)
+  @at = to
 }
 
-pub fn town_average(state: State, town: Str, at: AsOf) -> Scores {
-  score.town_average(faded(state.town_ledger, town, at).net())
-}
-
-pub fn hotel_scores(state: State, hotel: Str, average: Scores, at: AsOf) -> Scores {
-  score.hotel_scores(faded(state.hotel_ledger, hotel, at).net(), average)
-}
+pub fn Standing.town_average(self) -> Scores { score.town_average(@town.faded(@at.day)) }

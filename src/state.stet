@@ -95,11 +95,7 @@ pub fn State.move_rating(edit self, stay: Str, status: Status, today: Date) {
     and @ratings.row(stay) is some(later)
     and later.status == status
     and later.rated_on == earlier.rated_on
-    and @ledgers_gained(
-      old self,
-      Rating { ..earlier, moved_on: later.moved_on },
-      copies(status) - copies(earlier.status),
-    )
+    and @ledgers_gained(old self, earlier, copies(status) - copies(earlier.status))
 
   was = @ratings.get(stay) else panic("only a saved rating is moved")
   if not was.status.may_become(status) { panic("a rating can't skip or repeat a stage") }
@@ -136,10 +132,9 @@ spec fn copies(status: Status) -> Int {
 }
 
 spec fn State.ledgers_gained(self, before: State, rating: Rating, count: Int) -> Bool {
-  spec moved = rating.moved_on.day_number()
   spec rated = rating.rated_on.day_number()
-  @hotel_ledger.gained(before.hotel_ledger, (rating.hotel, moved, rated), count, rating.stars)
-    and @town_ledger.gained(before.town_ledger, (rating.town, moved, rated), count, rating.stars)
+  @hotel_ledger.gained(before.hotel_ledger, (rating.hotel, rated), count, rating.stars)
+    and @town_ledger.gained(before.town_ledger, (rating.town, rated), count, rating.stars)
 }
 
 pub fn State.burst_size(self, id: Str) -> Int { @ratings.count_by(it => it.burst, id) }
