@@ -23,3 +23,24 @@ The spec is a brief, so these were decided here. Each is the owner's to overrule
 5. A dozen planted ratings in a week can't swing a score.
 6. Only a moderator ends a hold, only once, and only for ratings that they were shown.
 7. Only the booking system posts stays and ratings, and a hotelier sees only their own reports.
+
+## Other rules that a user would notice
+- Ids have 1 to 64 letters, digits, hyphens or underscores. A town is such an id in lower case, so
+  two towns with one name need different ids. A hotel's name has up to 200 characters.
+- A hotel can change its town only until it has a rating. Nothing is ever deleted but a key.
+- The booking system's id is what makes a stay distinct, so two bookings by one guest are two stays.
+- A stay is refused until its check-out date, and a rating's date has to be from then to today.
+- A hotel can have up to 1,000 ratings of one date. More get 409 `over_quota`.
+- A hotel with no ratings shows its town's average, with `ratings` of 0.
+- A new hotel has no usual pace and is compared with its town, or with 3.00 if that's new too. So
+  the first weeks of an imported history are likely to be held. Import it oldest first.
+- A burst's first ratings count until the one that completes it arrives, and are then taken out.
+- A rating that's held on arrival shows in a breakdown as both new and held.
+- `town_average` in a breakdown includes what the hotel's own ratings did to that average.
+- Held and rejected ratings help to make later ones a burst. Released ones count only toward the
+  week's number of ratings, and are never held again.
+- A burst waits for as long as it takes to get a ruling, and grows while its run goes on. Past 1,000
+  ratings, the run goes on in a new burst.
+- A ruling gets 409 `burst_changed` if its `size` is out of date, and `already_ruled` if it's the second.
+- A rejected rating still uses up its stay.
+- The server won't start if a moderator and the booking system share a name or a token.

@@ -1,3 +1,111 @@
 # Hotel review scores
 
-An HTTP service that turns guests' ratings into hotel scores. SPEC.md has the brief.
+An HTTP service that turns guests' ratings into hotel scores. It fades older ratings, pulls thinly
+reviewed hotels toward their town's average, and holds suspicious bursts for a moderator. Hoteliers
+see their trend, and why their score moved.
+
+## Running it
+
+    stet build
+    export SITE=$(openssl rand -hex 16) MO=$(openssl rand -hex 16)
+    BOOKING_TOKENS=site:$SITE MODERATOR_TOKENS=mo:$MO tmp/main &
+
+Both settings are lists of `name:token`, separated by commas. It listens on `HOST` and `PORT`
+(127.0.0.1:8080), and saves its data in the folder `DATA` (data). `HOSTS` lists the domain names
+that it answers to.
+
+    url=http://127.0.0.1:8080
+    site() { curl -s -w '\n' -H "Authorization: Bearer $SITE" "$@"; }
+    mo() { curl -s -w '\n' -H "Authorization: Bearer $MO" "$@"; }
+
+    # Five top ratings in one day at a new hotel. The fifth has them all held.
+    site -X PUT $url/hotels/ritz --json '{"name": "The Ritz", "town": "bath"}'
+    for n in 1 2 3 4 5; do
+      site -X PUT $url/stays/s$n --json '{"hotel": "ritz", "guest": "g'$n'", "checked_out": "2026-12-30"}'
+      site -X PUT $url/stays/s$n/rating --json '{"stars": {"cleanliness": 5, "service": 5, "location": 5}}'
+    done
+    curl -s -w '\n' $url/hotels/ritz
+
+    # A moderator releases all but one.
+    burst=$(mo $url/bursts | cut -d '"' -f 6)
+    mo $url/bursts/$burst
+    mo $url/bursts/$burst/ruling --json '{"verdict": "release", "size": 5, "except": ["s5"]}'
+
+    # The hotelier asks why the score moved.
+    key=$(site -X POST $url/hotels/ritz/key | cut -d '"' -f 8)
+    curl -s -w '\n' -H "Authorization: Bearer $key" $url/hotels/ritz/breakdown
+
+## Routes
+
+| Who | Route | What it does |
+|-|-|-|
+| Anyone | `GET /hotels/:id` | The hotel's scores, its count of ratings and its town's average |
+| | `GET /towns/:town` | The town's average, and a page of its hotels |
+| | `GET /healthz` | Whether the server is ready |
+| The booking system | `PUT /hotels/:id` | Adds or renames a hotel: `name`, `town` |
+| | `PUT /stays/:id` | Adds a completed stay: `hotel`, `guest`, `checked_out` |
+| | `PUT /stays/:id/rating` | Adds its rating: `stars`, each 1 to 5, and `rated_on`, which defaults to today |
+| | `POST /hotels/:id/key` | Issues the hotelier's key, which is shown once and replaces the last |
+| | `DELETE /hotels/:id/key` | Revokes it |
+| Moderators | `GET /bursts` | A page of the open bursts, oldest first, or with `status=ruled` of the others |
+| | `GET /bursts/:id` | A burst with its ratings |
+| | `POST /bursts/:id/ruling` | `verdict` is `release` or `reject`, and `size` is the burst's size as it was read. The stays in `except` get the other verdict |
+| The hotelier, and moderators | `GET /hotels/:id/trend` | The scores every `step_days` (1) from `from` to `to`, in up to 366 points |
+| | `GET /hotels/:id/breakdown` | Why the score for an `aspect` (`overall`) moved between `from` and `to` |
+
+Dates are in UTC. A period defaults to the last 30 days, and runs from the end of `from` to the end
+of `to`, or to now. Pages take a `limit` of up to 100, and the last page's `next` as their `cursor`.
+An error is `{"error": CODE, "message": …}`. A stay or a rating that's sent again gets 200, and a
+different one under the same id gets 409.
+
+## How scores are worked out
+
+There's a score from 1.00 to 5.00 for cleanliness, service and location, and an overall one from the
+mean of each rating's three.
+
+- **Fading.** A rating's weight halves every 365 days from its `rated_on`.
+- **A town's average** is the weighted mean of all its ratings. If they weigh less than 10 fresh
+  ones, the rest is made up with ratings of 3.
+- **A hotel's score** is the weighted mean of its ratings and 20 fresh ones at the town's average.
+- **A rating leans** high or low if it's half a star from the hotel's usual overall score, or else a
+  star and a half in one aspect. The usual score leaves out the hotel's ratings of the latest week.
+- **A burst** is any seven days in which a hotel has at least twice its usual number of ratings, of
+  which at least five, and at least the usual number, lean the same way. The usual number is the
+  weekly mean of the 12 weeks before. Only the ratings that lean that way are held.
+- **A breakdown** applies its causes in order: `fading`, `new_ratings`, `held_ratings`,
+  `released_ratings` and `town_average`. Each gets the difference that it makes to the rounded score.
+
+## What's proved, and what isn't
+
+The proofs cover calls that return, and trust the library's store.
+
+**Proved**
+- No route replaces, redates or removes a rating, or saves one without a stay at its hotel that
+  ended by its date. A stay has at most one, since ratings are stored under their stays' ids.
+- A hold takes exactly that rating out of its hotel's and its town's sums for its date, a release
+  puts it back under the same date, and a rejection leaves it out. Adding those sums up into a
+  score, and working back to an earlier day's, is only tested.
+- A breakdown's causes add up to its change, which is `after` minus `before`, and a cause that didn't
+  happen in the sums that it's given gets 0. That `before` and `after` are the scores that were
+  displayed is only tested.
+- Given a hotel's faded sums and its town's average, its score is the weighted mean above, to the
+  nearest hundredth. While that average stays put, five stars never lower a score, one star never
+  raises it, and a dozen ratings move a hotel with the weight of 300 fresh ones by 0.15 at most.
+- A dozen ratings that lean one way in a week are a burst at any hotel that usually gets up to six a
+  week, and fewer than five never are. One star throughout leans low at a usual score of 1.50 or
+  more, and five lean high at up to 4.50. Gathering the week's ratings, working out what's usual and
+  then holding them is only tested.
+
+**Checked at every change:** only the booking system posts, only a moderator ends a hold, a ruling is
+final, every held rating is in an open burst, and a rated hotel keeps its town.
+
+**Only tested:** everything else, including the weights, the town's average and who may read what.
+Scores, holds, trends and breakdowns are compared with a plain model over random histories. Ratings
+and rulings are tried under races, crashes and disk faults, and test/run.stet runs the built server
+at its limits.
+
+**Not stopped:** ratings that are planted at fewer than five a week are never held. They move a hotel
+with few other ratings, most of all if its town has few too.
+
+All data is kept in memory. With a million ratings over ten years in one town, the server took about
+160 MB, a hotel's score under 10 ms, and the slowest read 60 ms.
