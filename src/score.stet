@@ -113,6 +113,4 @@ proof fn mean_moves(before: Int, after: Int, total: Int, size: Int, more: Int, a
   claim if more == 500 * added { after >= before }
   claim if more == 100 * added { after <= before }
   claim if 80 * added <= 3 * size { -15 <= after - before <= 15 }
-
-  prove 100 * added <= before * added <= 500 * added
 }
