@@ -91,6 +91,7 @@ The proofs cover calls that return, and trust the library's store.
 - Given a hotel's faded sums and its town's average, its score is the weighted mean above, to the
   nearest hundredth. While that average stays put, five stars never lower a score, one star never
   raises it, and a dozen ratings move a hotel with the weight of 300 fresh ones by 0.15 at most.
+  Picking the right aspect's stars out of the sums is only tested.
 - A dozen ratings that lean one way in a week are a burst at any hotel that usually gets up to six a
   week, and fewer than five never are. One star throughout leans low at a usual score of 1.50 or
   more, and five lean high at up to 4.50. Gathering the week's ratings, working out what's usual and
@@ -104,8 +105,9 @@ Scores, holds, trends and breakdowns are compared with a plain model over random
 and rulings are tried under races, crashes and disk faults, and test/run.stet runs the built server
 at its limits.
 
-**Not stopped:** ratings that are planted at fewer than five a week are never held. They move a hotel
-with few other ratings, most of all if its town has few too.
+**Not stopped:** planted ratings aren't held if they come at fewer than five a week, don't lean, or
+don't double a busy hotel's pace. Only the weight of the other ratings and the town's pull resist
+those, so they do move a hotel with few ratings, most of all if its town has few too.
 
 All data is kept in memory. With a million ratings over ten years in one town, the server took about
 160 MB, a hotel's score under 10 ms, and the slowest read 60 ms.
