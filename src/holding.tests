@@ -1,6 +1,8 @@
 import tasks
 import server/scenarios { anonymous, day, move_clock, stored_rows }
-import ./scenes { add_hotel, add_ratings, add_stay, add_usual_hotel, overall, rate, with_server }
+import ./scenes {
+  add_hotel, add_ratings, add_stay, add_usual_hotel, moderator, overall, rate, with_server,
+}
 
 with scenarios
 
@@ -86,5 +88,56 @@ test "ratings that arrive together make one burst" {
     for number in 0..6 { _ = add_stay("s{number}", "ritz") }
     _ = simulate(only: [], () => tasks.map_index(6, number => rate("s{number}", 5).status()))
     expect count("ritz") == 0 and stored_rows("bursts").size == 1
+  })
+}
+
+// A hotel in Bath that has had a four-star rating each month for two years. Both score 4.00.
+fn add_inn() {
+  expect add_hotel("inn").status() == 201
+  for month in 0..24 {
+    add_ratings("inn", "inn-{month}-", 1, stars: 4, days_ago: 730 - 30 * month)
+  }
+}
+
+// Posts four ratings for each date, and returns the status in each reply.
+fn add_fours(hotel: Str, stars: Int, dates: [Int]) -> List<Text> {
+  var statuses = List<Text>()
+  for days_ago in dates {
+    for number in 0..4 {
+      stay = "{hotel}-{days_ago}-ago-{number}"
+      expect add_stay(stay, hotel, days_ago).status() == 201
+      statuses.push(rate(stay, stars, days_ago).text_at("status"))
+    }
+  }
+
+  statuses
+}
+
+fn average(town: Str) -> Text { anonymous().get("/towns/{town}").json_at("average.overall") }
+
+// The lean and the size of each open burst, oldest first.
+fn queue() -> List<Text> {
+  reply = moderator().get("/bursts")
+  List.filled_by(reply.int_at("bursts.size"), at => {
+    "{reply.text_at("bursts.{at}.lean")} {reply.int_at("bursts.{at}.size")}"
+  })
+}
+
+test "a dozen one-star ratings in fifteen days are held, oldest or newest first" {
+  with_server(() => {
+    add_inn()
+    statuses = add_fours("inn", stars: 1, dates: each([14, 7, 0], [0, 7, 14]))
+    expect count("inn") == 24 and overall("inn") == "4.00" and average("bath") == "4.00"
+    expect statuses == List.filled_by(12, at => Text(if at < 4 { "counted" } else { "held" }))
+    expect queue() == ["low 12"]
+  })
+}
+
+test "a dozen five-star ratings in fifteen days don't lift a new town" {
+  with_server(() => {
+    _ = (add_hotel("puffed", town: "ely"), add_hotel("neighbour", town: "ely"))
+    _ = add_fours("puffed", stars: 5, dates: [14, 7, 0])
+    for hotel in ["puffed", "neighbour"] { expect overall(hotel) == "3.00" and count(hotel) == 0 }
+    expect average("ely") == "3.00" and queue() == ["high 12"]
   })
 }
