@@ -141,3 +141,29 @@ test "a dozen five-star ratings in fifteen days don't lift a new town" {
     expect average("ely") == "3.00" and queue() == ["high 12"]
   })
 }
+
+type UsualNumber = Int where 0 <= it <= 6
+type Age = Int where 0 <= it < 28
+type LeaningStars = Int where 1 <= it <= 5 and it != 3
+
+// The hotel's own guests give three stars, `usual` times in every 28 days. They may have stopped by
+// the time that the dozen are dated, and those are posted in any order.
+test "no dozen that lean one way within 28 days move a hotel that usually gets up to six" (
+  usual: UsualNumber,
+  guests_go_on: Bool,
+  ages: [Age; 12],
+  stars: LeaningStars,
+) {
+  set_time_limit(120s)
+  with_server(() => {
+    _ = (add_hotel("ritz"), add_hotel("neighbour"))
+    for round in reverse (if guests_go_on { 0 } else { 1 })..5 {
+      add_ratings("ritz", "guest-{round}-", usual, stars: 3, days_ago: 28 * round)
+    }
+
+    before = anonymous().get("/towns/bath").body
+    for number, days_ago in ages { add_ratings("ritz", "planted-{number}-", 1, stars, days_ago) }
+    expect anonymous().get("/towns/bath").body == before
+    expect stored_rows("bursts").size > 0
+  })
+}
