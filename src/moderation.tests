@@ -33,8 +33,8 @@ test "released ratings count from their original dates" {
     move_clock(day * 365)
     expect rule_on(burst, "release", 6).status() == 200
 
-    // The 4s have the weight of 8.02 fresh ratings, and the 1s of 3. Dated today, they'd give 2.72.
-    expect overall("ritz") == "3.18"
+    // The 4s have the weight of 7.29 fresh ratings, and the 1s of 3. Dated today, they'd give 2.65.
+    expect overall("ritz") == "3.13"
     expect rate("p0", 1, days_ago: 365).text_at("rated_on") == "2027-03-01"
   })
 }

@@ -88,12 +88,12 @@ test "a breakdown puts each day's change down to what happened that day" {
     move_clock(day)
     _ = rule_on(open_burst(), "release", 5)
 
-    // The Ritz's 4s have the weight of 16 fresh ratings, so it gets (64 + 4 + 20 * 4) / 40 = 3.70,
-    // and then Bath's average falls to 3.40.
-    expect changes("ritz", "from=2027-03-01&to=2027-03-02") == "-0.60 = 0.00 -0.30 0.00 0.00 -0.30"
-    expect changes("ritz", "from=2027-03-02&to=2027-03-03") == "0.60 = 0.00 -0.06 0.33 0.00 0.33"
-    expect changes("ritz", "from=2027-03-03") == "-0.71 = 0.00 0.00 0.00 -0.37 -0.34"
-    expect changes("inn", "from=2027-03-03") == "-0.71 = 0.00 0.00 0.00 0.00 -0.71"
+    // The Ritz's 4s have the weight of 14.5 fresh ratings, so it gets (58 + 4 + 20 * 4) / 38.5 =
+    // 3.69, and then Bath's average falls to 3.35.
+    expect changes("ritz", "from=2027-03-01&to=2027-03-02") == "-0.65 = 0.00 -0.31 0.00 0.00 -0.34"
+    expect changes("ritz", "from=2027-03-02&to=2027-03-03") == "0.65 = 0.00 -0.06 0.33 0.00 0.38"
+    expect changes("ritz", "from=2027-03-03") == "-0.77 = 0.00 0.00 0.00 -0.38 -0.39"
+    expect changes("inn", "from=2027-03-03") == "-0.77 = 0.00 0.00 0.00 0.00 -0.77"
     expect changes("ritz", "from=2027-03-04") == "0.00 = 0.00 0.00 0.00 0.00 0.00"
 
     whole = hotelier("ritz").get("/hotels/ritz/breakdown?from=2027-03-01")

@@ -61,8 +61,8 @@ pub fn overall(hotel: Str) -> Text { anonymous().get("/hotels/{hotel}").json_at(
 // 4.00, and so does Bath.
 pub fn add_usual_hotel(id: Str) {
   expect add_hotel(id).status() == 201
-  for week in 0..5 {
-    add_ratings(id, "{id}-{week}-", 4, stars: 4, days_ago: 130 - 7 * week)
+  for round in 0..5 {
+    add_ratings(id, "{id}-{round}-", 4, stars: 4, days_ago: 224 - 28 * round)
   }
 }
 
