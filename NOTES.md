@@ -14,13 +14,17 @@ The spec is a brief, so these were decided here. Each is the owner's to overrule
 4. **What is the average of a town with hardly any ratings?** It's made up with neutral ratings, or
    a town's only hotel would be pulled toward itself.
 5. **Can a guest correct a rating, or a moderator a ruling?** No, both are final.
+6. **What if the 28-day test links two bursts that are both open already?** They stay two, since a
+   moderator may have read either, and a held rating never changes its burst. Further ratings join
+   one of them, and no third is opened.
 
 ## Rules that must always hold
 1. A completed stay contributes at most one rating, and there's no rating without one.
 2. A held or rejected rating affects neither its hotel's score nor its town's average.
 3. A released rating counts from its original date, as if it had never been held.
 4. The listed causes of a score's change add up to the displayed change.
-5. A dozen planted ratings in a week can't swing a score.
+5. A dozen planted ratings in a week can't swing a score. A dozen that lean one way within 28 days
+   are held at any hotel that usually gets up to six in that time.
 6. Only a moderator ends a hold, only once, and only for ratings that they were shown.
 7. Only the booking system posts stays and ratings, and a hotelier sees only their own reports.
 
@@ -33,12 +37,16 @@ The spec is a brief, so these were decided here. Each is the owner's to overrule
 - A hotel can have up to 1,000 ratings of one date. More get 409 `over_quota`.
 - A hotel with no ratings shows its town's average, with `ratings` of 0.
 - A new hotel has no usual pace and is compared with its town, or with 3.00 if that's new too. So
-  the first weeks of an imported history are likely to be held. Import it oldest first.
+  the first months of an imported history are likely to be held. Import it oldest first.
 - A burst's first ratings count until the one that completes it arrives, and are then taken out.
 - A rating that's held on arrival shows in a breakdown as both new and held.
 - `town_average` in a breakdown includes what the hotel's own ratings did to that average.
 - Held and rejected ratings help to make later ones a burst. Released ones count only toward the
-  week's number of ratings, and are never held again.
+  period's number of ratings, and are never held again.
+- Only a new rating sets off the tests, for the periods that include its date. Saved ratings aren't
+  screened again until then.
+- A burst shows the usual scores and pace of the test that opened it, which is the seven-day one if
+  both did. The pace is always per week.
 - A burst waits for as long as it takes to get a ruling, and grows while its run goes on. Past 1,000
   ratings, the run goes on in a new burst.
 - A ruling gets 409 `burst_changed` if its `size` is out of date, and `already_ruled` if it's the second.

@@ -68,10 +68,12 @@ mean of each rating's three.
   ones, the rest is made up with ratings of 3.
 - **A hotel's score** is the weighted mean of its ratings and 20 fresh ones at the town's average.
 - **A rating leans** high or low if it's half a star from the hotel's usual overall score, or else a
-  star and a half in one aspect. The usual score leaves out the hotel's ratings of the latest week.
-- **A burst** is any seven days in which a hotel has at least twice its usual number of ratings, of
-  which at least five, and at least the usual number, lean the same way. The usual number is the
-  weekly mean of the 12 weeks before. Only the ratings that lean that way are held.
+  star and a half in one aspect.
+- **A burst** is any 7 days, or any 28, in which a hotel has at least twice its usual number of
+  ratings, of which at least five, and at least the usual number, lean the same way. The usual score
+  leaves out the hotel's ratings of the latest 7 or 28 days, and the usual number is a twelfth or a
+  third of those that count from the 12 weeks before. Only the ratings that lean that way are held.
+  The seven-day test comes first, and a run that both catch is one burst.
 - **A breakdown** applies its causes in order: `fading`, `new_ratings`, `held_ratings`,
   `released_ratings` and `town_average`. Each gets the difference that it makes to the rounded score.
 
@@ -93,9 +95,10 @@ The proofs cover calls that return, and trust the library's store.
   raises it, and a dozen ratings move a hotel with the weight of 300 fresh ones by 0.15 at most.
   Picking the right aspect's stars out of the sums is only tested.
 - A dozen ratings that lean one way in a week are a burst at any hotel that usually gets up to six a
-  week, and fewer than five never are. One star throughout leans low at a usual score of 1.50 or
-  more, and five lean high at up to 4.50. Gathering the week's ratings, working out what's usual and
-  then holding them is only tested.
+  week, and so are a dozen in 28 days at any that usually gets up to six in that time. Fewer than
+  five never are. One star throughout leans low at a usual score of 1.50 or more, and five lean high
+  at up to 4.50. Gathering the period's ratings, working out what's usual and then holding them is
+  only tested.
 
 **Checked at every change:** only the booking system posts, only a moderator ends a hold, a ruling is
 final, every held rating is in an open burst, and a rated hotel keeps its town.
@@ -105,8 +108,8 @@ Scores, holds, trends and breakdowns are compared with a plain model over random
 and rulings are tried under races, crashes and disk faults, and test/run.stet runs the built server
 at its limits.
 
-**Not stopped:** planted ratings aren't held if they come at fewer than five a week, don't lean, or
-don't double a busy hotel's pace. Only the weight of the other ratings and the town's pull resist
+**Not stopped:** planted ratings aren't held if they come at fewer than five in 28 days, don't lean,
+or don't double a busy hotel's pace. Only the weight of the other ratings and the town's pull resist
 those, so they do move a hotel with few ratings, most of all if its town has few too.
 
 All data is kept in memory. With a million ratings over ten years in one town, the server took about

@@ -1,7 +1,8 @@
 import tasks
 import server/scenarios { anonymous, day, move_clock, stored_rows }
 import ./scenes {
-  add_hotel, add_ratings, add_stay, add_usual_hotel, moderator, overall, rate, with_server,
+  add_hotel, add_ratings, add_stay, add_usual_hotel, moderator, open_burst, overall, rate, rule_on,
+  with_server,
 }
 
 with scenarios
@@ -35,7 +36,7 @@ test "a rush of usual ratings counts, and so does a trickle of low ones" {
     add_usual_hotel("ritz")
     add_ratings("ritz", "rush", 12, stars: 4)
     add_ratings("ritz", "early", 4, stars: 1)
-    move_clock(day * 7)
+    move_clock(day * 28)
     add_ratings("ritz", "late", 4, stars: 1)
     expect count("ritz") == 40
   })
@@ -74,7 +75,7 @@ test "a new hotel's first ratings are compared with its town" {
 test "a busy hotel's bad week isn't held until its pace has doubled" {
   with_server(() => {
     add_usual_hotel("ritz")
-    add_ratings("ritz", "busy", 60, stars: 4, days_ago: 7)
+    add_ratings("ritz", "busy", 60, stars: 4, days_ago: 28)
     add_ratings("ritz", "bad", 9, stars: 1)
     expect count("ritz") == 89
     add_ratings("ritz", "tenth", 1, stars: 4)
@@ -139,6 +140,87 @@ test "a dozen five-star ratings in fifteen days don't lift a new town" {
     _ = add_fours("puffed", stars: 5, dates: [14, 7, 0])
     for hotel in ["puffed", "neighbour"] { expect overall(hotel) == "3.00" and count(hotel) == 0 }
     expect average("ely") == "3.00" and queue() == ["high 12"]
+  })
+}
+
+test "a month's burst counts from its original dates once it's released" {
+  with_server(() => {
+    add_inn()
+    _ = add_fours("inn", stars: 1, dates: [14, 7, 0])
+    expect rule_on(open_burst(), "release", 12).status() == 200
+    expect count("inn") == 36 and overall("inn") == "2.54"
+  })
+}
+
+test "the fifth suspect in 28 days takes the first four out of the score" {
+  with_server(() => {
+    add_inn()
+    (days_ago, ratings, score) = each((27, 24, "4.00"), (28, 29, "3.17"))
+    add_ratings("inn", "early", 4, stars: 1, days_ago)
+    add_ratings("inn", "late", 1, stars: 1)
+    expect count("inn") == ratings and overall("inn") == score
+  })
+}
+
+test "a dozen usual ratings in fifteen days count" {
+  with_server(() => {
+    add_inn()
+    _ = add_fours("inn", stars: 4, dates: [14, 7, 0])
+    expect count("inn") == 36 and overall("inn") == "4.00" and queue().is_empty()
+  })
+}
+
+test "a busy hotel's bad month isn't held until its pace has doubled" {
+  with_server(() => {
+    add_inn()
+    _ = add_hotel("spa")
+    add_ratings("spa", "pace", 24, stars: 4, days_ago: 60)
+    add_ratings("spa", "usual", 8, stars: 4, days_ago: 21)
+    add_ratings("spa", "early", 4, stars: 1, days_ago: 10)
+    add_ratings("spa", "late", 3, stars: 1)
+    expect count("spa") == 39 and overall("spa") == "3.48" and average("bath") == "3.57"
+
+    add_ratings("spa", "last", 1, stars: 1)
+    expect count("spa") == 32 and overall("spa") == "4.00" and queue() == ["low 8"]
+    expect moderator().get("/bursts").json_at("bursts.0.usual_per_week") == "2.0"
+  })
+}
+
+test "a run that the month's test catches, and then the week's, is one burst" {
+  with_server(() => {
+    add_inn()
+    add_ratings("inn", "early", 3, stars: 1, days_ago: 20)
+    add_ratings("inn", "late", 5, stars: 1)
+    expect queue() == ["low 8"] and overall("inn") == "4.00"
+  })
+}
+
+// The spa's usual number for 28 days is five, so only its tenth rating meets the month's test. That
+// one is also the fifth of its week. The first five may be a week's burst already.
+test "a run that both tests catch at once is one burst" {
+  with_server(() => {
+    add_inn()
+    _ = add_hotel("spa")
+    add_ratings("spa", "pace", 15, stars: 4, days_ago: 60)
+    (first_date, held_early) = each((20, 5), (27, 0))
+    add_ratings("spa", "first", 3, stars: 1, days_ago: first_date)
+    add_ratings("spa", "second", 2, stars: 1, days_ago: 20)
+    add_ratings("spa", "late", 4, stars: 1)
+    expect count("spa") == 24 - held_early
+
+    add_ratings("spa", "last", 1, stars: 1)
+    expect count("spa") == 15 and queue() == ["low 10"]
+  })
+}
+
+test "a burst that both tests open shows what the week's test compared it with" {
+  with_server(() => {
+    add_inn()
+    _ = add_hotel("spa")
+    add_ratings("spa", "usual", 12, stars: 4, days_ago: 10)
+    add_ratings("spa", "planted", 5, stars: 1)
+    expect queue() == ["low 5"]
+    expect moderator().get("/bursts").json_at("bursts.0.usual_per_week") == "1.0"
   })
 }
 

@@ -1,14 +1,19 @@
-// What counts as a burst: a week with far more ratings than a hotel usually gets, many of which
-// lean the same way from its usual scores. Days here are `Date.day_number()`s.
+// What counts as a burst: a week or a month with far more ratings than a hotel usually gets, many
+// of which lean the same way from its usual scores. Days here are `Date.day_number()`s.
 import json { Json }
 import ./score { Scores }
 import ./stars { Aspect, Stars }
 import ./tally { Tally }
 
-pub const week = 7
+// How long a burst may take. A hotel's ratings are tested for each, in this order.
+pub table Period | days: Int {
+  week           | 7
+  month          | 28
+}
 
 // The usual pace is taken over this many weeks.
 pub const pace_weeks = 12
+pub const pace_days = 7 * pace_weeks
 
 pub const least_burst = 5
 
@@ -48,42 +53,51 @@ pub data Seen { day: Int, is_suspect: Bool }
 // The first and last days of a burst.
 pub data Span { first: Int, last: Int }
 
-// `usual_count` is how many ratings the hotel got in `pace_weeks`. The suspects are compared with
-// that pace, and not with the week's other ratings, so padding can't dilute them.
-fn is_burst_week(seen: [Seen], start: Int, usual_count: Size) -> Bool {
-  size = seen.count(it => start <= it.day < start + week)
-  suspects = seen.count(it => start <= it.day < start + week and it.is_suspect)
+// `usual_count` is how many ratings the hotel got in `pace_days`. The suspects are compared with
+// that pace, and not with the period's other ratings, so padding can't dilute them.
+fn is_burst(seen: [Seen], period: Period, start: Int, usual_count: Size) -> Bool {
+  size = seen.count(it => start <= it.day < start + period.days)
+  suspects = seen.count(it => start <= it.day < start + period.days and it.is_suspect)
   suspects >= least_burst
-    and suspects * pace_weeks >= usual_count
-    and size * pace_weeks >= 2 * usual_count
+    and suspects * pace_days >= usual_count * period.days
+    and size * pace_days >= 2 * usual_count * period.days
 }
 
-// Looks at every week that includes `day`, since ratings don't always arrive in the order of their
-// dates. Returns the days that the weeks with a burst cover.
-pub fn find_burst(seen: [Seen], day: Int, usual_count: Size) -> Span? {
+// Looks at every such period that includes `day`, since ratings don't always arrive in the order of
+// their dates. Returns the days that those with a burst cover.
+pub fn find_burst(seen: [Seen], period: Period, day: Int, usual_count: Size) -> Span? {
   // A dozen suspects in one week are caught at any hotel that usually gets up to six ratings a
   // week.
   claim every start in day - 6..=day {
-    if usual_count <= 72 and suspects_in_week(seen, start) >= 12 {
+    if period is :week and usual_count <= 72 and suspects_in(seen, start, start + 6) >= 12 {
       result is some(span) and span.first <= start and start + 6 <= span.last
     }
   }
 
-  // Fewer than five suspects in a week are left alone.
+  // So are a dozen in 28 days, at any hotel that usually gets up to six in that time.
+  claim every start in day - 27..=day {
+    if period is :month and usual_count <= 18 and suspects_in(seen, start, start + 27) >= 12 {
+      result is some(span) and span.first <= start and start + 27 <= span.last
+    }
+  }
+
+  // Fewer than five suspects in a period are left alone.
   claim if result is some(span) {
-    suspects_in_week(seen, span.first) >= 5 and suspects_in_week(seen, span.last - 6) >= 5
+    spec rest = if period is :week { 6 } else { 27 }
+    suspects_in(seen, span.first, span.first + rest) >= 5
+      and suspects_in(seen, span.last - rest, span.last) >= 5
   }
 
   var found: Span? = none
-  for start in day - week + 1..day + 1 {
-    if is_burst_week(seen, start, usual_count) {
-      found = Span { first: found?.first else start, last: start + week - 1 }
+  for start in day - period.days + 1..day + 1 {
+    if is_burst(seen, period, start, usual_count) {
+      found = Span { first: found?.first else start, last: start + period.days - 1 }
     }
   }
 
   found
 }
 
-spec fn suspects_in_week(seen: [Seen], start: Int) -> Int {
-  seen.count(it => start <= it.day < start + 7 and it.is_suspect)
+spec fn suspects_in(seen: [Seen], first: Int, last: Int) -> Int {
+  seen.count(it => first <= it.day <= last and it.is_suspect)
 }

@@ -22,20 +22,36 @@ fn on_day(day: Int, suspects: Size, others: Size = 0) -> List<Seen> {
 }
 
 test "a quiet hotel has a burst from five suspects in seven days" {
-  expect find_burst([], 10, 0) is none
-  expect find_burst(on_day(10, 4, others: 50), 10, 0) is none
-  expect find_burst(on_day(4, 4) + on_day(10, 1), 10, 0) == Span { first: 4, last: 10 }
-  expect find_burst(on_day(3, 4) + on_day(10, 1), 10, 0) is none
+  expect find_burst([], :week, 10, 0) is none
+  expect find_burst(on_day(10, 4, others: 50), :week, 10, 0) is none
+  expect find_burst(on_day(4, 4) + on_day(10, 1), :week, 10, 0) == Span { first: 4, last: 10 }
+  expect find_burst(on_day(3, 4) + on_day(10, 1), :week, 10, 0) is none
 }
 
 test "a burst is found whichever of its ratings comes last" {
   seen = on_day(16, 2) + on_day(10, 2) + on_day(13, 1)
-  expect find_burst(seen, each(10, 13, 16), 0) == Span { first: 10, last: 16 }
+  expect find_burst(seen, :week, each(10, 13, 16), 0) == Span { first: 10, last: 16 }
 }
 
 test "a busy hotel needs twice its usual week, with a usual week's worth of suspects" {
   ten_a_week = 120
-  expect find_burst(on_day(10, 10, others: 10), 10, ten_a_week) is not none
-  expect find_burst(on_day(10, 19), 10, ten_a_week) is none
-  expect find_burst(on_day(10, 9, others: 100), 10, ten_a_week) is none
+  expect find_burst(on_day(10, 10, others: 10), :week, 10, ten_a_week) is not none
+  expect find_burst(on_day(10, 19), :week, 10, ten_a_week) is none
+  expect find_burst(on_day(10, 9, others: 100), :week, 10, ten_a_week) is none
+}
+
+test "a quiet hotel also has a burst from five suspects in 28 days" {
+  expect find_burst(on_day(30, 4, others: 50), :month, 30, 0) is none
+  expect find_burst(on_day(3, 4) + on_day(30, 1), :month, each(3, 30), 0)
+    == Span { first: 3, last: 30 }
+  expect find_burst(on_day(2, 4) + on_day(30, 1), :month, each(2, 30), 0) is none
+}
+
+test "the usual number for 28 days is a third of the 12 weeks', and isn't rounded" {
+  expect find_burst(on_day(30, 8, others: 8), :month, 30, 24) is not none
+  expect find_burst(on_day(30, 15), :month, 30, 24) is none
+  expect find_burst(on_day(30, 7, others: 100), :month, 30, 24) is none
+  expect find_burst(on_day(30, 8, others: 100), :month, 30, 25) is none
+  expect find_burst(on_day(30, 16), :month, 30, 25) is none
+  expect find_burst(on_day(30, 9, others: 8), :month, 30, 25) is not none
 }

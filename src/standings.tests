@@ -46,16 +46,20 @@ fn model_lean(review: Review, usual: [Int]) -> Int {
   if gaps.any(gap => gap <= -450) { -1 } else if gaps.any(gap => gap >= 450) { 1 } else { 0 }
 }
 
-fn model_screen(edit reviews: List<Review>, hotel: Int, dated: Int) {
-  baseline = reviews.filter(it => it.hotel != hotel or it.dated < dated - 6)
+// Tests the periods of `days` days that include `dated`. There are `parts` of them in 12 weeks.
+fn model_screen(edit reviews: List<Review>, hotel: Int, dated: Int, days: Int, parts: Int) {
+  baseline = reviews.filter(it => it.hotel != hotel or dated - it.dated >= days)
   usual = List.filled_by(4, aspect => model_score(baseline, hotel, dated, aspect))
-  in_12_weeks = baseline.count(it => it.hotel == hotel and it.counts() and it.dated >= dated - 90)
-  for start in dated - 6..=dated {
-    week = positions_where(reviews, it => it.hotel == hotel and start <= it.dated <= start + 6)
+  in_12_weeks =
+    baseline.count(it => it.hotel == hotel and it.counts() and dated - it.dated < days + 84)
+  for start in dated - days + 1..=dated {
+    period = positions_where(reviews, it => it.hotel == hotel and start <= it.dated < start + days)
     for way in [-1, 1] {
       suspects =
-        week.filter(at => reviews[at].fate != :released and model_lean(reviews[at], usual) == way)
-      if suspects.size < 5 or 12 * suspects.size < in_12_weeks or 6 * week.size < in_12_weeks {
+        period.filter(at => reviews[at].fate != :released and model_lean(reviews[at], usual) == way)
+      if suspects.size < 5
+          or parts * suspects.size < in_12_weeks
+          or parts * period.size < 2 * in_12_weeks {
         continue
       }
 
@@ -73,8 +77,9 @@ fn positions_where(reviews: [Review], is_wanted: fn(Review) -> Bool) -> List<Int
 // A stay's id is its review's position.
 fn post_some(edit reviews: List<Review>, edit rng: random.Rng, today: Int) {
   (hotel, level) = (rng.below(3), 1 + rng.below(5))
+  spread = if rng.below(3) == 0 { 36 } else { 9 }
   for _ in 0..=rng.below(12) {
-    (stay, days_ago) = ("{reviews.size}", rng.below(9))
+    (stay, days_ago) = ("{reviews.size}", rng.below(spread))
     stars = List.filled_by(3, _ => if rng.below(4) == 0 { 1 + rng.below(5) } else { level })
     given =
       json.object().put("cleanliness", stars[0]).put("service", stars[1]).put("location", stars[2])
@@ -83,7 +88,8 @@ fn post_some(edit reviews: List<Review>, edit rng: random.Rng, today: Int) {
     expect booking().put("/stays/{stay}/rating", body).status() == 201
 
     reviews.push(Review { hotel, dated: today - days_ago, stars })
-    model_screen(edit reviews, hotel, today - days_ago)
+    model_screen(edit reviews, hotel, today - days_ago, days: 7, parts: 12)
+    model_screen(edit reviews, hotel, today - days_ago, days: 28, parts: 3)
   }
 }
 
