@@ -5,18 +5,18 @@ import ./ledger { Sample }
 import ./rating { Rating }
 import ./score { Scores }
 import ./screening { Lean, Period, Seen, least_burst, pace_days }
-import ./state { Burst, State }
+import ./state { Batch, Burst, State }
 
 // A longer run goes on in a new burst, so that each can be read and ruled on in one request.
 pub const max_burst_size = 1_000
 
 // The suspects in a burst that one period's test found, and what to open if they have none to join.
-data Run { suspects: List<(Text, Rating)>, burst: Burst }
+data Run { suspects: List<Batch>, burst: Burst }
 
 // Call this in the change that adds `new`, so that a rating which completes a burst is never seen
 // in a score.
 pub fn screen(edit state: State, edit tx: Tx, new: Rating) {
-  runs = Period.all.flat_map(period => find_runs(state, new, period, time.date(tx.now)))
+  runs = find_runs(state, new, time.date(tx.now))
 
   // Runs that lean the same way share a burst, so a moderator gets one for what both tests catch.
   var open = Map<Lean, Text>()
@@ -29,38 +29,53 @@ pub fn screen(edit state: State, edit tx: Tx, new: Rating) {
   for run in runs { hold(edit state, edit tx, run, edit open) }
 }
 
-fn find_runs(state: State, new: Rating, period: Period, today: Date) -> List<Run> {
+// The week's runs come first.
+fn find_runs(state: State, new: Rating, today: Date) -> List<Run> {
   day = new.rated_on.day_number()
-  nearby = state.ratings
-    .all_by(it => it.hotel_day)
-    .from((new.hotel, day - period.days + 1))
-    .before((new.hotel, day + period.days))
-    .to_list()
-  if nearby.size < least_burst { return [] }
+  if count_near(state, new, :month) < least_burst { return [] }
 
+  // No one period has more ratings than all that include `day`, so counting those is often enough.
   own = state.hotel_ledger.present(new.hotel)
-  usual = usual_scores(own, state.town_ledger.present(new.town), period, day)
-  usual_count = count_for_pace(own, period, day)
+  periods = Period.all.filter(period => {
+    screening.is_rush(count_near(state, new, period), period, count_for_pace(own, period, day))
+  })
+
+  longest = periods.last() else return []
+  nearby = state.batches(new.hotel, day - longest.days + 1, day + longest.days - 1)
+  town = state.town_ledger.present(new.town)
   var runs = List<Run>()
-  for lean in Lean.all {
-    // Held and rejected ratings are still suspects, so a run that goes on is caught at once.
-    seen = nearby.map(((_, rating)) => Seen {
-      day: rating.rated_on.day_number(),
-      is_suspect: rating.status is not :released(_)
-        and screening.lean(rating.stars, usual) == some(lean),
-    })
-
-    span = screening.find_burst(seen, period, day, usual_count) else continue
-    var suspects = List<(Text, Rating)>()
-    for at, it in seen {
-      if it.is_suspect and span.first <= it.day <= span.last { suspects.push(nearby[at]) }
+  for period in periods {
+    (usual, usual_count) = (usual_scores(own, town, period, day), count_for_pace(own, period, day))
+    for lean in Lean.all {
+      burst = Burst { hotel: new.hotel, lean, opened_on: today, usual, usual_count }
+      if find_run(nearby, period, day, burst) is some(run) { runs.push(run) }
     }
-
-    burst = Burst { hotel: new.hotel, lean, opened_on: today, usual, usual_count }
-    runs.push(Run { suspects, burst })
   }
 
   runs
+}
+
+fn count_near(state: State, new: Rating, period: Period) -> Size {
+  day = new.rated_on.day_number()
+  state.count_ratings(new.hotel, day - period.days + 1, day + period.days - 1)
+}
+
+fn find_run(nearby: [Batch], period: Period, day: Int, burst: Burst) -> Run? {
+  // Held and rejected ratings are still suspects, so a run that goes on is caught at once.
+  seen = nearby.map(batch => Seen {
+    day: batch.day,
+    size: batch.size,
+    is_suspect: batch.status is not :released(_)
+      and screening.lean(batch.stars, burst.usual) == some(burst.lean),
+  })
+
+  span = try screening.find_burst(seen, period, day, burst.usual_count)
+  var suspects = List<Batch>()
+  for at, it in seen {
+    if it.is_suspect and span.first <= it.day <= span.last { suspects.push(nearby[at]) }
+  }
+
+  Run { suspects, burst }
 }
 
 // The hotel's scores on `day` without its ratings of the period up to then, which are left out of
@@ -80,10 +95,9 @@ fn count_for_pace(own: Sample, period: Period, day: Int) -> Size {
 // Holds the suspects that still count, in the open burst for their lean while it has room, and
 // otherwise in a new one.
 fn hold(edit state: State, edit tx: Tx, run: Run, edit open: Map<Lean, Text>) {
-  for (stay, _) in run.suspects {
-    // An earlier run may have held it since this one was found.
-    if state.ratings.get(stay)?.status is not some(:counted) { continue }
-
+  // The stays are looked up only now, since an earlier run may have held some of them.
+  counted = run.suspects.filter(batch => batch.status is :counted)
+  for stay in counted.flat_map(batch => state.stays_in(run.burst.hotel, batch)) {
     id = if open.get(run.burst.lean) is some(id) and has_room(state, id) { id } else { tx.new_id() }
     if not state.bursts.has(id) { state.bursts.insert(id, run.burst) }
     state.move_rating(stay, :held(id), time.date(tx.now))
@@ -93,8 +107,8 @@ fn hold(edit state: State, edit tx: Tx, run: Run, edit open: Map<Lean, Text>) {
 
 // An open burst that has one of the suspects already.
 fn joinable_burst(state: State, run: Run) -> Text? {
-  for (_, rating) in reverse run.suspects {
-    :held(id) = rating.status else continue
+  for batch in reverse run.suspects {
+    :held(id) = batch.status else continue
     if state.bursts.get(id)?.lean == some(run.burst.lean) and has_room(state, id) { return id }
   }
 

@@ -47,20 +47,31 @@ fn gap(stars: Stars, usual: Scores, aspect: Aspect) -> Int {
   100 * Tally.of_one(stars).thirds(aspect) - 3 * usual.get(aspect).units
 }
 
-// One of a hotel's ratings. A suspect leans the way that's being looked at.
-pub data Seen { day: Int, is_suspect: Bool }
+// Some of a hotel's ratings of one day. Suspects lean the way that's being looked at.
+pub data Seen { day: Int, size: Size, is_suspect: Bool }
 
 // The first and last days of a burst.
 pub data Span { first: Int, last: Int }
 
-// `usual_count` is how many ratings the hotel got in `pace_days`. The suspects are compared with
-// that pace, and not with the period's other ratings, so padding can't dilute them.
+// Whether a period with `size` ratings has enough of them for a burst. `usual_count` is how many
+// the hotel got in `pace_days`.
+pub fn is_rush(size: Int, period: Period, usual_count: Size) -> Bool {
+  size >= least_burst and size * pace_days >= 2 * usual_count * period.days
+}
+
+// The suspects are compared with the usual pace, and not with the period's other ratings, so
+// padding can't dilute them.
 fn is_burst(seen: [Seen], period: Period, start: Int, usual_count: Size) -> Bool {
-  size = seen.count(it => start <= it.day < start + period.days)
-  suspects = seen.count(it => start <= it.day < start + period.days and it.is_suspect)
+  size = seen.sum(it => if start <= it.day < start + period.days { it.size } else { 0 })
+  suspects = seen.sum(it => if start <= it.day < start + period.days and it.is_suspect {
+    it.size
+  } else {
+    0
+  })
+
   suspects >= least_burst
     and suspects * pace_days >= usual_count * period.days
-    and size * pace_days >= 2 * usual_count * period.days
+    and is_rush(size, period, usual_count)
 }
 
 // Looks at every such period that includes `day`, since ratings don't always arrive in the order of
@@ -99,5 +110,5 @@ pub fn find_burst(seen: [Seen], period: Period, day: Int, usual_count: Size) -> 
 }
 
 spec fn suspects_in(seen: [Seen], first: Int, last: Int) -> Int {
-  seen.count(it => first <= it.day <= last and it.is_suspect)
+  seen.sum(it => if first <= it.day <= last and it.is_suspect { it.size } else { 0 })
 }

@@ -18,7 +18,7 @@ test "a rating leans from a star and a half in one aspect, whatever the others m
 }
 
 fn on_day(day: Int, suspects: Size, others: Size = 0) -> List<Seen> {
-  List.filled_by(suspects + others, at => Seen { day, is_suspect: at < suspects })
+  [Seen { day, size: suspects, is_suspect: true }, Seen { day, size: others, is_suspect: false }]
 }
 
 test "a quiet hotel has a burst from five suspects in seven days" {

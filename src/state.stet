@@ -10,6 +10,7 @@ import ./ledger { Ledger, Moves }
 import ./rating { Rating, Status }
 import ./score { Scores }
 import ./screening { Lean }
+import ./stars { Stars }
 import ./tally { Tally }
 
 pub type HotelName = Text
@@ -36,11 +37,21 @@ pub KeyIndexes is store.Indexes<Text, HotelierKey> {
 // Only completed stays are stored.
 pub data Stay { hotel: Id, guest: Id, checked_out: Date }
 
-pub data RatingIndexes { hotel_day: store.Index<(Text, Int)>, burst: store.Index<Text> }
+// A hotel's ratings that have the same date, stars and status, and so are all screened alike.
+pub data Batch { day: Int, stars: Stars, status: Status, size: Size }
+
+// The hotel, the day, the stars, the stage and any burst.
+pub type BatchKey = (Text, Int, Stars, Text, Text)
+
+fn batch_key(hotel: Str, day: Int, stars: Stars, status: Status) -> BatchKey {
+  (hotel, day, stars, status.stage().name, status.burst() else "")
+}
+
+pub data RatingIndexes { batch: store.Index<BatchKey>, burst: store.Index<Text> }
 
 pub RatingIndexes is store.Indexes<Text, Rating> {
   fn add_keys(edit self, _stay: Text, rating: Rating) {
-    @hotel_day.add((rating.hotel, rating.rated_on.day_number()))
+    @batch.add(batch_key(rating.hotel, rating.rated_on.day_number(), rating.stars, rating.status))
     if rating.status.burst() is some(id) { @burst.add(id) }
   }
 }
@@ -140,7 +151,34 @@ spec fn State.ledgers_gained(self, before: State, rating: Rating, count: Int) ->
 pub fn State.burst_size(self, id: Str) -> Int { @ratings.count_by(it => it.burst, id) }
 
 pub fn State.has_ratings(self, hotel: Str) -> Bool {
-  @ratings.all_by(it => it.hotel_day).under(hotel).limit(1).count() > 0
+  @ratings.all_by(it => it.batch).under(hotel).limit(1).count() > 0
+}
+
+// How many ratings a hotel has that are dated from one day through another, whatever their status.
+pub fn State.count_ratings(self, hotel: Str, first: Int, last: Int) -> Size {
+  @ratings.all_by(it => it.batch).from((hotel, first)).through((hotel, last)).count()
+}
+
+// Those ratings in batches, oldest first. It reads only one of each batch, so that its time hardly
+// depends on how busy the hotel is.
+pub fn State.batches(self, hotel: Str, first: Int, last: Int) -> List<Batch> {
+  var batches = List<Batch>(), key: BatchKey? = none
+  loop {
+    var rest = @ratings.all_by(it => it.batch).through((hotel, last))
+    rest = if key is some(done) { rest.after(done) } else { rest.from((hotel, first)) }
+    rating = (rest.next() else return batches).value()
+    day = rating.rated_on.day_number()
+    found = batch_key(hotel, day, rating.stars, rating.status)
+    size = @ratings.count_by(it => it.batch, found)
+    batches.push(Batch { day, stars: rating.stars, status: rating.status, size })
+    key = found
+  }
+}
+
+// The stays whose ratings are in a batch now.
+pub fn State.stays_in(self, hotel: Str, batch: Batch) -> List<Text> {
+  key = batch_key(hotel, batch.day, batch.stars, batch.status)
+  @ratings.all_with_key(it => it.batch, key).keys()
 }
 
 pub State is saved_state.Stored {
