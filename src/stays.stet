@@ -17,7 +17,10 @@ const max_daily_ratings = 1_000
 
 pub fn add_routes(edit router: http.Router<Text>) {
   router.write("PUT /stays/:id", put_stay)
-  router.write("PUT /stays/:id/rating", put_rating)
+
+  // One rating can have 55 full days of others held with it. If that ran out of time, the rating
+  // would be refused at every retry, and the burst would go on counting.
+  router.with(http.Options { cpu: 10s }, group => group.write("PUT /stays/:id/rating", put_rating))
 }
 
 data NewStay is Json { hotel: Id, guest: Id, checked_out: Date }

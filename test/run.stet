@@ -1,6 +1,6 @@
 // Runs the built server at its limits: a hotel's full day of ratings, the largest burst, the
-// largest ruling and the longest trend. It's killed in between, to show that the data is on the
-// disk.
+// largest ruling, the longest trend and the largest hold. It's killed in between, to show that the
+// data is on the disk.
 import error
 import exec
 import json
@@ -35,37 +35,59 @@ fn ensure(holds: Bool, what: LogLine) {
   if not holds { fail error.other(what) }
 }
 
-// As long as an id can be.
-fn stay_id(number: Int) -> Text { number.zero_pad(64) }
-
-// Returns the status of the rating's request.
-fn add_rating(booking: web.Client, number: Int, date: time.Date) -> u16? {
-  stay = json.object().put("hotel", "ritz").put("guest", "g{number}").put("checked_out", "{date}")
-  _ = booking.request("/stays/{stay_id(number)}", web.Request {
-    method: "PUT",
-    body: :json(stay.finish()),
-  })
-
-  stars = json.object().put("cleanliness", 5).put("service", 5).put("location", 5)
-  rating = json.object().object("stars", stars).put("rated_on", "{date}").finish()
-  booking.send("/stays/{stay_id(number)}/rating", web.Request {
-    method: "PUT",
-    body: :json(rating),
-  }).status()
+fn days_before(date: time.Date, days: Int) -> time.Date {
+  date.plus_days(-days) else panic("it's a recent date")
 }
 
-fn fill_day(booking: web.Client, date: time.Date) {
-  hotel = json.object().put("name", "Ritz").put("town", "bath").finish()
-  _ = booking.request("/hotels/ritz", web.Request { method: "PUT", body: :json(hotel) })
+// A hotel that's alone in its town, and how many stays it has had.
+type Hotel { booking: web.Client, id: Text, stays: Int = 0 }
+
+fn add_hotel(booking: web.Client, id: Str) -> Hotel {
+  hotel = json.object().put("name", id).put("town", id).finish()
+  _ = booking.request("/hotels/{id}", web.Request { method: "PUT", body: :json(hotel) })
+  Hotel { booking, id }
+}
+
+fn Hotel.count(self) -> Int { @booking.get("/hotels/{@id}").json().at("ratings").int() }
+
+// Returns the status of the rating's request.
+fn Hotel.add_rating(self, number: Int, stars: Int, date: time.Date) -> u16? {
+  id = "{@id}{number.zero_pad(64 - @id.size)}"  // as long as an id can be
+  stay = json.object().put("hotel", @id).put("guest", "g{number}").put("checked_out", "{date}")
+  _ = @booking.request("/stays/{id}", web.Request { method: "PUT", body: :json(stay.finish()) })
+
+  all = json.object().put("cleanliness", stars).put("service", stars).put("location", stars)
+  rating = json.object().object("stars", all).put("rated_on", "{date}").finish()
+  @booking.send("/stays/{id}/rating", web.Request { method: "PUT", body: :json(rating) }).status()
+}
+
+fn Hotel.add_ratings(edit self, count: Int, stars: Int, date: time.Date) {
   _ = tasks.map_index(10, worker => {
-    for number in worker..most by 10 {
-      ensure(add_rating(booking, number, date) == 201, "a rating was refused")
+    for number in worker..count by 10 {
+      ensure(@add_rating(@stays + number, stars, date) == 201, "a rating was refused")
     }
   })
 
-  ensure(add_rating(booking, most, date) == 409, "a rating over the day's quota was taken")
-  day_before = date.plus_days(-1) else panic("it's a recent date")
-  ensure(add_rating(booking, most + 1, day_before) == 201, "another day's rating was refused")
+  @stays += count
+}
+
+fn fill_day(edit hotel: Hotel, date: time.Date) {
+  hotel.add_ratings(most, 5, date)
+  ensure(hotel.add_rating(most + 1, 5, date) == 409, "a rating over the day's quota was taken")
+  hotel.add_ratings(1, 5, days_before(date, 1))
+}
+
+// One rating can complete a burst on each side of it, and so have 55 full days held at once. These
+// three-star ones only come to lean when older five-star ones have raised the usual score.
+fn hold_the_most(edit hotel: Hotel, today: time.Date) {
+  for days in reverse 0..55 {
+    hotel.add_ratings(if days == 27 { most - 1 } else { most }, 3, days_before(today, days))
+  }
+
+  hotel.add_ratings(4, 5, days_before(today, 100))
+  ensure(hotel.count() == 55 * most + 3, "usual ratings were held")
+  hotel.add_ratings(1, 3, days_before(today, 27))
+  ensure(hotel.count() == 4, "the longest run wasn't all held")
 }
 
 fn release_by_exceptions(moderator: web.Client) {
@@ -87,19 +109,20 @@ fn main() {
   today = time.date(Clock.now())
 
   var server = start()
-  fill_day(booking, today)
-  ensure(booking.get("/hotels/ritz").json().at("ratings").int() == 0, "held ratings count")
+  var ritz = add_hotel(booking, "ritz")
+  fill_day(edit ritz, today)
+  ensure(ritz.count() == 0, "held ratings count")
 
   _ = exec.stop(server, :kill, 0s)
   server = start()
   release_by_exceptions(moderator)
-  ensure(
-    booking.get("/hotels/ritz").json().at("ratings").int() == most,
-    "released ratings don't count",
-  )
+  ensure(ritz.count() == most, "released ratings don't count")
 
-  from = today.plus_days(-365) else panic("it's a recent date")
+  from = days_before(today, 365)
   trend = moderator.get("/hotels/ritz/trend?from={from}&to={today}").json()
   ensure(trend.at("points").items().count() == 366, "the longest trend is incomplete")
+
+  var grand = add_hotel(booking, "grand")
+  hold_the_most(edit grand, today)
   ensure(exec.stop(server, :term, 10s) is :exited(0), "the server didn't stop cleanly")
 }
