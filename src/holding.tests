@@ -224,6 +224,29 @@ test "a burst that both tests open shows what the week's test compared it with" 
   })
 }
 
+test "two open bursts that the month's test links stay two, and the run goes on in the later" {
+  with_server(() => {
+    add_inn()
+    _ = add_hotel("spa")
+    add_ratings("spa", "pace", 18, stars: 4, days_ago: 60)
+    add_ratings("spa", "early", 5, stars: 1, days_ago: 20)
+    add_ratings("spa", "late", 5, stars: 1)
+    add_ratings("spa", "between", 2, stars: 1, days_ago: 10)
+    expect queue() == ["low 5", "low 7"] and count("spa") == 18
+  })
+}
+
+test "a hotel that's too busy for the month's test still has the week's, of just seven days" {
+  with_server(() => {
+    add_usual_hotel("ritz")
+    add_ratings("ritz", "busy", 60, stars: 4, days_ago: 35)
+    (days_ago, ratings) = each((6, 80), (7, 92))
+    add_ratings("ritz", "early", 6, stars: 1, days_ago)
+    add_ratings("ritz", "late", 6, stars: 1)
+    expect count("ritz") == ratings
+  })
+}
+
 type UsualNumber = Int where 0 <= it <= 6
 type Age = Int where 0 <= it < 28
 type LeaningStars = Int where 1 <= it <= 5 and it != 3
