@@ -10,7 +10,7 @@ The spec is a brief, so these were decided here. Each is the owner's to overrule
    in README.md are a judgment, and haven't been tuned on real reviews. Past scores are worked out
    on demand, so changing the fading or the pull would change past trends too.
 3. **Must a burst depart in both pace and scores?** Yes. A rush of ordinary ratings isn't held, and
-   nor is a slow trickle of extreme ones, which only the pull toward the town's average resists.
+   nor is a trickle of up to four extreme ones in 28 days. README.md says how far that moves a score.
 4. **What is the average of a town with hardly any ratings?** It's made up with neutral ratings, or
    a town's only hotel would be pulled toward itself.
 5. **Can a guest correct a rating, or a moderator a ruling?** No, both are final.

@@ -77,6 +77,31 @@ mean of each rating's three.
 - **A breakdown** applies its causes in order: `fading`, `new_ratings`, `held_ratings`,
   `released_ratings` and `town_average`. Each gets the difference that it makes to the rounded score.
 
+## What can still be planted
+
+No rule can tell every planted rating from an honest one. These aren't held:
+
+- **Four in every 28 days** that lean one way, at any hotel. That's 52 a year.
+- **More at a busier hotel,** while they're fewer than its usual number or don't double its pace. At
+  one that usually gets six in 28 days, that's five beside its six honest ones, or eleven if it gets
+  no others, at up to four a week.
+- **Any number that don't lean.**
+
+Only the weight of the other ratings and the town's pull resist those, so they do move a hotel with
+few ratings, most of all if its town has few too. Here an inn has had a four-star rating each month
+for two years, and has the only ratings in its town. A new hotel is in a town that has none.
+
+| Planted, four every 28 days | The inn and its town, with one star | The new hotel, with five stars | Its unrated neighbour |
+|-|-|-|-|
+| None | 4.00 | 3.00 | 3.00 |
+| 4 in a day | 3.27 | 4.00 | 3.80 |
+| 8 in 29 days | 2.85 | 4.68 | 4.56 |
+| 12 in 57 days | 2.57 | 5.00 | 5.00 |
+
+Planted ratings that count also become part of what's usual, so someone patient can raise these
+limits. After 16 extra four-star ratings, the inn's usual number is above six. A dozen one-star ones
+at four a week, five weeks later, then aren't held, and take it to 3.09.
+
 ## What's proved, and what isn't
 
 The proofs cover calls that return, and trust the library's store.
@@ -108,9 +133,10 @@ Scores, holds, trends and breakdowns are compared with a plain model over random
 and rulings are tried under races, crashes and disk faults, and test/run.stet runs the built server
 at its limits.
 
-**Not stopped:** planted ratings aren't held if they come at fewer than five in 28 days, don't lean,
-or don't double a busy hotel's pace. Only the weight of the other ratings and the town's pull resist
-those, so they do move a hotel with few ratings, most of all if its town has few too.
-
 All data is kept in memory. With a million ratings over ten years in one town, the server took about
 160 MB, a hotel's score under 10 ms, and the slowest read 60 ms.
+
+At a hotel that gets 1,000 ratings every day, a stay and its rating took 1 to 3 ms. While such a
+hotel is new, or has doubled its pace, the time grows with how varied the stars are. With all 125
+mixes every day it was 20 ms, or 30 for a rating dated four weeks back. The largest hold, of 55,000
+ratings at once, took 1.6 s, and other writes wait for it.

@@ -272,3 +272,29 @@ test "no dozen that lean one way within 28 days move a hotel that usually gets u
     expect stored_rows("bursts").size > 0
   })
 }
+
+// These two check the figures in README.md's "What can still be planted".
+test "four planted ratings in every 28 days aren't held" {
+  (dates, inn, alone, neighbour) = each(
+    ([0], "3.27", "4.00", "3.80"),
+    ([28, 0], "2.85", "4.68", "4.56"),
+    ([56, 28, 0], "2.57", "5.00", "5.00"),
+  )
+
+  with_server(() => {
+    add_inn()
+    _ = (add_hotel("puffed", town: "ely"), add_hotel("neighbour", town: "ely"))
+    _ = (add_fours("inn", stars: 1, dates), add_fours("puffed", stars: 5, dates))
+    expect overall("inn") == inn and average("bath") == inn and queue().is_empty()
+    expect overall("puffed") == alone and overall("neighbour") == neighbour
+  })
+}
+
+test "a dozen aren't held once ordinary ratings have raised the usual number above six" {
+  with_server(() => {
+    add_inn()
+    add_ratings("inn", "padding", 16, stars: 4, days_ago: 50)
+    _ = add_fours("inn", stars: 1, dates: [14, 7, 0])
+    expect overall("inn") == "3.09" and queue().is_empty()
+  })
+}
