@@ -62,13 +62,9 @@ pub fn is_rush(size: Int, period: Period, usual_count: Size) -> Bool {
 // The suspects are compared with the usual pace, and not with the period's other ratings, so
 // padding can't dilute them.
 fn is_burst(seen: [Seen], period: Period, start: Int, usual_count: Size) -> Bool {
-  size = seen.sum(it => if start <= it.day < start + period.days { it.size } else { 0 })
-  suspects = seen.sum(it => if start <= it.day < start + period.days and it.is_suspect {
-    it.size
-  } else {
-    0
-  })
-
+  end = start + period.days
+  size = seen.sum(it => if start <= it.day < end { it.size } else { 0 })
+  suspects = seen.sum(it => if start <= it.day < end and it.is_suspect { it.size } else { 0 })
   suspects >= least_burst
     and suspects * pace_days >= usual_count * period.days
     and is_rush(size, period, usual_count)
