@@ -62,6 +62,11 @@ pub fn is_rush(size: Int, period: Period, usual_count: Size) -> Bool {
 // The suspects are compared with the usual pace, and not with the period's other ratings, so
 // padding can't dilute them.
 fn is_burst(seen: [Seen], period: Period, start: Int, usual_count: Size) -> Bool {
+  // These say of one period what `find_burst` claims of them all.
+  spec leaning = suspects_in(seen, start, start + period.days - 1)
+  claim if result { leaning >= 5 }
+  claim if leaning >= 12 and usual_count <= (if period is :week { 72 } else { 18 }) { result }
+
   end = start + period.days
   size = seen.sum(it => if start <= it.day < end { it.size } else { 0 })
   suspects = seen.sum(it => if start <= it.day < end and it.is_suspect { it.size } else { 0 })
