@@ -20,6 +20,10 @@ data HotelReply is Json { id: Text, name: Text, town: Text }
 
 fn put_hotel(by: BookingSystem, request: Request, id: Id, new: NewHotel) -> Response {
   database.write(request, by.caller, (state, _) => {
+    if state.hotels.get(id)?.town != some(new.town) and state.has_ratings(id) {
+      fail error.conflict("A hotel can't change its town once it has ratings.")
+    }
+
     status: u16 = if state.hotels.has(id) { 200 } else { 201 }
     state.hotels.put(id, Hotel { name: new.name, town: new.town })
     http.json_of(status, HotelReply { id, name: new.name, town: new.town })

@@ -1,5 +1,6 @@
+import tasks
 import server/scenarios { anonymous, kill, start }
-import ./scenes { booking, add_hotel, add_ratings, with_server }
+import ./scenes { booking, add_hotel, add_ratings, add_stay, overall, rate, with_server }
 
 with scenarios
 
@@ -26,7 +27,22 @@ test "a hotel's town can be corrected until it has a rating" {
     _ = add_hotel("ritz", "barth")
     expect add_hotel("ritz", "bath").status() == 200
     add_ratings("ritz", "s", 1, stars: 4)
-    expect add_hotel("ritz", "york").status() == 409
+    refused = add_hotel("ritz", "york")
+    expect refused.status() == 409 and refused.text_at("error") == "conflict"
+    expect refused.text_at("message") == "A hotel can't change its town once it has ratings."
     expect add_hotel("ritz", "bath").status() == 200
+  })
+}
+
+test "a hotel that moves as it gets its first rating takes the rating with it, or stays" {
+  with_server(() => {
+    _ = (add_hotel("ritz"), add_hotel("inn"), add_hotel("far", "york"), add_stay("s", "ritz"))
+    (moved, rated) = simulate(
+      only: [],
+      () => tasks.all(() => add_hotel("ritz", "york").status(), () => rate("s", 5).status()),
+    )
+    expect rated == 201 and (moved == 200 or moved == 409)
+    expect [overall("inn"), overall("far")]
+      == if moved == 200 { ["3.00", "3.20"] } else { ["3.20", "3.00"] }
   })
 }

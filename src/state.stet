@@ -151,7 +151,14 @@ spec fn State.ledgers_gained(self, before: State, rating: Rating, count: Int) ->
 pub fn State.burst_size(self, id: Str) -> Int { @ratings.count_by(it => it.burst, id) }
 
 pub fn State.has_ratings(self, hotel: Str) -> Bool {
-  @ratings.all_by(it => it.batch).under(hotel).limit(1).count() > 0
+  claim result == any stay: Text { @ratings.row(stay) is some(rating) and rating.hotel == hotel }
+
+  first = @ratings.all_by(it => it.batch).under(hotel).limit(1).keys()
+  prove if first.size > 0 {
+    @ratings.row(first[0]) is some(rating) and rating.hotel == hotel
+  }
+
+  not first.is_empty()
 }
 
 // How many ratings a hotel has that are dated from one day through another, whatever their status.
@@ -204,11 +211,9 @@ pub State is saved_state.Stored {
       was?.town == now?.town or not after.has_ratings(id)
     })
 
-    tx.guard_rule(
-      "a hotel stays in the town whose average has its ratings",
-      towns_are_fixed,
-      message: "A hotel can't change its town once it has ratings.",
-    )
+    kept_hotels =
+      tx.keeps_rule("a hotel stays in the town whose average has its ratings", towns_are_fixed)
+    proved require kept_hotels
 
     stays_are_final = stays.all_old_rows(before.stays, _ => false)
     kept_stays = tx.keeps_rule("a stay is never changed or removed", stays_are_final)
@@ -220,6 +225,13 @@ pub State is saved_state.Stored {
 
     kept_link = tx.keeps_rule("a rating follows a stay at its hotel", ratings_have_stays)
     proved require kept_link
+
+    towns_match = ratings.all_changes(before.ratings, (_, was, now) => {
+      was is not none or (now is some(rating) and hotels.get(rating.hotel)?.town == rating.town)
+    })
+
+    kept_towns = tx.keeps_rule("a new rating is in its hotel's town", towns_match)
+    proved require kept_towns
 
     ratings_are_final = ratings.all_changes(before.ratings, (_, was, now) => {
       was is none or (was is some(earlier) and now is some(later) and earlier.may_become(later))
@@ -237,7 +249,8 @@ pub State is saved_state.Stored {
     tx.guard_rule("only a moderator ends a hold", tx.role == access.moderator_role or ends_no_hold)
 
     rulings_are_final = bursts.all_old_rows(before.bursts, burst => burst.ruling is none)
-    tx.guard_rule("a ruling is final", rulings_are_final)
+    kept_rulings = tx.keeps_rule("a ruling is final", rulings_are_final)
+    proved require kept_rulings
 
     // Otherwise a held rating would be in no moderator's queue.
     holds_are_open = ratings.all_new_values(
@@ -252,8 +265,22 @@ pub State is saved_state.Stored {
         (id, _, _) => after.is_open(id) or not after.holds_any(id),
       )
     tx.guard_rule("every held rating is in an open burst", holds_are_open)
+
+    // These are about every row, so they're only proved.
+    if not tx.skips_proof {
+      proved require if before.has_right_towns() { after.has_right_towns() }
+    }
   }
 }
+
+// Each rating is in the town that its hotel is in now.
+pub spec fn State.has_right_towns(self) -> Bool {
+  every stay: Text {
+    if @ratings.row(stay) is some(rating) { @hotels.row(rating.hotel)?.town == rating.town }
+  }
+}
+
+pub proof fn new_state_is_valid() { claim State {}.has_right_towns() }
 
 fn State.has_stay_for(self, id: Text, rating: Rating) -> Bool {
   @stays.get(id) is some(stay)

@@ -74,6 +74,21 @@ test "a rating follows a stay at its hotel" {
   expect not is_allowed(booking_role, state => state.ratings.insert("unrated", wrong))
 }
 
+test "a new rating is in its hotel's town" {
+  elsewhere = Rating { ..given, town: "york" }
+  expect not is_allowed(booking_role, state => state.ratings.insert("unrated", elsewhere))
+}
+
+test "a hotel that has a rating isn't moved or removed" {
+  expect not is_allowed(booking_role, state => state.hotels.put("ritz", Hotel {
+    ..ritz,
+    town: "york",
+  }))
+
+  expect not is_allowed(booking_role, state => state.hotels.remove("ritz"))
+  expect is_allowed(booking_role, state => state.hotels.put("ritz", Hotel { ..ritz, name: "New" }))
+}
+
 test "a rating is never replaced, redated or removed" {
   expect not is_allowed(booking_role, state => state.ratings.remove("rated"))
   changed = each(
