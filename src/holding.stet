@@ -6,6 +6,7 @@ import ./rating { Rating }
 import ./score { Scores }
 import ./screening { Lean, Period, Seen, least_burst, pace_days }
 import ./state { Batch, Burst, State }
+import ./weighing { Weighing }
 
 // A longer run goes on in a new burst, so that each can be read and ruled on in one request.
 pub const max_burst_size = 1_000
@@ -81,7 +82,7 @@ fn find_run(nearby: [Batch], period: Period, day: Int, burst: Burst) -> Run? {
 // The hotel's scores on `day` without its ratings of the period up to then, which are left out of
 // the town's average too. Otherwise a burst would help to make itself look usual.
 fn usual_scores(own: Sample, town: Sample, period: Period, day: Int) -> Scores {
-  earlier = own.sum(rated => if rated <= day - period.days { score.weight(day - rated) } else { 0 })
+  earlier = own.sum(Weighing { last: day - period.days, faded_on: day })
   average = score.town_average(town.faded(day).minus(own.faded(day)).plus(earlier))
   score.hotel_scores(earlier, average)
 }
@@ -89,7 +90,7 @@ fn usual_scores(own: Sample, town: Sample, period: Period, day: Int) -> Scores {
 // How many ratings count from the weeks before that period.
 fn count_for_pace(own: Sample, period: Period, day: Int) -> Size {
   last = day - period.days
-  own.sum(rated => if last - pace_days < rated <= last { 1 } else { 0 }).size
+  own.sum(Weighing { first: last - pace_days + 1, last }).size
 }
 
 // Holds the suspects that still count, in the open burst for their lean while it has room, and

@@ -1,9 +1,11 @@
 // The sums that scores are worked out from, so that no read has to visit each rating. A place is a
 // hotel or a town, and days are `Date.day_number()`s.
 import server/store
+import ./proofs/table_sums
 import ./score { Weight }
 import ./stars { Stars }
-import ./tally { Tally }
+import ./tally { Part, Tally }
+import ./weighing { Measure, Weighing }
 
 // Ratings that entered or left a score. Every rating is added when it arrives, even if the same
 // change goes on to hold it.
@@ -11,12 +13,35 @@ pub data Moves { added: Tally = Tally {}, held: Tally = Tally {}, released: Tall
 
 // These two go in the order of a rating's life, so nothing is taken out before it's been put in.
 pub fn Moves.applied_to(self, before: Tally) -> Tally {
+  claim every part: Part { result.part(part) == before.part(part) + @net(part) }
+
   before.plus(@added).minus(@held).plus(@released)
 }
 
-fn Moves.undone_in(self, after: Tally) -> Tally { after.minus(@released).plus(@held).minus(@added) }
+fn Moves.undone_in(self, after: Tally) -> Tally {
+  claim every part: Part { result.part(part) == after.part(part) - @net(part) }
+
+  after.minus(@released).plus(@held).minus(@added)
+}
+
+// What they add to a sum, all told.
+pub spec fn Moves.net(self, part: Part) -> Int {
+  opaque
+  @added.part(part) - @held.part(part) + @released.part(part)
+}
+
+// What they add to a measure, if their ratings are dated `rated`.
+pub spec fn Moves.gain(self, rated: Int, measure: Measure) -> Int {
+  opaque
+
+  claim if self == Moves {} { result == 0 }
+
+  measure.weighing.share(rated) * @net(measure.part)
+}
 
 fn Moves.plus(self, other: Moves) -> Moves {
+  claim every part: Part { result.net(part) == @net(part) + other.net(part) }
+
   Moves {
     added: @added.plus(other.added),
     held: @held.plus(other.held),
@@ -25,6 +50,8 @@ fn Moves.plus(self, other: Moves) -> Moves {
 }
 
 fn Moves.times(self, weight: Weight) -> Moves {
+  claim every part: Part { result.net(part) == weight * @net(part) }
+
   Moves {
     added: @added.times(weight),
     held: @held.times(weight),
@@ -35,16 +62,22 @@ fn Moves.times(self, weight: Weight) -> Moves {
 // The ratings that count for a place at some time, by the day that they're dated.
 pub type Sample { by_day: Map<Int, Tally> }
 
-pub fn Sample.sum(self, weight_of: fn(Int) -> Weight) -> Tally {
+pub fn Sample.sum(self, weighing: Weighing) -> Tally {
+  claim every part: Part { result.part(part) == @total(Measure { weighing, part }) }
+
   var total = Tally {}
-  for rated, sums in @by_day { total = total.plus(sums.times(weight_of(rated))) }
+  for rated, sums in @by_day { total = total.plus(sums.times(weighing.weight(rated))) }
   total
 }
 
-pub fn Sample.faded(self, day: Int) -> Tally { @sum(rated => score.weight(day - rated)) }
+pub spec fn Sample.total(self, measure: Measure) -> Int {
+  @by_day.entry_list().sum(row => measure.of(row.key, row.value))
+}
+
+pub fn Sample.faded(self, day: Int) -> Tally { @sum(Weighing { faded_on: day }) }
 
 // How many ratings there are, however much they've faded.
-pub fn Sample.size(self) -> Int { @sum(_ => 1).size }
+pub fn Sample.size(self) -> Int { @sum(Weighing {}).size }
 
 pub type Ledger {
   // What counts now, by place and the day that the ratings are dated.
@@ -57,39 +90,198 @@ pub Ledger is store.Tables
 
 pub fn Ledger.new() -> Ledger { Ledger {} }
 
-pub fn Ledger.record(edit self, place: Str, moved: Int, rated: Int, moves: Moves) {
-  row = (Text(place), rated)
-  entry = (Text(place), moved, rated)
-  @counted.put(row, moves.applied_to(@counted.get(row) else Tally {}))
-  @history.put(entry, (@history.get(entry) else Moves {}).plus(moves))
+// One part of the sum of the ratings that count for a place now.
+pub spec fn Ledger.total(self, place: Text, measure: Measure) -> Int {
+  opaque
+  @counted.entries().sum(row => if row.0.0 == place { measure.of(row.0.1, row.1) } else { 0 })
 }
 
-pub fn Ledger.present(self, place: Str) -> Sample {
-  var by_day = Map<Int, Tally>()
-  for row in @counted.all().under(place) { by_day[row.key().1] = row.value() }
-  Sample { by_day }
+// How much of that is due to the moves that were made after `day`.
+pub spec fn Ledger.gain_since(self, day: Int, place: Text, measure: Measure) -> Int {
+  opaque
+  @history.entries()
+    .sum(row => if row.0.0 == place and row.0.1 > day { row.1.gain(row.0.2, measure) } else { 0 })
+}
+
+pub fn Ledger.record(edit self, place: Text, moved: Int, rated: Int, moves: Moves) {
+  claim every other: Text {
+    every measure: Measure {
+      @total(other, measure) - (old self).total(other, measure)
+        == if other == place { moves.gain(rated, measure) } else { 0 }
+    }
+  }
+
+  claim every day: Int {
+    every other: Text {
+      every measure: Measure {
+        @gain_since(day, other, measure) - (old self).gain_since(day, other, measure)
+          == if other == place and moved > day { moves.gain(rated, measure) } else { 0 }
+      }
+    }
+  }
+
+  row = (place, rated)
+  entry = (place, moved, rated)
+  (was, earlier) = (@counted.get(row) else Tally {}, @history.get(entry) else Moves {})
+  (now, later) = (moves.applied_to(was), earlier.plus(moves))
+  prove every measure: Measure {
+    measure.of(rated, now) == measure.of(rated, was) + moves.gain(rated, measure)
+  }
+
+  prove every measure: Measure {
+    later.gain(rated, measure) == earlier.gain(rated, measure) + moves.gain(rated, measure)
+  }
+
+  @counted.put(row, now)
+  @history.put(entry, later)
+}
+
+pub fn Ledger.present(self, place: Text) -> Sample {
+  claim every measure: Measure { result.total(measure) == @total(place, measure) }
+
+  var sample = Sample { by_day: Map() }
+  rows = @counted.all().under(place)
+  spec all = rows.rows_left()
+  spec var left = all
+  for row in rows {
+    invariant left == _rest.rows_left()
+    invariant every day: Int { not (left.has((place, day)) and sample.by_day.has(day)) }
+    invariant every measure: Measure {
+      sample.total(measure) + counted_in(left, measure) == counted_in(all, measure)
+    }
+
+    sample.by_day[row.key().1] = row.value()
+    spec left = left.without(row.key())
+  }
+
+  prove every measure: Measure { counted_in(all, measure) == @total(place, measure) } by {
+    table_sums.sum_of_picked(
+      all,
+      @counted.entries(),
+      row => row.0.0 == place,
+      (key, value) => measure.of(key.1, value),
+    )
+  }
+
+  sample
+}
+
+spec fn counted_in(rows: SpecMap<(Text, Int), Tally>, measure: Measure) -> Int {
+  rows.entry_list().sum(row => measure.of(row.key.1, row.value))
+}
+
+spec fn moved_in(rows: SpecMap<(Text, Int, Int), Moves>, measure: Measure) -> Int {
+  rows.entry_list().sum(row => row.value.gain(row.key.2, measure))
+}
+
+fn moves_on(place: Text, day: Int) -> store.Prefix<(Text, Int, Int)> { (place, day) }
+
+proof fn days_are_in_order(day: Int, key: (Text, Int, Int)) {
+  claim moves_on(key.0, day).follows(key) == (key.1 < day)
+  claim moves_on(key.0, day).covers(key) == (key.1 == day)
+}
+
+// The moves that were made after one day, to the end of another, latest first.
+fn Ledger.between(
+  self,
+  place: Text,
+  after: Int,
+  through: Int,
+) -> store.Iter<(Text, Int, Int), Moves> {
+  require after <= through
+  claim not result.has_started and result.plan.is_exact and not result.plan.is_limited
+  claim every measure: Measure {
+    moved_in(result.rows_left(), measure)
+      == @gain_since(after, place, measure) - @gain_since(through, place, measure)
+  }
+
+  rows = @history.all()
+    .under(place)
+    .after(moves_on(place, after))
+    .through(moves_on(place, through))
+    .reversed()
+  prove every key: (Text, Int, Int) {
+    identical(
+      rows.rows_left().get(key),
+      if key.0 == place and after < key.1 <= through { @history.row(key) } else { none },
+    )
+  } by {
+    days_are_in_order(after, key)
+    days_are_in_order(through, key)
+  }
+
+  prove every measure: Measure {
+    moved_in(rows.rows_left(), measure)
+      == @gain_since(after, place, measure) - @gain_since(through, place, measure)
+  } by {
+    table_sums.sum_of_picked(
+      rows.rows_left(),
+      @history.entries(),
+      row => row.0.0 == place and after < row.0.1 <= through,
+      (key, value) => value.gain(key.2, measure),
+    )
+  }
+
+  rows
 }
 
 // Takes a place's sample from the end of the day `from` back to the end of the day `to`.
-pub fn Ledger.rewind(self, edit sample: Sample, place: Str, from: Int, to: Int) {
-  for row in @history.all().after((place, to)).through((place, from)).reversed() {
-    edit sums = sample.by_day.get_or_insert(row.key().2, Tally {})
-    sums = row.value().undone_in(sums)
+pub fn Ledger.rewind(self, edit sample: Sample, place: Text, from: Int, to: Int) {
+  require to <= from
+  claim every measure: Measure {
+    (old sample).total(measure) - sample.total(measure)
+      == @gain_since(to, place, measure) - @gain_since(from, place, measure)
+  }
+
+  rows = @between(place, to, from)
+  spec all = rows.rows_left()
+  spec var left = all
+  for row in rows {
+    invariant left == _rest.rows_left()
+    invariant every measure: Measure {
+      sample.total(measure) - moved_in(left, measure)
+        == (old sample).total(measure) - moved_in(all, measure)
+    }
+
+    (rated, moves) = (row.key().2, row.value())
+    edit sums = sample.by_day.get_or_insert(rated, Tally {})
+    spec later = sums
+    sums = moves.undone_in(sums)
+    prove every measure: Measure {
+      measure.of(rated, sums) == measure.of(rated, later) - moves.gain(rated, measure)
+    }
+
+    spec left = left.without(row.key())
   }
 }
 
-// Adds up the moves that were made after one day, to the end of another. `weight_of` is given the
-// day that the ratings are dated.
-pub fn Ledger.moves(
-  self,
-  place: Str,
-  after: Int,
-  through: Int,
-  weight_of: fn(Int) -> Weight,
-) -> Moves {
+// Adds up the moves that were made after one day, to the end of another.
+pub fn Ledger.moves(self, place: Text, after: Int, through: Int, weighing: Weighing) -> Moves {
+  require after <= through
+  claim every part: Part {
+    spec measure = Measure { weighing, part }
+    result.net(part) == @gain_since(after, place, measure) - @gain_since(through, place, measure)
+  }
+
   var total = Moves {}
-  for row in @history.all().after((place, after)).through((place, through)) {
-    total = total.plus(row.value().times(weight_of(row.key().2)))
+  rows = @between(place, after, through)
+  spec all = rows.rows_left()
+  spec var left = all
+  for row in rows {
+    invariant left == _rest.rows_left()
+    invariant every part: Part {
+      spec measure = Measure { weighing, part }
+      total.net(part) + moved_in(left, measure) == moved_in(all, measure)
+    }
+
+    (rated, moves) = (row.key().2, row.value())
+    weighed = moves.times(weighing.weight(rated))
+    prove every part: Part {
+      weighed.net(part) == moves.gain(rated, Measure { weighing, part })
+    }
+
+    total = total.plus(weighed)
+    spec left = left.without(row.key())
   }
 
   total

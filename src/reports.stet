@@ -12,6 +12,7 @@ import ./score { Scores }
 import ./standings { AsOf, Standing }
 import ./stars { Aspect }
 import ./state { database }
+import ./weighing { Weighing }
 
 const default_period_days = 30
 const max_points = 366
@@ -108,12 +109,12 @@ fn show_breakdown(reader: ReportReader, request: Request, wanted: WantedBreakdow
     facts = Facts {
       start: standing.hotel.faded(start.day),
       aged: standing.hotel.faded(end.day),
-      moves: state.hotel_ledger.moves(id, after, through, rated => score.weight(end.day - rated)),
+      moves: state.hotel_ledger.moves(id, after, through, Weighing { faded_on: end.day }),
       town_start: standing.town_average(),
       town_end,
     }
 
-    Moves { added, held, released } = state.hotel_ledger.moves(id, after, through, _ => 1)
+    Moves { added, held, released } = state.hotel_ledger.moves(id, after, through, Weighing {})
     ratings = Activity { new: added.size, held: held.size, released: released.size }
     explained = format.Flat(explanation.explain(facts, wanted.aspect))
     Breakdown { hotel: id, aspect: wanted.aspect, from, to, explanation: explained, ratings }

@@ -40,7 +40,21 @@ fn exact_weight(age: Int) -> Weight {
 }
 
 // A rating has no weight before its date, or once it has faded away.
-pub fn weight(age_days: Int) -> Weight { weights.get(age_days) else 0 }
+pub fn weight(age_days: Int) -> Weight {
+  claim result == weight_at(age_days)
+
+  weights.get(age_days) else 0
+}
+
+// The proofs take the table of weights as it is, and the tests check what's in it.
+pub spec fn weight_at(age_days: Int) -> Int {
+  opaque
+
+  claim 0 <= result <= fresh
+  claim if age_days < 0 { result == 0 }
+
+  if 0 <= age_days < weights.size { weights[age_days] } else { 0 }
+}
 
 // The mean of the ratings together with `pull` more weight at `toward`, to the nearest hundredth.
 // A half rounds up.

@@ -10,6 +10,18 @@ pub data Tally { size: Int = 0, cleanliness: Int = 0, service: Int = 0, location
     and size <= service <= 5 * size
     and size <= location <= 5 * size
 
+// A tally's fields, so that a claim can be made of each in turn.
+pub type Part = size | cleanliness | service | location
+
+pub spec fn Tally.part(self, part: Part) -> Int {
+  match part {
+    :size => @size
+    :cleanliness => @cleanliness
+    :service => @service
+    :location => @location
+  }
+}
+
 pub fn Tally.of_one(stars: Stars) -> Tally {
   Tally {
     size: 1,
