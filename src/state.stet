@@ -1,4 +1,6 @@
 // The stored data, and the rules that every change to it has to follow.
+part meaning
+
 import error
 import json { Json }
 import time { Date }
@@ -12,6 +14,7 @@ import ./score { Scores }
 import ./screening { Lean }
 import ./stars { Stars }
 import ./tally { Tally }
+import ./weighing { Measure }
 
 pub type HotelName = Text
   where 1 <= it.char_count() <= 200 and not it.is_blank(),
@@ -56,6 +59,8 @@ pub RatingIndexes is store.Indexes<Text, Rating> {
   }
 }
 
+pub type Ratings = store.Table<Text, Rating, store.InMemory, RatingIndexes>
+
 pub type Verdict = release | reject
 pub data Ruling is Json { verdict: Verdict, moderator: Text, ruled_on: Date }
 
@@ -80,7 +85,7 @@ pub type State {
   pub hotelier_keys: store.Table<Text, HotelierKey, store.InMemory, KeyIndexes> = store.Table(),
   pub stays: store.Table<Text, Stay> = store.Table(),
   // A rating's key is its stay's id, so a stay has no room for a second one.
-  pub readonly ratings: store.Table<Text, Rating, store.InMemory, RatingIndexes> = store.Table(),
+  pub readonly ratings: Ratings = store.Table(),
   pub bursts: store.Table<Text, Burst, store.InMemory, BurstIndexes> = store.Table(),
   pub readonly hotel_ledger: Ledger = Ledger(),
   pub readonly town_ledger: Ledger = Ledger(),
@@ -94,8 +99,18 @@ pub const database = saved_state.Database<State>.new()
 pub fn State.add_rating(edit self, stay: Str, rating: Rating) {
   require rating.status is :counted
   claim @ledgers_gained(old self, rating, 1)
+  claim if (old self).has_right_sums() { @has_right_sums() }
 
   @ratings.insert(stay, rating)
+  prove every level: Level {
+    every place: Text {
+      every measure: Measure {
+        total(@ratings, level, place, measure) - total(old @ratings, level, place, measure)
+          == contribution(rating, level, place, measure)
+      }
+    }
+  }
+
   @record(rating)
 }
 
@@ -107,9 +122,12 @@ pub fn State.move_rating(edit self, stay: Str, status: Status, today: Date) {
     and later.status == status
     and later.rated_on == earlier.rated_on
     and @ledgers_gained(old self, earlier, copies(status) - copies(earlier.status))
+  claim if (old self).has_right_sums() { @has_right_sums() }
 
   was = @ratings.get(stay) else panic("only a saved rating is moved")
   if not was.status.may_become(status) { panic("a rating can't skip or repeat a stage") }
+
+  spec moving = was
 
   // If the clock has been set back, a rating still can't leave a score before it has entered it.
   rating = Rating {
@@ -119,11 +137,39 @@ pub fn State.move_rating(edit self, stay: Str, status: Status, today: Date) {
   }
 
   @ratings.put(stay, rating)
+  prove every measure: Measure { measure_of(rating, measure) == measure_of(moving, measure) }
+  prove every level: Level {
+    every place: Text {
+      every measure: Measure {
+        total(@ratings, level, place, measure) - total(old @ratings, level, place, measure)
+          == contribution(rating, level, place, measure)
+            - contribution(moving, level, place, measure)
+      }
+    }
+  }
+
   @record(rating)
 }
 
 // Records the move that gave a rating its status, under the rating's original date.
 fn State.record(edit self, rating: Rating) {
+  spec count = match rating.status {
+    :counted | :released(_) => 1
+    :held(_) => -1
+    :rejected(_) => 0
+  }
+
+  claim @ledgers_gained(old self, rating, count)
+  claim every place: Text {
+    every measure: Measure {
+      spec gain = count * measure_of(rating, measure)
+      @hotel_ledger.total(place, measure) - (old @hotel_ledger).total(place, measure)
+          == (if place == rating.hotel { gain } else { 0 })
+        and @town_ledger.total(place, measure) - (old @town_ledger).total(place, measure)
+          == (if place == rating.town { gain } else { 0 })
+    }
+  }
+
   one = Tally.of_one(rating.stars)
   moves = match rating.status {
     :counted => Moves { added: one }
@@ -133,12 +179,16 @@ fn State.record(edit self, rating: Rating) {
   }
 
   (moved, rated) = (rating.moved_on.day_number(), rating.rated_on.day_number())
+  prove every measure: Measure {
+    moves.gain(rated, measure) == count * measure_of(rating, measure)
+  }
+
   @hotel_ledger.record(rating.hotel, moved, rated, moves)
   @town_ledger.record(rating.town, moved, rated, moves)
 }
 
 // How many times a rating should count.
-spec fn copies(status: Status) -> Int {
+pub spec fn copies(status: Status) -> Int {
   if status is :held(_) | :rejected(_) { 0 } else { 1 }
 }
 
@@ -269,18 +319,10 @@ pub State is saved_state.Stored {
     // These are about every row, so they're only proved.
     if not tx.skips_proof {
       proved require if before.has_right_towns() { after.has_right_towns() }
+      proved require if before.has_right_sums() { after.has_right_sums() }
     }
   }
 }
-
-// Each rating is in the town that its hotel is in now.
-pub spec fn State.has_right_towns(self) -> Bool {
-  every stay: Text {
-    if @ratings.row(stay) is some(rating) { @hotels.row(rating.hotel)?.town == rating.town }
-  }
-}
-
-pub proof fn new_state_is_valid() { claim State {}.has_right_towns() }
 
 fn State.has_stay_for(self, id: Text, rating: Rating) -> Bool {
   @stays.get(id) is some(stay)

@@ -1,0 +1,56 @@
+// What the stored data means, in terms of the ratings themselves. This is only for claims, so it
+// can be slow and obvious. `State.rules` proves that every change keeps `is_valid` true.
+part of state
+
+pub spec fn State.is_valid(self) -> Bool { @has_right_towns() and @has_right_sums() }
+
+pub proof fn new_state_is_valid() { claim State {}.is_valid() }
+
+// Each rating is in the town that its hotel is in now.
+pub spec fn State.has_right_towns(self) -> Bool {
+  every stay: Text {
+    if @ratings.row(stay) is some(rating) { @hotels.row(rating.hotel)?.town == rating.town }
+  }
+}
+
+// Each hotel's and each town's sums are those of just its ratings that count.
+pub spec fn State.has_right_sums(self) -> Bool {
+  adds_up(@hotel_ledger, @ratings, :hotel) and adds_up(@town_ledger, @ratings, :town)
+}
+
+pub type Level = hotel | town
+
+pub spec fn adds_up(ledger: Ledger, ratings: Ratings, level: Level) -> Bool {
+  opaque
+  every place: Text {
+    every measure: Measure {
+      ledger.total(place, measure) == total(ratings, level, place, measure)
+    }
+  }
+}
+
+// A measure of the ratings that count for a hotel or a town.
+pub spec fn total(ratings: Ratings, level: Level, place: Text, measure: Measure) -> Int {
+  opaque
+  ratings.entries().sum(row => contribution(row.1, level, place, measure))
+}
+
+// A held or rejected rating adds nothing. A released one adds what it would have, if it had never
+// been held.
+pub spec fn contribution(rating: Rating, level: Level, place: Text, measure: Measure) -> Int {
+  opaque
+  spec own_place: Text = if level is :hotel { rating.hotel } else { rating.town }
+  if own_place == place and copies(rating.status) == 1 { measure_of(rating, measure) } else { 0 }
+}
+
+pub spec fn measure_of(rating: Rating, measure: Measure) -> Int {
+  opaque
+  spec amount: Int = match measure.part {
+    :size => 1
+    :cleanliness => rating.stars.cleanliness
+    :service => rating.stars.service
+    :location => rating.stars.location
+  }
+
+  measure.weighing.share(time.epoch_day(rating.rated_on)) * amount
+}
