@@ -8,3 +8,5 @@ limits src/main.stet
   may edit ($DATA or data) including $MORE_DATA
   // The proofs of the rules on stored data leave out any change that calls this.
   nobody may use saved_state.Tx.skip_proof
+  // src/privacy.stet has to cover every public route.
+  only src/listings may use http.Anyone.admit, http.IfSignedIn.admit, http.Visitor.admit

@@ -1,6 +1,7 @@
 // The sums that scores are worked out from, so that no read has to visit each rating. A place is a
 // hotel or a town, and days are `Date.day_number()`s.
 import server/store
+import ./formula { Sums }
 import ./proofs/table_sums
 import ./score { Weight }
 import ./stars { Stars }
@@ -64,6 +65,7 @@ pub type Sample { by_day: Map<Int, Tally> }
 
 pub fn Sample.sum(self, weighing: Weighing) -> Tally {
   claim every part: Part { result.part(part) == @total(Measure { weighing, part }) }
+  claim Sums.of(result) == @sums(weighing)
 
   var total = Tally {}
   for rated, sums in @by_day { total = total.plus(sums.times(weighing.weight(rated))) }
@@ -72,6 +74,15 @@ pub fn Sample.sum(self, weighing: Weighing) -> Tally {
 
 pub spec fn Sample.total(self, measure: Measure) -> Int {
   @by_day.entry_list().sum(row => measure.of(row.key, row.value))
+}
+
+pub spec fn Sample.sums(self, weighing: Weighing) -> Sums {
+  Sums {
+    size: @total(Measure { weighing, part: :size }),
+    cleanliness: @total(Measure { weighing, part: :cleanliness }),
+    service: @total(Measure { weighing, part: :service }),
+    location: @total(Measure { weighing, part: :location }),
+  }
 }
 
 pub fn Sample.faded(self, day: Int) -> Tally { @sum(Weighing { faded_on: day }) }

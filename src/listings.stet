@@ -1,20 +1,35 @@
-// The public routes, which show today's scores.
+// The public routes, which show today's scores. privacy.stet proves what their replies can't give
+// away, so keep all logic out of the handlers.
 import error
 import json { Json }
 import time
 import server/http { Anyone, Request }
+import server/store
 import server/verbs { Verbs }
+import ./formula
 import ./ids { Id, Town }
 import ./paging { Wanted }
 import ./score { Scores }
-import ./state { database, Hotel, State }
+import ./stars { Aspect }
+import ./state { database, Hotel, Hotels, State }
+import ./weighing { Weighing }
 
 pub fn add_routes(edit router: http.Router<Text>) {
   router.read("GET /hotels/:id", show_hotel)
   router.read("GET /towns/:town", show_town)
 }
 
-data Listing is Json {
+fn show_hotel(_: Anyone, request: Request, id: Id) -> Listing {
+  today = time.date(Clock.now()).day_number()
+  database.read(request, state => hotel_reply(state, id, today))
+}
+
+fn show_town(_: Anyone, request: Request, town: Town, wanted: Wanted) -> TownReply {
+  today = time.date(Clock.now()).day_number()
+  database.read(request, state => town_reply(state, town, wanted, today))
+}
+
+pub data Listing is Json {
   id: Text,
   name: Text,
   town: Text,
@@ -23,7 +38,48 @@ data Listing is Json {
   town_average: Scores,
 }
 
-fn listing(state: State, id: Str, hotel: Hotel, town_average: Scores, today: Int) -> Listing {
+pub fn hotel_reply(state: State, id: Text, today: Int) -> Listing {
+  claim fails == (state.hotels.row(id) is none)
+  claim if succeeds and state.is_valid() { result.id == id and result.is_right(state, today) }
+
+  hotel = error.found(state.hotels.get(id))
+  listing(state, id, hotel, average_of(state, hotel.town, today), today)
+}
+
+pub data TownReply is Json { town: Text, average: Scores, hotels: List<Listing>, next: Text? }
+
+pub fn town_reply(state: State, town: Text, wanted: Wanted, today: Int) -> TownReply {
+  claim if succeeds and state.is_valid() {
+    is_average(result.average, state, town, today)
+      and every shown in result.hotels { shown.town == town and shown.is_right(state, today) }
+  }
+
+  page = hotels_in(state.hotels, town, wanted)
+  average = average_of(state, town, today)
+  hotels = page.items.map(((id, hotel)) => listing(state, id, hotel, average, today))
+  TownReply { town, average, hotels, next: page.next }
+}
+
+// This is given no ratings, so they can't decide which hotels are on a page.
+fn hotels_in(hotels: Hotels, town: Text, wanted: Wanted) -> store.Page<(Text, Hotel)> {
+  claim if succeeds {
+    every (id, hotel) in result.items { hotels.row(id) == some(hotel) and hotel.town == town }
+  }
+
+  if hotels.count_by(it => it.town, town) == 0 { fail error.not_found() }
+  hotels
+    .all_with_key(it => it.town, town)
+    .page(wanted.cursor, wanted.limit, (id, hotel) => (id, hotel))
+}
+
+fn listing(state: State, id: Text, hotel: Hotel, town_average: Scores, today: Int) -> Listing {
+  claim result.id == id and result.name == hotel.name and result.town == hotel.town
+  claim if state.is_valid()
+      and state.hotels.row(id) == some(hotel)
+      and is_average(town_average, state, hotel.town, today) {
+    result.is_right(state, today)
+  }
+
   own = state.hotel_ledger.present(id)
   Listing {
     id,
@@ -35,31 +91,28 @@ fn listing(state: State, id: Str, hotel: Hotel, town_average: Scores, today: Int
   }
 }
 
-fn average_of(state: State, town: Str, today: Int) -> Scores {
+fn average_of(state: State, town: Text, today: Int) -> Scores {
+  claim if state.is_valid() { is_average(result, state, town, today) }
+
   score.town_average(state.town_ledger.present(town).faded(today))
 }
 
-fn show_hotel(_: Anyone, request: Request, id: Id) -> Listing {
-  today = time.date(Clock.now()).day_number()
-  database.read(request, state => {
-    hotel = error.found(state.hotels.get(id))
-    listing(state, id, hotel, average_of(state, hotel.town, today), today)
-  })
+// It shows the count and the scores that the formula gives for just the ratings that count.
+pub spec fn Listing.is_right(self, state: State, today: Int) -> Bool {
+  spec own = state.faded(:hotel, @id, today)
+  spec town = state.faded(:town, @town, today)
+  state.hotels.row(@id) is some(hotel)
+    and hotel.name == @name
+    and hotel.town == @town
+    and @ratings == state.sums(:hotel, @id, Weighing {}).size
+    and is_average(@town_average, state, @town, today)
+    and every aspect: Aspect {
+      @scores.get(aspect).units == formula.hotel_score(own, town, aspect)
+    }
 }
 
-data TownReply is Json { town: Text, average: Scores, hotels: List<Listing>, next: Text? }
-
-fn show_town(_: Anyone, request: Request, town: Town, wanted: Wanted) -> TownReply {
-  today = time.date(Clock.now()).day_number()
-  database.read(request, state => {
-    if state.hotels.count_by(it => it.town, town) == 0 { fail error.not_found() }
-    average = average_of(state, town, today)
-    hotels = state.hotels.all_with_key(it => it.town, town)
-    page = hotels.page(
-      wanted.cursor,
-      wanted.limit,
-      (id, hotel) => listing(state, id, hotel, average, today),
-    )
-    TownReply { town, average, hotels: page.items, next: page.next }
-  })
+pub spec fn is_average(shown: Scores, state: State, town: Text, today: Int) -> Bool {
+  every aspect: Aspect {
+    shown.get(aspect).units == formula.town_average(state.faded(:town, town, today), aspect)
+  }
 }

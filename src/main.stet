@@ -11,6 +11,7 @@ import ./access
 import ./hotels
 import ./listings
 import ./moderation
+import ./privacy
 import ./reports
 import ./state { database }
 import ./stays

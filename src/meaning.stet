@@ -54,3 +54,17 @@ pub spec fn measure_of(rating: Rating, measure: Measure) -> Int {
 
   measure.weighing.share(time.epoch_day(rating.rated_on)) * amount
 }
+
+pub spec fn State.sums(self, level: Level, place: Text, weighing: Weighing) -> Sums {
+  Sums {
+    size: total(@ratings, level, place, Measure { weighing, part: :size }),
+    cleanliness: total(@ratings, level, place, Measure { weighing, part: :cleanliness }),
+    service: total(@ratings, level, place, Measure { weighing, part: :service }),
+    location: total(@ratings, level, place, Measure { weighing, part: :location }),
+  }
+}
+
+// The sums of the ratings that count now, with the weights that they have on `day`.
+pub spec fn State.faded(self, level: Level, place: Text, day: Int) -> Sums {
+  @sums(level, place, Weighing { faded_on: day })
+}

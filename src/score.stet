@@ -1,5 +1,6 @@
 // How ratings become scores: older ones fade, and a thin sample is pulled toward a wider average.
 import json { Json }
+import ./formula { Sums }
 import ./stars { Aspect }
 import ./tally { Tally }
 
@@ -65,6 +66,7 @@ fn blend(faded: Tally, aspect: Aspect, toward: Score, pull: Size) -> Score {
     100 * faded.thirds(aspect) + 3 * pull * toward.units,
     3 * (faded.size + pull),
   )
+  claim result.units == formula.mean(Sums.of(faded), aspect, toward.units, pull)
 
   total = 100 * faded.thirds(aspect) + 3 * pull * toward.units
   divisor = 3 * (faded.size + pull)
@@ -85,6 +87,10 @@ fn blend_all(faded: Tally, toward: Scores, pull: Size) -> Scores {
 }
 
 pub fn town_average(faded: Tally) -> Scores {
+  claim every aspect: Aspect {
+    result.get(aspect).units == formula.town_average(Sums.of(faded), aspect)
+  }
+
   blend_all(faded, neutral, max(least_town_weight - faded.size, 0))
 }
 
@@ -96,6 +102,11 @@ pub fn hotel_scores(faded: Tally, town: Scores) -> Scores {
       100 * faded.thirds(aspect) + 3 * 20 * fresh * town.get(aspect).units,
       3 * (faded.size + 20 * fresh),
     )
+  }
+
+  claim every aspect: Aspect {
+    result.get(aspect).units
+      == formula.mean(Sums.of(faded), aspect, town.get(aspect).units, 20_000_000)
   }
 
   blend_all(faded, town, town_pull)

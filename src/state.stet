@@ -7,6 +7,7 @@ import time { Date }
 import server/saved_state { Tx }
 import server/store
 import ./access
+import ./formula { Sums }
 import ./ids { Id, Town }
 import ./ledger { Ledger, Moves }
 import ./rating { Rating, Status }
@@ -14,7 +15,7 @@ import ./score { Scores }
 import ./screening { Lean }
 import ./stars { Stars }
 import ./tally { Tally }
-import ./weighing { Measure }
+import ./weighing { Measure, Weighing }
 
 pub type HotelName = Text
   where 1 <= it.char_count() <= 200 and not it.is_blank(),
@@ -27,6 +28,8 @@ pub data HotelIndexes { town: store.Index<Text> }
 pub HotelIndexes is store.Indexes<Text, Hotel> {
   fn add_keys(edit self, _id: Text, hotel: Hotel) { @town.add(hotel.town) }
 }
+
+pub type Hotels = store.Table<Text, Hotel, store.InMemory, HotelIndexes>
 
 // The key itself is never stored.
 pub data HotelierKey { hash: Text }

@@ -36,3 +36,23 @@ pub proof fn sum_of_picked<K: Key, V>(
     }
   }
 }
+
+// If each key has the same amount in two tables, where no row is 0, they have the same sum.
+pub proof fn same_amounts<K: Key, V>(
+  one: SpecMap<K, V>,
+  other: SpecMap<K, V>,
+  amount: fn(V) -> Int,
+) {
+  require every key: K {
+    (if one.get(key) is some(row) { amount(row) } else { 0 })
+      == (if other.get(key) is some(row) { amount(row) } else { 0 })
+  }
+
+  claim one.entry_list().sum(row => amount(row.value))
+    == other.entry_list().sum(row => amount(row.value))
+  decreases one.size() + other.size()
+
+  if (one.entry_list().first() else other.entry_list().first()) is some(row) {
+    same_amounts(one.without(row.key), other.without(row.key), amount)
+  }
+}

@@ -1,0 +1,85 @@
+// Proves that no public reply depends on a held or rejected rating. Nothing calls this.
+import error
+import ./listings { Listing, TownReply }
+import ./paging { Wanted }
+import ./proofs/table_sums
+import ./rating { Rating }
+import ./state { Level, State }
+import ./weighing { Measure }
+
+// Every route that anyone may call and that reads the stored data. Add a case for each new one.
+pub type PublicGet = hotel(id: Text) | town(name: Text, wanted: Wanted)
+
+type Outcome = hotel(Listing) | town(TownReply) | refused(error.Error)
+
+fn outcome(stored: State, get: PublicGet, today: Int) -> Outcome fails nothing {
+  match get {
+    :hotel(id) => :hotel(listings.hotel_reply(stored, id, today) catch e { return :refused(e) })
+    :town(name, wanted) =>
+      :town(listings.town_reply(stored, name, wanted, today) catch e { return :refused(e) })
+  }
+}
+
+// All that the public may learn of a stay's rating. One that's held or rejected looks like none,
+// and one that's released looks as if it had never been held.
+spec fn as_public(saved: Rating?) -> Rating? {
+  rating = saved else return none
+  if rating.status is :held(_) | :rejected(_) { return none }
+  Rating { ..rating, status: :counted, moved_on: rating.rated_on }
+}
+
+// The two states may also differ in their stays, bursts, keys and history.
+pub fn held_ratings_change_no_reply(
+  one: State,
+  other: State,
+  get: PublicGet,
+  today: Int,
+) -> ProofOnly<Bool> fails nothing {
+  proved require one.is_valid() and other.is_valid() and identical(one.hotels, other.hotels)
+  proved require every stay: Text {
+    as_public(one.ratings.row(stay)) == as_public(other.ratings.row(stay))
+  }
+
+  claim result
+
+  prove every level: Level {
+    every place: Text {
+      every measure: Measure {
+        state.total(one.ratings, level, place, measure)
+          == state.total(other.ratings, level, place, measure)
+      }
+    }
+  } by {
+    totals_agree(one, other, level, place, measure)
+  }
+
+  (first, second) = (outcome(one, get, today), outcome(other, get, today))
+  proof_only(identical(first, second))
+}
+
+proof fn totals_agree(one: State, other: State, level: Level, place: Text, measure: Measure) {
+  require every stay: Text {
+    as_public(one.ratings.row(stay)) == as_public(other.ratings.row(stay))
+  }
+
+  claim state.total(one.ratings, level, place, measure)
+    == state.total(other.ratings, level, place, measure)
+
+  table_sums.sum_of_picked(
+    one.ratings.contents(),
+    one.ratings.entries(),
+    _ => true,
+    (_, rating) => state.contribution(rating, level, place, measure),
+  )
+  table_sums.sum_of_picked(
+    other.ratings.contents(),
+    other.ratings.entries(),
+    _ => true,
+    (_, rating) => state.contribution(rating, level, place, measure),
+  )
+  table_sums.same_amounts(
+    one.ratings.contents(),
+    other.ratings.contents(),
+    rating => state.contribution(rating, level, place, measure),
+  )
+}
