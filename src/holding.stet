@@ -17,6 +17,9 @@ data Run { suspects: List<Batch>, burst: Burst }
 // Call this in the change that adds `new`, so that a rating which completes a burst is never seen
 // in a score.
 pub fn screen(edit state: State, edit tx: Tx, new: Rating) {
+  claim if (old state).has_right_towns() { state.has_right_towns() }
+  claim state.only_changes(old state, time.date(tx.now))
+
   runs = find_runs(state, new, time.date(tx.now))
 
   // Runs that lean the same way share a burst, so a moderator gets one for what both tests catch.
@@ -27,7 +30,12 @@ pub fn screen(edit state: State, edit tx: Tx, new: Rating) {
     }
   }
 
-  for run in runs { hold(edit state, edit tx, run, edit open) }
+  for run in runs {
+    invariant if (old state).has_right_towns() { state.has_right_towns() }
+    invariant state.only_changes(old state, time.date(tx.now))
+
+    hold(edit state, edit tx, run, edit open)
+  }
 }
 
 // The week's runs come first.
@@ -96,9 +104,15 @@ fn count_for_pace(own: Sample, period: Period, day: Int) -> Size {
 // Holds the suspects that still count, in the open burst for their lean while it has room, and
 // otherwise in a new one.
 fn hold(edit state: State, edit tx: Tx, run: Run, edit open: Map<Lean, Text>) {
+  claim if (old state).has_right_towns() { state.has_right_towns() }
+  claim state.only_changes(old state, time.date(tx.now))
+
   // The stays are looked up only now, since an earlier run may have held some of them.
   counted = run.suspects.filter(batch => batch.status is :counted)
   for stay in counted.flat_map(batch => state.stays_in(run.burst.hotel, batch)) {
+    invariant if (old state).has_right_towns() { state.has_right_towns() }
+    invariant state.only_changes(old state, time.date(tx.now))
+
     id = if open.get(run.burst.lean) is some(id) and has_room(state, id) { id } else { tx.new_id() }
     if not state.bursts.has(id) { state.bursts.insert(id, run.burst) }
     state.move_rating(stay, :held(id), time.date(tx.now))

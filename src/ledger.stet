@@ -114,6 +114,37 @@ pub spec fn Ledger.gain_since(self, day: Int, place: Text, measure: Measure) -> 
     .sum(row => if row.0.0 == place and row.0.1 > day { row.1.gain(row.0.2, measure) } else { 0 })
 }
 
+// So this is what it was at the end of that day.
+pub spec fn Ledger.total_at(self, day: Int, place: Text, measure: Measure) -> Int {
+  @total(place, measure) - @gain_since(day, place, measure)
+}
+
+pub spec fn Ledger.agrees_on(self, other: Ledger, day: Int) -> Bool {
+  opaque
+
+  claim if identical(self, other) { result }
+
+  every place: Text {
+    every measure: Measure {
+      @total_at(day, place, measure) == other.total_at(day, place, measure)
+    }
+  }
+}
+
+pub proof fn agreement_carries(first: Ledger, second: Ledger, third: Ledger, day: Int) {
+  about second.agrees_on(first, day), third.agrees_on(second, day)
+  claim if second.agrees_on(first, day) and third.agrees_on(second, day) {
+    third.agrees_on(first, day)
+  }
+}
+
+pub spec fn Ledger.ends_by(self, day: Int) -> Bool {
+  opaque
+  every place: Text {
+    every measure: Measure { @gain_since(day, place, measure) == 0 }
+  }
+}
+
 pub fn Ledger.record(edit self, place: Text, moved: Int, rated: Int, moves: Moves) {
   claim every other: Text {
     every measure: Measure {
@@ -129,6 +160,10 @@ pub fn Ledger.record(edit self, place: Text, moved: Int, rated: Int, moves: Move
           == if other == place and moved > day { moves.gain(rated, measure) } else { 0 }
       }
     }
+  }
+
+  claim every day: Int {
+    if day < moved { @agrees_on(old self, day) } else { @ends_by(day) == (old self).ends_by(day) }
   }
 
   row = (place, rated)

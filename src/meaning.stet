@@ -4,7 +4,7 @@ part of state
 
 pub spec fn State.is_valid(self) -> Bool { @has_right_towns() and @has_right_sums() }
 
-pub proof fn new_state_is_valid() { claim State {}.is_valid() }
+pub proof fn new_state_is_valid(day: Int) { claim State {}.is_valid() and State {}.ends_by(day) }
 
 // Each rating is in the town that its hotel is in now.
 pub spec fn State.has_right_towns(self) -> Bool {
@@ -67,4 +67,58 @@ pub spec fn State.sums(self, level: Level, place: Text, weighing: Weighing) -> S
 // The sums of the ratings that count now, with the weights that they have on `day`.
 pub spec fn State.faded(self, level: Level, place: Text, day: Int) -> Sums {
   @sums(level, place, Weighing { faded_on: day })
+}
+
+// The sums that reports use for the end of a past day.
+pub spec fn State.past_sums(self, day: Int, level: Level, place: Text, weighing: Weighing) -> Sums {
+  spec ledger = if level is :hotel { @hotel_ledger } else { @town_ledger }
+  Sums {
+    size: ledger.total_at(day, place, Measure { weighing, part: :size }),
+    cleanliness: ledger.total_at(day, place, Measure { weighing, part: :cleanliness }),
+    service: ledger.total_at(day, place, Measure { weighing, part: :service }),
+    location: ledger.total_at(day, place, Measure { weighing, part: :location }),
+  }
+}
+
+// Nothing is recorded under a later day. That's so of today, unless the clock has been set back.
+pub spec fn State.ends_by(self, day: Int) -> Bool {
+  @hotel_ledger.ends_by(day) and @town_ledger.ends_by(day) and moved_by(@ratings, day)
+}
+
+pub spec fn moved_by(ratings: Ratings, day: Int) -> Bool {
+  opaque
+  every stay: Text {
+    if ratings.row(stay) is some(rating) { time.epoch_day(rating.moved_on) <= day }
+  }
+}
+
+pub spec fn State.agrees_on(self, other: State, day: Int) -> Bool {
+  @hotel_ledger.agrees_on(other.hotel_ledger, day)
+    and @town_ledger.agrees_on(other.town_ledger, day)
+}
+
+// A change that was made `today` has left each earlier day as it was, and recorded nothing under a
+// later one.
+pub spec fn State.only_changes(self, before: State, today: Date) -> Bool {
+  every day: Int {
+    if day < time.epoch_day(today) {
+      @agrees_on(before, day)
+    } else {
+      if before.ends_by(day) { @ends_by(day) }
+    }
+  }
+}
+
+// So the sums that a report uses for a past day are those of the ratings that counted as it ended,
+// which are the ones that were displayed. `then` is the state at that time.
+pub proof fn past_is_as_it_was(
+  then: State,
+  now: State,
+  day: Int,
+  level: Level,
+  place: Text,
+  weighing: Weighing,
+) {
+  require then.is_valid(), then.ends_by(day), now.agrees_on(then, day)
+  claim now.past_sums(day, level, place, weighing) == then.sums(level, place, weighing)
 }

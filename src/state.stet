@@ -103,6 +103,7 @@ pub fn State.add_rating(edit self, stay: Str, rating: Rating) {
   require rating.status is :counted
   claim @ledgers_gained(old self, rating, 1)
   claim if (old self).has_right_sums() { @has_right_sums() }
+  claim @only_changes(old self, rating.moved_on)
 
   @ratings.insert(stay, rating)
   prove every level: Level {
@@ -126,6 +127,7 @@ pub fn State.move_rating(edit self, stay: Str, status: Status, today: Date) {
     and later.rated_on == earlier.rated_on
     and @ledgers_gained(old self, earlier, copies(status) - copies(earlier.status))
   claim if (old self).has_right_sums() { @has_right_sums() }
+  claim @only_changes(old self, today)
 
   was = @ratings.get(stay) else panic("only a saved rating is moved")
   if not was.status.may_become(status) { panic("a rating can't skip or repeat a stage") }
@@ -163,6 +165,7 @@ fn State.record(edit self, rating: Rating) {
   }
 
   claim @ledgers_gained(old self, rating, count)
+  claim @only_changes(old self, rating.moved_on)
   claim every place: Text {
     every measure: Measure {
       spec gain = count * measure_of(rating, measure)
@@ -323,6 +326,7 @@ pub State is saved_state.Stored {
     if not tx.skips_proof {
       proved require if before.has_right_towns() { after.has_right_towns() }
       proved require if before.has_right_sums() { after.has_right_sums() }
+      proved require after.only_changes(before, time.date(tx.now))
     }
   }
 }
