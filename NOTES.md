@@ -17,6 +17,9 @@ The spec is a brief, so these were decided here. Each is the owner's to overrule
 6. **What if the 28-day test links two bursts that are both open already?** They stay two, since a
    moderator may have read either, and a held rating never changes its burst. Further ratings join
    one of them, and no third is opened.
+7. **What is the past of a hotel whose town is corrected?** That of its new town, as if it had always
+   been there. So its reports for earlier days can differ from what was displayed then. This can
+   only happen before its first rating.
 
 ## Rules that must always hold
 1. A completed stay contributes at most one rating, and there's no rating without one.

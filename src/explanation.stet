@@ -1,6 +1,7 @@
 // Why a score moved. The causes are applied one after another, and each is given the difference
 // that it makes to the rounded score. So they add up exactly, with no remainder to share out.
 import json { Json }
+import ./formula { Sums }
 import ./ledger { Moves }
 import ./score { Points, Score, Scores, hotel_scores }
 import ./stars { Aspect }
@@ -27,6 +28,14 @@ pub data Facts { start: Tally, aged: Tally, moves: Moves, town_start: Scores, to
 pub fn explain(facts: Facts, aspect: Aspect) -> Explanation {
   claim result.before == hotel_scores(facts.start, facts.town_start).get(aspect)
   claim result.after == hotel_scores(facts.moves.applied_to(facts.aged), facts.town_end).get(aspect)
+  claim result.before.units
+    == formula.mean(Sums.of(facts.start), aspect, facts.town_start.get(aspect).units, 20_000_000)
+  claim result.after.units == formula.mean(
+    facts.moves.sums_after(facts.aged),
+    aspect,
+    facts.town_end.get(aspect).units,
+    20_000_000,
+  )
 
   // Nothing is put down to a cause that didn't happen.
   claim every effect in result.causes {

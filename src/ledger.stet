@@ -15,6 +15,7 @@ pub data Moves { added: Tally = Tally {}, held: Tally = Tally {}, released: Tall
 // These two go in the order of a rating's life, so nothing is taken out before it's been put in.
 pub fn Moves.applied_to(self, before: Tally) -> Tally {
   claim every part: Part { result.part(part) == before.part(part) + @net(part) }
+  claim Sums.of(result) == @sums_after(before)
 
   before.plus(@added).minus(@held).plus(@released)
 }
@@ -29,6 +30,15 @@ fn Moves.undone_in(self, after: Tally) -> Tally {
 pub spec fn Moves.net(self, part: Part) -> Int {
   opaque
   @added.part(part) - @held.part(part) + @released.part(part)
+}
+
+pub spec fn Moves.sums_after(self, before: Tally) -> Sums {
+  Sums {
+    size: before.size + @net(:size),
+    cleanliness: before.cleanliness + @net(:cleanliness),
+    service: before.service + @net(:service),
+    location: before.location + @net(:location),
+  }
 }
 
 // What they add to a measure, if their ratings are dated `rated`.
@@ -110,6 +120,9 @@ pub spec fn Ledger.total(self, place: Text, measure: Measure) -> Int {
 // How much of that is due to the moves that were made after `day`.
 pub spec fn Ledger.gain_since(self, day: Int, place: Text, measure: Measure) -> Int {
   opaque
+
+  claim if day == Int.max_value() { result == 0 }
+
   @history.entries()
     .sum(row => if row.0.0 == place and row.0.1 > day { row.1.gain(row.0.2, measure) } else { 0 })
 }

@@ -122,3 +122,23 @@ pub proof fn past_is_as_it_was(
   require then.is_valid(), then.ends_by(day), now.agrees_on(then, day)
   claim now.past_sums(day, level, place, weighing) == then.sums(level, place, weighing)
 }
+
+// The sums at the end of a date, or now if that's today.
+pub spec fn State.sums_on(
+  self,
+  date: Date,
+  today: Date,
+  level: Level,
+  place: Text,
+  weighing: Weighing,
+) -> Sums {
+  if date < today {
+    @past_sums(time.epoch_day(date), level, place, weighing)
+  } else {
+    @sums(level, place, weighing)
+  }
+}
+
+pub spec fn State.faded_on(self, date: Date, today: Date, level: Level, place: Text) -> Sums {
+  @sums_on(date, today, level, place, Weighing { faded_on: time.epoch_day(date) })
+}

@@ -7,11 +7,12 @@ import server/http { Request }
 import server/verbs { Verbs }
 import ./access { ReportReader }
 import ./explanation { Explanation, Facts }
+import ./formula
 import ./ledger { Moves }
 import ./score { Scores }
 import ./standings { AsOf, Standing }
 import ./stars { Aspect }
-import ./state { database }
+import ./state { database, State }
 import ./weighing { Weighing }
 
 const default_period_days = 30
@@ -65,18 +66,69 @@ data Trend is Json { hotel: Text, points: List<Point> }
 fn show_trend(reader: ReportReader, request: Request, wanted: WantedTrend) -> Trend {
   today = time.date(Clock.now())
   dates = Period(wanted.from, wanted.to, today).dates(wanted.step_days)
-  database.read(request, state => {
-    hotel = error.found(state.hotels.get(reader.hotel))
-    var standing = Standing(state, reader.hotel, hotel.town, today), points = List<Point>()
-    for date in reverse dates {
-      standing.rewind(state, AsOf(date, today))
-      town_average = standing.town_average()
-      scores = score.hotel_scores(standing.hotel.faded(standing.at.day), town_average)
-      points.push(Point { date, ratings: standing.hotel.size(), scores, town_average })
+  database.read(request, state => trend(state, reader, dates, today))
+}
+
+fn trend(state: State, reader: ReportReader, dates: [Date], today: Date) -> Trend {
+  claim fails == (state.hotels.row(reader.hotel) is none)
+  claim if succeeds {
+    result.hotel == reader.hotel and result.points.size == dates.size
+  }
+
+  claim if succeeds and state.is_valid() and state.hotels.row(reader.hotel) is some(hotel) {
+    every at, point in result.points {
+      point.date == dates[at] and point.was_displayed(state, reader.hotel, hotel.town, today)
+    }
+  }
+
+  hotel = error.found(state.hotels.get(reader.hotel))
+  var standing = Standing(state, reader.hotel, hotel.town, today), points = List<Point>()
+  for at, date in reverse dates {
+    invariant standing.is_from(state)
+      and standing.hotel_id == reader.hotel
+      and standing.town_id == hotel.town
+    invariant points.size == dates.size - at
+    invariant every done, point in points {
+      point.date == dates[dates.size - 1 - done]
+        and if state.is_valid() { point.was_displayed(state, reader.hotel, hotel.town, today) }
     }
 
-    Trend { hotel: reader.hotel, points: points.reversed() }
-  })
+    standing.rewind(state, AsOf(date, today))
+    proof standing.has_sums_of(state, date, today)
+    town_average = standing.town_average()
+    scores = score.hotel_scores(standing.hotel.faded(standing.at.day), town_average)
+    point = Point { date, ratings: standing.hotel.size(), scores, town_average }
+    prove if state.is_valid() { point.was_displayed(state, reader.hotel, hotel.town, today) }
+    points.push(point)
+  }
+
+  Trend { hotel: reader.hotel, points: points.reversed() }
+}
+
+spec fn Point.was_displayed(self, state: State, hotel: Text, town: Text, today: Date) -> Bool {
+  opaque
+  @ratings == state.sums_on(@date, today, :hotel, hotel, Weighing {}).size
+    and every aspect: Aspect {
+      @scores.get(aspect).units == displayed(state, hotel, town, @date, today, aspect)
+        and @town_average.get(aspect).units
+          == formula.town_average(state.faded_on(@date, today, :town, town), aspect)
+    }
+}
+
+// A hotel's score in hundredths at the end of a date, or now if that's today.
+spec fn displayed(
+  state: State,
+  hotel: Text,
+  town: Text,
+  date: Date,
+  today: Date,
+  aspect: Aspect,
+) -> Int {
+  formula.hotel_score(
+    state.faded_on(date, today, :hotel, hotel),
+    state.faded_on(date, today, :town, town),
+    aspect,
+  )
 }
 
 data WantedBreakdown is http.Query { from: Date?, to: Date?, aspect: Aspect = :overall }
@@ -95,28 +147,56 @@ data Breakdown is Json {
 
 fn show_breakdown(reader: ReportReader, request: Request, wanted: WantedBreakdown) -> Breakdown {
   today = time.date(Clock.now())
-  Period { from, to } = Period(wanted.from, wanted.to, today)
+  period = Period(wanted.from, wanted.to, today)
+  database.read(request, state => breakdown(state, reader, period, wanted.aspect, today))
+}
+
+fn breakdown(
+  state: State,
+  reader: ReportReader,
+  period: Period,
+  aspect: Aspect,
+  today: Date,
+) -> Breakdown {
+  claim fails == (state.hotels.row(reader.hotel) is none)
+  claim if succeeds {
+    result.hotel == reader.hotel
+      and result.aspect == aspect
+      and result.from == period.from
+      and result.to == period.to
+  }
+
+  claim if succeeds and state.is_valid() and state.hotels.row(reader.hotel) is some(hotel) {
+    result.explanation.value.before.units
+        == displayed(state, reader.hotel, hotel.town, period.from, today, aspect)
+      and result.explanation.value.after.units
+        == displayed(state, reader.hotel, hotel.town, period.to, today, aspect)
+  }
+
+  Period { from, to } = period
   (start, end) = (AsOf(from, today), AsOf(to, today))
-  database.read(request, state => {
-    id = reader.hotel
-    hotel = error.found(state.hotels.get(id))
-    var standing = Standing(state, id, hotel.town, today)
-    standing.rewind(state, end)
-    town_end = standing.town_average()
-    standing.rewind(state, start)
+  id = reader.hotel
+  hotel = error.found(state.hotels.get(id))
+  var standing = Standing(state, id, hotel.town, today)
+  standing.rewind(state, end)
+  proof standing.has_sums_of(state, to, today)
+  spec at_end = standing.hotel.sums(Weighing { faded_on: end.day })
+  town_end = standing.town_average()
+  standing.rewind(state, start)
+  proof standing.has_sums_of(state, from, today)
 
-    (after, through) = (start.moves_through, end.moves_through)
-    facts = Facts {
-      start: standing.hotel.faded(start.day),
-      aged: standing.hotel.faded(end.day),
-      moves: state.hotel_ledger.moves(id, after, through, Weighing { faded_on: end.day }),
-      town_start: standing.town_average(),
-      town_end,
-    }
+  (after, through) = (start.moves_through, end.moves_through)
+  facts = Facts {
+    start: standing.hotel.faded(start.day),
+    aged: standing.hotel.faded(end.day),
+    moves: state.hotel_ledger.moves(id, after, through, Weighing { faded_on: end.day }),
+    town_start: standing.town_average(),
+    town_end,
+  }
 
-    Moves { added, held, released } = state.hotel_ledger.moves(id, after, through, Weighing {})
-    ratings = Activity { new: added.size, held: held.size, released: released.size }
-    explained = format.Flat(explanation.explain(facts, wanted.aspect))
-    Breakdown { hotel: id, aspect: wanted.aspect, from, to, explanation: explained, ratings }
-  })
+  Moves { added, held, released } = state.hotel_ledger.moves(id, after, through, Weighing {})
+  ratings = Activity { new: added.size, held: held.size, released: released.size }
+  explained = explanation.explain(facts, aspect)
+  prove facts.moves.sums_after(facts.aged) == at_end
+  Breakdown { hotel: id, aspect, from, to, explanation: format.Flat(explained), ratings }
 }

@@ -3,6 +3,7 @@ import time { Date }
 import ./ledger { Sample }
 import ./score { Scores }
 import ./state { State }
+import ./weighing { Measure, Weighing }
 
 // The end of a day in the past, or the present.
 pub data AsOf { day: Int, moves_through: Int }
@@ -17,15 +18,25 @@ pub fn AsOf.new(date: Date, today: Date) -> AsOf {
 
 // The ratings that count for a hotel and for its town at one time.
 pub type Standing {
-  hotel_id: Text,
-  town_id: Text,
+  pub readonly hotel_id: Text,
+  pub readonly town_id: Text,
   pub readonly at: AsOf,
   pub readonly hotel: Sample,
   pub readonly town: Sample,
 }
 
+pub spec fn Standing.is_from(self, state: State) -> Bool {
+  every measure: Measure {
+    @hotel.total(measure) == state.hotel_ledger.total_at(@at.moves_through, @hotel_id, measure)
+      and @town.total(measure) == state.town_ledger.total_at(@at.moves_through, @town_id, measure)
+  }
+}
+
 // The present ratings, weighed as they are on `date`.
-pub fn Standing.new(state: State, hotel_id: Str, town_id: Str, date: Date) -> Standing {
+pub fn Standing.new(state: State, hotel_id: Text, town_id: Text, date: Date) -> Standing {
+  claim result.is_from(state) and result.at.moves_through == every_move
+  claim result.hotel_id == hotel_id and result.town_id == town_id
+
   Standing {
     hotel_id,
     town_id,
@@ -37,6 +48,8 @@ pub fn Standing.new(state: State, hotel_id: Str, town_id: Str, date: Date) -> St
 
 pub fn Standing.rewind(edit self, state: State, to: AsOf) {
   require to.moves_through <= @at.moves_through
+  claim if (old self).is_from(state) { @is_from(state) }
+  claim @at == to and @hotel_id == old @hotel_id and @town_id == old @town_id
 
   state.hotel_ledger.rewind(edit @hotel, @hotel_id, @at.moves_through, to.moves_through)
   state.town_ledger.rewind(edit @town, @town_id, @at.moves_through, to.moves_through)
@@ -44,3 +57,14 @@ pub fn Standing.rewind(edit self, state: State, to: AsOf) {
 }
 
 pub fn Standing.town_average(self) -> Scores { score.town_average(@town.faded(@at.day)) }
+
+// A standing for a date has the sums that were displayed then.
+pub proof fn Standing.has_sums_of(self, state: State, date: Date, today: Date) {
+  require @is_from(state), @at == AsOf(date, today)
+  claim every weighing: Weighing {
+    if state.is_valid() {
+      @hotel.sums(weighing) == state.sums_on(date, today, :hotel, @hotel_id, weighing)
+        and @town.sums(weighing) == state.sums_on(date, today, :town, @town_id, weighing)
+    }
+  }
+}
