@@ -2,7 +2,7 @@
 // keeps a plain list of ratings, and shares no code with the server.
 import json
 import random
-import server/scenarios { anonymous, day, move_clock }
+import server/scenarios { Reply, anonymous, day, move_clock }
 import ./scenes { add_hotel, add_stay, booking, date, moderator, rule_on, with_server }
 
 with scenarios
@@ -32,11 +32,17 @@ fn mean(reviews: [Review], on: Int, aspect: Int, extra_weight: Int, extra_at: In
   total.mul_div(1, 3 * weight, :half_up) else panic("it's at most 500")
 }
 
-fn model_score(reviews: [Review], hotel: Int, on: Int, aspect: Int) -> Int {
+fn model_average(reviews: [Review], hotel: Int, on: Int, aspect: Int) -> Int {
   town = reviews.filter(it => hotels[it.hotel].1 == hotels[hotel].1)
-  missing = max(0, 10_000_000 - town.sum(it => it.weight(on)))
-  average = mean(town, on, aspect, missing, 300)
+  mean(town, on, aspect, max(0, 10_000_000 - town.sum(it => it.weight(on))), 300)
+}
+
+fn pulled_to(average: Int, reviews: [Review], hotel: Int, on: Int, aspect: Int) -> Int {
   mean(reviews.filter(it => it.hotel == hotel), on, aspect, 20_000_000, average)
+}
+
+fn model_score(reviews: [Review], hotel: Int, on: Int, aspect: Int) -> Int {
+  pulled_to(model_average(reviews, hotel, on, aspect), reviews, hotel, on, aspect)
 }
 
 // 1 for high, -1 for low and 0 for neither.
@@ -117,25 +123,66 @@ fn hundredths(number: Str) -> Int {
   number.replace(".", "").to_int() else panic("it has two places")
 }
 
-// A past day's date, and the model's overall score for each hotel when it ended.
-data Past { date: Text, scores: List<Int> }
+// The model at the end of a day, or so far today.
+data Snapshot { date: Text, day: Int, reviews: List<Review> }
 
-fn check_hotel(reviews: [Review], hotel: Int, today: Int, since: Past) {
-  id = hotels[hotel].0
-  shown = anonymous().get("/hotels/{id}")
-  expect shown.int_at("ratings") == reviews.count(it => it.hotel == hotel and it.counts())
-  for at, aspect in aspects {
-    expect hundredths(shown.json_at("scores.{aspect}")) == model_score(reviews, hotel, today, at)
+// `at` is where a listing or a trend's point is in the reply.
+fn check_scores(reply: Reply, at: Str, hotel: Int, then: Snapshot) {
+  Snapshot { day: on, reviews, .. } = then
+  expect reply.int_at("{at}ratings") == reviews.count(it => it.hotel == hotel and it.counts())
+  for aspect, name in aspects {
+    expect hundredths(reply.json_at("{at}scores.{name}")) == model_score(reviews, hotel, on, aspect)
+    expect hundredths(reply.json_at("{at}town_average.{name}"))
+      == model_average(reviews, hotel, on, aspect)
   }
+}
 
-  trend = moderator().get("/hotels/{id}/trend?from={since.date}&step_days=366")
-  expect hundredths(trend.json_at("points.0.scores.overall")) == since.scores[hotel]
+// The score before a period, and then after each of a breakdown's five causes.
+fn model_stages(from: Snapshot, to: Snapshot, hotel: Int, aspect: Int) -> List<Int> {
+  average = model_average(from.reviews, hotel, from.day, aspect)
+  with_new = with_new_ones(from, to)
+  with_holds = List.filled_by(with_new.size, at => {
+    is_newly_held = with_new[at].fate is :counted and to.reviews[at].fate is not :counted
+    Review { ..with_new[at], fate: if is_newly_held { :held } else { with_new[at].fate } }
+  })
 
-  breakdown = moderator().get("/hotels/{id}/breakdown?from={since.date}")
-  change = model_score(reviews, hotel, today, 0) - since.scores[hotel]
-  expect hundredths(breakdown.json_at("change")) == change
-  expect List.filled_by(5, at => hundredths(breakdown.json_at("causes.{at}.change"))).sum()
-    == change
+  [
+    pulled_to(average, from.reviews, hotel, from.day, aspect),
+    pulled_to(average, from.reviews, hotel, to.day, aspect),
+    pulled_to(average, with_new, hotel, to.day, aspect),
+    pulled_to(average, with_holds, hotel, to.day, aspect),
+    pulled_to(average, to.reviews, hotel, to.day, aspect),
+    model_score(to.reviews, hotel, to.day, aspect),
+  ]
+}
+
+// The reviews as they'd be at the end of a period, if it had had no holds or rulings.
+fn with_new_ones(from: Snapshot, to: Snapshot) -> List<Review> {
+  from.reviews + to.reviews[from.reviews.size..].map(it => Review { ..it, fate: :counted })
+}
+
+fn check_reports(hotel: Int, aspect: Int, from: Snapshot, to: Snapshot) {
+  (path, period) = ("/hotels/{hotels[hotel].0}", "from={from.date}&to={to.date}")
+  trend = moderator().get("{path}/trend?{period}&step_days=366")
+  check_scores(trend, "points.0.", hotel, from)
+  check_scores(trend, "points.{trend.int_at("points.size") - 1}.", hotel, to)
+
+  breakdown = moderator().get("{path}/breakdown?{period}&aspect={aspects[aspect]}")
+  stages = model_stages(from, to, hotel, aspect)
+  expect ["before", "after", "change"].map(name => hundredths(breakdown.json_at(name)))
+    == [stages[0], stages[5], stages[5] - stages[0]]
+  expect List.filled_by(5, at => hundredths(breakdown.json_at("causes.{at}.change")))
+    == List.filled_by(5, at => stages[at + 1] - stages[at])
+
+  (start, end) = (
+    with_new_ones(from, to).filter(it => it.hotel == hotel),
+    to.reviews.filter(it => it.hotel == hotel),
+  )
+  expect ["new", "held", "released"].map(name => breakdown.int_at("ratings.{name}")) == [
+    end.size - from.reviews.count(it => it.hotel == hotel),
+    start.count(it => it.fate is :counted) - end.count(it => it.fate is :counted),
+    end.count(it => it.fate is :released) - start.count(it => it.fate is :released),
+  ]
 }
 
 test "scores, holds, trends and breakdowns match the model" {
@@ -144,22 +191,32 @@ test "scores, holds, trends and breakdowns match the model" {
   with_server(() => {
     for (id, town) in hotels { _ = add_hotel(id, town) }
     var rng = random.new(u64(seed)), reviews = List<Review>(), today = 0
-    var pasts: List<Past> = [Past { date: date(1), scores: [300, 300, 300] }]
+    var pasts: List<Snapshot> = [Snapshot { date: date(1), day: -1, reviews: [] }]
+    var picker = random.new(u64(seed + 100))
     for _ in 0..80 {
       match rng.below(10) {
         0..=4 => post_some(edit reviews, edit rng, today)
         5..=6 => rule_on_one(edit reviews, rng.below(3) > 0)
         else => {
-          scores = List.filled_by(3, hotel => model_score(reviews, hotel, today, 0))
-          pasts.push(Past { date: date(0), scores })
+          pasts.push(Snapshot { date: date(0), day: today, reviews })
           days = 1 + rng.below(if rng.below(8) == 0 { 400 } else { 8 })
           move_clock(day * days)
           today += days
         }
       }
 
+      // Each hotel gets one period that ends now, and one that has ended.
+      now = Snapshot { date: date(0), day: today, reviews }
       for hotel in 0..3 {
-        check_hotel(reviews, hotel, today, pasts[rng.below(pasts.size)])
+        check_scores(anonymous().get("/hotels/{hotels[hotel].0}"), "", hotel, now)
+        first = rng.below(pasts.size)
+        check_reports(hotel, 0, pasts[first], now)
+        check_reports(
+          hotel,
+          picker.below(4),
+          pasts[first],
+          pasts[first + picker.below(pasts.size - first)],
+        )
       }
     }
 
