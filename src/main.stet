@@ -9,12 +9,17 @@ import server/http
 import server/saved_state
 import ./access
 import ./hotels
+import ./ledger
 import ./listings
 import ./moderation
 import ./privacy
 import ./reports
 import ./state { database }
 import ./stays
+
+// A hotel's past and its holds are only added up for a report, which takes a `ReportReader`.
+claim never uses ledger.Ledger.rewind except [reports.trend, reports.breakdown]
+claim never uses ledger.Ledger.moves except [reports.breakdown]
 
 fn add_routes(edit router: http.Router<Text>) {
   hotels.add_routes(edit router)

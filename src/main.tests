@@ -48,11 +48,13 @@ test "whatever fails, a release is saved whole and counts once" {
 fn set_up_hotel(name: Str) -> Customer {
   _ = add_hotel(name, town: name)
   add_ratings(name, "{name}-ruled", 5, stars: 1, days_ago: 30)
-  _ = rule_on(newest_burst(), "release", 5)
+  ruled = newest_burst()
   add_ratings(name, "{name}-held", 5, stars: 5)
   _ = add_stay("{name}-unrated", name)
+  people = [hotelier(name)]
+  expect rule_on(ruled, "release", 5).status() == 200
   Customer {
-    people: [hotelier(name)],
+    people,
     staff: [booking(), moderator()],
     staff_only: ["PUT /hotels/:id", "/hotels/:id/key", "/stays/*", "/bursts/*"],
   }

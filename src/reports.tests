@@ -58,6 +58,20 @@ test "a hotel's reports are for its hotelier and the moderators" {
   })
 }
 
+test "a hotelier's key doesn't open the reports of a hotel with a similar id" {
+  with_server(() => {
+    others = ["Ritz", "rit", "ritz2", "ritz-"]
+    for id in others { _ = add_hotel(id) }
+    _ = add_hotel("ritz")
+    (ritz, report) = (hotelier("ritz"), each("trend", "breakdown"))
+    for id in others { expect ritz.get("/hotels/{id}/{report}").status() == 403 }
+
+    // The caller is checked before the hotel or the query.
+    expect ritz.get("/hotels/savoy/{report}").status() == 403
+    expect ritz.get("/hotels/ritz2/{report}?from=never").status() == 403
+  })
+}
+
 test "a hotelier's key ends when it's replaced or revoked" {
   with_server(() => {
     _ = add_hotel("ritz")
