@@ -4,8 +4,8 @@ import server/saved_state { Tx }
 import ./ledger { Sample }
 import ./rating { Rating }
 import ./score { Scores }
-import ./screening { Lean, Period, Seen, least_burst, pace_days }
-import ./state { Batch, Burst, State }
+import ./screening { Lean, Period, Seen, pace_days }
+import ./state { Batch, Burst, State, number_dated, size_is_count }
 import ./weighing { Weighing }
 
 // A longer run goes on in a new burst, so that each can be read and ruled on in one request.
@@ -41,16 +41,20 @@ pub fn screen(edit state: State, edit tx: Tx, new: Rating) {
 // The week's runs come first.
 fn find_runs(state: State, new: Rating, today: Date) -> List<Run> {
   day = new.rated_on.day_number()
-  if count_near(state, new, :month) < least_burst { return [] }
 
   // No one period has more ratings than all that include `day`, so counting those is often enough.
   own = state.hotel_ledger.present(new.hotel)
   periods = Period.all.filter(period => {
-    screening.is_rush(count_near(state, new, period), period, count_for_pace(own, period, day))
+    screening.is_rush(count_near(state, own, new, period), period, count_for_pace(own, period, day))
   })
 
   longest = periods.last() else return []
-  nearby = state.batches(new.hotel, day - longest.days + 1, day + longest.days - 1)
+  nearby = state.batches(
+    new.hotel,
+    day - longest.days + 1,
+    day + longest.days - 1,
+    count_near(state, own, new, longest),
+  )
   town = state.town_ledger.present(new.town)
   var runs = List<Run>()
   for period in periods {
@@ -64,9 +68,18 @@ fn find_runs(state: State, new: Rating, today: Date) -> List<Run> {
   runs
 }
 
-fn count_near(state: State, new: Rating, period: Period) -> Size {
+// How many ratings the hotel has in all the periods that include this one's date.
+fn count_near(state: State, own: Sample, new: Rating, period: Period) -> Size {
+  spec rated = time.epoch_day(new.rated_on)
+  claim if state.is_valid() and own.is_present(state.hotel_ledger, new.hotel) {
+    result
+      == number_dated(state.ratings, new.hotel, rated - period.days + 1, rated + period.days - 1)
+  }
+
   day = new.rated_on.day_number()
-  state.count_ratings(new.hotel, day - period.days + 1, day + period.days - 1)
+  (first, last) = (day - period.days + 1, day + period.days - 1)
+  proof size_is_count(state.ratings, new.hotel, first, last)
+  own.sum(Weighing { first, last }).size + state.count_set_aside(new.hotel, first, last)
 }
 
 fn find_run(nearby: [Batch], period: Period, day: Int, burst: Burst) -> Run? {

@@ -95,6 +95,10 @@ pub spec fn Sample.sums(self, weighing: Weighing) -> Sums {
   }
 }
 
+pub spec fn Sample.is_present(self, ledger: Ledger, place: Text) -> Bool {
+  every measure: Measure { @total(measure) == ledger.total(place, measure) }
+}
+
 pub fn Sample.faded(self, day: Int) -> Tally { @sum(Weighing { faded_on: day }) }
 
 // How many ratings there are, however much they've faded.
@@ -196,7 +200,7 @@ pub fn Ledger.record(edit self, place: Text, moved: Int, rated: Int, moves: Move
 }
 
 pub fn Ledger.present(self, place: Text) -> Sample {
-  claim every measure: Measure { result.total(measure) == @total(place, measure) }
+  claim result.is_present(self, place)
 
   var sample = Sample { by_day: Map() }
   rows = @counted.all().under(place)

@@ -142,3 +142,52 @@ pub spec fn State.sums_on(
 pub spec fn State.faded_on(self, date: Date, today: Date, level: Level, place: Text) -> Sums {
   @sums_on(date, today, level, place, Weighing { faded_on: time.epoch_day(date) })
 }
+
+pub spec fn is_dated(rating: Rating, hotel: Text, first: Int, last: Int) -> Bool {
+  rating.hotel == hotel and first <= time.epoch_day(rating.rated_on) <= last
+}
+
+// How many ratings a hotel has that are dated from one day through another, whatever their status.
+pub spec fn number_dated(ratings: Ratings, hotel: Text, first: Int, last: Int) -> Int {
+  ratings.entries().count(row => is_dated(row.1, hotel, first, last))
+}
+
+// How many of those are held or rejected.
+pub spec fn number_set_aside(ratings: Ratings, hotel: Text, first: Int, last: Int) -> Int {
+  ratings.entries().count(row => is_dated(row.1, hotel, first, last) and copies(row.1.status) == 0)
+}
+
+// The others are the size of those days' sum.
+pub proof fn size_is_count(ratings: Ratings, hotel: Text, first: Int, last: Int) {
+  spec measure = Measure { weighing: Weighing { first, last }, part: :size }
+  claim total(ratings, :hotel, hotel, measure)
+    == number_dated(ratings, hotel, first, last) - number_set_aside(ratings, hotel, first, last)
+
+  prove every rating: Rating {
+    contribution(rating, :hotel, hotel, measure)
+      == if is_dated(rating, hotel, first, last) and copies(rating.status) == 1 { 1 } else { 0 }
+  }
+}
+
+pub spec fn Batch.has(self, hotel: Text, rating: Rating) -> Bool {
+  is_dated(rating, hotel, @day, @day) and rating.stars == @stars and rating.status == @status
+}
+
+// Each of a hotel's ratings of those days is in just one of the batches, and no others are.
+pub spec fn are_batches_of(
+  batches: [Batch],
+  ratings: Ratings,
+  hotel: Text,
+  first: Int,
+  last: Int,
+) -> Bool {
+  opaque
+  batches.all_distinct(batch => (batch.day, batch.stars, batch.status))
+    and every batch in batches {
+      first <= batch.day <= last
+        and batch.size == ratings.entries().count(row => batch.has(hotel, row.1))
+    }
+    and every row in ratings.entries() {
+      is_dated(row.1, hotel, first, last) == batches.any(batch => batch.has(hotel, row.1))
+    }
+}

@@ -127,3 +127,32 @@ test "every held rating is in an open burst" {
   expect not is_allowed(booking_role, state => set_status(edit state, "rated", :held("ruled")))
   expect not is_allowed(moderator_role, state => state.bursts.put("open", ruled))
 }
+
+type NearEpoch = Int where -2 <= it <= 2
+type Fate = counted | held | held_later | released | rejected
+data Posted { is_ours: Bool, day: NearEpoch, stars: Stars, fate: Fate, is_twice: Bool }
+
+fn post(edit state: State, id: Str, posted: Posted) {
+  hotel: Id = if posted.is_ours { "ritz" } else { "ritz-2" }
+  rated_on = Date.from_day_number(posted.day)
+  state.add_rating(id, Rating { ..given, hotel, stars: posted.stars, rated_on })
+  if posted.fate is :counted { return }
+  state.move_rating(id, :held(if posted.fate is :held_later { "b10" } else { "b1" }), monday)
+  if posted.fate is :released { state.move_rating(id, :released("b1"), monday) }
+  if posted.fate is :rejected { state.move_rating(id, :rejected("b1"), monday) }
+}
+
+// `batches` is only proved of the calls that pass its own check, so this shows that they do.
+test "gathering batches never gives up" (all: List<Posted>, first: NearEpoch, last: NearEpoch) {
+  var state = State {}, count = 0
+  for at, posted in all {
+    for repeat in 0..(if posted.is_twice { 2 } else { 1 }) {
+      post(edit state, "s{at}-{repeat}", posted)
+      if posted.is_ours and first <= posted.day <= last { count += 1 }
+    }
+  }
+
+  batches = state.batches("ritz", first, last, count)
+  expect batches.map(batch => batch.day).is_sorted()
+  expect batches.sum(batch => state.stays_in("ritz", batch).size) == count
+}

@@ -86,8 +86,7 @@ fn put_rating(by: BookingSystem, request: Request, id: Id, new: NewRating) -> Re
       fail error.new(422, "rated_on must be from the check-out to today", code: "bad_date")
     }
 
-    day = rated_on.day_number()
-    if state.count_ratings(stay.hotel, day, day) >= max_daily_ratings {
+    if state.count_ratings(stay.hotel, rated_on.day_number()) >= max_daily_ratings {
       fail error.conflict("this hotel has too many ratings of that date", code: "over_quota")
     }
 

@@ -56,3 +56,67 @@ pub proof fn same_amounts<K: Key, V>(
     same_amounts(one.without(row.key), other.without(row.key), amount)
   }
 }
+
+// If no item is in two groups, the sizes of some groups add up to the number of items in them.
+pub proof fn sum_of_groups<T: Exact, G: Exact>(
+  items: [T],
+  groups: [G],
+  is_in: fn(T, G) -> Bool,
+  size: fn(G) -> Int,
+  is_wanted: fn(G) -> Bool,
+) {
+  require every group in groups { size(group) == items.count(item => is_in(item, group)) }
+  require every i in 0..groups.size {
+    every j in 0..i {
+      every item in items { not (is_in(item, groups[i]) and is_in(item, groups[j])) }
+    }
+  }
+
+  claim groups.sum(group => if is_wanted(group) { size(group) } else { 0 })
+    == items.count(item => groups.any(group => is_wanted(group) and is_in(item, group)))
+  decreases groups.size
+
+  if groups.last() is some(last) {
+    spec rest = groups[..groups.size - 1]
+    sum_of_groups(items, rest, is_in, size, is_wanted)
+    count_either(
+      items,
+      item => rest.any(group => is_wanted(group) and is_in(item, group)),
+      item => is_wanted(last) and is_in(item, last),
+      item => groups.any(group => is_wanted(group) and is_in(item, group)),
+    )
+  }
+}
+
+proof fn count_either<T: Exact>(
+  items: [T],
+  one: fn(T) -> Bool,
+  other: fn(T) -> Bool,
+  either: fn(T) -> Bool,
+) {
+  require every item in items {
+    either(item) == (one(item) or other(item)) and not (one(item) and other(item))
+  }
+
+  claim items.count(either) == items.count(one) + items.count(other)
+}
+
+// If a narrower test passes as many items as a wider one, it passes the same ones.
+pub proof fn same_count<T: Exact>(items: [T], narrow: fn(T) -> Bool, wide: fn(T) -> Bool) {
+  require every item in items { not narrow(item) or wide(item) }
+  claim items.count(narrow) <= items.count(wide)
+  claim if items.count(narrow) == items.count(wide) {
+    every item in items { narrow(item) == wide(item) }
+  }
+}
+
+pub proof fn size_of_picked<K: Key, V>(
+  rows: SpecMap<K, V>,
+  entries: [(K, V)],
+  is_wanted: fn((K, V)) -> Bool,
+) {
+  require are_picked(rows, entries, is_wanted)
+  claim rows.size() == entries.count(is_wanted)
+
+  sum_of_picked(rows, entries, is_wanted, (_, _) => 1)
+}
