@@ -1,11 +1,17 @@
 // Screens a hotel's ratings as each one arrives, and holds those that are part of a burst.
+part proofs/runs
+
 import time { Date }
 import server/saved_state { Tx }
+import ./burst_rule { Search, Usual }
 import ./ledger { Sample }
+import ./proofs/table_sums
 import ./rating { Rating }
 import ./score { Scores }
 import ./screening { Lean, Period, Seen, pace_days }
-import ./state { Batch, Burst, State, number_dated, size_is_count }
+import ./state {
+  Batch, Burst, Ratings, State, are_batches_of, is_dated, number_dated, size_is_count,
+}
 import ./weighing { Weighing }
 
 // A longer run goes on in a new burst, so that each can be read and ruled on in one request.
@@ -13,6 +19,11 @@ pub const max_burst_size = 1_000
 
 // The suspects in a burst that one period's test found, and what to open if they have none to join.
 data Run { suspects: List<Batch>, burst: Burst }
+
+spec fn Run.has(self, rating: Rating) -> Bool {
+  opaque
+  @suspects.any(batch => batch.has(@burst.hotel, rating))
+}
 
 // Call this in the change that adds `new`, so that a rating which completes a burst is never seen
 // in a score.
@@ -40,32 +51,68 @@ pub fn screen(edit state: State, edit tx: Tx, new: Rating) {
 
 // The week's runs come first.
 fn find_runs(state: State, new: Rating, today: Date) -> List<Run> {
-  day = new.rated_on.day_number()
+  claim every row in state.ratings.entries() {
+    if state.is_valid() {
+      result.any(run => run.has(row.1)) == burst_rule.is_caught(state, new, row.1)
+    }
+  }
 
-  // No one period has more ratings than all that include `day`, so counting those is often enough.
+  // No one period has more ratings than all that include the date, so counting those is often
+  // enough.
   own = state.hotel_ledger.present(new.hotel)
-  periods = Period.all.filter(period => {
-    screening.is_rush(count_near(state, own, new, period), period, count_for_pace(own, period, day))
-  })
-
+  periods = Period.all.filter(period => may_have_burst(state, own, new, period))
   longest = periods.last() else return []
-  nearby = state.batches(
-    new.hotel,
-    day - longest.days + 1,
-    day + longest.days - 1,
-    count_near(state, own, new, longest),
-  )
+
+  day = new.rated_on.day_number()
+  (first, last) = (day - longest.days + 1, day + longest.days - 1)
+  nearby = state.batches(new.hotel, first, last, count_near(state, own, new, longest))
   town = state.town_ledger.present(new.town)
   var runs = List<Run>()
-  for period in periods {
-    (usual, usual_count) = (usual_scores(own, town, period, day), count_for_pace(own, period, day))
-    for lean in Lean.all {
+  for done, period in periods {
+    invariant every row in state.ratings.entries() {
+      if state.is_valid() {
+        runs.any(run => run.has(row.1))
+          == periods[..done].any(earlier => burst_rule.is_caught_in(state, new, earlier, row.1))
+      }
+    }
+
+    (usual, usual_count) =
+      (usual_scores(state, own, town, new, period), count_for_pace(state, own, new, period))
+    spec before = runs
+    for tried, lean in Lean.all {
+      invariant every row in state.ratings.entries() {
+        if state.is_valid() {
+          runs.any(run => run.has(row.1))
+            == (before.any(run => run.has(row.1))
+              or (tried > 0 and Search.of(state, new, period, :high).catches(state.ratings, row.1))
+              or (tried > 1 and Search.of(state, new, period, :low).catches(state.ratings, row.1)))
+        }
+      }
+
       burst = Burst { hotel: new.hotel, lean, opened_on: today, usual, usual_count }
-      if find_run(nearby, period, day, burst) is some(run) { runs.push(run) }
+      if find_run(proof_only(state.ratings), nearby, period, day, burst) is some(run) {
+        runs.push(run)
+      }
     }
   }
 
   runs
+}
+
+fn may_have_burst(state: State, own: Sample, new: Rating, period: Period) -> Bool {
+  claim every rating: Rating {
+    if state.is_valid() and own.is_present(state.hotel_ledger, new.hotel) and not result {
+      not burst_rule.is_caught_in(state, new, period, rating)
+    }
+  }
+
+  count = count_near(state, own, new, period)
+  proof {
+    too_few_for_a_burst(state.ratings, Search.of(state, new, period, :high))
+    too_few_for_a_burst(state.ratings, Search.of(state, new, period, :low))
+  }
+
+  screening.is_rush(count, period, count_for_pace(state, own, new, period))
 }
 
 // How many ratings the hotel has in all the periods that include this one's date.
@@ -82,7 +129,30 @@ fn count_near(state: State, own: Sample, new: Rating, period: Period) -> Size {
   own.sum(Weighing { first, last }).size + state.count_set_aside(new.hotel, first, last)
 }
 
-fn find_run(nearby: [Batch], period: Period, day: Int, burst: Burst) -> Run? {
+fn find_run(
+  ratings: ProofOnly<Ratings>,
+  nearby: [Batch],
+  period: Period,
+  day: Int,
+  burst: Burst,
+) -> Run? {
+  spec search = Search {
+    hotel: burst.hotel,
+    day,
+    period,
+    lean: burst.lean,
+    usual: Usual.of(burst.usual),
+    pace: burst.usual_count,
+  }
+
+  spec is_gathered =
+    are_batches_of(nearby, ratings, burst.hotel, day - period.days + 1, day + period.days - 1)
+  claim every row in ratings.entries() {
+    if is_gathered {
+      (result is some(run) and run.has(row.1)) == search.catches(ratings, row.1)
+    }
+  }
+
   // Held and rejected ratings are still suspects, so a run that goes on is caught at once.
   seen = nearby.map(batch => Seen {
     day: batch.day,
@@ -91,26 +161,54 @@ fn find_run(nearby: [Batch], period: Period, day: Int, burst: Burst) -> Run? {
       and screening.lean(batch.stars, burst.usual) == some(burst.lean),
   })
 
+  prove is_view_of(seen, nearby, search)
+  prove every start in day - period.days + 1..=day {
+    if is_gathered {
+      screening.meets_rule(seen, period, start, search.pace) == search.has_burst(ratings, start)
+    }
+  } by {
+    seen_as_ratings(seen, nearby, ratings, search, start)
+  }
+
   span = try screening.find_burst(seen, period, day, burst.usual_count)
   var suspects = List<Batch>()
   for at, it in seen {
+    invariant every batch: Batch {
+      suspects.has(batch)
+        == (nearby[..at].has(batch)
+          and search.suspects(batch.stars, batch.status)
+          and span.first <= batch.day <= span.last)
+    }
+
     if it.is_suspect and span.first <= it.day <= span.last { suspects.push(nearby[at]) }
   }
 
   Run { suspects, burst }
 }
 
-// The hotel's scores on `day` without its ratings of the period up to then, which are left out of
-// the town's average too. Otherwise a burst would help to make itself look usual.
-fn usual_scores(own: Sample, town: Sample, period: Period, day: Int) -> Scores {
+// The hotel's scores on the new rating's date without its ratings of the period up to then, which
+// are left out of the town's average too. Otherwise a burst would help to make itself look usual.
+fn usual_scores(state: State, own: Sample, town: Sample, new: Rating, period: Period) -> Scores {
+  claim if state.is_valid()
+      and own.is_present(state.hotel_ledger, new.hotel)
+      and town.is_present(state.town_ledger, new.town) {
+    Usual.of(result) == burst_rule.usual_for(state, new, period)
+  }
+
+  day = new.rated_on.day_number()
   earlier = own.sum(Weighing { last: day - period.days, faded_on: day })
   average = score.town_average(town.faded(day).minus(own.faded(day)).plus(earlier))
   score.hotel_scores(earlier, average)
 }
 
 // How many ratings count from the weeks before that period.
-fn count_for_pace(own: Sample, period: Period, day: Int) -> Size {
-  last = day - period.days
+fn count_for_pace(state: State, own: Sample, new: Rating, period: Period) -> Size {
+  claim if state.is_valid() and own.is_present(state.hotel_ledger, new.hotel) {
+    result == burst_rule.pace_for(state.ratings, new, period)
+  }
+
+  last = new.rated_on.day_number() - period.days
+  proof size_is_count(state.ratings, new.hotel, last - pace_days + 1, last)
   own.sum(Weighing { first: last - pace_days + 1, last }).size
 }
 

@@ -173,7 +173,7 @@ pub spec fn Batch.has(self, hotel: Text, rating: Rating) -> Bool {
   is_dated(rating, hotel, @day, @day) and rating.stars == @stars and rating.status == @status
 }
 
-// Each of a hotel's ratings of those days is in just one of the batches, and no others are.
+// Each of a hotel's ratings of those days is in just one of the batches, whose sizes are right.
 pub spec fn are_batches_of(
   batches: [Batch],
   ratings: Ratings,
@@ -184,10 +184,9 @@ pub spec fn are_batches_of(
   opaque
   batches.all_distinct(batch => (batch.day, batch.stars, batch.status))
     and every batch in batches {
-      first <= batch.day <= last
-        and batch.size == ratings.entries().count(row => batch.has(hotel, row.1))
+      batch.size == ratings.entries().count(row => batch.has(hotel, row.1))
     }
     and every row in ratings.entries() {
-      is_dated(row.1, hotel, first, last) == batches.any(batch => batch.has(hotel, row.1))
+      if is_dated(row.1, hotel, first, last) { batches.any(batch => batch.has(hotel, row.1)) }
     }
 }

@@ -1,6 +1,7 @@
 // What counts as a burst: a week or a month with far more ratings than a hotel usually gets, many
 // of which lean the same way from its usual scores. Days here are `Date.day_number()`s.
 import json { Json }
+import ./burst_rule { Usual }
 import ./score { Scores }
 import ./stars { Aspect, Stars }
 import ./tally { Tally }
@@ -31,6 +32,8 @@ pub fn lean(stars: Stars, usual: Scores) -> Lean? {
   claim if Tally.of_one(stars).thirds(:overall) == 15 and usual.overall <= 4.5 {
     result is some(:high)
   }
+
+  claim result == burst_rule.leaning(stars, Usual.of(usual))
 
   overall = gap(stars, usual, :overall)
   if overall <= -half_star { return :low }
@@ -66,6 +69,7 @@ fn is_burst(seen: [Seen], period: Period, start: Int, usual_count: Size) -> Bool
   spec leaning = suspects_in(seen, start, start + period.days - 1)
   claim if result { leaning >= 5 }
   claim if leaning >= 12 and usual_count <= (if period is :week { 72 } else { 18 }) { result }
+  claim result == meets_rule(seen, period, start, usual_count)
 
   end = start + period.days
   size = seen.sum(it => if start <= it.day < end { it.size } else { 0 })
@@ -100,6 +104,22 @@ pub fn find_burst(seen: [Seen], period: Period, day: Int, usual_count: Size) -> 
       and suspects_in(seen, span.last - rest, span.last) >= 5
   }
 
+  // The span is exactly that of the periods which meet the rule.
+  claim every start in day - burst_rule.length(period) + 1..=day {
+    if meets_rule(seen, period, start, usual_count) {
+      result is some(span)
+        and span.first <= start
+        and start + burst_rule.length(period) - 1 <= span.last
+    }
+  }
+
+  claim if result is some(span) {
+    spec last_start = span.last - burst_rule.length(period) + 1
+    day - burst_rule.length(period) < span.first <= last_start <= day
+      and meets_rule(seen, period, span.first, usual_count)
+      and meets_rule(seen, period, last_start, usual_count)
+  }
+
   var found: Span? = none
   for start in day - period.days + 1..day + 1 {
     if is_burst(seen, period, start, usual_count) {
@@ -110,6 +130,21 @@ pub fn find_burst(seen: [Seen], period: Period, day: Int, usual_count: Size) -> 
   found
 }
 
-spec fn suspects_in(seen: [Seen], first: Int, last: Int) -> Int {
+pub spec fn meets_rule(seen: [Seen], period: Period, start: Int, usual_count: Int) -> Bool {
+  opaque
+  spec last = start + burst_rule.length(period) - 1
+  burst_rule.is_enough(
+    ratings_in(seen, start, last),
+    suspects_in(seen, start, last),
+    usual_count,
+    period,
+  )
+}
+
+pub spec fn ratings_in(seen: [Seen], first: Int, last: Int) -> Int {
+  seen.sum(it => if first <= it.day <= last { it.size } else { 0 })
+}
+
+pub spec fn suspects_in(seen: [Seen], first: Int, last: Int) -> Int {
   seen.sum(it => if first <= it.day <= last and it.is_suspect { it.size } else { 0 })
 }

@@ -1,0 +1,132 @@
+// README.md's rule for a burst, in terms of the stored ratings, for claims. It has its own copy of
+// each number and shares no code with screening.stet, so that one slip can't change both.
+import time
+import ./formula { Sums }
+import ./rating { Rating, Status }
+import ./score { Scores }
+import ./screening { Lean, Period }
+import ./stars { Stars }
+import ./state { Ratings, State, is_dated, number_dated, number_set_aside }
+import ./weighing { Weighing }
+
+pub spec fn length(period: Period) -> Int {
+  if period is :week { 7 } else { 28 }
+}
+
+// A hotel's usual scores, in hundredths.
+pub spec data Usual { overall: Int, cleanliness: Int, service: Int, location: Int }
+
+pub spec fn Usual.of(scores: Scores) -> Usual {
+  Usual {
+    overall: scores.overall.units,
+    cleanliness: scores.cleanliness.units,
+    service: scores.service.units,
+    location: scores.location.units,
+  }
+}
+
+// The scores on a new rating's date, without the hotel's ratings of the period up to then.
+pub spec fn usual_for(stored: State, new: Rating, period: Period) -> Usual {
+  opaque
+  spec day = time.epoch_day(new.rated_on)
+  spec earlier =
+    stored.sums(:hotel, new.hotel, Weighing { last: day - length(period), faded_on: day })
+  spec own = stored.faded(:hotel, new.hotel, day)
+  spec whole = stored.faded(:town, new.town, day)
+  spec town = Sums {
+    size: whole.size - own.size + earlier.size,
+    cleanliness: whole.cleanliness - own.cleanliness + earlier.cleanliness,
+    service: whole.service - own.service + earlier.service,
+    location: whole.location - own.location + earlier.location,
+  }
+
+  Usual {
+    overall: formula.hotel_score(earlier, town, :overall),
+    cleanliness: formula.hotel_score(earlier, town, :cleanliness),
+    service: formula.hotel_score(earlier, town, :service),
+    location: formula.hotel_score(earlier, town, :location),
+  }
+}
+
+// How many of its ratings count from the 12 weeks before that period.
+pub spec fn pace_for(ratings: Ratings, new: Rating, period: Period) -> Int {
+  spec last = time.epoch_day(new.rated_on) - length(period)
+  number_dated(ratings, new.hotel, last - 83, last)
+    - number_set_aside(ratings, new.hotel, last - 83, last)
+}
+
+// Half a star overall, or else a star and a half in one aspect. If it's both ways, it's low.
+pub spec fn leaning(stars: Stars, usual: Usual) -> Lean? {
+  opaque
+  spec total = 100 * (stars.cleanliness + stars.service + stars.location)
+  if total <= 3 * (usual.overall - 50) { return :low }
+  if total >= 3 * (usual.overall + 50) { return :high }
+
+  spec cleanliness = 100 * stars.cleanliness - usual.cleanliness
+  spec service = 100 * stars.service - usual.service
+  spec location = 100 * stars.location - usual.location
+  if cleanliness <= -150 or service <= -150 or location <= -150 { return :low }
+  if cleanliness >= 150 or service >= 150 or location >= 150 { :high } else { none }
+}
+
+// Whether a period with `size` ratings, of which `suspects` lean one way, is a burst.
+pub spec fn is_enough(size: Int, suspects: Int, pace: Int, period: Period) -> Bool {
+  spec in_12_weeks = if period is :week { 12 } else { 3 }
+  suspects >= 5 and in_12_weeks * suspects >= pace and in_12_weeks * size >= 2 * pace
+}
+
+// One of the four searches that a new rating sets off. `day` is its date.
+pub spec data Search { hotel: Text, day: Int, period: Period, lean: Lean, usual: Usual, pace: Int }
+
+pub spec fn Search.of(stored: State, new: Rating, period: Period, lean: Lean) -> Search {
+  Search {
+    hotel: new.hotel,
+    day: time.epoch_day(new.rated_on),
+    period,
+    lean,
+    usual: usual_for(stored, new, period),
+    pace: pace_for(stored.ratings, new, period),
+  }
+}
+
+pub spec fn Search.suspects(self, stars: Stars, status: Status) -> Bool {
+  status is not :released(_) and leaning(stars, @usual) == some(@lean)
+}
+
+// Whether a rating is a suspect in the period that begins on `start`.
+pub spec fn Search.finds(self, rating: Rating, start: Int) -> Bool {
+  is_dated(rating, @hotel, start, start + length(@period) - 1)
+    and @suspects(rating.stars, rating.status)
+}
+
+pub spec fn Search.number_found(self, ratings: Ratings, start: Int) -> Int {
+  ratings.entries().count(row => @finds(row.1, start))
+}
+
+pub spec fn Search.has_burst(self, ratings: Ratings, start: Int) -> Bool {
+  opaque
+  spec last = start + length(@period) - 1
+  start <= @day <= last
+    and is_enough(
+      number_dated(ratings, @hotel, start, last),
+      @number_found(ratings, start),
+      @pace,
+      @period,
+    )
+}
+
+pub spec fn Search.catches(self, ratings: Ratings, rating: Rating) -> Bool {
+  opaque
+  any start in @day - 27..=@day { @has_burst(ratings, start) and @finds(rating, start) }
+}
+
+// Whether a rating is in a burst that's found when `new` has been added.
+pub spec fn is_caught(stored: State, new: Rating, rating: Rating) -> Bool {
+  opaque
+  is_caught_in(stored, new, :week, rating) or is_caught_in(stored, new, :month, rating)
+}
+
+pub spec fn is_caught_in(stored: State, new: Rating, period: Period, rating: Rating) -> Bool {
+  Search.of(stored, new, period, :high).catches(stored.ratings, rating)
+    or Search.of(stored, new, period, :low).catches(stored.ratings, rating)
+}
