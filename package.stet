@@ -10,3 +10,5 @@ limits src/main.stet
   nobody may use saved_state.Tx.skip_proof
   // src/privacy.stet has to cover every public route.
   only src/listings may use http.Anyone.admit, http.IfSignedIn.admit, http.Visitor.admit
+  // Every new rating has to be screened.
+  only src/holding may use src/state.State.add_rating

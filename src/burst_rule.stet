@@ -130,3 +130,39 @@ pub spec fn is_caught_in(stored: State, new: Rating, period: Period, rating: Rat
   Search.of(stored, new, period, :high).catches(stored.ratings, rating)
     or Search.of(stored, new, period, :low).catches(stored.ratings, rating)
 }
+
+// The harm that the rule is for. When a rating arrives, any dozen that lean one way in a week or in
+// 28 days around it are caught, at a hotel that usually gets up to six in that time.
+pub proof fn a_dozen_are_caught(
+  stored: State,
+  new: Rating,
+  period: Period,
+  lean: Lean,
+  start: Int,
+) {
+  spec search = Search.of(stored, new, period, lean)
+
+  require start <= time.epoch_day(new.rated_on) < start + length(period)
+  require search.number_found(stored.ratings, start) >= 12
+  require search.pace <= if period is :week { 6 * 12 } else { 6 * 3 }
+
+  claim every rating: Rating {
+    if search.finds(rating, start) { is_caught(stored, new, rating) }
+  }
+
+  prove search.has_burst(stored.ratings, start)
+}
+
+// An honest rating isn't caught by itself. It takes five at its hotel that lean its way in 28 days.
+pub proof fn it_takes_five(stored: State, new: Rating, rating: Rating) {
+  require is_caught(stored, new, rating)
+  claim rating.hotel == new.hotel and rating.status is not :released(_)
+  claim any period: Period {
+    any lean: Lean {
+      spec search = Search.of(stored, new, period, lean)
+      any start in search.day - 27..=search.day {
+        search.finds(rating, start) and search.number_found(stored.ratings, start) >= 5
+      }
+    }
+  }
+}

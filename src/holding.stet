@@ -25,11 +25,29 @@ spec fn Run.has(self, rating: Rating) -> Bool {
   @suspects.any(batch => batch.has(@burst.hotel, rating))
 }
 
-// Call this in the change that adds `new`, so that a rating which completes a burst is never seen
-// in a score.
-pub fn screen(edit state: State, edit tx: Tx, new: Rating) {
-  claim if (old state).has_right_towns() { state.has_right_towns() }
-  claim state.only_changes(old state, time.date(tx.now))
+// This is the only way to add a rating, so one that completes a burst is never seen in a score.
+pub fn add_and_screen(edit state: State, edit tx: Tx, stay: Str, new: Rating) {
+  claim after State.add_rating(_, _, added) returned _ { screen(new: added) called }
+
+  state.add_rating(stay, new)
+  screen(edit state, edit tx, new)
+}
+
+// Whether a rating has been held if it counted and was `picked`, and otherwise is as it was.
+spec fn is_held_if(picked: Bool, was: Rating, now: Rating?) -> Bool {
+  now is some(later)
+    and if picked and was.status is :counted { later.status is :held(_) } else { later == was }
+}
+
+fn screen(edit state: State, edit tx: Tx, new: Rating) {
+  // It holds each rating that counts and is in a burst, and no other.
+  claim every stay: Text {
+    if (old state).is_valid() and (old state).ratings.row(stay) is some(was) {
+      is_held_if(burst_rule.is_caught(old state, new, was), was, state.ratings.row(stay))
+    }
+  }
+
+  claim state.keeps_books(old state, time.date(tx.now))
 
   runs = find_runs(state, new, time.date(tx.now))
 
@@ -41,9 +59,14 @@ pub fn screen(edit state: State, edit tx: Tx, new: Rating) {
     }
   }
 
-  for run in runs {
-    invariant if (old state).has_right_towns() { state.has_right_towns() }
-    invariant state.only_changes(old state, time.date(tx.now))
+  for done, run in runs {
+    invariant every stay: Text {
+      if (old state).ratings.row(stay) is some(was) {
+        is_held_if(runs[..done].any(earlier => earlier.has(was)), was, state.ratings.row(stay))
+      }
+    }
+
+    invariant state.keeps_books(old state, time.date(tx.now))
 
     hold(edit state, edit tx, run, edit open)
   }
@@ -212,22 +235,62 @@ fn count_for_pace(state: State, own: Sample, new: Rating, period: Period) -> Siz
   own.sum(Weighing { first: last - pace_days + 1, last }).size
 }
 
-// Holds the suspects that still count, in the open burst for their lean while it has room, and
-// otherwise in a new one.
+// Holds the suspects that still count.
 fn hold(edit state: State, edit tx: Tx, run: Run, edit open: Map<Lean, Text>) {
-  claim if (old state).has_right_towns() { state.has_right_towns() }
-  claim state.only_changes(old state, time.date(tx.now))
+  claim every stay: Text {
+    if (old state).ratings.row(stay) is some(was) {
+      is_held_if(run.has(was), was, state.ratings.row(stay))
+    }
+  }
+
+  claim state.keeps_books(old state, time.date(tx.now))
+
+  for done, batch in run.suspects {
+    invariant every stay: Text {
+      if (old state).ratings.row(stay) is some(was) {
+        spec picked = run.suspects[..done].any(earlier => earlier.has(run.burst.hotel, was))
+        is_held_if(picked, was, state.ratings.row(stay))
+      }
+    }
+
+    invariant state.keeps_books(old state, time.date(tx.now))
+
+    if batch.status is :counted { hold_batch(edit state, edit tx, batch, run.burst, edit open) }
+  }
+}
+
+// Holds them in the open burst for their lean while it has room, and otherwise in a new one.
+fn hold_batch(
+  edit state: State,
+  edit tx: Tx,
+  batch: Batch,
+  burst: Burst,
+  edit open: Map<Lean, Text>,
+) {
+  require batch.status is :counted
+  claim every stay: Text {
+    if (old state).ratings.row(stay) is some(was) {
+      is_held_if(batch.has(burst.hotel, was), was, state.ratings.row(stay))
+    }
+  }
+
+  claim state.keeps_books(old state, time.date(tx.now))
 
   // The stays are looked up only now, since an earlier run may have held some of them.
-  counted = run.suspects.filter(batch => batch.status is :counted)
-  for stay in counted.flat_map(batch => state.stays_in(run.burst.hotel, batch)) {
-    invariant if (old state).has_right_towns() { state.has_right_towns() }
-    invariant state.only_changes(old state, time.date(tx.now))
+  stays = state.stays_in(burst.hotel, batch)
+  for done, stay in stays {
+    invariant every other: Text {
+      if (old state).ratings.row(other) is some(was) {
+        is_held_if(stays[..done].has(other), was, state.ratings.row(other))
+      }
+    }
 
-    id = if open.get(run.burst.lean) is some(id) and has_room(state, id) { id } else { tx.new_id() }
-    if not state.bursts.has(id) { state.bursts.insert(id, run.burst) }
+    invariant state.keeps_books(old state, time.date(tx.now))
+
+    id = if open.get(burst.lean) is some(id) and has_room(state, id) { id } else { tx.new_id() }
+    if not state.bursts.has(id) { state.bursts.insert(id, burst) }
     state.move_rating(stay, :held(id), time.date(tx.now))
-    open[run.burst.lean] = id
+    open[burst.lean] = id
   }
 }
 

@@ -109,7 +109,14 @@ pub spec fn State.only_changes(self, before: State, today: Date) -> Bool {
   }
 }
 
-// So the sums that a report uses for a past day are those of the ratings that counted as it ended,
+// All that `State.rules` proves about every row, in one line for a loop to keep.
+pub spec fn State.keeps_books(self, before: State, today: Date) -> Bool {
+  (not before.has_right_towns() or @has_right_towns())
+    and (not before.has_right_sums() or @has_right_sums())
+    and @only_changes(before, today)
+}
+
+// The sums that a report uses for a past day are those of the ratings that counted as it ended,
 // which are the ones that were displayed. `then` is the state at that time.
 pub proof fn past_is_as_it_was(
   then: State,

@@ -117,7 +117,7 @@ fn rule(by: Moderator, request: Request, id: Str, new: NewRuling) -> Response {
     today = time.date(tx.now)
     spec before = state
     for stay in stays {
-      invariant state.only_changes(before, today)
+      invariant state.keeps_books(before, today)
 
       is_released = (new.verdict is :release) != exceptions.has(stay)
       state.move_rating(

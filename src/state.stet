@@ -136,6 +136,7 @@ pub fn State.move_rating(edit self, stay: Str, status: Status, today: Date) {
     and @ledgers_gained(old self, earlier, copies(status) - copies(earlier.status))
   claim if (old self).has_right_sums() { @has_right_sums() }
   claim @only_changes(old self, today)
+  claim @ratings.differs_only_at(old @ratings, stay)
 
   was = @ratings.get(stay) else panic("only a saved rating is moved")
   if not was.status.may_become(status) { panic("a rating can't skip or repeat a stage") }

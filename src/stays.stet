@@ -99,8 +99,7 @@ fn put_rating(by: BookingSystem, request: Request, id: Id, new: NewRating) -> Re
       moved_on: today,
     }
 
-    state.add_rating(id, rating)
-    holding.screen(edit state, edit tx, rating)
+    holding.add_and_screen(edit state, edit tx, id, rating)
     screened = state.ratings.get(id) else panic("the rating was just added")
     http.json_of(201, RatingReply(id, screened))
   })
