@@ -7,7 +7,7 @@ import server/verbs { Verbs }
 import ./access { Moderator }
 import ./ids { Id }
 import ./paging { PageSize }
-import ./rating { Stage, Status }
+import ./rating { Rating, Stage, Status }
 import ./score { Scores }
 import ./screening { Lean, pace_weeks }
 import ./stars { Stars }
@@ -104,31 +104,72 @@ fn rule(by: Moderator, request: Request, id: Str, new: NewRuling) -> Response {
       fail error.conflict("this burst already has a ruling", code: "already_ruled")
     }
 
-    stays = state.ratings.all_with_key(it => it.burst, id).keys()
-    if stays.size != new.size {
-      fail error.conflict("the burst has another size now, so read it again", code: "burst_changed")
-    }
-
-    exceptions = Set.of(new.except.map(stay => Text(stay)))
-    if not Set.of(stays).has_all(exceptions) {
-      fail error.new(422, "a stay in except isn't in this burst", code: "not_in_burst")
-    }
-
     today = time.date(tx.now)
-    spec before = state
-    for stay in stays {
-      invariant state.keeps_books(before, today)
-
-      is_released = (new.verdict is :release) != exceptions.has(stay)
-      state.move_rating(
-        stay,
-        if is_released { Status.released(id) } else { Status.rejected(id) },
-        today,
-      )
-    }
-
+    end_holds(edit state, id, new, today)
     burst.ruling = Ruling { verdict: new.verdict, moderator: tx.user_id, ruled_on: today }
     state.bursts.put(id, burst)
     http.json_of(200, summary(state, id, burst))
   })
+}
+
+fn end_holds(edit state: State, burst: Text, new: NewRuling, today: Date) {
+  // It's refused only if the burst has another size than was read, or an exception isn't in it.
+  spec members = (old state).ratings.rows_with(it => it.burst, burst)
+  claim succeeds == (members.size() == new.size and every stay in new.except { members.has(stay) })
+
+  // Each of the burst's ratings gets its verdict, and no other rating changes.
+  claim every stay: Text {
+    if succeeds and (old state).ratings.row(stay) is some(was) {
+      is_ruled_if(
+        was.status.burst() == some(burst),
+        was,
+        state.ratings.row(stay),
+        new.status_for(stay, burst),
+      )
+    }
+  }
+
+  claim state.keeps_books(old state, today)
+
+  stays = state.ratings.all_with_key(it => it.burst, burst).keys()
+  if stays.size != new.size {
+    fail error.conflict("the burst has another size now, so read it again", code: "burst_changed")
+  }
+
+  exceptions = Set.of(new.except.map(stay => Text(stay)))
+  if not Set.of(stays).has_all(exceptions) {
+    fail error.new(422, "a stay in except isn't in this burst", code: "not_in_burst")
+  }
+
+  for done, stay in stays {
+    invariant state.keeps_books(old state, today)
+    invariant every other: Text {
+      if (old state).ratings.row(other) is some(was) {
+        is_ruled_if(
+          stays[..done].has(other),
+          was,
+          state.ratings.row(other),
+          new.status_for(other, burst),
+        )
+      }
+    }
+
+    is_released = (new.verdict is :release) != exceptions.has(stay)
+    state.move_rating(
+      stay,
+      if is_released { Status.released(burst) } else { Status.rejected(burst) },
+      today,
+    )
+  }
+}
+
+spec fn NewRuling.status_for(self, stay: Text, burst: Text) -> Status {
+  match (@verdict, any listed in @except { listed == stay }) {
+    (:release, false) | (:reject, true) => :released(burst)
+    (:release, true) | (:reject, false) => :rejected(burst)
+  }
+}
+
+spec fn is_ruled_if(picked: Bool, was: Rating, now: Rating?, status: Status) -> Bool {
+  now is some(later) and if picked { later.status == status } else { later == was }
 }
