@@ -360,6 +360,15 @@ pub State is saved_state.Stored {
     kept_stays = tx.keeps_rule("a stay is never changed or removed", stays_are_final)
     proved require kept_stays
 
+    today = time.date(tx.now)
+    dates_have_come = stays.all_new_values(
+      before.stays,
+      it => it.checked_out,
+      date => date <= today,
+    ) and ratings.all_new_values(before.ratings, it => it.rated_on, date => date <= today)
+    kept_dates = tx.keeps_rule("no stay or rating is dated in the future", dates_have_come)
+    proved require kept_dates
+
     ratings_have_stays = ratings.all_changes(before.ratings, (id, was, now) => {
       was is not none or (now is some(rating) and after.has_stay_for(id, rating))
     })
@@ -411,7 +420,7 @@ pub State is saved_state.Stored {
     if not tx.skips_proof {
       proved require if before.has_right_towns() { after.has_right_towns() }
       proved require if before.has_right_sums() { after.has_right_sums() }
-      proved require after.only_changes(before, time.date(tx.now))
+      proved require after.only_changes(before, today)
     }
   }
 }

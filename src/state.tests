@@ -5,6 +5,7 @@ import ./stars { Stars }
 
 const monday = Date { year: 2027, month: 3, day: 1 }
 const sunday = Date { year: 2027, month: 2, day: 28 }
+const tuesday = Date { year: 2027, month: 3, day: 2 }
 const ritz = Hotel { name: "Ritz", town: "bath" }
 const stay = Stay { hotel: "ritz", guest: "ann", checked_out: monday }
 const five_stars = Stars { cleanliness: 5, service: 5, location: 5 }
@@ -44,7 +45,8 @@ fn sample_state() -> State {
 
 fn is_allowed(role: Int, make_edit: fn(edit State)) -> Bool {
   before = sample_state()
-  var after = copy before, tx = saved_state.fake_tx("someone", Moment.epoch(), role)
+  now = Moment.epoch() + 24h * monday.day_number()
+  var after = copy before, tx = saved_state.fake_tx("someone", now, role)
   make_edit(edit after)
   saved_state.run_rules(before, after, edit tx)
   tx.broken_rule is none
@@ -66,6 +68,13 @@ test "a stay is never changed or removed" {
     ..stay,
     guest: "bo",
   }))
+}
+
+test "no stay or rating is dated in the future" {
+  unfinished = Stay { ..stay, checked_out: tuesday }
+  expect not is_allowed(booking_role, state => state.stays.insert("new", unfinished))
+  postdated = Rating { ..given, rated_on: tuesday }
+  expect not is_allowed(booking_role, state => state.ratings.insert("unrated", postdated))
 }
 
 test "a rating follows a stay at its hotel" {
