@@ -42,7 +42,7 @@ spec fn is_held_if(picked: Bool, was: Rating, now: Rating?) -> Bool {
 fn screen(edit state: State, edit tx: Tx, new: Rating) {
   // It holds each rating that counts and is in a burst, and no other.
   claim every stay: Text {
-    if (old state).is_valid() and (old state).ratings.row(stay) is some(was) {
+    if (old state).has_right_sums() and (old state).ratings.row(stay) is some(was) {
       is_held_if(burst_rule.is_caught(old state, new, was), was, state.ratings.row(stay))
     }
   }
@@ -75,7 +75,7 @@ fn screen(edit state: State, edit tx: Tx, new: Rating) {
 // The week's runs come first.
 fn find_runs(state: State, new: Rating, today: Date) -> List<Run> {
   claim every row in state.ratings.entries() {
-    if state.is_valid() {
+    if state.has_right_sums() {
       result.any(run => run.has(row.1)) == burst_rule.is_caught(state, new, row.1)
     }
   }
@@ -92,8 +92,9 @@ fn find_runs(state: State, new: Rating, today: Date) -> List<Run> {
   town = state.town_ledger.present(new.town)
   var runs = List<Run>()
   for done, period in periods {
+    // The runs so far have just the ratings that the earlier periods' tests catch.
     invariant every row in state.ratings.entries() {
-      if state.is_valid() {
+      if state.has_right_sums() {
         runs.any(run => run.has(row.1))
           == periods[..done].any(earlier => burst_rule.is_caught_in(state, new, earlier, row.1))
       }
@@ -104,7 +105,7 @@ fn find_runs(state: State, new: Rating, today: Date) -> List<Run> {
     spec before = runs
     for tried, lean in Lean.all {
       invariant every row in state.ratings.entries() {
-        if state.is_valid() {
+        if state.has_right_sums() {
           runs.any(run => run.has(row.1))
             == (before.any(run => run.has(row.1))
               or (tried > 0 and Search.of(state, new, period, :high).catches(state.ratings, row.1))
@@ -124,7 +125,7 @@ fn find_runs(state: State, new: Rating, today: Date) -> List<Run> {
 
 fn may_have_burst(state: State, own: Sample, new: Rating, period: Period) -> Bool {
   claim every rating: Rating {
-    if state.is_valid() and own.is_present(state.hotel_ledger, new.hotel) and not result {
+    if state.has_right_sums() and own.is_present(state.hotel_ledger, new.hotel) and not result {
       not burst_rule.is_caught_in(state, new, period, rating)
     }
   }
@@ -141,7 +142,7 @@ fn may_have_burst(state: State, own: Sample, new: Rating, period: Period) -> Boo
 // How many ratings the hotel has in all the periods that include this one's date.
 fn count_near(state: State, own: Sample, new: Rating, period: Period) -> Size {
   spec rated = time.epoch_day(new.rated_on)
-  claim if state.is_valid() and own.is_present(state.hotel_ledger, new.hotel) {
+  claim if state.has_right_sums() and own.is_present(state.hotel_ledger, new.hotel) {
     result
       == number_dated(state.ratings, new.hotel, rated - period.days + 1, rated + period.days - 1)
   }
@@ -184,7 +185,6 @@ fn find_run(
       and screening.lean(batch.stars, burst.usual) == some(burst.lean),
   })
 
-  prove is_view_of(seen, nearby, search)
   prove every start in day - period.days + 1..=day {
     if is_gathered {
       screening.meets_rule(seen, period, start, search.pace) == search.has_burst(ratings, start)
@@ -212,7 +212,7 @@ fn find_run(
 // The hotel's scores on the new rating's date without its ratings of the period up to then, which
 // are left out of the town's average too. Otherwise a burst would help to make itself look usual.
 fn usual_scores(state: State, own: Sample, town: Sample, new: Rating, period: Period) -> Scores {
-  claim if state.is_valid()
+  claim if state.has_right_sums()
       and own.is_present(state.hotel_ledger, new.hotel)
       and town.is_present(state.town_ledger, new.town) {
     Usual.of(result) == burst_rule.usual_for(state, new, period)
@@ -226,7 +226,7 @@ fn usual_scores(state: State, own: Sample, town: Sample, new: Rating, period: Pe
 
 // How many ratings count from the weeks before that period.
 fn count_for_pace(state: State, own: Sample, new: Rating, period: Period) -> Size {
-  claim if state.is_valid() and own.is_present(state.hotel_ledger, new.hotel) {
+  claim if state.has_right_sums() and own.is_present(state.hotel_ledger, new.hotel) {
     result == burst_rule.pace_for(state.ratings, new, period)
   }
 

@@ -29,6 +29,9 @@ fn Moves.undone_in(self, after: Tally) -> Tally {
 // What they add to a sum, all told.
 pub spec fn Moves.net(self, part: Part) -> Int {
   opaque
+
+  claim if self == Moves {} { result == 0 }
+
   @added.part(part) - @held.part(part) + @released.part(part)
 }
 
@@ -332,15 +335,16 @@ pub fn Ledger.moves(self, place: Text, after: Int, through: Int, weighing: Weigh
   spec var left = all
   for row in rows {
     invariant left == _rest.rows_left()
-    invariant every part: Part {
-      spec measure = Measure { weighing, part }
-      total.net(part) + moved_in(left, measure) == moved_in(all, measure)
+    invariant every measure: Measure {
+      if measure.weighing == weighing {
+        total.net(measure.part) + moved_in(left, measure) == moved_in(all, measure)
+      }
     }
 
     (rated, moves) = (row.key().2, row.value())
     weighed = moves.times(weighing.weight(rated))
-    prove every part: Part {
-      weighed.net(part) == moves.gain(rated, Measure { weighing, part })
+    prove every measure: Measure {
+      if measure.weighing == weighing { weighed.net(measure.part) == moves.gain(rated, measure) }
     }
 
     total = total.plus(weighed)

@@ -6,7 +6,7 @@ import time
 import server/http { Anyone, Request }
 import server/store
 import server/verbs { Verbs }
-import ./formula
+import ./formula { Sums }
 import ./ids { Id, Town }
 import ./paging { Wanted }
 import ./score { Scores }
@@ -81,12 +81,16 @@ fn listing(state: State, id: Text, hotel: Hotel, town_average: Scores, today: In
   }
 
   own = state.hotel_ledger.present(id)
+  faded = own.faded(today)
+
+  // The ledger's sums are those of the ratings. Saying so keeps the proof quick.
+  prove if state.is_valid() { Sums.of(faded) == state.faded(:hotel, id, today) }
   Listing {
     id,
     name: hotel.name,
     town: hotel.town,
     ratings: own.size(),
-    scores: score.hotel_scores(own.faded(today), town_average),
+    scores: score.hotel_scores(faded, town_average),
     town_average,
   }
 }

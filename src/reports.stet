@@ -84,9 +84,6 @@ fn trend(state: State, reader: ReportReader, dates: [Date], today: Date) -> Tren
   hotel = error.found(state.hotels.get(reader.hotel))
   var standing = Standing(state, reader.hotel, hotel.town, today), points = List<Point>()
   for at, date in reverse dates {
-    invariant standing.is_from(state)
-      and standing.hotel_id == reader.hotel
-      and standing.town_id == hotel.town
     invariant points.size == dates.size - at
     invariant every done, point in points {
       point.date == dates[dates.size - 1 - done]
@@ -98,7 +95,6 @@ fn trend(state: State, reader: ReportReader, dates: [Date], today: Date) -> Tren
     town_average = standing.town_average()
     scores = score.hotel_scores(standing.hotel.faded(standing.at.day), town_average)
     point = Point { date, ratings: standing.hotel.size(), scores, town_average }
-    prove if state.is_valid() { point.was_displayed(state, reader.hotel, hotel.town, today) }
     points.push(point)
   }
 

@@ -71,9 +71,4 @@ proof fn too_few_for_a_burst(ratings: Ratings, search: Search) {
   claim every rating: Rating {
     if search.catches(ratings, rating) { near >= 5 and near * 84 >= 2 * search.pace * days }
   }
-
-  prove every start in search.day - days + 1..=search.day {
-    search.number_found(ratings, start) <= near
-      and number_dated(ratings, search.hotel, start, start + days - 1) <= near
-  }
 }

@@ -30,10 +30,6 @@ pub proof fn sum_of_picked<K: Key, V>(
   if entries.last() is some(last) {
     spec rest = entries[..entries.size - 1]
     sum_of_picked(rows.without(last.0), rest, is_wanted, amount)
-  } else {
-    prove rows.size() == 0 by {
-      if rows.entry_list().size > 0 { prove rows.has(rows.entry_list()[0].key) }
-    }
   }
 }
 
@@ -79,26 +75,7 @@ pub proof fn sum_of_groups<T: Exact, G: Exact>(
   if groups.last() is some(last) {
     spec rest = groups[..groups.size - 1]
     sum_of_groups(items, rest, is_in, size, is_wanted)
-    count_either(
-      items,
-      item => rest.any(group => is_wanted(group) and is_in(item, group)),
-      item => is_wanted(last) and is_in(item, last),
-      item => groups.any(group => is_wanted(group) and is_in(item, group)),
-    )
   }
-}
-
-proof fn count_either<T: Exact>(
-  items: [T],
-  one: fn(T) -> Bool,
-  other: fn(T) -> Bool,
-  either: fn(T) -> Bool,
-) {
-  require every item in items {
-    either(item) == (one(item) or other(item)) and not (one(item) and other(item))
-  }
-
-  claim items.count(either) == items.count(one) + items.count(other)
 }
 
 // If a narrower test passes as many items as a wider one, it passes the same ones.
