@@ -23,13 +23,16 @@ The spec is a brief, so these were decided here. Each is the owner's to overrule
 
 ## Rules that must always hold
 1. A completed stay contributes at most one rating, and there's no rating without one.
-2. A held or rejected rating affects neither its hotel's score nor its town's average.
+2. A held or rejected rating affects neither its hotel's score nor its town's average, and no public
+   reply shows that it's there.
 3. A released rating counts from its original date, as if it had never been held.
 4. The listed causes of a score's change add up to the displayed change.
 5. A dozen planted ratings in a week can't swing a score. A dozen that lean one way within 28 days
    are held at any hotel that usually gets up to six in that time.
 6. Only a moderator ends a hold, only once, and only for ratings that they were shown.
 7. Only the booking system posts stays and ratings, and a hotelier sees only their own reports.
+8. A rating is in its hotel's town, and reports show past scores as they were displayed, apart from
+   question 7.
 
 ## Other rules that a user would notice
 - Ids have 1 to 64 letters, digits, hyphens or underscores. A town is such an id in lower case, so

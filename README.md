@@ -104,34 +104,63 @@ at four a week, five weeks later, then aren't held, and take it to 3.09.
 
 ## What's proved, and what isn't
 
-The proofs cover calls that return, and trust the library's store.
+The proofs cover calls that return, and trust the library's store and sign-in. They follow the data
+from an empty store through every route, so nothing rechecks rows that an earlier build saved.
+`stet prove --list-claims` lists the claims.
 
-**Proved**
-- No route replaces, redates or removes a rating, or saves one without a stay at its hotel that
-  ended by its date. A stay has at most one, since ratings are stored under their stays' ids.
-- A hold takes exactly that rating out of its hotel's and its town's sums for its date, a release
-  puts it back under the same date, and a rejection leaves it out. Adding those sums up into a
-  score, and working back to an earlier day's, is only tested.
+**Proved of the stored data, after every route**
+- No rating is replaced, redated or removed, or saved without a stay at its hotel that ended by its
+  date. A stay has at most one, since ratings are stored under their stays' ids. No stay or rating
+  is saved with a date in the future.
+- Every rating is in its hotel's town, and a rated hotel keeps its town.
+- Each hotel's and each town's sums are those of just its ratings that count, under their original
+  dates. A held or rejected one adds nothing, and a released one adds what it did before its hold.
+- No change alters the sums of a day before its own, and a ruling is final.
+
+**Proved of scores and reports**
+- The count, the scores and the town's average that the public is shown are those that the formulas
+  above give for the ratings that count, to the nearest hundredth. That the table of weights halves
+  every 365 days is only tested, and so is which of a town's hotels are on a page.
+- A trend's points, and a breakdown's `before` and `after`, are what was displayed at the end of
+  those days, for every aspect. That holds unless the clock was set back past a midnight, or the
+  hotel has since changed its town (NOTES.md, question 7). Turning a query and the clock into dates
+  is only tested.
 - A breakdown's causes add up to its change, which is `after` minus `before`, and a cause that didn't
-  happen in the sums that it's given gets 0. That `before` and `after` are the scores that were
-  displayed is only tested.
-- Given a hotel's faded sums and its town's average, its score is the weighted mean above, to the
-  nearest hundredth. While that average stays put, five stars never lower a score, one star never
-  raises it, and a dozen ratings move a hotel with the weight of 300 fresh ones by 0.15 at most.
-  Picking the right aspect's stars out of the sums is only tested.
-- A dozen ratings that lean one way in a week are a burst at any hotel that usually gets up to six a
-  week, and so are a dozen in 28 days at any that usually gets up to six in that time. Fewer than
-  five never are. One star throughout leans low at a usual score of 1.50 or more, and five lean high
-  at up to 4.50. Gathering the period's ratings, working out what's usual and then holding them is
-  only tested.
+  happen in the sums that it's given gets 0. How much each of the others gets, and the counts of
+  new, held and released ratings, are only tested.
+- While the town's average stays put, five stars never lower a score, one star never raises it, and a
+  dozen ratings move a hotel with the weight of 300 fresh ones by 0.15 at most.
 
-**Checked at every change:** only the booking system posts, only a moderator ends a hold, a ruling is
-final, every held rating is in an open burst, and a rated hotel keeps its town.
+**Proved of bursts**
+- Every new rating is screened as it's added. That holds each rating that counts and is in a burst by
+  the rule above, in any period that includes the new one's date, and changes no other rating. This
+  covers what's usual, leaning and the early count. That the batches have each rating just once is
+  checked on every call, which would fail the request, and it's only tested that they always do.
+- So when a rating arrives, a dozen around it that lean one way in a week stop counting at any hotel
+  that usually gets up to six a week, and so do a dozen in 28 days at any that usually gets up to six
+  in that time. What's usual is judged as of that rating's date, and released ratings aren't among
+  the dozen. Fewer than five are never a burst. One star throughout leans low at a usual score of
+  1.50 or more, and five lean high at up to 4.50.
+- A ruling on an open burst is refused just when its `size` or an exception is wrong. Otherwise each
+  of the burst's ratings gets the verdict that was asked for it, and no other rating changes.
+- Which burst a held rating joins, and what a moderator is shown of it, are only tested.
 
-**Only tested:** everything else, including the weights, the town's average and who may read what.
-Scores, holds, trends and breakdowns are compared with a plain model over random histories. Ratings
-and rulings are tried under races, crashes and disk faults, and test/run.stet runs the built server
-at its limits.
+**Proved of who sees what**
+- A report's routes let in the moderators and that hotel's hotelier, and nobody else, and the report
+  is about that hotel. No other code adds up a hotel's past. A key signs in only the hotelier that
+  it's stored for, and each of the staff's roles takes a token from its own list. Replacing and
+  revoking a key are only tested.
+- If two stores have the same hotels and the same ratings that count, `GET /hotels/:id` and
+  `GET /towns/:town` give the same reply or refusal, whatever is held or rejected. That the bytes
+  sent are the same too is only tested, and timing isn't covered. Anyone who watches a score can
+  still see a burst's first ratings count and then go, and held ones help to get later ones held.
+
+**Checked at every change:** only the booking system posts, only a moderator ends a hold, and every
+held rating is in an open burst.
+
+**Only tested:** everything else. Scores, holds, trends and each cause of a breakdown are compared
+with a plain model over random histories, for past periods too. Ratings and rulings are tried under
+races, crashes and disk faults, and test/run.stet runs the built server at its limits.
 
 All data is kept in memory. With a million ratings over ten years in one town, the server took about
 160 MB, a hotel's score under 10 ms, and the slowest read 60 ms.
