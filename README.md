@@ -141,8 +141,8 @@ from an empty store through every route, so nothing rechecks rows that an earlie
   in that time. What's usual is judged as of that rating's date, and released ratings aren't among
   the dozen. Fewer than five are never a burst. One star throughout leans low at a usual score of
   1.50 or more, and five lean high at up to 4.50.
-- A ruling on an open burst is refused just when its `size` or an exception is wrong. Otherwise each
-  of the burst's ratings gets the verdict that was asked for it, and no other rating changes.
+- A ruling on an open burst passes its checks just when its `size` and its exceptions are right. Each
+  of the burst's ratings then gets the verdict that was asked for it, and no other rating changes.
 - Which burst a held rating joins, and what a moderator is shown of it, are only tested.
 
 **Proved of who sees what**

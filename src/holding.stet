@@ -25,6 +25,11 @@ spec fn Run.has(self, rating: Rating) -> Bool {
   @suspects.any(batch => batch.has(@burst.hotel, rating))
 }
 
+spec fn any_has(runs: [Run], rating: Rating) -> Bool {
+  opaque
+  runs.any(run => run.has(rating))
+}
+
 // This is the only way to add a rating, so one that completes a burst is never seen in a score.
 pub fn add_and_screen(edit state: State, edit tx: Tx, stay: Str, new: Rating) {
   claim after State.add_rating(_, _, added) returned _ { screen(new: added) called }
@@ -76,7 +81,7 @@ fn screen(edit state: State, edit tx: Tx, new: Rating) {
 fn find_runs(state: State, new: Rating, today: Date) -> List<Run> {
   claim every row in state.ratings.entries() {
     if state.has_right_sums() {
-      result.any(run => run.has(row.1)) == burst_rule.is_caught(state, new, row.1)
+      any_has(result, row.1) == burst_rule.is_caught(state, new, row.1)
     }
   }
 
@@ -95,19 +100,19 @@ fn find_runs(state: State, new: Rating, today: Date) -> List<Run> {
     // The runs so far have just the ratings that the earlier periods' tests catch.
     invariant every row in state.ratings.entries() {
       if state.has_right_sums() {
-        runs.any(run => run.has(row.1))
+        any_has(runs, row.1)
           == periods[..done].any(earlier => burst_rule.is_caught_in(state, new, earlier, row.1))
       }
     }
 
-    (usual, usual_count) =
-      (usual_scores(state, own, town, new, period), count_for_pace(state, own, new, period))
-    spec before = runs
+    usual = usual_scores(state, own, town, new, period)
+    usual_count = count_for_pace(state, own, new, period)
+    spec earlier_runs = runs
     for tried, lean in Lean.all {
       invariant every row in state.ratings.entries() {
         if state.has_right_sums() {
-          runs.any(run => run.has(row.1))
-            == (before.any(run => run.has(row.1))
+          any_has(runs, row.1)
+            == (any_has(earlier_runs, row.1)
               or (tried > 0 and Search.of(state, new, period, :high).catches(state.ratings, row.1))
               or (tried > 1 and Search.of(state, new, period, :low).catches(state.ratings, row.1)))
         }
@@ -115,6 +120,11 @@ fn find_runs(state: State, new: Rating, today: Date) -> List<Run> {
 
       burst = Burst { hotel: new.hotel, lean, opened_on: today, usual, usual_count }
       if find_run(proof_only(state.ratings), nearby, period, day, burst) is some(run) {
+        // Saying what one more run adds keeps the proof quick.
+        prove every rating: Rating {
+          any_has(runs + [run], rating) == (any_has(runs, rating) or run.has(rating))
+        }
+
         runs.push(run)
       }
     }
