@@ -76,7 +76,8 @@ fn Moves.times(self, weight: Weight) -> Moves {
 // The ratings that count for a place at some time, by the day that they're dated.
 pub type Sample { by_day: Map<Int, Tally> }
 
-pub fn Sample.sum(self, weighing: Weighing) -> Tally {
+// It's inline so that the loop leaves out whichever of the weighing's tests a caller doesn't need.
+pub inline fn Sample.sum(self, weighing: Weighing) -> Tally {
   claim every part: Part { result.part(part) == @total(Measure { weighing, part }) }
   claim Sums.of(result) == @sums(weighing)
 

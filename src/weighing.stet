@@ -10,7 +10,7 @@ pub data Weighing {
   faded_on: Int? = none,
 }
 
-pub fn Weighing.weight(self, rated: Int) -> Weight {
+pub inline fn Weighing.weight(self, rated: Int) -> Weight {
   claim result == @share(rated)
 
   if rated < @first or rated > @last { return 0 }
