@@ -131,14 +131,14 @@ test "a breakdown shows fading, for the aspect that's asked for" {
   })
 }
 
-test "a hotel whose town is corrected gets that town's past in its reports" {
+test "a breakdown puts a corrected town down to the town's average" {
   with_server(() => {
     _ = (add_hotel("ritz"), add_hotel("inn", "barth"))
     add_ratings("ritz", "s", 4, stars: 5)
     expect overall("inn") == "3.00"
     move_clock(day)
     _ = add_hotel("inn", "bath")
-    breakdown = moderator().get("/hotels/inn/breakdown?from=2027-03-01")
-    expect breakdown.json_at("before") == "3.80" and breakdown.json_at("after") == "3.80"
+    expect overall("inn") == "3.80"
+    expect changes("inn", "from=2027-03-01") == "0.80 = 0.00 0.00 0.00 0.00 0.80"
   })
 }
