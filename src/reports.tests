@@ -1,8 +1,10 @@
-import server/scenarios { anonymous, day, move_clock }
+import server/scenarios { Reply, anonymous, day, move_clock }
 import ./scenes {
-  add_hotel, add_ratings, add_stay, add_usual_hotel, booking, hotelier, moderator, open_burst,
+  add_hotel, add_ratings, add_stay, add_usual_hotel, booking, date, hotelier, moderator, open_burst,
   overall, rule_on, with_server,
 }
+import ./stars { Star }
+import ./state { Verdict }
 
 with scenarios
 
@@ -140,5 +142,66 @@ test "a breakdown puts a corrected town down to the town's average" {
     _ = add_hotel("inn", "bath")
     expect overall("inn") == "3.80"
     expect changes("inn", "from=2027-03-01") == "0.80 = 0.00 0.00 0.00 0.00 0.80"
+  })
+}
+
+type Inn = bell | swan
+type Place = bath | york | ely
+type Few = Int where 1 <= it <= 5
+
+// Each kind of write that can change what the public is shown.
+type Write = put(Inn, Place) | rate(Inn, count: Few, stars: Star, days_ago: Few) | rule(Verdict)
+
+fn apply(write: Write, stay_prefix: Str) {
+  match write {
+    :put(inn, place) => {
+      // It's refused if the inn has a rating and is in another town.
+      expect add_hotel(inn.name, place.name).status() is 200 | 409
+    }
+
+    :rate(inn, count, stars, days_ago) => add_ratings(inn.name, stay_prefix, count, stars, days_ago)
+    :rule(verdict) => {
+      queue = moderator().get("/bursts")
+      if queue.int_at("bursts.size") == 0 { return }
+      expect rule_on(open_burst(), verdict.name, queue.int_at("bursts.0.size")).status() == 200
+    }
+  }
+}
+
+// `at` is where a listing or a trend's point is in the reply.
+fn figures(reply: Reply, at: Str = "") -> List<Text> {
+  ["ratings", "scores", "town_average"].map(name => reply.json_at("{at}{name}"))
+}
+
+// This knows no formula. It writes down each day's last listing, and holds the reports to those.
+test "whatever is written, reports show what was displayed" (days: [[Write; 2]; 5]) {
+  set_time_limit(120s)
+  with_server(() => {
+    _ = (add_hotel("ritz", "bath"), add_hotel("dive", "york"))
+    add_ratings("ritz", "ritz", 4, stars: 5)
+    add_ratings("dive", "dive", 4, stars: 1)
+    for inn in Inn.all { _ = add_hotel(inn.name, "ely") }
+
+    var listings = List<List<Reply>>()
+    for number, writes in days {
+      if number > 0 { move_clock(day) }
+      for at, write in writes { apply(write, "s{number}-{at}-") }
+      listings.push(Inn.all.map(inn => anonymous().get("/hotels/{inn.name}")))
+    }
+
+    dates = List.filled_by(days.size, number => date(days.size - 1 - number))
+    for inn in Inn.all {
+      shown = listings.map(replies => replies[Int(inn)])
+      trend = moderator().get("/hotels/{inn.name}/trend?from={dates[0]}")
+      for first in 0..days.size {
+        expect figures(trend, "points.{first}.") == figures(shown[first])
+        for last in first..days.size {
+          period = "from={dates[first]}&to={dates[last]}"
+          breakdown = moderator().get("/hotels/{inn.name}/breakdown?{period}")
+          expect breakdown.json_at("before") == shown[first].json_at("scores.overall")
+          expect breakdown.json_at("after") == shown[last].json_at("scores.overall")
+        }
+      }
+    }
   })
 }
