@@ -17,9 +17,6 @@ The spec is a brief, so these were decided here. Each is the owner's to overrule
 6. **What if the 28-day test links two bursts that are both open already?** They stay two, since a
    moderator may have read either, and a held rating never changes its burst. Further ratings join
    one of them, and no third is opened.
-7. **What is the past of a hotel whose town is corrected?** That of its new town, as if it had always
-   been there. So its reports for earlier days can differ from what was displayed then. This can
-   only happen before its first rating.
 
 ## Rules that must always hold
 1. A completed stay contributes at most one rating, and there's no rating without one.
@@ -31,13 +28,14 @@ The spec is a brief, so these were decided here. Each is the owner's to overrule
    are held at any hotel that usually gets up to six in that time.
 6. Only a moderator ends a hold, only once, and only for ratings that they were shown.
 7. Only the booking system posts stays and ratings, and a hotelier sees only their own reports.
-8. A rating is in its hotel's town, and reports show past scores as they were displayed, apart from
-   question 7.
+8. A rating is in its hotel's town, and reports show past scores as they were displayed.
 
 ## Other rules that a user would notice
 - Ids have 1 to 64 letters, digits, hyphens or underscores. A town is such an id in lower case, so
   two towns with one name need different ids. A hotel's name has up to 200 characters.
 - A hotel can change its town only until it has a rating. Nothing is ever deleted but a key.
+- Reports use the town that a hotel was in at the end of each day, and a breakdown puts a change of
+  town down to `town_average`. For days before it was listed, they use the town of its first day.
 - The booking system's id is what makes a stay distinct, so two bookings by one guest are two stays.
 - A stay is refused until its check-out date, and a rating's date has to be from then to today.
 - A hotel can have up to 1,000 ratings of one date. More get 409 `over_quota`.

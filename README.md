@@ -122,9 +122,8 @@ from an empty store through every route, so nothing rechecks rows that an earlie
   above give for the ratings that count, to the nearest hundredth. That the table of weights halves
   every 365 days is only tested, and so is which of a town's hotels are on a page.
 - A trend's points, and a breakdown's `before` and `after`, are what was displayed at the end of
-  those days, for every aspect. That holds unless the clock was set back past a midnight, or the
-  hotel has since changed its town (NOTES.md, question 7). Turning a query and the clock into dates
-  is only tested.
+  those days, for every aspect. That holds unless the clock was set back past a midnight. Turning a
+  query and the clock into dates is only tested, and so is keeping a hotel's former towns.
 - A breakdown's causes add up to its change, which is `after` minus `before`, and a cause that didn't
   happen in the sums that it's given gets 0. How much each of the others gets, and the counts of
   new, held and released ratings, are only tested.

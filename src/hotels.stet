@@ -2,6 +2,7 @@
 import codec
 import error
 import json { Json }
+import time
 import server/auth
 import server/http { Request, Response }
 import server/verbs { Verbs }
@@ -19,13 +20,17 @@ data NewHotel is Json { name: HotelName, town: Town }
 data HotelReply is Json { id: Text, name: Text, town: Text }
 
 fn put_hotel(by: BookingSystem, request: Request, id: Id, new: NewHotel) -> Response {
-  database.write(request, by.caller, (state, _) => {
+  database.write(request, by.caller, (state, tx) => {
     if state.hotels.get(id)?.town != some(new.town) and state.has_ratings(id) {
       fail error.conflict("A hotel can't change its town once it has ratings.")
     }
 
     status: u16 = if state.hotels.has(id) { 200 } else { 201 }
-    state.hotels.put(id, Hotel { name: new.name, town: new.town })
+    today = time.date(tx.now)
+    var hotel = state.hotels.get(id) else Hotel { name: new.name, town: new.town, listed_on: today }
+    hotel.name = new.name
+    hotel.move_to(new.town, today)
+    state.hotels.put(id, hotel)
     http.json_of(status, HotelReply { id, name: new.name, town: new.town })
   })
 }

@@ -146,6 +146,11 @@ pub spec fn State.sums_on(
   }
 }
 
+// The town that a hotel was in at the end of a date, or is in now if that's today.
+pub spec fn Hotel.town_for(self, date: Date, today: Date) -> Text {
+  if date < today { @town_on(time.epoch_day(date)) } else { @town }
+}
+
 pub spec fn State.faded_on(self, date: Date, today: Date, level: Level, place: Text) -> Sums {
   @sums_on(date, today, level, place, Weighing { faded_on: time.epoch_day(date) })
 }

@@ -12,7 +12,7 @@ import ./ledger { Moves }
 import ./score { Scores }
 import ./standings { AsOf, Standing }
 import ./stars { Aspect }
-import ./state { database, State }
+import ./state { database, Hotel, State }
 import ./weighing { Weighing }
 
 const default_period_days = 30
@@ -77,17 +77,17 @@ fn trend(state: State, reader: ReportReader, dates: [Date], today: Date) -> Tren
 
   claim if succeeds and state.is_valid() and state.hotels.row(reader.hotel) is some(hotel) {
     every at, point in result.points {
-      point.date == dates[at] and point.was_displayed(state, reader.hotel, hotel.town, today)
+      point.date == dates[at] and point.was_displayed(state, reader.hotel, hotel, today)
     }
   }
 
   hotel = error.found(state.hotels.get(reader.hotel))
-  var standing = Standing(state, reader.hotel, hotel.town, today), points = List<Point>()
+  var standing = Standing(state, reader.hotel, hotel, today), points = List<Point>()
   for at, date in reverse dates {
     invariant points.size == dates.size - at
     invariant every done, point in points {
       point.date == dates[dates.size - 1 - done]
-        and if state.is_valid() { point.was_displayed(state, reader.hotel, hotel.town, today) }
+        and if state.is_valid() { point.was_displayed(state, reader.hotel, hotel, today) }
     }
 
     standing.rewind(state, AsOf(date, today))
@@ -101,28 +101,28 @@ fn trend(state: State, reader: ReportReader, dates: [Date], today: Date) -> Tren
   Trend { hotel: reader.hotel, points: points.reversed() }
 }
 
-spec fn Point.was_displayed(self, state: State, hotel: Text, town: Text, today: Date) -> Bool {
+spec fn Point.was_displayed(self, state: State, id: Text, hotel: Hotel, today: Date) -> Bool {
   opaque
-  @ratings == state.sums_on(@date, today, :hotel, hotel, Weighing {}).size
-    and every aspect: Aspect {
-      @scores.get(aspect).units == displayed(state, hotel, town, @date, today, aspect)
-        and @town_average.get(aspect).units
-          == formula.town_average(state.faded_on(@date, today, :town, town), aspect)
-    }
+  spec town = hotel.town_for(@date, today)
+  @ratings == state.sums_on(@date, today, :hotel, id, Weighing {}).size and every aspect: Aspect {
+    @scores.get(aspect).units == displayed(state, id, hotel, @date, today, aspect)
+      and @town_average.get(aspect).units
+        == formula.town_average(state.faded_on(@date, today, :town, town), aspect)
+  }
 }
 
 // A hotel's score in hundredths at the end of a date, or now if that's today.
 spec fn displayed(
   state: State,
-  hotel: Text,
-  town: Text,
+  id: Text,
+  hotel: Hotel,
   date: Date,
   today: Date,
   aspect: Aspect,
 ) -> Int {
   formula.hotel_score(
-    state.faded_on(date, today, :hotel, hotel),
-    state.faded_on(date, today, :town, town),
+    state.faded_on(date, today, :hotel, id),
+    state.faded_on(date, today, :town, hotel.town_for(date, today)),
     aspect,
   )
 }
@@ -164,16 +164,16 @@ fn breakdown(
 
   claim if succeeds and state.is_valid() and state.hotels.row(reader.hotel) is some(hotel) {
     result.explanation.value.before.units
-        == displayed(state, reader.hotel, hotel.town, period.from, today, aspect)
+        == displayed(state, reader.hotel, hotel, period.from, today, aspect)
       and result.explanation.value.after.units
-        == displayed(state, reader.hotel, hotel.town, period.to, today, aspect)
+        == displayed(state, reader.hotel, hotel, period.to, today, aspect)
   }
 
   Period { from, to } = period
   (start, end) = (AsOf(from, today), AsOf(to, today))
   id = reader.hotel
   hotel = error.found(state.hotels.get(id))
-  var standing = Standing(state, id, hotel.town, today)
+  var standing = Standing(state, id, hotel, today)
   standing.rewind(state, end)
   proof standing.has_sums_of(state, to, today)
   spec at_end = standing.hotel.sums(Weighing { faded_on: end.day })

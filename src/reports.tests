@@ -1,4 +1,4 @@
-import server/scenarios { Reply, anonymous, day, move_clock }
+import server/scenarios { Reply, anonymous, day, kill, move_clock, start }
 import ./scenes {
   add_hotel, add_ratings, add_stay, add_usual_hotel, booking, date, hotelier, moderator, open_burst,
   overall, rule_on, with_server,
@@ -142,6 +142,35 @@ test "a breakdown puts a corrected town down to the town's average" {
     _ = add_hotel("inn", "bath")
     expect overall("inn") == "3.80"
     expect changes("inn", "from=2027-03-01") == "0.80 = 0.00 0.00 0.00 0.00 0.80"
+  })
+}
+
+test "a town that's corrected on a hotel's first day is in no report" {
+  with_server(() => {
+    _ = add_hotel("ritz")
+    add_ratings("ritz", "s", 4, stars: 5)
+    move_clock(day)
+    _ = (add_hotel("inn", "barth"), add_hotel("inn", "bath"))
+    expect changes("inn", "from=2027-03-01") == "0.00 = 0.00 0.00 0.00 0.00 0.00"
+  })
+}
+
+test "a hotel's former towns outlast a new name and a crash" {
+  with_server(() => {
+    _ = (add_hotel("ritz"), add_hotel("dive", "york"), add_hotel("inn", "bath"))
+    add_ratings("ritz", "ritz", 4, stars: 5)
+    add_ratings("dive", "dive", 4, stars: 1)
+    for towns in [["ely", "york"], ["york", "ely"], ["york", "bath"]] {
+      move_clock(day)
+      for town in towns { expect add_hotel("inn", town).status() == 200 }
+    }
+
+    expect booking().put("/hotels/inn", `{"name":"New Inn","town":"bath"}`).status() == 200
+    kill()
+    start([])
+    trend = moderator().get("/hotels/inn/trend?from=2027-03-01")
+    expect List.filled_by(4, at => trend.json_at("points.{at}.scores.overall"))
+      == ["3.80", "2.20", "3.00", "3.80"]
   })
 }
 
