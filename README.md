@@ -115,7 +115,7 @@ from an empty store through every route, so nothing rechecks rows that an earlie
 - Every rating is in its hotel's town, and a rated hotel keeps its town.
 - Each hotel's and each town's sums are those of just its ratings that count, under their original
   dates. A held or rejected one adds nothing, and a released one adds what it did before its hold.
-- No change alters the sums of a day before its own, and a ruling is final.
+- No change alters an earlier day's sums, or the town that a hotel was in then. A ruling is final.
 
 **Proved of scores and reports**
 - The count, the scores and the town's average that the public is shown are those that the formulas
@@ -123,7 +123,7 @@ from an empty store through every route, so nothing rechecks rows that an earlie
   every 365 days is only tested, and so is which of a town's hotels are on a page.
 - A trend's points, and a breakdown's `before` and `after`, are what was displayed at the end of
   those days, for every aspect. That holds unless the clock was set back past a midnight. Turning a
-  query and the clock into dates is only tested, and so is keeping a hotel's former towns.
+  query and the clock into dates is only tested.
 - A breakdown's causes add up to its change, which is `after` minus `before`, and a cause that didn't
   happen in the sums that it's given gets 0. How much each of the others gets, and the counts of
   new, held and released ratings, are only tested.

@@ -82,7 +82,40 @@ pub spec fn State.past_sums(self, day: Int, level: Level, place: Text, weighing:
 
 // Nothing is recorded under a later day. That's so of today, unless the clock has been set back.
 pub spec fn State.ends_by(self, day: Int) -> Bool {
-  @hotel_ledger.ends_by(day) and @town_ledger.ends_by(day) and moved_by(@ratings, day)
+  @hotel_ledger.ends_by(day)
+    and @town_ledger.ends_by(day)
+    and moved_by(@ratings, day)
+    and settled_by(@hotels, day)
+}
+
+pub spec fn settled_by(hotels: Hotels, day: Int) -> Bool {
+  opaque
+  every id: Text {
+    if hotels.row(id) is some(hotel) { hotel.is_settled_by(day) }
+  }
+}
+
+pub spec fn Hotel.was_listed_by(self, day: Int) -> Bool {
+  if @listed_on is some(date) { time.epoch_day(date) <= day } else { true }
+}
+
+pub spec fn Hotel.is_settled_by(self, day: Int) -> Bool {
+  @was_listed_by(day) and every former in @former_towns { time.epoch_day(former.left_on) <= day }
+}
+
+// Each hotel that was listed by the end of that day still has the town that it had then.
+pub spec fn towns_agree_on(hotels: Hotels, earlier: Hotels, day: Int) -> Bool {
+  opaque
+
+  claim if identical(hotels, earlier) { result }
+
+  every id: Text {
+    if earlier.row(id) is some(was) and was.was_listed_by(day) {
+      hotels.row(id) is some(now)
+        and now.was_listed_by(day)
+        and now.town_on(day) == was.town_on(day)
+    }
+  }
 }
 
 pub spec fn moved_by(ratings: Ratings, day: Int) -> Bool {
@@ -95,6 +128,7 @@ pub spec fn moved_by(ratings: Ratings, day: Int) -> Bool {
 pub spec fn State.agrees_on(self, other: State, day: Int) -> Bool {
   @hotel_ledger.agrees_on(other.hotel_ledger, day)
     and @town_ledger.agrees_on(other.town_ledger, day)
+    and towns_agree_on(@hotels, other.hotels, day)
 }
 
 // A change that was made `today` has left each earlier day as it was, and recorded nothing under a
@@ -128,6 +162,14 @@ pub proof fn past_is_as_it_was(
 ) {
   require then.is_valid(), then.ends_by(day), now.agrees_on(then, day)
   claim now.past_sums(day, level, place, weighing) == then.sums(level, place, weighing)
+}
+
+// And the town that it uses is the one that the hotel was displayed in.
+pub proof fn past_town_is_as_it_was(then: State, now: State, day: Int, id: Text) {
+  require then.ends_by(day), now.agrees_on(then, day)
+  claim if then.hotels.row(id) is some(was) {
+    now.hotels.row(id) is some(hotel) and hotel.town_on(day) == was.town
+  }
 }
 
 // The sums at the end of a date, or now if that's today.
