@@ -17,6 +17,20 @@ The spec is a brief, so these were decided here. Each is the owner's to overrule
 6. **What if the 28-day test links two bursts that are both open already?** They stay two, since a
    moderator may have read either, and a held rating never changes its burst. Further ratings join
    one of them, and no third is opened.
+7. **Should a town be screened as well as its hotels?** It isn't, since the spec's bursts are a
+   hotel's. So in a town with few ratings, a dozen that are shared among three hotels swing every
+   score in a day. A test of the town's pace would stop that, and would also hold a festival's guests.
+8. **Should held and rejected ratings count toward a doubled pace?** They do. So although they're in
+   no sum, they can move a score by getting honest ratings held that lean the other way. Counting
+   them only toward a burst of their own lean would stop that.
+9. **Whose day is "today"?** UTC's. A morning check-out in Sydney that's sent with its local date gets
+   422 until midnight UTC, and has to be sent again. The alternative is a time zone for each town.
+10. **What if the clock runs days ahead, and is then corrected?** What was saved keeps those dates.
+    Until they come, its new ratings have no weight, and reports put its holds and releases in the
+    present, so a breakdown can show a change that wasn't displayed. Never letting the date go back
+    would avoid that, but one wrong reading would then leave the service in the future.
+11. **Is there a limit on one guest's ratings, or on how late one comes?** No, the booking system is
+    trusted with both. A stay from years ago can get a rating of full weight today.
 
 ## Rules that must always hold
 1. A completed stay contributes at most one rating, and there's no rating without one.
@@ -24,11 +38,12 @@ The spec is a brief, so these were decided here. Each is the owner's to overrule
    reply shows that it's there.
 3. A released rating counts from its original date, as if it had never been held.
 4. The listed causes of a score's change add up to the displayed change.
-5. A dozen planted ratings in a week can't swing a score. A dozen that lean one way within 28 days
-   are held at any hotel that usually gets up to six in that time.
+5. A dozen ratings that lean one way are held, if they're dated within a week or within 28 days at a
+   hotel that usually gets up to six in that time. README.md lists what can still swing a score.
 6. Only a moderator ends a hold, only once, and only for ratings that they were shown.
 7. Only the booking system posts stays and ratings, and a hotelier sees only their own reports.
-8. A rating is in its hotel's town, and reports show past scores as they were displayed.
+8. A rating is in its hotel's town, and reports show past scores as they were displayed, apart from
+   question 10 and any change of town that was made before former towns were kept.
 
 ## Other rules that a user would notice
 - Ids have 1 to 64 letters, digits, hyphens or underscores. A town is such an id in lower case, so
@@ -45,7 +60,7 @@ The spec is a brief, so these were decided here. Each is the owner's to overrule
 - A burst's first ratings count until the one that completes it arrives, and are then taken out.
 - A rating that's held on arrival shows in a breakdown as both new and held.
 - `town_average` in a breakdown includes what the hotel's own ratings did to that average.
-- Held and rejected ratings help to make later ones a burst. Released ones count only toward the
+- Held and rejected ratings help to make others a burst. Released ones count only toward the
   period's number of ratings, and are never held again.
 - Only a new rating sets off the tests, for the periods that include its date. Saved ratings aren't
   screened again until then.

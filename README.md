@@ -102,6 +102,17 @@ Planted ratings that count also become part of what's usual, so someone patient 
 limits. After 16 extra four-star ratings, the inn's usual number is above six. A dozen one-star ones
 at four a week, five weeks later, then aren't held, and take it to 3.09.
 
+A dozen in one day can get through too:
+
+- **If most don't lean.** Four one-star ratings and eight of 3, 4 and 4 take the inn to 3.40.
+- **If they're spread over a town,** since each hotel is screened alone. Four one-star ratings at each
+  of three neighbours take the inn to 3.09, and five-star ones take a new town's hotels to 5.00.
+
+Planted ratings can also get honest ones held, until a moderator releases them. If the inn has four
+honest one-star ratings in 28 days, a planted fifth has them all held, and lifts it from 3.27 to
+4.00. Held and rejected ratings add to a hotel's pace as well, so six held one-star ratings can have
+six honest five-star ones held, which takes a score from 4.18 to 4.00.
+
 ## What's proved, and what isn't
 
 The proofs cover calls that return, and trust the library's store and sign-in. They follow the data
@@ -127,8 +138,9 @@ from an empty store through every route, so nothing rechecks rows that an earlie
 - A breakdown's causes add up to its change, which is `after` minus `before`, and a cause that didn't
   happen in the sums that it's given gets 0. How much each of the others gets, and the counts of
   new, held and released ratings, are only tested.
-- While the town's average stays put, five stars never lower a score, one star never raises it, and a
-  dozen ratings move a hotel with the weight of 300 fresh ones by 0.15 at most.
+- While the town's average stays put and no other rating gets held, five stars never lower a score,
+  one star never raises it, and a dozen ratings move a hotel with the weight of 300 fresh ones by
+  0.15 at most.
 
 **Proved of bursts**
 - Every new rating is screened as it's added. That holds each rating that counts and is in a burst by
@@ -152,7 +164,7 @@ from an empty store through every route, so nothing rechecks rows that an earlie
 - If two stores have the same hotels and the same ratings that count, `GET /hotels/:id` and
   `GET /towns/:town` give the same reply or refusal, whatever is held or rejected. That the bytes
   sent are the same too is only tested, and timing isn't covered. Anyone who watches a score can
-  still see a burst's first ratings count and then go, and held ones help to get later ones held.
+  still see a burst's first ratings count and then go, and held ones help to get others held.
 
 **Checked at every change:** only the booking system posts, only a moderator ends a hold, and every
 held rating is in an open burst.

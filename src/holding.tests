@@ -1,8 +1,8 @@
 import tasks
 import server/scenarios { anonymous, day, move_clock, stored_rows }
 import ./scenes {
-  add_hotel, add_ratings, add_stay, add_usual_hotel, moderator, open_burst, overall, rate, rule_on,
-  with_server,
+  add_hotel, add_ratings, add_stay, add_usual_hotel, booking, moderator, open_burst, overall, rate,
+  rule_on, with_server,
 }
 
 with scenarios
@@ -273,7 +273,7 @@ test "no dozen that lean one way within 28 days move a hotel that usually gets u
   })
 }
 
-// These two check the figures in README.md's "What can still be planted".
+// The rest check the figures in README.md's "What can still be planted".
 test "four planted ratings in every 28 days aren't held" {
   (dates, inn, alone, neighbour) = each(
     ([0], "3.27", "4.00", "3.80"),
@@ -296,5 +296,58 @@ test "a dozen aren't held once ordinary ratings have raised the usual number abo
     add_ratings("inn", "padding", 16, stars: 4, days_ago: 50)
     _ = add_fours("inn", stars: 1, dates: [14, 7, 0])
     expect overall("inn") == "3.09" and queue().is_empty()
+  })
+}
+
+test "a dozen in a day aren't held if eight of them don't lean" {
+  with_server(() => {
+    add_inn()
+    add_ratings("inn", "low", 4, stars: 1)
+    mild = `{"stars":{"cleanliness":3,"service":4,"location":4}}`
+    for number in 0..8 {
+      _ = add_stay("mild{number}", "inn")
+      expect booking().put("/stays/mild{number}/rating", mild).status() == 201
+    }
+
+    expect overall("inn") == "3.40" and queue().is_empty()
+  })
+}
+
+test "a dozen in a day aren't held if three hotels in a town get four each" {
+  (town, stars, inn, unrated) = each(("bath", 1, "3.09", "2.53"), ("ely", 5, "4.00", "5.00"))
+  with_server(() => {
+    add_inn()
+    _ = add_hotel("unrated", town)
+    for hotel in ["a", "b", "c"] {
+      _ = add_hotel(hotel, town)
+      add_ratings(hotel, hotel, 4, stars)
+    }
+
+    expect overall("inn") == inn and overall("unrated") == unrated and queue().is_empty()
+  })
+}
+
+test "one more one-star rating can raise a score, by having four others held" {
+  with_server(() => {
+    add_inn()
+    add_ratings("inn", "honest", 4, stars: 1)
+    expect overall("inn") == "3.27"
+    add_ratings("inn", "planted", 1, stars: 1)
+    expect overall("inn") == "4.00" and queue() == ["low 5"]
+  })
+}
+
+test "held ratings add to the pace, and so can have others held that lean the other way" {
+  with_server(() => {
+    add_inn()
+    add_ratings("inn", "pace", 15, stars: 4, days_ago: 60)
+    for days_ago in [26, 22, 18, 14, 10, 8] {
+      add_ratings("inn", "honest-{days_ago}-", 1, stars: 5, days_ago)
+    }
+
+    add_ratings("inn", "planted", 5, stars: 1)
+    expect overall("inn") == "4.18" and queue() == ["low 5"]
+    add_ratings("inn", "more", 1, stars: 1)
+    expect overall("inn") == "4.00" and queue() == ["low 6", "high 6"]
   })
 }
