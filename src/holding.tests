@@ -273,6 +273,71 @@ test "no dozen that lean one way within 28 days move a hotel that usually gets u
   })
 }
 
+// The inn, with 39 ratings and a usual number of six for 28 days. It still scores 4.00.
+fn add_busier_inn() {
+  add_inn()
+  add_ratings("inn", "pace", 15, stars: 4, days_ago: 60)
+}
+
+// Six ratings in 28 days, which are too far apart for the week's test.
+fn add_spread(stars: Int) {
+  for days_ago in [26, 22, 18, 14, 10, 8] {
+    add_ratings("inn", "honest-{days_ago}-", 1, stars, days_ago)
+  }
+}
+
+// The inn's count and overall score, and the open bursts.
+fn standing() -> (Int, Text, List<Text>) { (count("inn"), overall("inn"), queue()) }
+
+test "held five-star ratings don't have honest one-star ones held" {
+  with_server(() => {
+    add_busier_inn()
+    add_spread(stars: 1)
+    expect standing() == (45, "3.45", [])
+    add_ratings("inn", "planted", 6, stars: 5)
+    expect standing() == (45, "3.45", ["high 6"])
+  })
+}
+
+test "held one-star ratings don't have honest five-star ones held" {
+  with_server(() => {
+    add_busier_inn()
+    add_spread(stars: 5)
+    expect standing() == (45, "4.18", [])
+    add_ratings("inn", "planted", 6, stars: 1)
+    expect standing() == (45, "4.18", ["low 6"])
+    add_ratings("inn", "more", 6, stars: 1)
+    expect standing() == (45, "4.18", ["low 12"])
+    add_ratings("inn", "late", 1, stars: 5)
+    expect standing() == (46, "4.21", ["low 12"])
+  })
+}
+
+test "rejected ratings only help to hold those that lean their way" {
+  with_server(() => {
+    add_busier_inn()
+    add_spread(stars: 5)
+    add_ratings("inn", "planted", 5, stars: 1)
+    expect rule_on(open_burst(), "reject", 5).status() == 200
+    add_ratings("inn", "usual", 1, stars: 4)
+    expect standing() == (46, "4.18", [])
+    add_ratings("inn", "more", 1, stars: 1)
+    expect standing() == (46, "4.18", ["low 1"])
+  })
+}
+
+test "a high burst has to double the pace without the low ratings that are held" {
+  with_server(() => {
+    add_busier_inn()
+    add_spread(stars: 5)
+    add_ratings("inn", "planted", 5, stars: 1)
+    add_ratings("inn", "usual", 5, stars: 4)
+    expect standing() == (50, "4.16", ["low 5"])
+    add_ratings("inn", "sixth", 1, stars: 4)
+    expect standing() == (45, "4.00", ["low 5", "high 6"])
+  })
+}
+
 // The rest check the figures in README.md's "What can still be planted".
 test "four planted ratings in every 28 days aren't held" {
   (dates, inn, alone, neighbour) = each(
@@ -334,20 +399,5 @@ test "one more one-star rating can raise a score, by having four others held" {
     expect overall("inn") == "3.27"
     add_ratings("inn", "planted", 1, stars: 1)
     expect overall("inn") == "4.00" and queue() == ["low 5"]
-  })
-}
-
-test "held ratings add to the pace, and so can have others held that lean the other way" {
-  with_server(() => {
-    add_inn()
-    add_ratings("inn", "pace", 15, stars: 4, days_ago: 60)
-    for days_ago in [26, 22, 18, 14, 10, 8] {
-      add_ratings("inn", "honest-{days_ago}-", 1, stars: 5, days_ago)
-    }
-
-    add_ratings("inn", "planted", 5, stars: 1)
-    expect overall("inn") == "4.18" and queue() == ["low 5"]
-    add_ratings("inn", "more", 1, stars: 1)
-    expect overall("inn") == "4.00" and queue() == ["low 6", "high 6"]
   })
 }
