@@ -1,13 +1,15 @@
 // README.md's rule for a burst, in terms of the stored ratings, for claims. It has its own copy of
 // each number and shares no code with screening.stet, so that one slip can't change both.
+part proofs/set_aside
+
 import time
 import ./formula { Sums }
 import ./rating { Rating, Status }
 import ./score { Scores }
 import ./screening { Lean, Period }
 import ./stars { Stars }
-import ./state { Ratings, State, is_dated, number_dated, number_set_aside }
-import ./weighing { Weighing }
+import ./state { Level, Ratings, State, is_dated, number_dated, number_set_aside }
+import ./weighing { Measure, Weighing }
 
 pub spec fn length(period: Period) -> Int {
   if period is :week { 7 } else { 28 }
@@ -164,5 +166,50 @@ pub proof fn it_takes_five(stored: State, new: Rating, rating: Rating) {
         search.finds(rating, start) and search.number_found(stored.ratings, start) >= 5
       }
     }
+  }
+}
+
+// Whether `aside` is held or rejected, and leans `rating`'s way in none of `new`'s tests.
+pub spec fn is_unrelated(stored: State, new: Rating, rating: Rating, aside: Rating) -> Bool {
+  aside.status is :held(_) | :rejected(_) and every period: Period {
+    spec usual = usual_for(stored, new, period)
+    leaning(aside.stars, usual) != leaning(rating.stars, usual)
+  }
+}
+
+// Held and rejected ratings never help to hold one that leans another way. Take any of them away,
+// and that rating is caught just when it was before.
+pub proof fn held_ratings_catch_only_their_own_lean(
+  stored: State,
+  without: State,
+  new: Rating,
+  rating: Rating,
+) {
+  require every stay: Text {
+    without.ratings.row(stay) == stored.ratings.row(stay)
+      or (without.ratings.row(stay) is none
+        and stored.ratings.row(stay) is some(aside)
+        and is_unrelated(stored, new, rating, aside))
+  }
+
+  claim is_caught(stored, new, rating) == is_caught(without, new, rating)
+
+  prove every period: Period {
+    every lean: Lean {
+      Search.of(stored, new, period, lean) == Search.of(without, new, period, lean)
+    }
+  } by {
+    same_search(stored, without, new, period, lean)
+  }
+
+  prove every period: Period {
+    every lean: Lean {
+      spec search = Search.of(stored, new, period, lean)
+      if leaning(rating.stars, search.usual) == some(lean) {
+        search.catches(stored.ratings, rating) == search.catches(without.ratings, rating)
+      }
+    }
+  } by {
+    same_catch(stored.ratings, without.ratings, Search.of(stored, new, period, lean), rating)
   }
 }

@@ -338,6 +338,46 @@ test "a high burst has to double the pace without the low ratings that are held"
   })
 }
 
+// The twins are in different towns, and get the same honest ratings. One has first had a burst
+// planted, at the other end of the scale. Whether a rating is held has to be the same at both.
+test "whatever is held or rejected, ratings that lean the other way fare as if it had never come" (
+  usual: UsualNumber,
+  planted_ages: [Age; 12],
+  is_rejected: Bool,
+  honest_ages: [Age; 12],
+  are_honest_high: Bool,
+) {
+  set_time_limit(120s)
+  (honest, planted) = if are_honest_high { (5, 1) } else { (1, 5) }
+  with_server(() => {
+    twins = ["castor", "pollux"]
+    for twin in twins {
+      _ = add_hotel(twin, town: twin)
+      for round in reverse 2..5 {
+        add_ratings(twin, "{twin}-{round}-", usual, stars: 3, days_ago: 28 * round - 1)
+      }
+    }
+
+    for number, days_ago in planted_ages {
+      add_ratings("castor", "planted-{number}-", 1, planted, days_ago)
+    }
+
+    expect count("castor") == count("pollux")
+    while is_rejected and not queue().is_empty() {
+      size = moderator().get("/bursts").int_at("bursts.0.size")
+      expect rule_on(open_burst(), "reject", size).status() == 200
+    }
+
+    for number, days_ago in honest_ages {
+      for twin in twins {
+        add_ratings(twin, "{twin}-honest-{number}-", 1, honest, days_ago)
+      }
+
+      expect count("castor") == count("pollux") and overall("castor") == overall("pollux")
+    }
+  })
+}
+
 // The rest check the figures in README.md's "What can still be planted".
 test "four planted ratings in every 28 days aren't held" {
   (dates, inn, alone, neighbour) = each(

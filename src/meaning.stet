@@ -223,6 +223,32 @@ pub proof fn size_is_count(ratings: Ratings, hotel: Text, first: Int, last: Int)
   }
 }
 
+// If each stay adds the same amount in two tables, where no rating adds 0, they have the same sum.
+pub proof fn same_sum(one: Ratings, other: Ratings, amount: fn(Rating) -> Int) {
+  require every stay: Text {
+    (if one.row(stay) is some(rating) { amount(rating) } else { 0 })
+      == (if other.row(stay) is some(rating) { amount(rating) } else { 0 })
+  }
+
+  claim one.entries().sum(row => amount(row.1)) == other.entries().sum(row => amount(row.1))
+
+  table_sums.sum_of_picked(one.contents(), one.entries(), _ => true, (_, it) => amount(it))
+  table_sums.sum_of_picked(other.contents(), other.entries(), _ => true, (_, it) => amount(it))
+  table_sums.same_amounts(one.contents(), other.contents(), amount)
+}
+
+pub proof fn same_number(one: Ratings, other: Ratings, is_wanted: fn(Rating) -> Bool) {
+  require every stay: Text {
+    (one.row(stay) is some(rating) and is_wanted(rating))
+      == (other.row(stay) is some(rating) and is_wanted(rating))
+  }
+
+  claim one.entries().count(row => is_wanted(row.1))
+    == other.entries().count(row => is_wanted(row.1))
+
+  same_sum(one, other, rating => if is_wanted(rating) { 1 } else { 0 })
+}
+
 pub spec fn Batch.has(self, hotel: Text, rating: Rating) -> Bool {
   is_dated(rating, hotel, @day, @day) and rating.stars == @stars and rating.status == @status
 }

@@ -2,7 +2,6 @@
 import error
 import ./listings { Listing, TownReply }
 import ./paging { Wanted }
-import ./proofs/table_sums
 import ./rating { Rating }
 import ./state { Level, State }
 import ./weighing { Measure }
@@ -50,36 +49,9 @@ pub fn held_ratings_change_no_reply(
       }
     }
   } by {
-    totals_agree(one, other, level, place, measure)
+    state.same_sum(one.ratings, other.ratings, it => state.contribution(it, level, place, measure))
   }
 
   (first, second) = (outcome(one, get, today), outcome(other, get, today))
   proof_only(identical(first, second))
-}
-
-proof fn totals_agree(one: State, other: State, level: Level, place: Text, measure: Measure) {
-  require every stay: Text {
-    as_public(one.ratings.row(stay)) == as_public(other.ratings.row(stay))
-  }
-
-  claim state.total(one.ratings, level, place, measure)
-    == state.total(other.ratings, level, place, measure)
-
-  table_sums.sum_of_picked(
-    one.ratings.contents(),
-    one.ratings.entries(),
-    _ => true,
-    (_, rating) => state.contribution(rating, level, place, measure),
-  )
-  table_sums.sum_of_picked(
-    other.ratings.contents(),
-    other.ratings.entries(),
-    _ => true,
-    (_, rating) => state.contribution(rating, level, place, measure),
-  )
-  table_sums.same_amounts(
-    one.ratings.contents(),
-    other.ratings.contents(),
-    rating => state.contribution(rating, level, place, measure),
-  )
 }
