@@ -14,23 +14,6 @@ The spec is a brief, so these were decided here. Each is the owner's to overrule
 4. **What is the average of a town with hardly any ratings?** It's made up with neutral ratings, or
    a town's only hotel would be pulled toward itself.
 5. **Can a guest correct a rating, or a moderator a ruling?** No, both are final.
-6. **What if the 28-day test links two bursts that are both open already?** They stay two, since a
-   moderator may have read either, and a held rating never changes its burst. Further ratings join
-   one of them, and no third is opened.
-7. **Should a town be screened as well as its hotels?** It isn't, since the spec's bursts are a
-   hotel's. So in a town with few ratings, a dozen that are shared among three hotels swing every
-   score in a day. A test of the town's pace would stop that, and would also hold a festival's guests.
-8. **Should held and rejected ratings count toward a doubled pace?** They do. So although they're in
-   no sum, they can move a score by getting honest ratings held that lean the other way. Counting
-   them only toward a burst of their own lean would stop that.
-9. **Whose day is "today"?** UTC's. A morning check-out in Sydney that's sent with its local date gets
-   422 until midnight UTC, and has to be sent again. The alternative is a time zone for each town.
-10. **What if the clock runs days ahead, and is then corrected?** What was saved keeps those dates.
-    Until they come, its new ratings have no weight, and reports put its holds and releases in the
-    present, so a breakdown can show a change that wasn't displayed. Never letting the date go back
-    would avoid that, but one wrong reading would then leave the service in the future.
-11. **Is there a limit on one guest's ratings, or on how late one comes?** No, the booking system is
-    trusted with both. A stay from years ago can get a rating of full weight today.
 
 ## Rules that must always hold
 1. A completed stay contributes at most one rating, and there's no rating without one.
@@ -42,8 +25,9 @@ The spec is a brief, so these were decided here. Each is the owner's to overrule
    hotel that usually gets up to six in that time. README.md lists what can still swing a score.
 6. Only a moderator ends a hold, only once, and only for ratings that they were shown.
 7. Only the booking system posts stays and ratings, and a hotelier sees only their own reports.
-8. A rating is in its hotel's town, and reports show past scores as they were displayed, apart from
-   question 10 and any change of town that was made before former towns were kept.
+8. A rating is in its hotel's town, and reports show past scores as they were displayed, unless the
+   clock ran ahead and was corrected, or the town was changed before former towns were kept.
+9. A rating that's already held or rejected never helps to get a rating held that leans the other way.
 
 ## Other rules that a user would notice
 - Ids have 1 to 64 letters, digits, hyphens or underscores. A town is such an id in lower case, so
@@ -53,6 +37,12 @@ The spec is a brief, so these were decided here. Each is the owner's to overrule
   town down to `town_average`. For days before it was listed, they use the town of its first day.
 - The booking system's id is what makes a stay distinct, so two bookings by one guest are two stays.
 - A stay is refused until its check-out date, and a rating's date has to be from then to today.
+- "Today" is UTC's, and the booking system sends its dates in UTC.
+- The booking system is trusted with who rates, and how late. Nothing limits one guest's ratings, and
+  a stay from years ago can get a rating of full weight today.
+- Keeping the clock right is the operator's job. If it runs days ahead, what's saved keeps those
+  dates. Until they come, those ratings have no weight, and a breakdown can show a change that wasn't
+  displayed.
 - A hotel can have up to 1,000 ratings of one date. More get 409 `over_quota`.
 - A hotel with no ratings shows its town's average, with `ratings` of 0.
 - A new hotel has no usual pace and is compared with its town, or with 3.00 if that's new too. So
@@ -60,14 +50,16 @@ The spec is a brief, so these were decided here. Each is the owner's to overrule
 - A burst's first ratings count until the one that completes it arrives, and are then taken out.
 - A rating that's held on arrival shows in a breakdown as both new and held.
 - `town_average` in a breakdown includes what the hotel's own ratings did to that average.
-- Held and rejected ratings help to make others a burst. Released ones count only toward the
-  period's number of ratings, and are never held again.
+- Held and rejected ratings are still among the five or more that lean, for a burst that leans their
+  way. Released ones add only to the pace, and are never held again.
 - Only a new rating sets off the tests, for the periods that include its date. Saved ratings aren't
   screened again until then.
 - A burst shows the usual scores and pace of the test that opened it, which is the seven-day one if
   both did. The pace is always per week.
 - A burst waits for as long as it takes to get a ruling, and grows while its run goes on. Past 1,000
   ratings, the run goes on in a new burst.
+- Two open bursts that the 28-day test links stay two, and a held rating never changes its burst.
+  Further ratings join one of them, and no third is opened.
 - A ruling gets 409 `burst_changed` if its `size` is out of date, and `already_ruled` if it's the second.
 - A rejected rating still uses up its stay.
 - The server won't start if a moderator and the booking system share a name or a token.

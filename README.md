@@ -74,6 +74,11 @@ mean of each rating's three.
   leaves out the hotel's ratings of the latest 7 or 28 days, and the usual number is a twelfth or a
   third of those that count from the 12 weeks before. Only the ratings that lean that way are held.
   The seven-day test comes first, and a run that both catch is one burst.
+- **The doubled pace** takes in every rating that counts, including released ones. One that's held or
+  rejected adds to it only for a burst that leans its own way, judged against the usual scores of the
+  test that's being made. For any other, it's as if it had never come. All of a new rating's tests go
+  by what was held or rejected just before it arrived, so it always adds to the pace itself, and can
+  complete a high burst and a low one at once.
 - **A breakdown** applies its causes in order: `fading`, `new_ratings`, `held_ratings`,
   `released_ratings` and `town_average`. Each gets the difference that it makes to the rounded score.
 
@@ -108,10 +113,14 @@ A dozen in one day can get through too:
 - **If they're spread over a town,** since each hotel is screened alone. Four one-star ratings at each
   of three neighbours take the inn to 3.09, and five-star ones take a new town's hotels to 5.00.
 
-Planted ratings can also get honest ones held, until a moderator releases them. If the inn has four
-honest one-star ratings in 28 days, a planted fifth has them all held, and lifts it from 3.27 to
-4.00. Held and rejected ratings add to a hotel's pace as well, so six held one-star ratings can have
-six honest five-star ones held, which takes a score from 4.18 to 4.00.
+Planted ratings can also get honest ones held, until a moderator releases them:
+
+- **Those that lean their own way.** If the inn has four honest one-star ratings in 28 days, a planted
+  fifth has them all held, and lifts it from 3.27 to 4.00.
+- **Those that lean the other way, but only while the planted ones count.** A burst's first ratings
+  add to the pace for both leans until they're held, and so does each later one as it arrives. Say the
+  inn usually gets six in 28 days, and has had six honest five-star ones. Six one-star ones that are
+  spread over that time have all twelve held, and take it from 4.18 to 4.00.
 
 ## What's proved, and what isn't
 
@@ -152,6 +161,9 @@ from an empty store through every route, so nothing rechecks rows that an earlie
   in that time. What's usual is judged as of that rating's date, and released ratings aren't among
   the dozen. Fewer than five are never a burst. One star throughout leans low at a usual score of
   1.50 or more, and five lean high at up to 4.50.
+- Ratings that are already held or rejected make no difference to whether a rating is held, unless
+  they lean its way in the seven-day test or the 28-day one. It's held just when it would be if they
+  weren't stored at all.
 - A ruling on an open burst passes its checks just when its `size` and its exceptions are right. Each
   of the burst's ratings then gets the verdict that was asked for it, and no other rating changes.
 - Which burst a held rating joins, and what a moderator is shown of it, are only tested.
@@ -164,7 +176,8 @@ from an empty store through every route, so nothing rechecks rows that an earlie
 - If two stores have the same hotels and the same ratings that count, `GET /hotels/:id` and
   `GET /towns/:town` give the same reply or refusal, whatever is held or rejected. That the bytes
   sent are the same too is only tested, and timing isn't covered. Anyone who watches a score can
-  still see a burst's first ratings count and then go, and held ones help to get others held.
+  still see a burst's first ratings count and then go, and held ones help to get others held that
+  lean their way.
 
 **Checked at every change:** only the booking system posts, only a moderator ends a hold, and every
 held rating is in an open burst.

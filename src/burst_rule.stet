@@ -105,16 +105,26 @@ pub spec fn Search.number_found(self, ratings: Ratings, start: Int) -> Int {
   ratings.entries().count(row => @finds(row.1, start))
 }
 
+// A held or rejected rating adds to the pace only for a burst that leans its own way.
+pub spec fn Search.heeds(self, stars: Stars, status: Status) -> Bool {
+  status is :counted | :released(_) or leaning(stars, @usual) == some(@lean)
+}
+
+// Whether a rating adds to the pace of the period that begins on `start`.
+pub spec fn Search.paces(self, rating: Rating, start: Int) -> Bool {
+  is_dated(rating, @hotel, start, start + length(@period) - 1)
+    and @heeds(rating.stars, rating.status)
+}
+
+pub spec fn Search.number_in_pace(self, ratings: Ratings, start: Int) -> Int {
+  ratings.entries().count(row => @paces(row.1, start))
+}
+
 pub spec fn Search.has_burst(self, ratings: Ratings, start: Int) -> Bool {
   opaque
   spec last = start + length(@period) - 1
   start <= @day <= last
-    and is_enough(
-      number_dated(ratings, @hotel, start, last),
-      @number_found(ratings, start),
-      @pace,
-      @period,
-    )
+    and is_enough(@number_in_pace(ratings, start), @number_found(ratings, start), @pace, @period)
 }
 
 pub spec fn Search.catches(self, ratings: Ratings, rating: Rating) -> Bool {

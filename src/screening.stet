@@ -50,7 +50,8 @@ fn gap(stars: Stars, usual: Scores, aspect: Aspect) -> Int {
   100 * Tally.of_one(stars).thirds(aspect) - 3 * usual.get(aspect).units
 }
 
-// Some of a hotel's ratings of one day. Suspects lean the way that's being looked at.
+// Some of a hotel's ratings of one day, of which `size` add to its pace. Suspects lean the way
+// that's being looked at.
 pub data Seen { day: Int, size: Size, is_suspect: Bool }
 
 // The first and last days of a burst.

@@ -52,28 +52,29 @@ fn model_lean(review: Review, usual: [Int]) -> Int {
   if gaps.any(gap => gap <= -450) { -1 } else if gaps.any(gap => gap >= 450) { 1 } else { 0 }
 }
 
-// Tests the periods of `days` days that include `dated`. There are `parts` of them in 12 weeks.
-fn model_screen(edit reviews: List<Review>, hotel: Int, dated: Int, days: Int, parts: Int) {
+// Tests the periods of `days` days that include `dated`, and returns the positions of the suspects
+// in any bursts. There are `parts` such periods in 12 weeks.
+fn model_screen(reviews: [Review], hotel: Int, dated: Int, days: Int, parts: Int) -> List<Int> {
   baseline = reviews.filter(it => it.hotel != hotel or dated - it.dated >= days)
   usual = List.filled_by(4, aspect => model_score(baseline, hotel, dated, aspect))
   in_12_weeks =
     baseline.count(it => it.hotel == hotel and it.counts() and dated - it.dated < days + 84)
+  var caught = List<Int>()
   for start in dated - days + 1..=dated {
     period = positions_where(reviews, it => it.hotel == hotel and start <= it.dated < start + days)
     for way in [-1, 1] {
+      pace = period.count(at => reviews[at].counts() or model_lean(reviews[at], usual) == way)
       suspects =
         period.filter(at => reviews[at].fate != :released and model_lean(reviews[at], usual) == way)
-      if suspects.size < 5
-          or parts * suspects.size < in_12_weeks
-          or parts * period.size < 2 * in_12_weeks {
-        continue
-      }
-
-      for at in suspects {
-        if reviews[at].fate is :counted { reviews[at].fate = :held }
+      if suspects.size >= 5
+          and parts * suspects.size >= in_12_weeks
+          and parts * pace >= 2 * in_12_weeks {
+        caught.extend(suspects)
       }
     }
   }
+
+  caught
 }
 
 fn positions_where(reviews: [Review], is_wanted: fn(Review) -> Bool) -> List<Int> {
@@ -94,8 +95,11 @@ fn post_some(edit reviews: List<Review>, edit rng: random.Rng, today: Int) {
     expect booking().put("/stays/{stay}/rating", body).status() == 201
 
     reviews.push(Review { hotel, dated: today - days_ago, stars })
-    model_screen(edit reviews, hotel, today - days_ago, days: 7, parts: 12)
-    model_screen(edit reviews, hotel, today - days_ago, days: 28, parts: 3)
+    caught = model_screen(reviews, hotel, today - days_ago, days: 7, parts: 12)
+      + model_screen(reviews, hotel, today - days_ago, days: 28, parts: 3)
+    for at in caught {
+      if reviews[at].fate is :counted { reviews[at].fate = :held }
+    }
   }
 }
 

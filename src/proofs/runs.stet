@@ -4,7 +4,7 @@ part of holding
 spec fn is_view_of(seen: [Seen], batches: [Batch], search: Search) -> Bool {
   seen.size == batches.size and every at, batch in batches {
     seen[at].day == batch.day
-      and seen[at].size == batch.size
+      and seen[at].size == (if search.heeds(batch.stars, batch.status) { batch.size } else { 0 })
       and seen[at].is_suspect == search.suspects(batch.stars, batch.status)
   }
 }
@@ -37,9 +37,9 @@ proof fn seen_as_ratings(
     batches,
     (row, batch) => batch.has(search.hotel, row.1),
     batch => batch.size,
-    batch => start <= batch.day <= last,
+    batch => start <= batch.day <= last and search.heeds(batch.stars, batch.status),
   )
-  prove screening.ratings_in(seen, start, last) == number_dated(ratings, search.hotel, start, last)
+  prove screening.ratings_in(seen, start, last) == search.number_in_pace(ratings, start)
   table_sums.sum_of_groups(
     ratings.entries(),
     batches,
@@ -53,7 +53,13 @@ proof fn seen_as_ratings(
 proof fn same_sums(seen: [Seen], batches: [Batch], search: Search, first: Int, last: Int) {
   require is_view_of(seen, batches, search)
   claim screening.ratings_in(seen, first, last)
-    == batches.sum(batch => if first <= batch.day <= last { batch.size } else { 0 })
+    == batches.sum(
+      batch => if first <= batch.day <= last and search.heeds(batch.stars, batch.status) {
+        batch.size
+      } else {
+        0
+      }
+    )
   claim screening.suspects_in(seen, first, last)
     == batches.sum(
       batch => if first <= batch.day <= last and search.suspects(batch.stars, batch.status) {

@@ -49,6 +49,7 @@ proof fn same_catch(ratings: Ratings, without: Ratings, search: Search, rating: 
       search.has_burst(ratings, start) == search.has_burst(without, start)
     } by {
       state.same_number(ratings, without, it => search.finds(it, start))
+      state.same_number(ratings, without, it => search.paces(it, start))
     }
   }
 }
