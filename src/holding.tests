@@ -338,6 +338,42 @@ test "a high burst has to double the pace without the low ratings that are held"
   })
 }
 
+test "released ratings add to the pace for both leans, from the next rating on" {
+  with_server(() => {
+    add_busier_inn()
+    add_spread(stars: 5)
+    add_ratings("inn", "planted", 5, stars: 1)
+    expect rule_on(open_burst(), "release", 5).status() == 200
+    expect standing() == (50, "3.75", [])
+    add_ratings("inn", "usual", 1, stars: 4)
+    expect standing() == (45, "3.53", ["high 6"])
+  })
+}
+
+// Four stars lean high from the week's usual score of 3.45, but not from the month's 4.00.
+test "held ratings that lean neither way in a test add nothing to its pace" {
+  with_server(() => {
+    add_busier_inn()
+    add_spread(stars: 1)
+    add_ratings("inn", "planted", 12, stars: 4)
+    expect standing() == (45, "3.45", ["high 12"])
+  })
+}
+
+test "a held rating's lean is judged by the test that's being made, and not by its burst" {
+  with_server(() => {
+    add_busier_inn()
+    add_ratings("inn", "bad", 60, stars: 1, days_ago: 200)
+    add_ratings("inn", "middling", 6, stars: 3)
+    expect standing() == (39, "4.00", ["low 60", "low 6"])
+
+    // Once the bad ratings count, three stars lean high.
+    expect rule_on(open_burst(), "release", 60).status() == 200
+    add_spread(stars: 5)
+    expect count("inn") == 99 and queue() == ["low 6", "high 6"]
+  })
+}
+
 // The twins are in different towns, and get the same honest ratings. One has first had a burst
 // planted, at the other end of the scale. Whether a rating is held has to be the same at both.
 test "whatever is held or rejected, ratings that lean the other way fare as if it had never come" (
@@ -439,5 +475,33 @@ test "one more one-star rating can raise a score, by having four others held" {
     expect overall("inn") == "3.27"
     add_ratings("inn", "planted", 1, stars: 1)
     expect overall("inn") == "4.00" and queue() == ["low 5"]
+  })
+}
+
+test "one rating can complete a high burst and a low one at once" {
+  with_server(() => {
+    add_busier_inn()
+    add_spread(stars: 5)
+    for days_ago in [25, 21, 17, 13, 9] {
+      add_ratings("inn", "planted-{days_ago}-", 1, stars: 1, days_ago)
+    }
+
+    expect standing() == (50, "3.76", [])
+    add_ratings("inn", "last", 1, stars: 1)
+    expect standing() == (39, "4.00", ["high 6", "low 6"])
+  })
+}
+
+// Eleven of the month's ratings count when the last arrives, and opens or joins a week's burst.
+test "ratings add to the month's pace even as the week's test holds them" {
+  (usual, planted) = each((1, 5), (5, 6))
+  with_server(() => {
+    add_busier_inn()
+    add_spread(stars: 5)
+    add_ratings("inn", "early", planted - 1, stars: 1)
+    add_ratings("inn", "usual", usual, stars: 4)
+    expect count("inn") == 50
+    add_ratings("inn", "last", 1, stars: 1)
+    expect standing() == (39 + usual, "4.00", ["low {planted}", "high 6"])
   })
 }
