@@ -216,14 +216,10 @@ fn find_run(
 // Held and rejected ratings that lean the burst's way are still suspects, so a run that goes on is
 // caught at once. The others are left out, even of the pace, or they could get honest ones held.
 fn as_seen(batch: Batch, burst: Burst) -> Seen {
-  leans = screening.lean(batch.stars, burst.usual) == some(burst.lean)
-  (size, is_suspect) = match batch.status {
-    :counted => (batch.size, leans)
-    :released(_) => (batch.size, false)
-    :held(_) | :rejected(_) => (if leans { batch.size } else { 0 }, leans)
-  }
-
-  Seen { day: batch.day, size, is_suspect }
+  is_suspect = batch.status is not :released(_)
+    and screening.lean(batch.stars, burst.usual) == some(burst.lean)
+  adds_to_pace = is_suspect or batch.status is :counted | :released(_)
+  Seen { day: batch.day, size: if adds_to_pace { batch.size } else { 0 }, is_suspect }
 }
 
 // The hotel's scores on the new rating's date without its ratings of the period up to then, which
