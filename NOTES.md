@@ -28,6 +28,7 @@ The spec is a brief, so these were decided here. Each is the owner's to overrule
 8. A rating is in its hotel's town, and reports show past scores as they were displayed, unless the
    clock ran ahead and was corrected, or the town was changed before former towns were kept.
 9. A rating that's already held or rejected never helps to get a rating held that leans the other way.
+   Both leans are those of the test that's being made, whichever burst it was held in.
 
 ## Other rules that a user would notice
 - Ids have 1 to 64 letters, digits, hyphens or underscores. A town is such an id in lower case, so
