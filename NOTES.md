@@ -13,22 +13,34 @@ The spec is a brief, so these were decided here. Each is the owner's to overrule
    nor is a trickle of up to four extreme ones in 28 days. README.md says how far that moves a score.
 4. **What is the average of a town with hardly any ratings?** It's made up with neutral ratings, or
    a town's only hotel would be pulled toward itself.
-5. **Can a guest correct a rating, or a moderator a ruling?** No, both are final.
+5. **Can a guest correct a rating?** No, it's final.
+6. **Are the dates of a list of ratings checked as a report's are?** Only in part. A `from` after `to`
+   gets 400 `bad_period`, but a date in the future is allowed, since it's only a filter.
+7. **What does a hold by hand get at a hotel that doesn't exist?** 404, as on the hotel's other
+   routes, and not 422 `unknown_rating`.
+8. **Should a hotelier be able to dispute a rating again after a wrong ruling?** The ticket says no.
+   So a dispute can stay `upheld` though its rating counts again, or `dismissed` though it's rejected.
 
 ## Rules that must always hold
 1. A completed stay contributes at most one rating, and there's no rating without one.
 2. A held or rejected rating affects neither its hotel's score nor its town's average, and no public
    reply shows that it's there.
-3. A released rating counts from its original date, as if it had never been held.
+3. A released rating counts from its original date, as if it had never been held. However often a
+   rating is held and released, it counts at most once, and reports of past days stay as they were.
 4. The listed causes of a score's change add up to the displayed change.
 5. A dozen ratings that lean one way are held, if they're dated within a week or within 28 days at a
    hotel that usually gets up to six in that time. README.md lists what can still swing a score.
-6. Only a moderator ends a hold, only once, and only for ratings that they were shown.
-7. Only the booking system posts stays and ratings, and a hotelier sees only their own reports.
+6. Only a moderator ends a hold, only once, and only for ratings that they were shown. A ruled burst
+   keeps its size, its ruling, and its ratings with the statuses that it gave them.
+7. Only the booking system posts stays and ratings. A hotelier is never shown a guest's id, or
+   anything of another hotel's reports, ratings, stays or disputes.
 8. A rating is in its hotel's town, and reports show past scores as they were displayed, unless the
    clock ran ahead and was corrected, or the town was changed before former towns were kept.
 9. A rating that's already held or rejected never helps to get a rating held that leans the other way.
    Both leans are those of the test that's being made, whichever burst it was held in.
+10. Nothing that a hotelier sends changes a score, a rating's status or a public reply.
+11. A rating is disputed at most once, by its own hotelier, and a closed dispute never changes.
+12. Only a moderator holds a released or rejected rating, and a burst that's opened by hand never grows.
 
 ## Other rules that a user would notice
 - Ids have 1 to 64 letters, digits, hyphens or underscores. A town is such an id in lower case, so
@@ -52,15 +64,25 @@ The spec is a brief, so these were decided here. Each is the owner's to overrule
 - A rating that's held on arrival shows in a breakdown as both new and held.
 - `town_average` in a breakdown includes what the hotel's own ratings did to that average.
 - Held and rejected ratings are still among the five or more that lean, for a burst that leans their
-  way. Released ones add only to the pace, and are never held again.
+  way. Released ones add only to the pace, and no test holds them again. Tests go by a rating's
+  present status, whether a test or a moderator gave it.
 - Only a new rating sets off the tests, for the periods that include its date. Saved ratings aren't
   screened again until then.
-- A burst shows the usual scores and pace of the test that opened it, which is the seven-day one if
-  both did. The pace is always per week.
-- A burst waits for as long as it takes to get a ruling, and grows while its run goes on. Past 1,000
-  ratings, the run goes on in a new burst.
+- A burst that a test opened shows that test's usual scores and pace, which are the seven-day one's
+  if both did. The pace is always per week.
+- A burst waits for as long as it takes to get a ruling. One that a test opened grows while its run
+  goes on. Past 1,000 ratings, the run goes on in a new burst.
 - Two open bursts that the 28-day test links stay two, and a held rating never changes its burst.
   Further ratings join one of them, and no third is opened.
 - A ruling gets 409 `burst_changed` if its `size` is out of date, and `already_ruled` if it's the second.
 - A rejected rating still uses up its stay.
+- A hold by hand replies with the burst as a ruling does, without its ratings. A stay that's listed
+  twice gets 400.
+- A release cancels in a breakdown only with the hold that follows it, and only if both are in the
+  period. So hold, release, hold, release shows as one hold and one release.
+- A dispute stays open while its rating is held, still counts toward the hotel's 20, and can be
+  dismissed. A released rating can be disputed.
+- A repeated dispute gets 200 and the dispute as it is now, even if it's closed. Its reason has to be
+  exactly the same.
+- A ruled burst shows each of its ratings' disputes as it is now, even one that was opened later.
 - The server won't start if a moderator and the booking system share a name or a token.
