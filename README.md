@@ -50,10 +50,11 @@ that it answers to.
 | Moderators | `GET /bursts` | A page of the open bursts, oldest first, or with `status=ruled` of the others |
 | | `GET /bursts/:id` | A burst with its ratings |
 | | `POST /bursts/:id/ruling` | `verdict` is `release` or `reject`, and `size` is the burst's size as it was read. The stays in `except` get the other verdict |
-| The hotelier, and moderators | `GET /hotels/:id/trend` | The scores every `step_days` (1) from `from` to `to`, in up to 366 points |
+| The hotelier, and moderators | `GET /hotels/:id/ratings` | A page of the hotel's ratings of every status, newest first, dated from `from` through `to` if those are given. Only moderators get `guest` and `checked_out` |
+| | `GET /hotels/:id/trend` | The scores every `step_days` (1) from `from` to `to`, in up to 366 points |
 | | `GET /hotels/:id/breakdown` | Why the score for an `aspect` (`overall`) moved between `from` and `to` |
 
-Dates are in UTC. A period defaults to the last 30 days, and runs from the end of `from` to the end
+Dates are in UTC. A report's period defaults to the last 30 days, and runs from the end of `from` to the end
 of `to`, or to now. Pages take a `limit` of up to 100, and the last page's `next` as their `cursor`.
 An error is `{"error": CODE, "message": …}`. A stay or a rating that's sent again gets 200, and a
 different one under the same id gets 409.

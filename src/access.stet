@@ -94,8 +94,8 @@ pub Moderator is verbs.Caller<Text> {
   }
 }
 
-// Someone who may read the reports of the hotel in the path.
-pub check ReportReader { pub readonly hotel: Text }
+// Someone who may read the reports and the ratings of the hotel in the path.
+pub check ReportReader { pub readonly hotel: Text, pub readonly is_moderator: Bool }
 
 spec fn may_read_reports(caller: SignedIn<Text>, hotel: Str) -> Bool {
   caller.role == moderator_role
@@ -110,12 +110,13 @@ pub ReportReader is verbs.Caller<Text> {
   fn admit(take by: SignedIn<Text>, given: InPath, edit _tx: NoDatabase) -> ReportReader {
     claim succeeds == may_read_reports(old by, given.id)
     claim if succeeds { result.hotel == given.id }
+    claim if succeeds { result.is_moderator == (old by.role == moderator_role) }
 
     is_own = by.role == hotelier_role and by.id == hotelier_id(given.id)
     if not is_own and by.role != moderator_role {
       fail error.forbidden("only this hotel's hotelier or a moderator may see this")
     }
 
-    ReportReader { hotel: given.id }
+    ReportReader { hotel: given.id, is_moderator: by.role == moderator_role }
   }
 }

@@ -13,6 +13,7 @@ import ./ledger
 import ./listings
 import ./moderation
 import ./privacy
+import ./rating_list
 import ./reports
 import ./state { database }
 import ./stays
@@ -26,6 +27,7 @@ fn add_routes(edit router: http.Router<Text>) {
   stays.add_routes(edit router)
   listings.add_routes(edit router)
   moderation.add_routes(edit router)
+  rating_list.add_routes(edit router)
   reports.add_routes(edit router)
   router.health("/healthz", () => true)
 }

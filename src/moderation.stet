@@ -7,10 +7,10 @@ import server/verbs { Verbs }
 import ./access { Moderator }
 import ./ids { Id }
 import ./paging { PageSize }
-import ./rating { Rating, Stage, Status }
+import ./rating { Rating, Status }
+import ./rating_list { ListedRating }
 import ./score { Scores }
 import ./screening { Lean, pace_weeks }
-import ./stars { Stars }
 import ./state { Burst, database, Ruling, State, Verdict }
 
 pub fn add_routes(edit router: http.Router<Text>) {
@@ -63,32 +63,13 @@ fn list_bursts(_: Moderator, request: Request, wanted: WantedBursts) -> BurstLis
   })
 }
 
-data Member is Json {
-  stay: Text,
-  guest: Text,
-  checked_out: Date,
-  rated_on: Date,
-  stars: Stars,
-  status: Stage,
-}
-
-data Details is Json { burst: Summary, ratings: List<Member> }
+data Details is Json { burst: Summary, ratings: List<ListedRating> }
 
 fn show_burst(_: Moderator, request: Request, id: Str) -> Details {
   database.read(request, state => {
     burst = error.found(state.bursts.get(id))
-    ratings = state.ratings.all_with_key(it => it.burst, id).to_list().map(((stay_id, rating)) => {
-      stay = state.stays.get(stay_id) else panic("every rating has a stay")
-      Member {
-        stay: stay_id,
-        guest: stay.guest,
-        checked_out: stay.checked_out,
-        rated_on: rating.rated_on,
-        stars: rating.stars,
-        status: rating.status.stage(),
-      }
-    })
-
+    members = state.ratings.all_with_key(it => it.burst, id).to_list()
+    ratings = members.map(((stay, rating)) => rating_list.for_moderator(state, stay, rating))
     Details { burst: summary(state, id, burst), ratings }
   })
 }

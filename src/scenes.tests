@@ -47,12 +47,15 @@ pub fn rate(stay: Str, stars: Int, days_ago: Int = 0) -> Reply {
   booking().put("/stays/{stay}/rating", body.finish())
 }
 
+// Posts a stay and its rating.
+pub fn add_review(stay: Str, hotel: Str, stars: Int, days_ago: Int = 0) {
+  expect add_stay(stay, hotel, days_ago).status() == 201
+  expect rate(stay, stars, days_ago).status() == 201
+}
+
 // Posts stays and their ratings. The stays' ids are the prefix and a number from 0.
 pub fn add_ratings(hotel: Str, prefix: Str, count: Int, stars: Int, days_ago: Int = 0) {
-  for number in 0..count {
-    expect add_stay("{prefix}{number}", hotel, days_ago).status() == 201
-    expect rate("{prefix}{number}", stars, days_ago).status() == 201
-  }
+  for number in 0..count { add_review("{prefix}{number}", hotel, stars, days_ago) }
 }
 
 pub fn overall(hotel: Str) -> Text { anonymous().get("/hotels/{hotel}").json_at("scores.overall") }
@@ -64,6 +67,29 @@ pub fn add_usual_hotel(id: Str) {
   for round in 0..5 {
     add_ratings(id, "{id}-{round}-", 4, stars: 4, days_ago: 224 - 28 * round)
   }
+}
+
+// An inn that's alone in Bath, where s1 to s24 gave four stars each month for two years. Today p1
+// to p4 gave one star, which takes it from 4.00 to 3.27. Returns its hotelier.
+pub fn add_planted_inn() -> TestClient {
+  expect add_hotel("inn").status() == 201
+  for number in 1..=24 {
+    add_review("s{number}", "inn", stars: 4, days_ago: 760 - 30 * number)
+  }
+
+  expect count_and_score("inn") == (24, "4.00")
+  for number in 1..=4 { add_review("p{number}", "inn", stars: 1) }
+  expect count_and_score("inn") == (28, "3.27")
+  hotelier("inn")
+}
+
+pub fn count_and_score(hotel: Str) -> (Int, Text) {
+  (anonymous().get("/hotels/{hotel}").int_at("ratings"), overall(hotel))
+}
+
+// One field of each item in a reply's list.
+pub fn fields(reply: Reply, list: Str, field: Str) -> List<Text> {
+  List.filled_by(reply.int_at("{list}.size"), at => reply.text_at("{list}.{at}.{field}"))
 }
 
 // The id of the oldest burst that has no ruling.

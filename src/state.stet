@@ -80,16 +80,19 @@ fn batch_key(hotel: Text, day: Int, stars: Stars, status: Status) -> BatchKey {
 }
 
 // `set_aside` has the held and rejected ratings, by hotel and day. The ledger counts the others.
+// `newest` has them all, by hotel and negated day.
 pub data RatingIndexes {
   batch: store.Index<BatchKey>,
   burst: store.Index<Text>,
   set_aside: store.Index<(Text, Int)>,
+  newest: store.Index<(Text, Int)>,
 }
 
 pub RatingIndexes is store.Indexes<Text, Rating> {
   fn add_keys(edit self, _stay: Text, rating: Rating) {
     day = rating.rated_on.day_number()
     @batch.add(batch_key(rating.hotel, day, rating.stars, rating.status))
+    @newest.add((rating.hotel, -day))
     if rating.status is :held(_) | :rejected(_) { @set_aside.add((rating.hotel, day)) }
     if rating.status.burst() is some(id) { @burst.add(id) }
   }
