@@ -50,6 +50,8 @@ that it answers to.
 | Moderators | `GET /bursts` | A page of the open bursts, oldest first, or with `status=ruled` of the others |
 | | `GET /bursts/:id` | A burst with its ratings |
 | | `POST /bursts/:id/ruling` | `verdict` is `release` or `reject`, and `size` is the burst's size as it was read. The stays in `except` get the other verdict |
+| | `GET /disputes` | A page of the open disputes in order of arrival, each with its `rating` |
+| The hotelier | `PUT /hotels/:id/disputes/:stay` | Disputes a rating that counts, with a `reason` of up to 500 characters. A rating can be disputed once, and a hotel can have 20 open disputes |
 | The hotelier, and moderators | `GET /hotels/:id/ratings` | A page of the hotel's ratings of every status, newest first, dated from `from` through `to` if those are given. Only moderators get `guest` and `checked_out` |
 | | `GET /hotels/:id/trend` | The scores every `step_days` (1) from `from` to `to`, in up to 366 points |
 | | `GET /hotels/:id/breakdown` | Why the score for an `aspect` (`overall`) moved between `from` and `to` |

@@ -55,7 +55,7 @@ fn key_holder(state: State, hash: Text) -> auth.LookupResult<Text> {
   :found(hotelier_id(hotel), hotelier_role)
 }
 
-fn hotelier_id(hotel: Str) -> Text {
+pub fn hotelier_id(hotel: Str) -> Text {
   claim is_hotelier_of(result, hotel)
 
   "hotelier:{hotel}"
@@ -94,6 +94,30 @@ pub Moderator is verbs.Caller<Text> {
   }
 }
 
+data InPath { id: Text }
+
+// The hotelier of the hotel in the path.
+pub check Hotelier { pub readonly caller: SignedIn<Text>, pub readonly hotel: Text }
+
+pub Hotelier is verbs.Caller<Text> {
+  checks = ["the hotel's hotelier"]
+
+  fn admit(take by: SignedIn<Text>, given: InPath, edit _tx: NoDatabase) -> Hotelier {
+    claim succeeds == (old by.role == hotelier_role and is_hotelier_of(old by.id, given.id))
+    claim if succeeds { result.hotel == given.id }
+
+    if not runs_hotel(by, given.id) {
+      fail error.forbidden("only this hotel's hotelier may do this")
+    }
+
+    Hotelier { caller: by, hotel: given.id }
+  }
+}
+
+fn runs_hotel(caller: SignedIn<Text>, hotel: Str) -> Bool {
+  caller.role == hotelier_role and caller.id == hotelier_id(hotel)
+}
+
 // Someone who may read the reports and the ratings of the hotel in the path.
 pub check ReportReader { pub readonly hotel: Text, pub readonly is_moderator: Bool }
 
@@ -101,8 +125,6 @@ spec fn may_read_reports(caller: SignedIn<Text>, hotel: Str) -> Bool {
   caller.role == moderator_role
     or (caller.role == hotelier_role and is_hotelier_of(caller.id, hotel))
 }
-
-data InPath { id: Text }
 
 pub ReportReader is verbs.Caller<Text> {
   checks = ["the hotel's hotelier, or a moderator"]
@@ -112,8 +134,7 @@ pub ReportReader is verbs.Caller<Text> {
     claim if succeeds { result.hotel == given.id }
     claim if succeeds { result.is_moderator == (old by.role == moderator_role) }
 
-    is_own = by.role == hotelier_role and by.id == hotelier_id(given.id)
-    if not is_own and by.role != moderator_role {
+    if not runs_hotel(by, given.id) and by.role != moderator_role {
       fail error.forbidden("only this hotel's hotelier or a moderator may see this")
     }
 

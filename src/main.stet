@@ -8,6 +8,7 @@ import server/config
 import server/http
 import server/saved_state
 import ./access
+import ./disputing
 import ./hotels
 import ./ledger
 import ./listings
@@ -27,6 +28,7 @@ fn add_routes(edit router: http.Router<Text>) {
   stays.add_routes(edit router)
   listings.add_routes(edit router)
   moderation.add_routes(edit router)
+  disputing.add_routes(edit router)
   rating_list.add_routes(edit router)
   reports.add_routes(edit router)
   router.health("/healthz", () => true)

@@ -1,4 +1,5 @@
 // Tests of the whole server: faults, who may see what, and generated requests.
+import json
 import tasks
 import server/access_test { Customer }
 import server/request_search
@@ -44,7 +45,7 @@ test "whatever fails, a release is saved whole and counts once" {
   })
 }
 
-// A hotel with an open burst, and a stay that hasn't been rated.
+// A hotel with an open burst, a dispute, and a stay that hasn't been rated.
 fn set_up_hotel(name: Str) -> Customer {
   _ = add_hotel(name, town: name)
   add_ratings(name, "{name}-ruled", 5, stars: 1, days_ago: 30)
@@ -53,10 +54,12 @@ fn set_up_hotel(name: Str) -> Customer {
   _ = add_stay("{name}-unrated", name)
   people = [hotelier(name)]
   expect rule_on(ruled, "release", 5).status() == 200
+  reason = json.object().put("reason", "Nobody like this stayed at {name}").finish()
+  expect people[0].put("/hotels/{name}/disputes/{name}-ruled0", reason).status() == 201
   Customer {
     people,
     staff: [booking(), moderator()],
-    staff_only: ["PUT /hotels/:id", "/hotels/:id/key", "/stays/*", "/bursts/*"],
+    staff_only: ["PUT /hotels/:id", "/hotels/:id/key", "/stays/*", "/bursts/*", "/disputes"],
   }
 }
 
@@ -65,7 +68,7 @@ fn newest_burst() -> Text {
   queue.text_at("bursts.{queue.int_at("bursts.size") - 1}.id")
 }
 
-test "a hotelier can't change anything, or see another hotel's reports" {
+test "a hotelier can't use the staff's routes, or see or change what's another hotel's" {
   set_time_limit(5m)
   access_test.run(with_server, set_up_hotel, [
     :shared("GET /hotels/:id"),
@@ -73,7 +76,7 @@ test "a hotelier can't change anything, or see another hotel's reports" {
   ])
 }
 
-// The search sends its requests as `people`, and only the staff can write.
+// The search sends its requests as `people`, so the staff are among them.
 fn set_up_writers(name: Str) -> Customer {
   hotel = set_up_hotel(name)
   Customer { people: hotel.staff + hotel.people }

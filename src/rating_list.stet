@@ -5,6 +5,7 @@ import time { Date }
 import server/http { Request }
 import server/verbs { Verbs }
 import ./access { ReportReader }
+import ./dispute { ShownDispute }
 import ./paging { PageSize }
 import ./rating { Rating, Stage }
 import ./stars { Stars }
@@ -22,21 +23,24 @@ pub data ListedRating is Json {
   rated_on: Date,
   stars: Stars,
   status: Stage,
+  dispute: ShownDispute?,
 }
 
-fn for_hotelier(stay: Text, rating: Rating) -> ListedRating {
+fn for_hotelier(state: State, stay: Text, rating: Rating) -> ListedRating {
+  key: (Text, Text) = (rating.hotel, stay)
   ListedRating {
     stay,
     rated_on: rating.rated_on,
     stars: rating.stars,
     status: rating.status.stage(),
+    dispute: state.disputes.get(key).map(dispute => dispute.shown(key)),
   }
 }
 
 pub fn for_moderator(state: State, stay: Text, rating: Rating) -> ListedRating {
   booked = state.stays.get(stay) else panic("every rating has a stay")
   ListedRating {
-    ..for_hotelier(stay, rating),
+    ..for_hotelier(state, stay, rating),
     guest: booked.guest,
     checked_out: booked.checked_out,
   }
@@ -64,7 +68,7 @@ fn page_of_ratings(state: State, reader: ReportReader, wanted: WantedRatings) ->
     if reader.is_moderator {
       for_moderator(state, stay, rating)
     } else {
-      for_hotelier(stay, rating)
+      for_hotelier(state, stay, rating)
     }
   })
 

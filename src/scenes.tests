@@ -99,3 +99,8 @@ pub fn rule_on(burst: Str, verdict: Str, size: Int, except: List<Text> = []) -> 
   body = json.object().put("verdict", verdict).put("size", size).put("except", except)
   moderator().post("/bursts/{burst}/ruling", body.finish())
 }
+
+// Disputes a rating under the inn's id.
+pub fn dispute(by: TestClient, stay: Str, reason: Str = "Fake") -> Reply {
+  by.put("/hotels/inn/disputes/{stay}", json.object().put("reason", reason).finish())
+}

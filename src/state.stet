@@ -7,6 +7,7 @@ import time { Date }
 import server/saved_state { Tx }
 import server/store
 import ./access
+import ./dispute { Dispute, DisputeKey }
 import ./formula { Sums }
 import ./ids { Id, Town }
 import ./ledger { Ledger, Moves }
@@ -119,6 +120,18 @@ pub BurstIndexes is store.Indexes<Text, Burst> {
   fn add_keys(edit self, _id: Text, burst: Burst) { @is_open.add(burst.ruling is none) }
 }
 
+// These have only the open disputes, by hotel and by arrival.
+pub data DisputeIndexes { open_at: store.Index<Text>, queue: store.Index<Text> }
+
+pub DisputeIndexes is store.Indexes<DisputeKey, Dispute> {
+  fn add_keys(edit self, key: DisputeKey, dispute: Dispute) {
+    if dispute.status is :open {
+      @open_at.add(key.0)
+      @queue.add(dispute.arrival)
+    }
+  }
+}
+
 pub type State {
   pub hotels: store.Table<Text, Hotel, store.InMemory, HotelIndexes> = store.Table(),
   pub hotelier_keys: store.Table<Text, HotelierKey, store.InMemory, KeyIndexes> = store.Table(),
@@ -126,6 +139,7 @@ pub type State {
   // A rating's key is its stay's id, so a stay has no room for a second one.
   pub readonly ratings: Ratings = store.Table(),
   pub bursts: store.Table<Text, Burst, store.InMemory, BurstIndexes> = store.Table(),
+  pub disputes: store.Table<DisputeKey, Dispute, store.InMemory, DisputeIndexes> = store.Table(),
   pub readonly hotel_ledger: Ledger = Ledger(),
   pub readonly town_ledger: Ledger = Ledger(),
 }
@@ -243,6 +257,12 @@ spec fn State.ledgers_gained(self, before: State, rating: Rating, count: Int) ->
 
 pub fn State.burst_size(self, id: Str) -> Int { @ratings.count_by(it => it.burst, id) }
 
+// A stay's rating, unless it's another hotel's.
+pub fn State.rating_at(self, hotel: Str, stay: Str) -> Rating? {
+  rating = try @ratings.get(stay)
+  if rating.hotel == hotel { rating } else { none }
+}
+
 pub fn State.has_ratings(self, hotel: Str) -> Bool {
   claim result == any stay: Text { @ratings.row(stay) is some(rating) and rating.hotel == hotel }
 
@@ -358,14 +378,24 @@ pub fn State.stays_in(self, hotel: Text, batch: Batch) -> List<Text> {
 }
 
 pub State is saved_state.Stored {
-  // Only hoteliers sign in with a stored key, and they only read.
+  // Only hoteliers sign in with a stored key, which may have ended since their request began.
   fn check_caller(self, user: saved_state.AppUser, _now: Moment) {
-    if user.key_hash is not none { fail error.forbidden() }
+    hash = user.key_hash else return
+    if @hotelier_keys.find(it => it.hash, hash) is none { fail error.new(401) }
   }
 
   fn rules(before: State, after: State, edit tx: Tx) {
     // A new table won't compile until it's listed here.
-    State { hotels, hotelier_keys, stays, ratings, bursts, hotel_ledger: _, town_ledger: _ } = after
+    State {
+      hotels,
+      hotelier_keys,
+      stays,
+      ratings,
+      bursts,
+      disputes,
+      hotel_ledger: _,
+      town_ledger: _,
+    } = after
 
     adds_bookings = not (hotels.all_changes(before.hotels, (_, _, _) => false)
       and hotelier_keys.all_changes(before.hotelier_keys, (_, _, _) => false)
@@ -443,6 +473,28 @@ pub State is saved_state.Stored {
         (id, _, _) => after.is_open(id) or not after.holds_any(id),
       )
     tx.guard_rule("every held rating is in an open burst", holds_are_open)
+
+    moderates = not (ratings.all_changes(before.ratings, (_, _, _) => false)
+      and bursts.all_changes(before.bursts, (_, _, _) => false))
+    tx.guard_rule(
+      "a hotelier changes no rating or burst",
+      tx.role != access.hotelier_role or not moderates,
+    )
+
+    disputes_are_own = disputes.all_changes(before.disputes, (key, was, _) => {
+      was is not none
+        or (tx.role == access.hotelier_role and tx.user_id == access.hotelier_id(key.0))
+    })
+
+    tx.guard_rule("only a hotel's hotelier opens its disputes", disputes_are_own)
+
+    disputes_have_ratings = disputes.all_changes(before.disputes, (key, was, _) => {
+      was is not none or after.rating_at(key.0, key.1)?.status is some(:counted | :released(_))
+    })
+
+    kept_subjects =
+      tx.keeps_rule("a new dispute is of a rating that counts at its hotel", disputes_have_ratings)
+    proved require kept_subjects
 
     // These are about every row, so they're only proved.
     if not tx.skips_proof {

@@ -1,6 +1,6 @@
 // These tests break each rule in `State.rules` on purpose. The routes never do, so nothing else
 // would notice if a rule were weakened or removed.
-import ./access { booking_role, moderator_role }
+import ./access { booking_role, hotelier_role, moderator_role }
 import ./stars { Stars }
 
 const monday = Date { year: 2027, month: 3, day: 1 }
@@ -31,11 +31,14 @@ const ruled = Burst {
   ruling: Ruling { verdict: :reject, moderator: "mo", ruled_on: monday },
 }
 
+const challenge = Dispute { reason: "Fake", opened_on: monday, arrival: "1" }
+
 fn sample_state() -> State {
   var state = State {}
   state.hotels.insert("ritz", ritz)
   for id in ["rated", "unrated"] { state.stays.insert(id, stay) }
   state.ratings.insert("rated", given)
+  state.ratings.insert("theirs", Rating { ..given, hotel: "inn" })
   state.bursts.insert("open", burst)
   state.bursts.insert("ruled", ruled)
   set_status(edit state, "held", :held("open"))
@@ -43,10 +46,11 @@ fn sample_state() -> State {
   state
 }
 
+// Whatever the role, the caller has the name of the Ritz's hotelier.
 fn is_allowed(role: Int, make_edit: fn(edit State)) -> Bool {
   before = sample_state()
   now = Moment.epoch() + 24h * monday.day_number()
-  var after = copy before, tx = saved_state.fake_tx("someone", now, role)
+  var after = copy before, tx = saved_state.fake_tx("hotelier:ritz", now, role)
   make_edit(edit after)
   saved_state.run_rules(before, after, edit tx)
   tx.broken_rule is none
@@ -135,6 +139,23 @@ test "every held rating is in an open burst" {
   expect is_allowed(booking_role, state => set_status(edit state, "rated", :held("open")))
   expect not is_allowed(booking_role, state => set_status(edit state, "rated", :held("ruled")))
   expect not is_allowed(moderator_role, state => state.bursts.put("open", ruled))
+}
+
+test "a hotelier changes no rating or burst" {
+  expect not is_allowed(hotelier_role, state => set_status(edit state, "rated", :held("open")))
+  expect not is_allowed(hotelier_role, state => state.bursts.insert("new", burst))
+}
+
+test "only a hotel's hotelier opens its disputes" {
+  role = each(0..3)
+  expect is_allowed(role, state => state.disputes.insert(("ritz", "rated"), challenge))
+    == (role == hotelier_role)
+  expect not is_allowed(role, state => state.disputes.insert(("inn", "theirs"), challenge))
+}
+
+test "a new dispute is of a rating that counts at its hotel" {
+  id = each("unrated", "held", "rejected", "theirs")
+  expect not is_allowed(hotelier_role, state => state.disputes.insert(("ritz", id), challenge))
 }
 
 type NearEpoch = Int where -2 <= it <= 2

@@ -1,0 +1,133 @@
+import tasks
+import server/scenarios { anonymous, day, move_clock, stored_rows, wait }
+import ./scenes {
+  add_hotel, add_planted_inn, add_review, add_stay, booking, count_and_score, dispute, fields,
+  hotelier, moderator, open_burst, rule_on, with_server,
+}
+
+with scenarios
+
+fn queue() -> List<Text> { fields(moderator().get("/disputes"), "disputes", "stay") }
+
+test "a disputed rating goes on counting, and its dispute joins the moderators' queue" {
+  with_server(() => {
+    inn = add_planted_inn()
+    public = anonymous().get("/hotels/inn").body
+    for stay in ["p3", "p1", "p2"] { expect dispute(inn, stay).status() == 201 }
+    expect anonymous().get("/hotels/inn").body == public
+    expect queue() == ["p3", "p1", "p2"]
+
+    first = moderator().get("/disputes?limit=2")
+    expect fields(moderator().get("/disputes?cursor={first.text_at("next")}"), "disputes", "stay")
+      == ["p2"]
+  })
+}
+
+test "a dispute is shown with its rating, and the rating with its dispute" {
+  with_server(() => {
+    inn = add_planted_inn()
+    shown = `{"hotel":"inn","stay":"p1","reason":"Fake","opened_on":"2027-03-01","status":"open"}`
+    expect dispute(inn, "p1").body == shown
+    expect inn.get("/hotels/inn/ratings").json_at("ratings.0.dispute") == shown
+    expect not inn.get("/hotels/inn/ratings").json_at("ratings.1").contains("dispute")
+
+    listed = moderator().get("/hotels/inn/ratings").json_at("ratings.0")
+    expect moderator().get("/disputes").json_at("disputes.0")
+      == shown.trim_suffix("}") + `,"rating":` + listed + "}"
+
+    add_review("p5", "inn", stars: 1)
+    expect moderator().get("/bursts/{open_burst()}").json_at("ratings.0.dispute") == shown
+  })
+}
+
+test "a rating is disputed only once, even if it has been held since" {
+  with_server(() => {
+    inn = add_planted_inn()
+    first = dispute(inn, "p1")
+    move_clock(day)
+    if each(false, true) { add_review("p5", "inn", stars: 1) }
+
+    again = dispute(inn, "p1")
+    expect again.status() == 200 and again.body == first.body
+    other = dispute(inn, "p1", "Rude")
+    expect other.status() == 409 and other.text_at("error") == "already_disputed"
+  })
+}
+
+test "another hotel's stay gets the same 404 as one that's unrated or doesn't exist" {
+  with_server(() => {
+    _ = (add_hotel("inn"), add_hotel("ritz"), add_stay("unrated", "inn"))
+    for stay in ["theirs", "disputed"] { add_review(stay, "ritz", stars: 1) }
+    expect hotelier("ritz").put("/hotels/ritz/disputes/disputed", `{"reason":"Fake"}`).status()
+      == 201
+
+    inn = hotelier("inn")
+    missing = dispute(inn, "nothing")
+    for stay in ["theirs", "disputed", "unrated"] {
+      reply = dispute(inn, stay)
+      expect reply.status() == 404 and reply.body == missing.body
+    }
+  })
+}
+
+test "a held or rejected rating can't be disputed, and a released one can" {
+  with_server(() => {
+    inn = add_planted_inn()
+    add_review("p5", "inn", stars: 1)
+    refused = dispute(inn, "p1")
+    expect refused.status() == 409 and refused.text_at("error") == "not_counted"
+    _ = rule_on(open_burst(), "reject", 5, except: ["p2"])
+    expect dispute(inn, "p1").text_at("error") == "not_counted"
+    expect dispute(inn, "p2").status() == 201
+  })
+}
+
+test "a reason has 1 to 500 characters, and isn't blank" {
+  with_server(() => {
+    inn = add_planted_inn()
+    for reason in ["", " \n", "\u{3000}", "é".repeat(501)] {
+      expect dispute(inn, "p1", reason).status() == 400
+    }
+
+    expect inn.put("/hotels/inn/disputes/p1", `{}`).status() == 400
+    expect dispute(inn, "p1", "é".repeat(500)).status() == 201
+  })
+}
+
+test "only a hotel's hotelier disputes its ratings, and only moderators read the queue" {
+  with_server(() => {
+    (inn, _) = (add_planted_inn(), add_hotel("ritz"))
+    clients = [moderator(), hotelier("ritz"), booking(), anonymous(), inn]
+    expect clients.map(client => dispute(client, "p4").status()) == [403, 403, 403, 401, 201]
+    expect clients.map(client => client.get("/disputes").status()) == [200, 403, 403, 401, 403]
+  })
+}
+
+// The body is only a little slow, since the library itself refuses a revoked key's slower request.
+test "a key that's revoked while its dispute is on the way saves nothing" {
+  with_server(() => {
+    inn = add_planted_inn()
+    statuses = tasks.map_index(2, task => {
+      if task == 0 { return dispute(inn.with_slow_body(200ms), "p1").status() }
+      wait(100ms)
+      booking().delete("/hotels/inn/key").status()
+    })
+
+    expect statuses == [401, 204] and queue().is_empty()
+  })
+}
+
+test "of disputes that race for a hotel's last place, one gets it" {
+  with_server(() => {
+    inn = add_planted_inn()
+    for number in 1..=19 { _ = dispute(inn, "s{number}") }
+    statuses = simulate(only: [], () => tasks.map_index(3, i => dispute(inn, "p{i + 1}").status()))
+    expect statuses.sorted() == [201, 409, 409] and stored_rows("disputes").size == 20
+
+    // Another hotel has its own 20.
+    _ = add_hotel("ritz", "york")
+    add_review("r", "ritz", stars: 1)
+    expect hotelier("ritz").put("/hotels/ritz/disputes/r", `{"reason":"Fake"}`).status() == 201
+    expect count_and_score("inn") == (28, "3.27")
+  })
+}
