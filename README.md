@@ -51,6 +51,7 @@ that it answers to.
 | | `GET /bursts/:id` | A burst with its ratings |
 | | `POST /bursts/:id/ruling` | `verdict` is `release` or `reject`, and `size` is the burst's size as it was read. The stays in `except` get the other verdict |
 | | `GET /disputes` | A page of the open disputes in order of arrival, each with its `rating` |
+| | `POST /hotels/:id/disputes/:stay/dismissal` | Closes a dispute as `dismissed`, and changes no rating. Otherwise the next ruling on its rating closes it, as `upheld` if that's rejected |
 | The hotelier | `PUT /hotels/:id/disputes/:stay` | Disputes a rating that counts, with a `reason` of up to 500 characters. A rating can be disputed once, and a hotel can have 20 open disputes |
 | The hotelier, and moderators | `GET /hotels/:id/ratings` | A page of the hotel's ratings of every status, newest first, dated from `from` through `to` if those are given. Only moderators get `guest` and `checked_out` |
 | | `GET /hotels/:id/trend` | The scores every `step_days` (1) from `from` to `to`, in up to 366 points |

@@ -16,6 +16,10 @@ pub type DisputeKey = (Text, Text)
 // other hotels' too.
 pub data Dispute { reason: Reason, opened_on: Date, arrival: Text, status: DisputeStatus = :open }
 
+pub fn Dispute.may_become(self, next: Dispute) -> Bool {
+  @status is :open and next == Dispute { ..self, status: next.status }
+}
+
 pub data ShownDispute is Json {
   hotel: Text,
   stay: Text,

@@ -1,4 +1,4 @@
-// The routes by which hoteliers dispute ratings, and moderators read those disputes.
+// The routes by which hoteliers dispute ratings, and moderators read and dismiss those disputes.
 import error
 import format
 import json { Json }
@@ -6,17 +6,18 @@ import time
 import server/http { Request, Response }
 import server/verbs { Verbs }
 import ./access { Hotelier, Moderator }
-import ./dispute { Dispute, Reason, ShownDispute }
+import ./dispute { Dispute, DisputeKey, Reason, ShownDispute }
 import ./ids { Id }
 import ./paging { Wanted }
 import ./rating_list { ListedRating }
-import ./state { database, State }
+import ./state { database, Disputes, State }
 
 const max_open_disputes = 20
 
 pub fn add_routes(edit router: http.Router<Text>) {
   router.write("PUT /hotels/:id/disputes/:stay", put_dispute)
   router.read("GET /disputes", list_disputes)
+  router.write("POST /hotels/:id/disputes/:stay/dismissal", dismiss_dispute)
 }
 
 data NewDispute is Json { reason: Reason }
@@ -70,4 +71,26 @@ fn list_disputes(_: Moderator, request: Request, wanted: Wanted) -> DisputeList 
 
     DisputeList { disputes: page.items, next: page.next }
   })
+}
+
+fn dismiss_dispute(by: Moderator, request: Request, id: Id, stay: Id) -> Response {
+  key: DisputeKey = (id, stay)
+  database.write(request, by.caller, (state, _) => {
+    var dispute = error.found(state.disputes.get(key))
+    if dispute.status is not :open {
+      fail error.conflict("this dispute is closed already", code: "already_closed")
+    }
+
+    dispute.status = :dismissed
+    state.disputes.put(key, dispute)
+    http.json_of(200, dispute.shown(key))
+  })
+}
+
+// Closes any open dispute of a rating that has just had a ruling.
+pub fn settle(edit disputes: Disputes, key: DisputeKey, is_released: Bool) {
+  var dispute = disputes.get(key) else return
+  if dispute.status is not :open { return }
+  dispute.status = if is_released { :dismissed } else { :upheld }
+  disputes.put(key, dispute)
 }

@@ -1,8 +1,8 @@
 import tasks
-import server/scenarios { anonymous, day, move_clock, stored_rows, wait }
+import server/scenarios { anonymous, day, kill, move_clock, start, stored_rows, wait }
 import ./scenes {
-  add_hotel, add_planted_inn, add_review, add_stay, booking, count_and_score, dispute, fields,
-  hotelier, moderator, open_burst, rule_on, with_server,
+  add_hotel, add_planted_inn, add_review, add_stay, booking, count_and_score, dismiss, dispute,
+  dispute_status, fields, hotelier, moderator, open_burst, rule_on, with_server,
 }
 
 with scenarios
@@ -129,5 +129,84 @@ test "of disputes that race for a hotel's last place, one gets it" {
     add_review("r", "ritz", stars: 1)
     expect hotelier("ritz").put("/hotels/ritz/disputes/r", `{"reason":"Fake"}`).status() == 201
     expect count_and_score("inn") == (28, "3.27")
+  })
+}
+
+test "a dismissal closes a dispute for good, and changes no rating" {
+  with_server(() => {
+    inn = add_planted_inn()
+    _ = dispute(inn, "p1")
+    expect dismiss("p1").text_at("status") == "dismissed"
+    expect count_and_score("inn") == (28, "3.27") and queue().is_empty()
+
+    second = dismiss("p1")
+    expect second.status() == 409 and second.text_at("error") == "already_closed"
+    again = dispute(inn, "p1")
+    expect again.status() == 200 and again.text_at("status") == "dismissed"
+    expect dispute(inn, "p1", "Rude").text_at("error") == "already_disputed"
+  })
+}
+
+test "only a moderator dismisses a dispute, and only under its own hotel" {
+  with_server(() => {
+    (inn, _) = (add_planted_inn(), add_hotel("ritz"))
+    _ = dispute(inn, "p1")
+    expect dismiss("p2").status() == 404
+    expect moderator().post("/hotels/ritz/disputes/p1/dismissal", "").status() == 404
+    expect [inn, booking(), anonymous(), moderator()].map(
+      client => client.post("/hotels/inn/disputes/p1/dismissal", "").status()
+    ) == [403, 403, 401, 200]
+  })
+}
+
+test "a ruling closes its ratings' open disputes, and no others" {
+  with_server(() => {
+    inn = add_planted_inn()
+    for stay in ["p1", "p2", "p3", "s24"] { _ = dispute(inn, stay) }
+    add_review("p5", "inn", stars: 1)
+    expect queue() == ["p1", "p2", "p3", "s24"]
+    expect dismiss("p3").status() == 200
+
+    (verdict, most, one) =
+      each(("reject", "upheld", "dismissed"), ("release", "dismissed", "upheld"))
+    expect rule_on(open_burst(), verdict, 5, except: ["p2"]).status() == 200
+    expect ["p1", "p2", "p3"].map(stay => dispute_status(stay)) == [most, one, "dismissed"]
+    expect queue() == ["s24"]
+  })
+}
+
+test "a hotel has up to 20 open disputes, which keep their order after a restart" {
+  with_server(() => {
+    inn = add_planted_inn()
+    for number in 1..=20 { expect dispute(inn, "s{number}").status() == 201 }
+    refused = dispute(inn, "p1")
+    expect refused.status() == 409 and refused.text_at("error") == "too_many_disputes"
+    expect dispute(inn, "s1").status() == 200
+
+    // The other checks come first.
+    expect dispute(inn, "nothing").status() == 404
+    expect dispute(inn, "s1", "Rude").text_at("error") == "already_disputed"
+
+    expect dismiss("s1").status() == 200 and dispute(inn, "p1").status() == 201
+    kill()
+    start([])
+    expect queue() == List.filled_by(19, at => "s{at + 2}") + ["p1"]
+
+    add_review("p5", "inn", stars: 1)
+    expect dispute(inn, "p2").text_at("error") == "not_counted"
+  })
+}
+
+test "of a dismissal and a ruling that race, the first closes the dispute" {
+  with_server(() => {
+    _ = dispute(add_planted_inn(), "p1")
+    add_review("p5", "inn", stars: 1)
+    burst = open_burst()
+    statuses = simulate(only: [], () => tasks.map_index(2, task => {
+      (if task == 0 { dismiss("p1") } else { rule_on(burst, "reject", 5) }).status()
+    }))
+
+    expect statuses == [if dispute_status("p1") == "upheld" { 409 } else { 200 }, 200]
+    expect queue().is_empty()
   })
 }

@@ -59,7 +59,10 @@ fn set_up_hotel(name: Str) -> Customer {
   Customer {
     people,
     staff: [booking(), moderator()],
-    staff_only: ["PUT /hotels/:id", "/hotels/:id/key", "/stays/*", "/bursts/*", "/disputes"],
+    staff_only: [
+      "PUT /hotels/:id", "/hotels/:id/key", "/stays/*", "/bursts/*", "/disputes",
+      "/hotels/:id/disputes/:stay/dismissal",
+    ],
   }
 }
 

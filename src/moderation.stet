@@ -5,6 +5,7 @@ import time { Date }
 import server/http { Request, Response }
 import server/verbs { Verbs }
 import ./access { Moderator }
+import ./disputing
 import ./ids { Id }
 import ./paging { PageSize }
 import ./rating { Rating, Status }
@@ -141,6 +142,9 @@ fn end_holds(edit state: State, burst: Text, new: NewRuling, today: Date) {
       if is_released { Status.released(burst) } else { Status.rejected(burst) },
       today,
     )
+
+    rating = state.ratings.get(stay) else panic("the rating was just moved")
+    disputing.settle(edit state.disputes, (rating.hotel, stay), is_released)
   }
 }
 

@@ -104,3 +104,14 @@ pub fn rule_on(burst: Str, verdict: Str, size: Int, except: List<Text> = []) -> 
 pub fn dispute(by: TestClient, stay: Str, reason: Str = "Fake") -> Reply {
   by.put("/hotels/inn/disputes/{stay}", json.object().put("reason", reason).finish())
 }
+
+pub fn dismiss(stay: Str) -> Reply {
+  moderator().post("/hotels/inn/disputes/{stay}/dismissal", "")
+}
+
+// The status of the dispute of one of the inn's ratings, as the list of ratings shows it.
+pub fn dispute_status(stay: Str) -> Text {
+  list = moderator().get("/hotels/inn/ratings")
+  at = fields(list, "ratings", "stay").find(stay) else panic("the inn has no such rating")
+  list.text_at("ratings.{at}.dispute.status")
+}

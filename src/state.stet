@@ -132,6 +132,8 @@ pub DisputeIndexes is store.Indexes<DisputeKey, Dispute> {
   }
 }
 
+pub type Disputes = store.Table<DisputeKey, Dispute, store.InMemory, DisputeIndexes>
+
 pub type State {
   pub hotels: store.Table<Text, Hotel, store.InMemory, HotelIndexes> = store.Table(),
   pub hotelier_keys: store.Table<Text, HotelierKey, store.InMemory, KeyIndexes> = store.Table(),
@@ -139,7 +141,7 @@ pub type State {
   // A rating's key is its stay's id, so a stay has no room for a second one.
   pub readonly ratings: Ratings = store.Table(),
   pub bursts: store.Table<Text, Burst, store.InMemory, BurstIndexes> = store.Table(),
-  pub disputes: store.Table<DisputeKey, Dispute, store.InMemory, DisputeIndexes> = store.Table(),
+  pub disputes: Disputes = store.Table(),
   pub readonly hotel_ledger: Ledger = Ledger(),
   pub readonly town_ledger: Ledger = Ledger(),
 }
@@ -495,6 +497,21 @@ pub State is saved_state.Stored {
     kept_subjects =
       tx.keeps_rule("a new dispute is of a rating that counts at its hotel", disputes_have_ratings)
     proved require kept_subjects
+
+    disputes_are_final = disputes.all_changes(before.disputes, (_, was, now) => {
+      was is none or (was is some(earlier) and now is some(later) and earlier.may_become(later))
+    })
+
+    kept_disputes =
+      tx.keeps_rule("a dispute changes only by being closed, once", disputes_are_final)
+    proved require kept_disputes
+
+    closes_no_dispute =
+      disputes.all_new_values(before.disputes, it => it.status, status => status is :open)
+    tx.guard_rule(
+      "only a moderator closes a dispute",
+      tx.role == access.moderator_role or closes_no_dispute,
+    )
 
     // These are about every row, so they're only proved.
     if not tx.skips_proof {

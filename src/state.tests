@@ -32,6 +32,7 @@ const ruled = Burst {
 }
 
 const challenge = Dispute { reason: "Fake", opened_on: monday, arrival: "1" }
+const upheld = Dispute { ..challenge, status: :upheld }
 
 fn sample_state() -> State {
   var state = State {}
@@ -39,6 +40,8 @@ fn sample_state() -> State {
   for id in ["rated", "unrated"] { state.stays.insert(id, stay) }
   state.ratings.insert("rated", given)
   state.ratings.insert("theirs", Rating { ..given, hotel: "inn" })
+  state.disputes.insert(("ritz", "open"), challenge)
+  state.disputes.insert(("ritz", "closed"), upheld)
   state.bursts.insert("open", burst)
   state.bursts.insert("ruled", ruled)
   set_status(edit state, "held", :held("open"))
@@ -156,6 +159,22 @@ test "only a hotel's hotelier opens its disputes" {
 test "a new dispute is of a rating that counts at its hotel" {
   id = each("unrated", "held", "rejected", "theirs")
   expect not is_allowed(hotelier_role, state => state.disputes.insert(("ritz", id), challenge))
+}
+
+test "a dispute changes only by being closed, once" {
+  (id, changed) = each(
+    ("closed", challenge),
+    ("closed", Dispute { ..challenge, status: :dismissed }),
+    ("open", Dispute { ..upheld, reason: "Rude" }),
+  )
+  expect not is_allowed(moderator_role, state => state.disputes.put(("ritz", id), changed))
+  expect not is_allowed(moderator_role, state => state.disputes.remove(("ritz", id)))
+}
+
+test "only a moderator closes a dispute" {
+  role = each(0..3)
+  expect is_allowed(role, state => state.disputes.put(("ritz", "open"), upheld))
+    == (role == moderator_role)
 }
 
 type NearEpoch = Int where -2 <= it <= 2
