@@ -2,6 +2,7 @@
 import json { Json }
 import time { Date }
 
+// Why a rating is disputed, or held by hand.
 pub type Reason = Text
   where 1 <= it.char_count() <= 500 and not it.is_blank(),
     "must be 1 to 500 characters, and not blank"

@@ -1,28 +1,29 @@
 // Screens a hotel's ratings as each one arrives, and holds those that are part of a burst.
 part proofs/runs
 
-import time { Date }
+import time
 import server/saved_state { Tx }
 import ./burst_rule { Search, Usual }
+import ./ids { Id }
 import ./ledger { Sample }
 import ./proofs/table_sums
 import ./rating { Rating }
 import ./score { Scores }
 import ./screening { Lean, Period, Seen, pace_days }
 import ./state {
-  Batch, Burst, Ratings, State, are_batches_of, is_dated, number_dated, size_is_count,
+  Batch, Burst, Finding, Ratings, State, are_batches_of, is_dated, number_dated, size_is_count,
 }
 import ./weighing { Weighing }
 
 // A longer run goes on in a new burst, so that each can be read and ruled on in one request.
 pub const max_burst_size = 1_000
 
-// The suspects in a burst that one period's test found, and what to open if they have none to join.
-data Run { suspects: List<Batch>, burst: Burst }
+// The suspects in a burst that one period's test found.
+data Run { hotel: Id, finding: Finding, suspects: List<Batch> }
 
 spec fn Run.has(self, rating: Rating) -> Bool {
   opaque
-  @suspects.any(batch => batch.has(@burst.hotel, rating))
+  @suspects.any(batch => batch.has(@hotel, rating))
 }
 
 spec fn any_has(runs: [Run], rating: Rating) -> Bool {
@@ -54,13 +55,13 @@ fn screen(edit state: State, edit tx: Tx, new: Rating) {
 
   claim state.keeps_books(old state, time.date(tx.now))
 
-  runs = find_runs(state, new, time.date(tx.now))
+  runs = find_runs(state, new)
 
   // Runs that lean the same way share a burst, so a moderator gets one for what both tests catch.
   var open = Map<Lean, Text>()
   for run in runs {
-    if not open.has(run.burst.lean) and joinable_burst(state, run) is some(id) {
-      open[run.burst.lean] = id
+    if not open.has(run.finding.lean) and joinable_burst(state, run) is some(id) {
+      open[run.finding.lean] = id
     }
   }
 
@@ -78,7 +79,7 @@ fn screen(edit state: State, edit tx: Tx, new: Rating) {
 }
 
 // The week's runs come first.
-fn find_runs(state: State, new: Rating, today: Date) -> List<Run> {
+fn find_runs(state: State, new: Rating) -> List<Run> {
   claim every row in state.ratings.entries() {
     if state.has_right_sums() {
       any_has(result, row.1) == burst_rule.is_caught(state, new, row.1)
@@ -118,8 +119,8 @@ fn find_runs(state: State, new: Rating, today: Date) -> List<Run> {
         }
       }
 
-      burst = Burst { hotel: new.hotel, lean, opened_on: today, usual, usual_count }
-      if find_run(proof_only(state.ratings), nearby, period, day, burst) is some(run) {
+      finding = Finding { lean, usual, usual_count }
+      if find_run(proof_only(state.ratings), nearby, new.hotel, period, day, finding) is some(run) {
         // Saying what one more run adds keeps the proof quick.
         prove every rating: Rating {
           any_has(runs + [run], rating) == (any_has(runs, rating) or run.has(rating))
@@ -166,28 +167,29 @@ fn count_near(state: State, own: Sample, new: Rating, period: Period) -> Size {
 fn find_run(
   ratings: ProofOnly<Ratings>,
   nearby: [Batch],
+  hotel: Id,
   period: Period,
   day: Int,
-  burst: Burst,
+  finding: Finding,
 ) -> Run? {
   spec search = Search {
-    hotel: burst.hotel,
+    hotel,
     day,
     period,
-    lean: burst.lean,
-    usual: Usual.of(burst.usual),
-    pace: burst.usual_count,
+    lean: finding.lean,
+    usual: Usual.of(finding.usual),
+    pace: finding.usual_count,
   }
 
   spec is_gathered =
-    are_batches_of(nearby, ratings, burst.hotel, day - period.days + 1, day + period.days - 1)
+    are_batches_of(nearby, ratings, hotel, day - period.days + 1, day + period.days - 1)
   claim every row in ratings.entries() {
     if is_gathered {
       (result is some(run) and run.has(row.1)) == search.catches(ratings, row.1)
     }
   }
 
-  seen = nearby.map(batch => as_seen(batch, burst))
+  seen = nearby.map(batch => as_seen(batch, finding))
 
   prove every start in day - period.days + 1..=day {
     if is_gathered {
@@ -197,7 +199,7 @@ fn find_run(
     seen_as_ratings(seen, nearby, ratings, search, start)
   }
 
-  span = try screening.find_burst(seen, period, day, burst.usual_count)
+  span = try screening.find_burst(seen, period, day, finding.usual_count)
   var suspects = List<Batch>()
   for at, it in seen {
     invariant every batch: Batch {
@@ -210,14 +212,14 @@ fn find_run(
     if it.is_suspect and span.first <= it.day <= span.last { suspects.push(nearby[at]) }
   }
 
-  Run { suspects, burst }
+  Run { hotel, finding, suspects }
 }
 
 // Held and rejected ratings that lean the burst's way are still suspects, so a run that goes on is
 // caught at once. The others are left out, even of the pace, or they could get honest ones held.
-fn as_seen(batch: Batch, burst: Burst) -> Seen {
+fn as_seen(batch: Batch, finding: Finding) -> Seen {
   is_suspect = batch.status is not :released(_)
-    and screening.lean(batch.stars, burst.usual) == some(burst.lean)
+    and screening.lean(batch.stars, finding.usual) == some(finding.lean)
   adds_to_pace = is_suspect or batch.status is :counted | :released(_)
   Seen { day: batch.day, size: if adds_to_pace { batch.size } else { 0 }, is_suspect }
 }
@@ -261,36 +263,32 @@ fn hold(edit state: State, edit tx: Tx, run: Run, edit open: Map<Lean, Text>) {
   for done, batch in run.suspects {
     invariant every stay: Text {
       if (old state).ratings.row(stay) is some(was) {
-        spec picked = run.suspects[..done].any(earlier => earlier.has(run.burst.hotel, was))
+        spec picked = run.suspects[..done].any(earlier => earlier.has(run.hotel, was))
         is_held_if(picked, was, state.ratings.row(stay))
       }
     }
 
     invariant state.keeps_books(old state, time.date(tx.now))
 
-    if batch.status is :counted { hold_batch(edit state, edit tx, batch, run.burst, edit open) }
+    if batch.status is :counted { hold_batch(edit state, edit tx, batch, run, edit open) }
   }
 }
 
 // Holds them in the open burst for their lean while it has room, and otherwise in a new one.
-fn hold_batch(
-  edit state: State,
-  edit tx: Tx,
-  batch: Batch,
-  burst: Burst,
-  edit open: Map<Lean, Text>,
-) {
+fn hold_batch(edit state: State, edit tx: Tx, batch: Batch, run: Run, edit open: Map<Lean, Text>) {
   require batch.status is :counted
   claim every stay: Text {
     if (old state).ratings.row(stay) is some(was) {
-      is_held_if(batch.has(burst.hotel, was), was, state.ratings.row(stay))
+      is_held_if(batch.has(run.hotel, was), was, state.ratings.row(stay))
     }
   }
 
   claim state.keeps_books(old state, time.date(tx.now))
 
   // The stays are looked up only now, since an earlier run may have held some of them.
-  stays = state.stays_in(burst.hotel, batch)
+  stays = state.stays_in(run.hotel, batch)
+  (lean, today) = (run.finding.lean, time.date(tx.now))
+  burst = Burst { hotel: run.hotel, opened_on: today, origin: :found(run.finding) }
   for done, stay in stays {
     invariant every other: Text {
       if (old state).ratings.row(other) is some(was) {
@@ -300,18 +298,19 @@ fn hold_batch(
 
     invariant state.keeps_books(old state, time.date(tx.now))
 
-    id = if open.get(burst.lean) is some(id) and has_room(state, id) { id } else { tx.new_id() }
+    id = if open.get(lean) is some(id) and has_room(state, id) { id } else { tx.new_id() }
     if not state.bursts.has(id) { state.bursts.insert(id, burst) }
-    state.move_rating(stay, :held(id), time.date(tx.now))
-    open[burst.lean] = id
+    state.move_rating(stay, :held(id), today)
+    open[lean] = id
   }
 }
 
-// An open burst that has one of the suspects already.
+// An open burst that has one of the suspects already. One that was opened by hand never grows.
 fn joinable_burst(state: State, run: Run) -> Text? {
   for batch in reverse run.suspects {
     :held(id) = batch.status else continue
-    if state.bursts.get(id)?.lean == some(run.burst.lean) and has_room(state, id) { return id }
+    some(:found(finding)) = state.bursts.get(id)?.origin else continue
+    if finding.lean == run.finding.lean and has_room(state, id) { return id }
   }
 
   none

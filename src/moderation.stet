@@ -27,27 +27,38 @@ pub fn add_routes(edit router: http.Router<Text>) {
 
 type Pace = Decimal(1)
 
+// A burst that was opened by hand has `reason` and `opened_by`, in place of a lean and usual
+// figures.
 data Summary is Json {
   id: Text,
   hotel: Text,
-  lean: Lean,
+  lean: Lean? = none,
   opened_on: Date,
   size: Int,
-  usual_scores: Scores,
-  usual_per_week: Pace,
+  usual_scores: Scores? = none,
+  usual_per_week: Pace? = none,
+  reason: Text? = none,
+  opened_by: Text? = none,
   ruling: Ruling?,
 }
 
 fn summary(state: State, id: Str, burst: Burst) -> Summary {
-  Summary {
+  common = Summary {
     id,
     hotel: burst.hotel,
-    lean: burst.lean,
     opened_on: burst.opened_on,
     size: state.burst_size(id),
-    usual_scores: burst.usual,
-    usual_per_week: Pace(burst.usual_count).div(pace_weeks, :half_up),
     ruling: burst.ruling,
+  }
+
+  match burst.origin {
+    :found(finding) => Summary {
+      ..common,
+      lean: finding.lean,
+      usual_scores: finding.usual,
+      usual_per_week: Pace(finding.usual_count).div(pace_weeks, :half_up),
+    }
+    :by_hand(reason, moderator) => Summary { ..common, reason, opened_by: moderator }
   }
 }
 

@@ -27,6 +27,15 @@ test "a moderator sees a burst's ratings, and what they were compared with" {
   })
 }
 
+test "a burst that a test opened has its lean and usual figures, and no reason" {
+  with_server(() => {
+    id = plant_burst()
+    expect moderator().get("/bursts").json_at("bursts.0").replace(id, "ID")
+      == `{"id":"ID","hotel":"ritz","lean":"low","opened_on":"2027-03-01","size":6,"usual_scores":`
+        + `{"overall":4.00,"cleanliness":4.00,"service":4.00,"location":4.00},"usual_per_week":0.0}`
+  })
+}
+
 test "released ratings count from their original dates" {
   with_server(() => {
     burst = plant_burst()

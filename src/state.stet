@@ -7,7 +7,7 @@ import time { Date }
 import server/saved_state { Tx }
 import server/store
 import ./access
-import ./dispute { Dispute, DisputeKey }
+import ./dispute { Dispute, DisputeKey, Reason }
 import ./formula { Sums }
 import ./ids { Id, Town }
 import ./ledger { Ledger, Moves }
@@ -104,8 +104,30 @@ pub type Ratings = store.Table<Text, Rating, store.InMemory, RatingIndexes>
 pub type Verdict = release | reject
 pub data Ruling is Json { verdict: Verdict, moderator: Text, ruled_on: Date }
 
-// `usual` and `usual_count` are what its first ratings were compared with.
-pub data Burst {
+// What a test looked for. `usual` and `usual_count` are what it compared the ratings with.
+pub data Finding { lean: Lean, usual: Scores, usual_count: Int }
+
+// How a burst came to be opened.
+pub type Origin = found(Finding) | by_hand(reason: Reason, moderator: Text)
+
+pub data Burst { hotel: Id, opened_on: Date, origin: Origin, ruling: Ruling? = none }
+
+pub Burst is store.Row {
+  version = 2
+
+  fn upgrade(take old: BurstV1) -> Burst {
+    finding = Finding { lean: old.lean, usual: old.usual, usual_count: old.usual_count }
+    Burst {
+      hotel: old.hotel,
+      opened_on: old.opened_on,
+      origin: :found(finding),
+      ruling: old.ruling,
+    }
+  }
+}
+
+// A burst as it was saved while only a test could open one.
+data BurstV1 {
   hotel: Id,
   lean: Lean,
   opened_on: Date,
@@ -113,6 +135,8 @@ pub data Burst {
   usual_count: Int,
   ruling: Ruling? = none,
 }
+
+pub BurstV1 is store.Row
 
 pub data BurstIndexes { is_open: store.Index<Bool> }
 

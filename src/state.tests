@@ -18,13 +18,9 @@ const given = Rating {
   moved_on: monday,
 }
 
-const burst = Burst {
-  hotel: "ritz",
-  lean: :high,
-  opened_on: monday,
-  usual: Scores { overall: 3, cleanliness: 3, service: 3, location: 3 },
-  usual_count: 0,
-}
+const usual = Scores { overall: 3, cleanliness: 3, service: 3, location: 3 }
+const finding = Finding { lean: :high, usual, usual_count: 7 }
+const burst = Burst { hotel: "ritz", opened_on: monday, origin: :found(finding) }
 
 const ruled = Burst {
   ..burst,
