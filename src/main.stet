@@ -9,6 +9,7 @@ import server/http
 import server/saved_state
 import ./access
 import ./disputing
+import ./hand_holds
 import ./hotels
 import ./ledger
 import ./listings
@@ -28,6 +29,7 @@ fn add_routes(edit router: http.Router<Text>) {
   stays.add_routes(edit router)
   listings.add_routes(edit router)
   moderation.add_routes(edit router)
+  hand_holds.add_routes(edit router)
   disputing.add_routes(edit router)
   rating_list.add_routes(edit router)
   reports.add_routes(edit router)

@@ -5,8 +5,8 @@ import server/access_test { Customer }
 import server/request_search
 import server/scenarios { anonymous, stored_rows }
 import ./scenes {
-  add_hotel, add_ratings, add_stay, booking, hotelier, moderator, open_burst, overall, rate,
-  rule_on, with_server,
+  add_hotel, add_ratings, add_review, add_stay, booking, hold, hotelier, moderator, open_burst,
+  overall, rate, rule_on, with_server,
 }
 
 with scenarios
@@ -45,23 +45,25 @@ test "whatever fails, a release is saved whole and counts once" {
   })
 }
 
-// A hotel with an open burst, a dispute, and a stay that hasn't been rated.
+// A hotel with both kinds of open burst, a dispute, and a stay that hasn't been rated.
 fn set_up_hotel(name: Str) -> Customer {
   _ = add_hotel(name, town: name)
   add_ratings(name, "{name}-ruled", 5, stars: 1, days_ago: 30)
   ruled = newest_burst()
   add_ratings(name, "{name}-held", 5, stars: 5)
+  add_review("{name}-by-hand", name, stars: 3)
   _ = add_stay("{name}-unrated", name)
   people = [hotelier(name)]
   expect rule_on(ruled, "release", 5).status() == 200
   reason = json.object().put("reason", "Nobody like this stayed at {name}").finish()
   expect people[0].put("/hotels/{name}/disputes/{name}-ruled0", reason).status() == 201
+  expect hold(["{name}-by-hand"], name).status() == 201
   Customer {
     people,
     staff: [booking(), moderator()],
     staff_only: [
       "PUT /hotels/:id", "/hotels/:id/key", "/stays/*", "/bursts/*", "/disputes",
-      "/hotels/:id/disputes/:stay/dismissal",
+      "/hotels/:id/holds", "/hotels/:id/disputes/:stay/dismissal",
     ],
   }
 }

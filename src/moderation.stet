@@ -29,7 +29,7 @@ type Pace = Decimal(1)
 
 // A burst that was opened by hand has `reason` and `opened_by`, in place of a lean and usual
 // figures.
-data Summary is Json {
+pub data Summary is Json {
   id: Text,
   hotel: Text,
   lean: Lean? = none,
@@ -42,7 +42,7 @@ data Summary is Json {
   ruling: Ruling?,
 }
 
-fn summary(state: State, id: Str, burst: Burst) -> Summary {
+pub fn summary(state: State, id: Str, burst: Burst) -> Summary {
   common = Summary {
     id,
     hotel: burst.hotel,

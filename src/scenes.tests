@@ -115,3 +115,9 @@ pub fn dispute_status(stay: Str) -> Text {
   at = fields(list, "ratings", "stay").find(stay) else panic("the inn has no such rating")
   list.text_at("ratings.{at}.dispute.status")
 }
+
+// Holds some of a hotel's ratings by hand.
+pub fn hold(stays: List<Text>, hotel: Str = "inn") -> Reply {
+  body = json.object().put("stays", stays).put("reason", "Planted")
+  moderator().post("/hotels/{hotel}/holds", body.finish())
+}

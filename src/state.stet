@@ -500,6 +500,19 @@ pub State is saved_state.Stored {
       )
     tx.guard_rule("every held rating is in an open burst", holds_are_open)
 
+    hand_holds_are_whole = ratings.all_new_values(
+      before.ratings,
+      it => it.status,
+      status => {
+        if status is :held(id) {
+          before.bursts.get(id)?.origin is not some(:by_hand(_, _))
+        } else {
+          true
+        }
+      },
+    )
+    tx.guard_rule("a burst that was opened by hand never grows", hand_holds_are_whole)
+
     moderates = not (ratings.all_changes(before.ratings, (_, _, _) => false)
       and bursts.all_changes(before.bursts, (_, _, _) => false))
     tx.guard_rule(

@@ -40,6 +40,7 @@ fn sample_state() -> State {
   state.disputes.insert(("ritz", "closed"), upheld)
   state.bursts.insert("open", burst)
   state.bursts.insert("ruled", ruled)
+  state.bursts.insert("by hand", Burst { ..burst, origin: :by_hand("Planted", "mo") })
   set_status(edit state, "held", :held("open"))
   set_status(edit state, "rejected", :rejected("ruled"))
   state
@@ -138,6 +139,10 @@ test "every held rating is in an open burst" {
   expect is_allowed(booking_role, state => set_status(edit state, "rated", :held("open")))
   expect not is_allowed(booking_role, state => set_status(edit state, "rated", :held("ruled")))
   expect not is_allowed(moderator_role, state => state.bursts.put("open", ruled))
+}
+
+test "a burst that was opened by hand never grows" {
+  expect not is_allowed(each(0..3), state => set_status(edit state, "rated", :held("by hand")))
 }
 
 test "a hotelier changes no rating or burst" {

@@ -1,0 +1,127 @@
+import json
+import tasks
+import server/scenarios { anonymous, stored_rows }
+import ./scenes {
+  add_hotel, add_planted_inn, add_review, add_stay, booking, count_and_score, dismiss, dispute,
+  dispute_status, fields, hold, moderator, open_burst, rate, rule_on, with_server,
+}
+
+with scenarios
+
+const planted: List<Text> = ["p1", "p2", "p3", "p4"]
+
+fn members(burst: Str, field: Str) -> List<Text> {
+  fields(moderator().get("/bursts/{burst}"), "ratings", field)
+}
+
+test "a hold by hand opens a burst with a reason, in place of a lean and usual figures" {
+  with_server(() => {
+    _ = add_planted_inn()
+    reply = hold(["p4", "p1"])
+    id = open_burst()
+    expect reply.status() == 201
+    expect reply.body.replace(id, "ID")
+      == `{"id":"ID","hotel":"inn","opened_on":"2027-03-01","size":2,"reason":"Planted",`
+        + `"opened_by":"mo"}`
+    expect moderator().get("/bursts/{id}").json_at("burst") == reply.body
+    expect members(id, "stay") == ["p1", "p4"] and members(id, "status") == ["held", "held"]
+  })
+}
+
+test "disputed ratings are held by hand, and the ruling closes their disputes" {
+  with_server(() => {
+    inn = add_planted_inn()
+    for stay in ["p1", "p2", "p3"] { expect dispute(inn, stay).status() == 201 }
+    expect dismiss("p3").status() == 200
+    expect dismiss("p3").text_at("error") == "already_closed"
+
+    expect hold(planted).int_at("size") == 4 and count_and_score("inn") == (24, "4.00")
+    expect dispute(inn, "p4").text_at("error") == "not_counted"
+    expect rule_on(open_burst(), "reject", 4, except: ["p2"]).status() == 200
+    expect count_and_score("inn") == (25, "3.78")
+    expect ["p1", "p2", "p3"].map(stay => dispute_status(stay))
+      == ["upheld", "dismissed", "dismissed"]
+    expect moderator().get("/disputes").int_at("disputes.size") == 0
+  })
+}
+
+test "ratings that are held by hand help to catch a fifth, which gets a burst of its own" {
+  with_server(() => {
+    _ = add_planted_inn()
+    _ = (hold(planted), add_stay("p5", "inn"))
+    expect rate("p5", 1).text_at("status") == "held"
+    queue = moderator().get("/bursts")
+    expect queue.int_at("bursts.0.size") == 4
+    expect queue.text_at("bursts.1.lean") == "low" and queue.int_at("bursts.1.size") == 1
+  })
+}
+
+test "a hold by hand is all or nothing" {
+  with_server(() => {
+    _ = (add_planted_inn(), hold(planted), add_hotel("ritz", "york"), add_stay("unrated", "inn"))
+    add_review("p5", "inn", stars: 1)
+    add_review("theirs", "ritz", stars: 1)
+
+    held = hold(["s24", "p5"])
+    expect held.status() == 409 and held.text_at("error") == "already_held"
+    for stay in ["nothing", "unrated", "theirs"] {
+      unknown = hold(["s24", "p5", stay])
+      expect unknown.status() == 422 and unknown.text_at("error") == "unknown_rating"
+    }
+
+    expect count_and_score("inn") == (24, "4.00") and stored_rows("bursts").size == 2
+  })
+}
+
+test "a hold by hand sets off no test" {
+  with_server(() => {
+    _ = add_hotel("inn")
+    usual = List.filled_by(18, number => "usual{number}")
+    for stay in usual { add_review(stay, "inn", stars: 3, days_ago: 28) }
+    for number in reverse 0..5 {
+      add_review("low{number}", "inn", stars: 1, days_ago: 5 * number)
+    }
+
+    // Without its usual pace, the hotel's five low ratings are a burst, which the next rating
+    // finds.
+    expect hold(usual).status() == 201 and count_and_score("inn").0 == 5
+    add_review("next", "inn", stars: 3)
+    expect count_and_score("inn").0 == 1
+  })
+}
+
+test "a hold needs 1 to 1,000 different ids, and a reason" {
+  with_server(() => {
+    _ = add_planted_inn()
+    most = List.filled_by(1_000, number => number.zero_pad(64))
+    for stays in [[], ["p1", "p1"], ["p/1"], most + ["p1"]] { expect hold(stays).status() == 400 }
+    expect hold(most).text_at("error") == "unknown_rating"
+
+    for reason in ["", " ", "x".repeat(501)] {
+      body = json.object().put("stays", planted).put("reason", reason).finish()
+      expect moderator().post("/hotels/inn/holds", body).status() == 400
+    }
+
+    expect count_and_score("inn") == (28, "3.27")
+  })
+}
+
+test "only a moderator holds by hand" {
+  with_server(() => {
+    (inn, body) = (add_planted_inn(), `{"stays":["p1"],"reason":"Planted"}`)
+    expect moderator().post("/hotels/savoy/holds", body).status() == 404
+    expect [inn, booking(), anonymous(), moderator()].map(
+      client => client.post("/hotels/inn/holds", body).status()
+    ) == [403, 403, 401, 201]
+  })
+}
+
+test "of two holds that race for a rating, one gets all of its ratings and the other none" {
+  with_server(() => {
+    _ = add_planted_inn()
+    wanted: List<List<Text>> = [["p1", "p2"], ["p3", "p2"]]
+    statuses = simulate(only: [], () => tasks.map_index(2, i => hold(wanted[i]).status()))
+    expect statuses.sorted() == [201, 409] and count_and_score("inn").0 == 26
+    expect members(open_burst(), "stay") == wanted[if statuses[0] == 201 { 0 } else { 1 }].sorted()
+  })
+}
