@@ -1,9 +1,9 @@
 import json
 import tasks
-import server/scenarios { anonymous, stored_rows }
+import server/scenarios { anonymous, day, move_clock, stored_rows }
 import ./scenes {
-  add_hotel, add_planted_inn, add_review, add_stay, booking, count_and_score, dismiss, dispute,
-  dispute_status, fields, hold, moderator, open_burst, rate, rule_on, with_server,
+  add_hotel, add_planted_inn, add_review, add_stay, booking, changes, count_and_score, dismiss,
+  dispute, dispute_status, fields, hold, moderator, open_burst, rate, rule_on, with_server,
 }
 
 with scenarios
@@ -123,5 +123,59 @@ test "of two holds that race for a rating, one gets all of its ratings and the o
     statuses = simulate(only: [], () => tasks.map_index(2, i => hold(wanted[i]).status()))
     expect statuses.sorted() == [201, 409] and count_and_score("inn").0 == 26
     expect members(open_burst(), "stay") == wanted[if statuses[0] == 201 { 0 } else { 1 }].sorted()
+  })
+}
+
+// The query of a report from the end of one of the scene's first days to the end of another.
+fn days(from: Int, to: Int) -> Text {
+  first = Date { year: 2027, month: 3, day: 1 }.day_number()
+  "from={Date.from_day_number(first + from)}&to={Date.from_day_number(first + to)}"
+}
+
+// How many ratings a breakdown says were held, and how many released.
+fn moved(query: Str) -> (Int, Int) {
+  reply = moderator().get("/hotels/inn/breakdown?{query}")
+  (reply.int_at("ratings.held"), reply.int_at("ratings.released"))
+}
+
+test "a wrong rejection is undone by a hold, which shows nowhere, and a release" {
+  with_server(() => {
+    _ = add_planted_inn()
+    add_review("p5", "inn", stars: 1)
+    expect rule_on(open_burst(), "reject", 5).status() == 200
+
+    move_clock(day * 100)
+    expect count_and_score("inn") == (24, "4.00")
+    expect hold(planted + ["p5"]).status() == 201 and count_and_score("inn") == (24, "4.00")
+    expect moved(days(99, 100)) == (0, 0)
+
+    move_clock(day * 100)
+    expect rule_on(open_burst(), "release", 5).status() == 200
+    expect count_and_score("inn") == (29, "3.14")
+    eve = moderator().get("/hotels/inn/trend?{days(199, 199)}")
+    expect eve.int_at("points.0.ratings") == 24 and eve.json_at("points.0.scores.overall") == "3.89"
+
+    whole = moderator().get("/hotels/inn/breakdown?{days(0, 200)}")
+    expect whole.json_at("before") == "4.00" and whole.json_at("after") == "3.14"
+    expect changes("inn", days(0, 200)) == "-0.86 = 0.00 0.00 0.00 -0.32 -0.54"
+    expect moved(days(0, 200)) == (0, 5)
+  })
+}
+
+test "a ruled burst reads as it did, whichever of its ratings are held again" {
+  with_server(() => {
+    _ = (add_planted_inn(), hold(planted))
+    first = open_burst()
+    _ = rule_on(first, "reject", 4, except: ["p2"])
+    reads = ["/bursts/{first}", "/bursts?status=ruled&limit=1"]
+    before = (moderator().get(reads[0]).body, moderator().get(reads[1]).json_at("bursts"))
+
+    for verdict in ["reject", "release"] {
+      expect hold(["p3", "p1"]).status() == 201
+      expect rule_on(open_burst(), verdict, 2).status() == 200
+      expect (moderator().get(reads[0]).body, moderator().get(reads[1]).json_at("bursts")) == before
+    }
+
+    expect rule_on(first, "release", 4).text_at("error") == "already_ruled"
   })
 }

@@ -80,7 +80,7 @@ data Details is Json { burst: Summary, ratings: List<ListedRating> }
 fn show_burst(_: Moderator, request: Request, id: Str) -> Details {
   database.read(request, state => {
     burst = error.found(state.bursts.get(id))
-    members = state.ratings.all_with_key(it => it.burst, id).to_list()
+    members = state.burst_ratings(id)
     ratings = members.map(((stay, rating)) => rating_list.for_moderator(state, stay, rating))
     Details { burst: summary(state, id, burst), ratings }
   })

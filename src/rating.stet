@@ -31,7 +31,8 @@ pub fn Status.may_become(self, next: Status) -> Bool {
   match self {
     :counted => next is :held(_)
     :held(burst) => next == :released(burst) or next == :rejected(burst)
-    :released(_) | :rejected(_) => false
+    :released(_) => false
+    :rejected(_) => next is :held(_)
   }
 }
 

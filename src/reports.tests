@@ -1,7 +1,7 @@
 import server/scenarios { Reply, anonymous, day, kill, move_clock, start }
 import ./scenes {
-  add_hotel, add_ratings, add_stay, add_usual_hotel, booking, date, hotelier, moderator, open_burst,
-  overall, rule_on, with_server,
+  add_hotel, add_ratings, add_stay, add_usual_hotel, booking, changes, date, hotelier, moderator,
+  open_burst, overall, rule_on, with_server,
 }
 import ./stars { Star }
 import ./state { Verdict }
@@ -84,13 +84,6 @@ test "a hotelier's key ends when it's replaced or revoked" {
     expect second.get("/hotels/ritz/trend").status() == 401
     expect booking().post("/hotels/savoy/key", "").status() == 404
   })
-}
-
-// The change, and then those of fading, new, held and released ratings, and the town's average.
-fn changes(hotel: Str, query: Str) -> Text {
-  reply = moderator().get("/hotels/{hotel}/breakdown?{query}")
-  causes = List.filled_by(5, at => reply.json_at("causes.{at}.change"))
-  "{reply.json_at("change")} = {causes.join(" ")}"
 }
 
 test "a breakdown puts each day's change down to what happened that day" {

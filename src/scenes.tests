@@ -121,3 +121,10 @@ pub fn hold(stays: List<Text>, hotel: Str = "inn") -> Reply {
   body = json.object().put("stays", stays).put("reason", "Planted")
   moderator().post("/hotels/{hotel}/holds", body.finish())
 }
+
+// The change, and then those of fading, new, held and released ratings, and the town's average.
+pub fn changes(hotel: Str, query: Str) -> Text {
+  reply = moderator().get("/hotels/{hotel}/breakdown?{query}")
+  causes = List.filled_by(5, at => reply.json_at("causes.{at}.change"))
+  "{reply.json_at("change")} = {causes.join(" ")}"
+}

@@ -13,6 +13,7 @@ import ./ids { Id, Town }
 import ./ledger { Ledger, Moves }
 import ./proofs/table_sums
 import ./rating { Rating, Status }
+import ./rehold { Rehold, Reholds }
 import ./score { Scores }
 import ./screening { Lean }
 import ./stars { Stars }
@@ -165,6 +166,7 @@ pub type State {
   // A rating's key is its stay's id, so a stay has no room for a second one.
   pub readonly ratings: Ratings = store.Table(),
   pub bursts: store.Table<Text, Burst, store.InMemory, BurstIndexes> = store.Table(),
+  pub readonly reholds: Reholds = store.Table(),
   pub disputes: Disputes = store.Table(),
   pub readonly hotel_ledger: Ledger = Ledger(),
   pub readonly town_ledger: Ledger = Ledger(),
@@ -196,7 +198,7 @@ pub fn State.add_rating(edit self, stay: Str, rating: Rating) {
 
 pub fn State.move_rating(edit self, stay: Str, status: Status, today: Date) {
   // A hold takes just this rating out of both ledgers, a release puts it back under its original
-  // date, and a rejection leaves it out.
+  // date, and a rejection leaves it out. So does a hold of one that was rejected.
   claim (old @ratings).row(stay) is some(earlier)
     and @ratings.row(stay) is some(later)
     and later.status == status
@@ -207,7 +209,7 @@ pub fn State.move_rating(edit self, stay: Str, status: Status, today: Date) {
   claim @ratings.differs_only_at(old @ratings, stay)
 
   was = @ratings.get(stay) else panic("only a saved rating is moved")
-  if not was.status.may_become(status) { panic("a rating can't skip or repeat a stage") }
+  if not was.status.may_become(status) { panic("a rating can't skip a stage or stay in one") }
 
   spec moving = was
 
@@ -216,6 +218,10 @@ pub fn State.move_rating(edit self, stay: Str, status: Status, today: Date) {
     ..was,
     status,
     moved_on: if today < was.moved_on { was.moved_on } else { today },
+  }
+
+  if was.status is :released(burst) | :rejected(burst) {
+    @reholds.insert((burst, stay), Rehold { was, held_on: rating.moved_on })
   }
 
   @ratings.put(stay, rating)
@@ -230,7 +236,8 @@ pub fn State.move_rating(edit self, stay: Str, status: Status, today: Date) {
     }
   }
 
-  @record(rating)
+  // A rejected rating is out of the scores already.
+  if was.status is not :rejected(_) { @record(rating) }
 }
 
 // Records the move that gave a rating its status, under the rating's original date.
@@ -281,7 +288,16 @@ spec fn State.ledgers_gained(self, before: State, rating: Rating, count: Int) ->
     and @town_ledger.gained(before.town_ledger, (rating.town, rated), count, rating.stars)
 }
 
-pub fn State.burst_size(self, id: Str) -> Int { @ratings.count_by(it => it.burst, id) }
+pub fn State.burst_size(self, id: Str) -> Int {
+  @ratings.count_by(it => it.burst, id) + @reholds.count_under(id)
+}
+
+// A burst's stays in order, and their ratings with the statuses that it gave them.
+pub fn State.burst_ratings(self, id: Str) -> List<(Text, Rating)> {
+  present = @ratings.all_with_key(it => it.burst, id).to_list()
+  former = @reholds.all().under(id).to_list().map(((key, rehold)) => (key.1, rehold.was))
+  (present + former).sorted_by(member => member.0[..])
+}
 
 // A stay's rating, unless it's another hotel's.
 pub fn State.rating_at(self, hotel: Str, stay: Str) -> Rating? {
@@ -418,6 +434,7 @@ pub State is saved_state.Stored {
       stays,
       ratings,
       bursts,
+      reholds,
       disputes,
       hotel_ledger: _,
       town_ledger: _,
@@ -485,6 +502,29 @@ pub State is saved_state.Stored {
     rulings_are_final = bursts.all_old_rows(before.bursts, burst => burst.ruling is none)
     kept_rulings = tx.keeps_rule("a ruling is final", rulings_are_final)
     proved require kept_rulings
+
+    // What a ruling gave a rating is put in `reholds` as it's held again, and nothing else ever is.
+    members_are_kept = ratings.all_changes(before.ratings, (stay, was, _) => {
+      if was?.status is some(:released(id) | :rejected(id)) {
+        reholds.get((id, stay))?.was == was
+      } else {
+        true
+      }
+    })
+      and reholds.all_changes(before.reholds, ((id, stay), was, now) => {
+        was is none
+          and now is some(rehold)
+          and (rehold.was.status == :released(id) or rehold.was.status == :rejected(id))
+          and before.ratings.get(stay) == some(rehold.was)
+          and ratings.get(stay) != some(rehold.was)
+      })
+
+    tx.guard_rule("a ruled burst keeps its ratings as it left them", members_are_kept)
+
+    tx.guard_rule(
+      "only a moderator holds a rating that has had a ruling",
+      tx.role == access.moderator_role or reholds.all_changes(before.reholds, (_, _, _) => false),
+    )
 
     // Otherwise a held rating would be in no moderator's queue.
     holds_are_open = ratings.all_new_values(

@@ -41,8 +41,8 @@ fn sample_state() -> State {
   state.bursts.insert("open", burst)
   state.bursts.insert("ruled", ruled)
   state.bursts.insert("by hand", Burst { ..burst, origin: :by_hand("Planted", "mo") })
-  set_status(edit state, "held", :held("open"))
-  set_status(edit state, "rejected", :rejected("ruled"))
+  for id in ["held", "rejected"] { set_status(edit state, id, :rejected("ruled")) }
+  state.move_rating("held", :held("open"), monday)
   state
 }
 
@@ -129,6 +129,22 @@ test "only a moderator ends a hold" {
   (role, status) = (each(0..3), each(Status.released("open"), Status.rejected("open")))
   expect is_allowed(role, state => set_status(edit state, "held", status))
     == (role == moderator_role)
+}
+
+test "only a moderator holds a rating that has had a ruling" {
+  role = each(0..3)
+  expect is_allowed(role, state => state.move_rating("rejected", :held("open"), monday))
+    == (role == moderator_role)
+}
+
+test "a ruled burst keeps its ratings as it left them" {
+  expect not is_allowed(moderator_role, state => set_status(edit state, "rejected", :held("open")))
+  expect not is_allowed(moderator_role, state => state.reholds.remove(("ruled", "held")))
+
+  // Nor can it gain a rating, or have one twice.
+  (id, was) = (each("rated", "rejected"), Rating { ..given, status: :rejected("ruled") })
+  rehold = Rehold { was, held_on: monday }
+  expect not is_allowed(moderator_role, state => state.reholds.insert(("ruled", id), rehold))
 }
 
 test "a ruling is final" {
