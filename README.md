@@ -50,7 +50,7 @@ that it answers to.
 | Moderators | `GET /bursts` | A page of the open bursts, oldest first, or with `status=ruled` of the others |
 | | `GET /bursts/:id` | A burst with its ratings |
 | | `POST /bursts/:id/ruling` | `verdict` is `release` or `reject`, and `size` is the burst's size as it was read. The stays in `except` get the other verdict |
-| | `POST /hotels/:id/holds` | Holds the ratings of 1 to 1,000 `stays` in a new burst, with a `reason`. It's all or nothing |
+| | `POST /hotels/:id/holds` | Holds the ratings of 1 to 1,000 `stays` in a new burst, with a `reason`. It's all or nothing. Released and rejected ratings can be held too, which is how a wrong ruling is undone |
 | | `GET /disputes` | A page of the open disputes in order of arrival, each with its `rating` |
 | | `POST /hotels/:id/disputes/:stay/dismissal` | Closes a dispute as `dismissed`, and changes no rating. Otherwise the next ruling on its rating closes it, as `upheld` if that's rejected |
 | The hotelier | `PUT /hotels/:id/disputes/:stay` | Disputes a rating that counts, with a `reason` of up to 500 characters. A rating can be disputed once, and a hotel can have 20 open disputes |
@@ -86,6 +86,8 @@ mean of each rating's three.
   complete a high burst and a low one at once.
 - **A breakdown** applies its causes in order: `fading`, `new_ratings`, `held_ratings`,
   `released_ratings` and `town_average`. Each gets the difference that it makes to the rounded score.
+  If a rating is released and then held again within the period, those two cancel, in the counts too.
+  A hold of a rejected rating shows nowhere.
 
 ## What can still be planted
 

@@ -42,7 +42,7 @@ fn hold_all(edit state: State, hotel: Text, stays: [Text], burst: Text, today: D
     fail error.new(422, "one of the stays has no rating at this hotel", code: "unknown_rating")
   }
 
-  if stays.any(stay => state.ratings.get(stay)?.status is some(:held(_) | :released(_))) {
+  if stays.any(stay => state.ratings.get(stay)?.status is some(:held(_))) {
     fail error.conflict("one of the ratings is held already", code: "already_held")
   }
 

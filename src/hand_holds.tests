@@ -171,11 +171,102 @@ test "a ruled burst reads as it did, whichever of its ratings are held again" {
     before = (moderator().get(reads[0]).body, moderator().get(reads[1]).json_at("bursts"))
 
     for verdict in ["reject", "release"] {
-      expect hold(["p3", "p1"]).status() == 201
+      expect hold(["p3", "p2"]).status() == 201
       expect rule_on(open_burst(), verdict, 2).status() == 200
       expect (moderator().get(reads[0]).body, moderator().get(reads[1]).json_at("bursts")) == before
     }
 
     expect rule_on(first, "release", 4).text_at("error") == "already_ruled"
+  })
+}
+
+test "a wrong release is undone by a hold and a rejection, and its dispute stays dismissed" {
+  with_server(() => {
+    inn = add_planted_inn()
+    _ = dispute(inn, "p1")
+    add_review("p5", "inn", stars: 1)
+    expect count_and_score("inn") == (24, "4.00") and dispute_status("p1") == "open"
+
+    first = open_burst()
+    expect rule_on(first, "release", 5).status() == 200
+    expect count_and_score("inn") == (29, "3.14") and dispute_status("p1") == "dismissed"
+
+    expect hold(planted + ["p5"]).status() == 201
+    expect rule_on(open_burst(), "reject", 5).status() == 200
+    expect count_and_score("inn") == (24, "4.00") and dispute_status("p1") == "dismissed"
+    expect fields(inn.get("/hotels/inn/ratings?limit=5"), "ratings", "status")
+      == List.filled(5, Text("rejected"))
+    expect moderator().get("/bursts/{first}").int_at("burst.size") == 5
+    expect members(first, "status") == List.filled(5, Text("released"))
+  })
+}
+
+// Holds the planted ratings, or releases them if they're held.
+fn hold_or_release() {
+  if count_and_score("inn").0 == 28 {
+    expect hold(planted).status() == 201
+  } else {
+    expect rule_on(open_burst(), "release", 4).status() == 200
+  }
+}
+
+fn trend(query: Str) -> List<Text> {
+  reply = moderator().get("/hotels/inn/trend?{query}")
+  List.filled_by(reply.int_at("points.size"), at => reply.json_at("points.{at}.scores.overall"))
+}
+
+test "a release and the hold after it cancel, if both are in a breakdown's period" {
+  with_server(() => {
+    _ = add_planted_inn()
+    for _ in 1..=3 {
+      move_clock(day)
+      hold_or_release()
+    }
+
+    expect trend(days(0, 3)) == ["3.27", "4.00", "3.27", "4.00"]
+    expect changes("inn", days(0, 3)) == "0.73 = 0.00 0.00 0.28 0.00 0.45"
+    expect moved(days(0, 3)) == (4, 0)
+    expect changes("inn", days(1, 3)) == "0.00 = 0.00 0.00 0.00 0.00 0.00"
+    expect moved(days(1, 3)) == (0, 0)
+    expect changes("inn", days(0, 2)) == "0.00 = 0.00 0.00 0.28 -0.28 0.00"
+    expect moved(days(0, 2)) == (4, 4)
+    expect moved(days(1, 2)) == (0, 4) and moved(days(2, 3)) == (4, 0)
+  })
+}
+
+test "ratings that are held and released many times in a day count once" {
+  with_server(() => {
+    _ = add_planted_inn()
+    move_clock(day)
+    for _ in 0..3 {
+      hold_or_release()
+      expect trend(days(0, 1)) == ["3.27", "4.00"] and moved(days(0, 1)) == (4, 0)
+      hold_or_release()
+      expect trend(days(0, 1)) == ["3.27", "3.27"] and moved(days(0, 1)) == (4, 4)
+    }
+  })
+}
+
+test "a release is canceled by its next hold even if the clock was set back in between" {
+  with_server(() => {
+    _ = add_planted_inn()
+    for step in [1, 3, -2] {
+      move_clock(day * step)
+      hold_or_release()
+    }
+
+    expect count_and_score("inn") == (24, "4.00")
+    expect moved(days(0, 2)) == (4, 0) and moved(days(1, 2)) == (0, 0)
+  })
+}
+
+test "a rating that's released after a hold by hand isn't held by a test" {
+  with_server(() => {
+    _ = add_planted_inn()
+    for _ in 0..2 { hold_or_release() }
+    for number in 5..=8 { add_review("p{number}", "inn", stars: 1) }
+    expect count_and_score("inn").0 == 32
+    add_review("p9", "inn", stars: 1)
+    expect members(open_burst(), "stay") == ["p5", "p6", "p7", "p8", "p9"]
   })
 }

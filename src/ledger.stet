@@ -12,18 +12,25 @@ import ./weighing { Measure, Weighing }
 // change goes on to hold it.
 pub data Moves { added: Tally = Tally {}, held: Tally = Tally {}, released: Tally = Tally {} }
 
-// These two go in the order of a rating's life, so nothing is taken out before it's been put in.
+// These two add before they subtract, since a hold may come before a release or after it.
 pub fn Moves.applied_to(self, before: Tally) -> Tally {
   claim every part: Part { result.part(part) == before.part(part) + @net(part) }
   claim Sums.of(result) == @sums_after(before)
 
-  before.plus(@added).minus(@held).plus(@released)
+  before.plus(@added).plus(@released).minus(@held)
 }
 
 fn Moves.undone_in(self, after: Tally) -> Tally {
   claim every part: Part { result.part(part) == after.part(part) - @net(part) }
 
-  after.minus(@released).plus(@held).minus(@added)
+  after.plus(@held).minus(@released).minus(@added)
+}
+
+// Leaves out some releases, and the holds that undid them.
+pub fn Moves.without(self, undone: Tally) -> Moves {
+  claim every part: Part { result.net(part) == @net(part) }
+
+  Moves { added: @added, held: @held.minus(undone), released: @released.minus(undone) }
 }
 
 // What they add to a sum, all told.

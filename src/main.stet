@@ -16,6 +16,7 @@ import ./listings
 import ./moderation
 import ./privacy
 import ./rating_list
+import ./rehold
 import ./reports
 import ./state { database }
 import ./stays
@@ -23,6 +24,7 @@ import ./stays
 // A hotel's past and its holds are only added up for a report, which takes a `ReportReader`.
 claim never uses ledger.Ledger.rewind except [reports.trend, reports.breakdown]
 claim never uses ledger.Ledger.moves except [reports.breakdown]
+claim never uses rehold.undone_releases except [reports.breakdown]
 
 fn add_routes(edit router: http.Router<Text>) {
   hotels.add_routes(edit router)

@@ -61,7 +61,7 @@ test "rejected ratings stay out, and the next one like them is held at once" {
   })
 }
 
-test "released ratings are never held again, and don't make others suspect" {
+test "no test holds released ratings again, and they don't make others suspect" {
   with_server(() => {
     _ = rule_on(plant_burst(), "release", 6)
     add_ratings("ritz", "more", 4, stars: 1)

@@ -29,10 +29,8 @@ pub fn Status.burst(self) -> Text? {
 
 pub fn Status.may_become(self, next: Status) -> Bool {
   match self {
-    :counted => next is :held(_)
+    :counted | :released(_) | :rejected(_) => next is :held(_)
     :held(burst) => next == :released(burst) or next == :rejected(burst)
-    :released(_) => false
-    :rejected(_) => next is :held(_)
   }
 }
 

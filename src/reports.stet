@@ -9,11 +9,13 @@ import ./access { ReportReader }
 import ./explanation { Explanation, Facts }
 import ./formula
 import ./ledger { Moves }
+import ./rehold
 import ./score { Scores }
 import ./standings { AsOf, Standing }
 import ./stars { Aspect }
 import ./state { database, Hotel, State }
-import ./weighing { Weighing }
+import ./tally { Part }
+import ./weighing { Measure, Weighing }
 
 const default_period_days = 30
 const max_points = 366
@@ -185,14 +187,29 @@ fn breakdown(
   facts = Facts {
     start: standing.hotel.faded(start.day),
     aged: standing.hotel.faded(end.day),
-    moves: state.hotel_ledger.moves(id, after, through, Weighing { faded_on: end.day }),
+    moves: listed_moves(state, id, after, through, Weighing { faded_on: end.day }),
     town_start: standing.town_average(),
     town_end,
   }
 
-  Moves { added, held, released } = state.hotel_ledger.moves(id, after, through, Weighing {})
+  Moves { added, held, released } = listed_moves(state, id, after, through, Weighing {})
   ratings = Activity { new: added.size, held: held.size, released: released.size }
   explained = explanation.explain(facts, aspect)
   prove facts.moves.sums_after(facts.aged) == at_end
   Breakdown { hotel: id, aspect, from, to, explanation: format.Flat(explained), ratings }
+}
+
+// A hotel's moves after one day, to the end of another. A release cancels with the next hold of its
+// rating if both are among them, so no rating is left with a second hold or a second release.
+fn listed_moves(state: State, hotel: Text, after: Int, through: Int, weighing: Weighing) -> Moves {
+  require after <= through
+  claim every part: Part {
+    spec measure = Measure { weighing, part }
+    result.net(part)
+      == state.hotel_ledger.gain_since(after, hotel, measure)
+        - state.hotel_ledger.gain_since(through, hotel, measure)
+  }
+
+  undone = rehold.undone_releases(state.reholds, hotel, after, through, weighing)
+  state.hotel_ledger.moves(hotel, after, through, weighing).without(undone)
 }
