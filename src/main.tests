@@ -5,8 +5,8 @@ import server/access_test { Customer }
 import server/request_search
 import server/scenarios { anonymous, stored_rows }
 import ./scenes {
-  add_hotel, add_ratings, add_review, add_stay, booking, hold, hotelier, moderator, open_burst,
-  overall, rate, rule_on, with_server,
+  add_hotel, add_ratings, add_review, add_stay, booking, count_and_score, dispute, dispute_status,
+  hold, hotelier, moderator, open_burst, overall, rate, rule_on, with_server,
 }
 
 with scenarios
@@ -45,6 +45,27 @@ test "whatever fails, a release is saved whole and counts once" {
   })
 }
 
+test "whatever fails, a second hold and its ruling are saved whole, with the dispute's end" {
+  with_server(() => {
+    _ = add_hotel("inn")
+    add_ratings("inn", "s", 5, stars: 5)
+    first = open_burst()
+    _ = (rule_on(first, "release", 5), dispute(hotelier("inn"), "s0"))
+    held = simulate(() => hold(["s0", "s1"]))
+
+    was_held = count_and_score("inn").0 == 3
+    expect was_held or (count_and_score("inn").0 == 5 and held.end is not :status(201))
+    expect hold(["s0", "s1"]).status() == if was_held { 409 } else { 201 }
+    second = open_burst()
+    ruled = simulate(() => rule_on(second, "release", 2))
+
+    was_ruled = count_and_score("inn").0 == 5
+    expect was_ruled or (count_and_score("inn").0 == 3 and ruled.end is not :status(200))
+    expect dispute_status("s0") == if was_ruled { "dismissed" } else { "open" }
+    expect moderator().get("/bursts/{first}").int_at("burst.size") == 5
+  })
+}
+
 // A hotel with both kinds of open burst, a dispute, and a stay that hasn't been rated.
 fn set_up_hotel(name: Str) -> Customer {
   _ = add_hotel(name, town: name)
@@ -57,7 +78,7 @@ fn set_up_hotel(name: Str) -> Customer {
   expect rule_on(ruled, "release", 5).status() == 200
   reason = json.object().put("reason", "Nobody like this stayed at {name}").finish()
   expect people[0].put("/hotels/{name}/disputes/{name}-ruled0", reason).status() == 201
-  expect hold(["{name}-by-hand"], name).status() == 201
+  expect hold(["{name}-by-hand", "{name}-ruled1"], name).status() == 201
   Customer {
     people,
     staff: [booking(), moderator()],

@@ -1,9 +1,11 @@
 // The proof in privacy.stet stops at the replies' records. These compare all that the whole server
 // sends to the public and to another hotelier, byte for byte.
+import json
 import server/scenarios { Reply, TestClient, anonymous, day, move_clock }
 import server/two_worlds
 import ./scenes {
-  add_hotel, add_ratings, add_stay, hotelier, moderator, open_burst, rate, rule_on, with_server,
+  add_hotel, add_ratings, add_stay, booking, hotelier, moderator, open_burst, rate, rule_on,
+  with_server,
 }
 
 with scenarios
@@ -47,4 +49,30 @@ test "outsiders can't tell whether held ratings are high or low" {
     _ = worlds.secretly_either(moderator(), outsiders, () => plant(stars: 1), () => plant(stars: 5))
     worlds.also_get(other_reads)
   })
+}
+
+test "outsiders can't tell that a hotelier has disputed a rating" {
+  set_time_limit(5m)
+  two_worlds.run(with_server, worlds => {
+    (outsiders, ritz) = (set_up_town(), hotelier("ritz"))
+    _ = worlds.secretly(owner: ritz, outsiders: outsiders, () => {
+      ritz.put("/hotels/ritz/disputes/ritz-usual0", `{"reason":"Fake"}`)
+    })
+
+    _ = outsiders[1].put("/hotels/inn/disputes/ritz-usual0", `{"reason":"Fake"}`)
+  })
+}
+
+test "a hotelier can't tell who a rating's guest is" {
+  set_time_limit(5m)
+  two_worlds.run(with_server, worlds => {
+    outsiders = set_up_town()
+    _ = worlds.secretly_either(moderator(), outsiders, () => book("ann"), () => book("bob"))
+    _ = (rate("secret", 1), outsiders[1].put("/hotels/inn/disputes/secret", `{"reason":"Fake"}`))
+  })
+}
+
+fn book(guest: Str) -> Reply {
+  stay = json.object().put("hotel", "inn").put("guest", guest).put("checked_out", "2027-03-01")
+  booking().put("/stays/secret", stay.finish())
 }

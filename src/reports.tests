@@ -1,7 +1,7 @@
 import server/scenarios { Reply, anonymous, day, kill, move_clock, start }
 import ./scenes {
-  add_hotel, add_ratings, add_stay, add_usual_hotel, booking, changes, date, hotelier, moderator,
-  open_burst, overall, rule_on, with_server,
+  add_hotel, add_ratings, add_stay, add_usual_hotel, booking, changes, date, fields, hold, hotelier,
+  moderator, open_burst, overall, rule_on, with_server,
 }
 import ./stars { Star }
 import ./state { Verdict }
@@ -172,7 +172,11 @@ type Place = bath | york | ely
 type Few = Int where 1 <= it <= 5
 
 // Each kind of write that can change what the public is shown.
-type Write = put(Inn, Place) | rate(Inn, count: Few, stars: Star, days_ago: Few) | rule(Verdict)
+type Write =
+  | put(Inn, Place)
+  | rate(Inn, count: Few, stars: Star, days_ago: Few)
+  | rule(Verdict)
+  | hold(Inn)
 
 fn apply(write: Write, stay_prefix: Str) {
   match write {
@@ -182,6 +186,17 @@ fn apply(write: Write, stay_prefix: Str) {
     }
 
     :rate(inn, count, stars, days_ago) => add_ratings(inn.name, stay_prefix, count, stars, days_ago)
+    :hold(inn) => {
+      list = moderator().get("/hotels/{inn.name}/ratings")
+      statuses = fields(list, "ratings", "status")
+      var stays = List<Text>()
+      for at, stay in fields(list, "ratings", "stay") {
+        if statuses[at] != "held" { stays.push(stay) }
+      }
+
+      if not stays.is_empty() { expect hold(stays, inn.name).status() == 201 }
+    }
+
     :rule(verdict) => {
       queue = moderator().get("/bursts")
       if queue.int_at("bursts.size") == 0 { return }

@@ -3,7 +3,7 @@
 import json
 import random
 import server/scenarios { Reply, anonymous, day, move_clock }
-import ./scenes { add_hotel, add_stay, booking, date, moderator, rule_on, with_server }
+import ./scenes { add_hotel, add_stay, booking, date, hold, moderator, rule_on, with_server }
 
 with scenarios
 
@@ -12,9 +12,17 @@ const hotels: [(Str, Str); 3] = [("a", "bath"), ("b", "bath"), ("c", "york")]
 const aspects: [Str; 4] = ["overall", "cleanliness", "service", "location"]
 
 type Fate = counted | held | released | rejected
-data Review { hotel: Int, dated: Int, stars: List<Int>, fate: Fate = :counted }
+
+// `moves` has an H for each time that it left the score, and an R for each time that it came back.
+data Review { hotel: Int, dated: Int, stars: List<Int>, fate: Fate = :counted, moves: Text = "" }
 
 fn Review.counts(self) -> Bool { @fate is :counted | :released }
+
+fn Review.become(edit self, fate: Fate) {
+  if fate is :held and @counts() { @moves.add("H") }
+  if fate is :released { @moves.add("R") }
+  @fate = fate
+}
 
 fn Review.thirds(self, aspect: Int) -> Int {
   if aspect == 0 { @stars.sum() } else { 3 * @stars[aspect - 1] }
@@ -98,7 +106,7 @@ fn post_some(edit reviews: List<Review>, edit rng: random.Rng, today: Int) {
     caught = model_screen(reviews, hotel, today - days_ago, days: 7, parts: 12)
       + model_screen(reviews, hotel, today - days_ago, days: 28, parts: 3)
     for at in caught {
-      if reviews[at].fate is :counted { reviews[at].fate = :held }
+      if reviews[at].fate is :counted { reviews[at].become(:held) }
     }
   }
 }
@@ -119,8 +127,22 @@ fn rule_on_one(edit reviews: List<Review>, releases: Bool) {
   for position, stay in stays {
     edit review = reviews[stay.to_int() else panic("a stay's id is a number")]
     expect review.fate is :held
-    review.fate = if releases == (position > 0) { :released } else { :rejected }
+    review.become(if releases == (position > 0) { :released } else { :rejected })
   }
+}
+
+// Holds some of a hotel's ratings by hand, and most of those that have had a ruling.
+fn hold_some(edit reviews: List<Review>, edit rng: random.Rng) {
+  hotel = rng.below(3)
+  var stays = List<Text>()
+  for at in positions_where(reviews, it => it.hotel == hotel and it.fate is not :held) {
+    if rng.below(8) < (if reviews[at].fate is :counted { 1 } else { 6 }) {
+      stays.push("{at}")
+      reviews[at].become(:held)
+    }
+  }
+
+  if not stays.is_empty() { expect hold(stays, hotels[hotel].0).status() == 201 }
 }
 
 fn hundredths(number: Str) -> Int {
@@ -146,7 +168,7 @@ fn model_stages(from: Snapshot, to: Snapshot, hotel: Int, aspect: Int) -> List<I
   average = model_average(from.reviews, hotel, from.day, aspect)
   with_new = with_new_ones(from, to)
   with_holds = List.filled_by(with_new.size, at => {
-    is_newly_held = with_new[at].fate is :counted and to.reviews[at].fate is not :counted
+    is_newly_held = listed_moves(from, to, at).has('H')
     Review { ..with_new[at], fate: if is_newly_held { :held } else { with_new[at].fate } }
   })
 
@@ -158,6 +180,12 @@ fn model_stages(from: Snapshot, to: Snapshot, hotel: Int, aspect: Int) -> List<I
     pulled_to(average, to.reviews, hotel, to.day, aspect),
     model_score(to.reviews, hotel, to.day, aspect),
   ]
+}
+
+// A review's moves in a period, without each release that a hold followed.
+fn listed_moves(from: Snapshot, to: Snapshot, at: Int) -> Text {
+  earlier = from.reviews.get(at)?.moves else ""
+  to.reviews[at].moves.trim_prefix(earlier).replace("RH", "")
 }
 
 // The reviews as they'd be at the end of a period, if it had had no holds or rulings.
@@ -178,26 +206,23 @@ fn check_reports(hotel: Int, aspect: Int, from: Snapshot, to: Snapshot) {
   expect List.filled_by(5, at => hundredths(breakdown.json_at("causes.{at}.change")))
     == List.filled_by(5, at => stages[at + 1] - stages[at])
 
-  (start, end) = (
-    with_new_ones(from, to).filter(it => it.hotel == hotel),
-    to.reviews.filter(it => it.hotel == hotel),
-  )
+  moves = positions_where(to.reviews, it => it.hotel == hotel).map(at => listed_moves(from, to, at))
   expect ["new", "held", "released"].map(name => breakdown.int_at("ratings.{name}")) == [
-    end.size - from.reviews.count(it => it.hotel == hotel),
-    start.count(it => it.fate is :counted) - end.count(it => it.fate is :counted),
-    end.count(it => it.fate is :released) - start.count(it => it.fate is :released),
+    moves.size - from.reviews.count(it => it.hotel == hotel),
+    moves.sum(it => it.count("H")),
+    moves.sum(it => it.count("R")),
   ]
 }
 
 test "scores, holds, trends and breakdowns match the model" {
   set_time_limit(120s)
-  seed = each(0..8)
+  (seed, holds_by_hand) = (each(0..8), each(false, true))
   with_server(() => {
     for (id, town) in hotels { _ = add_hotel(id, town) }
     var rng = random.new(u64(seed)), reviews = List<Review>(), today = 0
     var pasts: List<Snapshot> = [Snapshot { date: date(1), day: -1, reviews: [] }]
     var picker = random.new(u64(seed + 100))
-    for _ in 0..80 {
+    for round in 0..80 {
       match rng.below(10) {
         0..=4 => post_some(edit reviews, edit rng, today)
         5..=6 => rule_on_one(edit reviews, rng.below(3) > 0)
@@ -207,6 +232,11 @@ test "scores, holds, trends and breakdowns match the model" {
           move_clock(day * days)
           today += days
         }
+      }
+
+      if holds_by_hand and round % 4 == 3 {
+        rule_on_one(edit reviews, rng.below(4) > 0)
+        hold_some(edit reviews, edit rng)
       }
 
       // Each hotel gets one period that ends now, and one that has ended.
@@ -225,5 +255,6 @@ test "scores, holds, trends and breakdowns match the model" {
     }
 
     expect Fate.all.all(fate => reviews.any(it => it.fate == fate))
+    expect reviews.any(it => it.moves.contains("RH")) == holds_by_hand
   })
 }
