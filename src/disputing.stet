@@ -10,7 +10,7 @@ import ./dispute { Dispute, DisputeKey, Reason, ShownDispute }
 import ./ids { Id }
 import ./paging { Wanted }
 import ./rating_list { ListedRating }
-import ./state { database, Disputes, State }
+import ./state { database, Disputes, Ratings, State }
 
 const max_open_disputes = 20
 
@@ -32,6 +32,24 @@ fn put_dispute(by: Hotelier, request: Request, stay: Id, new: NewDispute) -> Res
 
 // Saves the dispute, unless it repeats one, and returns what's saved.
 fn open_dispute(edit state: State, hotel: Text, stay: Text, new: Dispute) -> ShownDispute {
+  // This is all that a hotelier can send, and it changes nothing but that one dispute.
+  claim state.differs_only_in_disputes(old state)
+  claim state.disputes.differs_only_at(old state.disputes, (hotel, stay))
+  claim if succeeds {
+    result.hotel == hotel and result.stay == stay and result.reason == new.reason
+  }
+
+  // It's taken if it's a repeat, or the first of a rating that counts while the hotel has room.
+  claim succeeds
+    == ((old state).ratings.row(stay) is some(rating)
+      and rating.hotel == hotel
+      and if (old state).disputes.row((hotel, stay)) is some(saved) {
+        saved.reason == new.reason
+      } else {
+        rating.status is :counted | :released(_)
+          and (old state).disputes.rows_with(it => it.open_at, hotel).size() < 20
+      })
+
   // Another hotel's stay has to look just like one that doesn't exist.
   rating = state.rating_at(hotel, stay) else fail error.not_found()
   key = (hotel, stay)
@@ -87,10 +105,45 @@ fn dismiss_dispute(by: Moderator, request: Request, id: Id, stay: Id) -> Respons
   })
 }
 
-// Closes any open dispute of a rating that has just had a ruling.
-pub fn settle(edit disputes: Disputes, key: DisputeKey, is_released: Bool) {
-  var dispute = disputes.get(key) else return
-  if dispute.status is not :open { return }
-  dispute.status = if is_released { :dismissed } else { :upheld }
-  disputes.put(key, dispute)
+// Closes any open disputes of ratings that have just had a ruling.
+pub fn settle(edit disputes: Disputes, ratings: Ratings, stays: [Text]) {
+  claim every key: DisputeKey {
+    if (old disputes).row(key) is some(was) {
+      is_settled_if(stays.has(key.1), key, was, disputes, ratings)
+    }
+  }
+
+  for done, stay in stays {
+    invariant every key: DisputeKey {
+      if (old disputes).row(key) is some(was) {
+        is_settled_if(stays[..done].has(key.1), key, was, disputes, ratings)
+      }
+    }
+
+    rating = ratings.get(stay) else panic("only a saved rating has a ruling")
+    var dispute = disputes.get((rating.hotel, stay)) else continue
+    if dispute.status is not :open { continue }
+    dispute.status = if rating.status is :rejected(_) { :upheld } else { :dismissed }
+    disputes.put((rating.hotel, stay), dispute)
+  }
+}
+
+// Whether a dispute has its rating's outcome if it was open and `picked`, and otherwise is as it
+// was.
+pub spec fn is_settled_if(
+  picked: Bool,
+  key: DisputeKey,
+  was: Dispute,
+  disputes: Disputes,
+  ratings: Ratings,
+) -> Bool {
+  later = disputes.row(key) else return false
+  if picked
+      and was.status is :open
+      and ratings.row(key.1) is some(rating)
+      and rating.hotel == key.0 {
+    if rating.status is :rejected(_) { later.status is :upheld } else { later.status is :dismissed }
+  } else {
+    later == was
+  }
 }

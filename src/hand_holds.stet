@@ -9,7 +9,7 @@ import ./dispute { Reason }
 import ./holding { max_burst_size }
 import ./ids { Id }
 import ./moderation
-import ./state { Burst, database, State }
+import ./state { Burst, database, is_moved_if, State }
 
 pub fn add_routes(edit router: http.Router<Text>) {
   // There's room to list every stay of the largest burst.
@@ -38,6 +38,20 @@ fn post_hold(by: Moderator, request: Request, id: Id, new: NewHold) -> Response 
 }
 
 fn hold_all(edit state: State, hotel: Text, stays: [Text], burst: Text, today: Date) {
+  // It's refused just when a stay has no rating at the hotel, or one that's held already.
+  claim succeeds == every stay in stays {
+    (old state).ratings.row(stay) is some(was) and was.hotel == hotel and was.status is not :held(_)
+  }
+
+  // Those ratings are then held in the burst, and no other changes. If it's refused, none does.
+  claim every stay: Text {
+    if (old state).ratings.row(stay) is some(was) {
+      is_moved_if(succeeds and stays.has(stay), was, state.ratings.row(stay), :held(burst))
+    }
+  }
+
+  claim state.keeps_books(old state, today)
+
   if stays.any(stay => state.rating_at(hotel, stay) is none) {
     fail error.new(422, "one of the stays has no rating at this hotel", code: "unknown_rating")
   }
@@ -46,5 +60,14 @@ fn hold_all(edit state: State, hotel: Text, stays: [Text], burst: Text, today: D
     fail error.conflict("one of the ratings is held already", code: "already_held")
   }
 
-  for stay in stays { state.move_rating(stay, :held(burst), today) }
+  for done, stay in stays {
+    invariant state.keeps_books(old state, today)
+    invariant every other: Text {
+      if (old state).ratings.row(other) is some(was) {
+        is_moved_if(stays[..done].has(other), was, state.ratings.row(other), :held(burst))
+      }
+    }
+
+    state.move_rating(stay, :held(burst), today)
+  }
 }

@@ -54,6 +54,7 @@ fn screen(edit state: State, edit tx: Tx, new: Rating) {
   }
 
   claim state.keeps_books(old state, time.date(tx.now))
+  claim identical(state.reholds, (old state).reholds)
 
   runs = find_runs(state, new)
 
@@ -73,6 +74,7 @@ fn screen(edit state: State, edit tx: Tx, new: Rating) {
     }
 
     invariant state.keeps_books(old state, time.date(tx.now))
+    invariant identical(state.reholds, (old state).reholds)
 
     hold(edit state, edit tx, run, edit open)
   }
@@ -259,6 +261,7 @@ fn hold(edit state: State, edit tx: Tx, run: Run, edit open: Map<Lean, Text>) {
   }
 
   claim state.keeps_books(old state, time.date(tx.now))
+  claim identical(state.reholds, (old state).reholds)
 
   for done, batch in run.suspects {
     invariant every stay: Text {
@@ -269,6 +272,7 @@ fn hold(edit state: State, edit tx: Tx, run: Run, edit open: Map<Lean, Text>) {
     }
 
     invariant state.keeps_books(old state, time.date(tx.now))
+    invariant identical(state.reholds, (old state).reholds)
 
     if batch.status is :counted { hold_batch(edit state, edit tx, batch, run, edit open) }
   }
@@ -284,6 +288,7 @@ fn hold_batch(edit state: State, edit tx: Tx, batch: Batch, run: Run, edit open:
   }
 
   claim state.keeps_books(old state, time.date(tx.now))
+  claim identical(state.reholds, (old state).reholds)
 
   // The stays are looked up only now, since an earlier run may have held some of them.
   stays = state.stays_in(run.hotel, batch)
@@ -297,6 +302,7 @@ fn hold_batch(edit state: State, edit tx: Tx, batch: Batch, run: Run, edit open:
     }
 
     invariant state.keeps_books(old state, time.date(tx.now))
+    invariant identical(state.reholds, (old state).reholds)
 
     id = if open.get(lean) is some(id) and has_room(state, id) { id } else { tx.new_id() }
     if not state.bursts.has(id) { state.bursts.insert(id, burst) }

@@ -270,3 +270,12 @@ pub spec fn are_batches_of(
       if is_dated(row.1, hotel, first, last) { batches.any(batch => batch.has(hotel, row.1)) }
     }
 }
+
+// Whether a rating has been given a status if it was `picked`, and otherwise is as it was.
+pub spec fn is_moved_if(picked: Bool, was: Rating, now: Rating?, status: Status) -> Bool {
+  now is some(later) and if picked { later.status == status } else { later == was }
+}
+
+pub spec fn State.differs_only_in_disputes(self, before: State) -> Bool {
+  identical(self, State { ..before, disputes: @disputes })
+}

@@ -5,6 +5,7 @@ import time { Date }
 import server/http { Request, Response }
 import server/verbs { Verbs }
 import ./access { Moderator }
+import ./dispute { DisputeKey }
 import ./disputing
 import ./ids { Id }
 import ./paging { PageSize }
@@ -12,7 +13,7 @@ import ./rating { Rating, Status }
 import ./rating_list { ListedRating }
 import ./score { Scores }
 import ./screening { Lean, pace_weeks }
-import ./state { Burst, database, Ruling, State, Verdict }
+import ./state { Burst, database, is_moved_if, Ruling, State, Verdict }
 
 pub fn add_routes(edit router: http.Router<Text>) {
   router.read("GET /bursts", list_bursts)
@@ -113,12 +114,19 @@ fn end_holds(edit state: State, burst: Text, new: NewRuling, today: Date) {
   // Each of the burst's ratings gets its verdict, and no other rating changes.
   claim every stay: Text {
     if succeeds and (old state).ratings.row(stay) is some(was) {
-      is_ruled_if(
+      is_moved_if(
         was.status.burst() == some(burst),
         was,
         state.ratings.row(stay),
         new.status_for(stay, burst),
       )
+    }
+  }
+
+  // That closes the open disputes of those ratings, and changes no other dispute.
+  claim every key: DisputeKey {
+    if succeeds and (old state).disputes.row(key) is some(was) {
+      disputing.is_settled_if(members.has(key.1), key, was, state.disputes, state.ratings)
     }
   }
 
@@ -138,7 +146,7 @@ fn end_holds(edit state: State, burst: Text, new: NewRuling, today: Date) {
     invariant state.keeps_books(old state, today)
     invariant every other: Text {
       if (old state).ratings.row(other) is some(was) {
-        is_ruled_if(
+        is_moved_if(
           stays[..done].has(other),
           was,
           state.ratings.row(other),
@@ -153,10 +161,9 @@ fn end_holds(edit state: State, burst: Text, new: NewRuling, today: Date) {
       if is_released { Status.released(burst) } else { Status.rejected(burst) },
       today,
     )
-
-    rating = state.ratings.get(stay) else panic("the rating was just moved")
-    disputing.settle(edit state.disputes, (rating.hotel, stay), is_released)
   }
+
+  disputing.settle(edit state.disputes, state.ratings, stays)
 }
 
 spec fn NewRuling.status_for(self, stay: Text, burst: Text) -> Status {
@@ -164,8 +171,4 @@ spec fn NewRuling.status_for(self, stay: Text, burst: Text) -> Status {
     (:release, false) | (:reject, true) => :released(burst)
     (:release, true) | (:reject, false) => :rejected(burst)
   }
-}
-
-spec fn is_ruled_if(picked: Bool, was: Rating, now: Rating?, status: Status) -> Bool {
-  now is some(later) and if picked { later.status == status } else { later == was }
 }

@@ -3,13 +3,14 @@ import error
 import json { Json }
 import time { Date }
 import server/http { Request }
+import server/store
 import server/verbs { Verbs }
 import ./access { ReportReader }
 import ./dispute { ShownDispute }
 import ./paging { PageSize }
 import ./rating { Rating, Stage }
 import ./stars { Stars }
-import ./state { database, State }
+import ./state { database, Ratings, State }
 
 pub fn add_routes(edit router: http.Router<Text>) {
   router.read("GET /hotels/:id/ratings", list_ratings)
@@ -57,14 +58,19 @@ fn list_ratings(reader: ReportReader, request: Request, wanted: WantedRatings) -
   database.read(request, state => page_of_ratings(state, reader, wanted))
 }
 
-// The newest come first, and those of one date are in the order of their stays' ids.
 fn page_of_ratings(state: State, reader: ReportReader, wanted: WantedRatings) -> RatingList {
+  // Only a moderator is shown a guest, and nobody is shown what's another hotel's.
+  claim if succeeds {
+    every listed in result.ratings {
+      listed.is_from(state, reader.hotel)
+        and (reader.is_moderator or (listed.guest is none and listed.checked_out is none))
+    }
+  }
+
   if not state.hotels.has(reader.hotel) { fail error.not_found() }
 
-  var rows = state.ratings.all_by(it => it.newest).under(reader.hotel)
-  if wanted.to is some(to) { rows = rows.from((reader.hotel, -to.day_number())) }
-  if wanted.from is some(from) { rows = rows.through((reader.hotel, -from.day_number())) }
-  page = rows.page(wanted.cursor, wanted.limit, (stay, rating) => {
+  page = ratings_of(state.ratings, reader.hotel, wanted)
+  ratings = page.items.map(((stay, rating)) => {
     if reader.is_moderator {
       for_moderator(state, stay, rating)
     } else {
@@ -72,5 +78,32 @@ fn page_of_ratings(state: State, reader: ReportReader, wanted: WantedRatings) ->
     }
   })
 
-  RatingList { ratings: page.items, next: page.next }
+  RatingList { ratings, next: page.next }
+}
+
+// The newest come first, and those of one date are in the order of their stays' ids.
+fn ratings_of(ratings: Ratings, hotel: Text, wanted: WantedRatings) -> store.Page<(Text, Rating)> {
+  claim every (stay, rating) in result.items {
+    ratings.row(stay) == some(rating) and rating.hotel == hotel
+  }
+
+  var rows = ratings.all_by(it => it.newest).under(hotel)
+  if wanted.to is some(to) { rows = rows.from((hotel, -to.day_number())) }
+  if wanted.from is some(from) { rows = rows.through((hotel, -from.day_number())) }
+  page = rows.page(wanted.cursor, wanted.limit, (stay, rating) => (stay, rating))
+
+  // The cursor comes from the caller, and a proof can't tell that a page keeps to an index's range.
+  if page.items.any(item => item.1.hotel != hotel) { panic("a page keeps to its hotel") }
+  page
+}
+
+// It's one of the hotel's ratings, with just its own dispute.
+spec fn ListedRating.is_from(self, state: State, hotel: Text) -> Bool {
+  state.ratings.row(@stay) is some(rating)
+    and rating.hotel == hotel
+    and rating.rated_on == @rated_on
+    and rating.stars == @stars
+    and rating.status.stage() == @status
+    and @dispute?.reason == state.disputes.row((hotel, @stay))?.reason
+    and if @dispute is some(shown) { shown.hotel == hotel and shown.stay == @stay } else { true }
 }

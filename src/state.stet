@@ -207,6 +207,9 @@ pub fn State.move_rating(edit self, stay: Str, status: Status, today: Date) {
   claim if (old self).has_right_sums() { @has_right_sums() }
   claim @only_changes(old self, today)
   claim @ratings.differs_only_at(old @ratings, stay)
+  claim if (old @ratings).row(stay)?.status is some(:counted | :held(_)) {
+    identical(@reholds, old @reholds)
+  }
 
   was = @ratings.get(stay) else panic("only a saved rating is moved")
   if not was.status.may_become(status) { panic("a rating can't skip a stage or stay in one") }
@@ -519,7 +522,9 @@ pub State is saved_state.Stored {
           and ratings.get(stay) != some(rehold.was)
       })
 
-    tx.guard_rule("a ruled burst keeps its ratings as it left them", members_are_kept)
+    kept_members =
+      tx.keeps_rule("a ruled burst keeps its ratings as it left them", members_are_kept)
+    proved require kept_members
 
     tx.guard_rule(
       "only a moderator holds a rating that has had a ruling",
