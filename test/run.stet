@@ -1,6 +1,6 @@
 // Runs the built server at its limits: a hotel's full day of ratings, the largest burst, the
-// largest ruling, the longest trend and the largest hold. It's killed in between, to show that the
-// data is on the disk.
+// largest ruling, the largest hold by hand, the longest trend and the largest hold by a test. It's
+// killed in between, to show that the data is on the disk.
 import error
 import exec
 import json
@@ -102,6 +102,21 @@ fn release_by_exceptions(moderator: web.Client) {
   _ = moderator.post("/bursts/{id}/ruling", :json(ruling.finish()))
 }
 
+// Lists the ratings of a full day in pages, and holds them all with the longest reason.
+fn hold_by_hand(moderator: web.Client, date: time.Date) {
+  var stays = List<Text>(), cursor = ""
+  loop {
+    page = moderator.get("/hotels/ritz/ratings?from={date}&limit=100&cursor={cursor}").json()
+    for rating in page.at("ratings").items() { stays.push(rating.at("stay").text()) }
+    cursor = page.at("next").opt_text() else break
+  }
+
+  ensure(stays.size == most and stays.is_sorted(), "the pages don't have the day's ratings")
+  hold = json.object().put("stays", stays).put("reason", "🏨".repeat(500))
+  burst = moderator.post("/hotels/ritz/holds", :json(hold.finish())).json()
+  ensure(burst.at("size").int() == most, "the largest hold by hand is incomplete")
+}
+
 fn main() {
   url = settings.url("URL") else panic("URL isn't set")
   booking = web.Client { site: web.site(url), auth: web.bearer_from_secret(booking_token, url) }
@@ -117,6 +132,11 @@ fn main() {
   server = start()
   release_by_exceptions(moderator)
   ensure(ritz.count() == most, "released ratings don't count")
+
+  hold_by_hand(moderator, today)
+  ensure(ritz.count() == 0, "ratings that were held by hand count")
+  moved = moderator.get("/hotels/ritz/breakdown").json()
+  ensure(moved.at("ratings").at("released").int() == 0, "undone releases are in the breakdown")
 
   from = days_before(today, 365)
   trend = moderator.get("/hotels/ritz/trend?from={from}&to={today}").json()
