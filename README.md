@@ -2,7 +2,8 @@
 
 An HTTP service that turns guests' ratings into hotel scores. It fades older ratings, pulls thinly
 reviewed hotels toward their town's average, and holds suspicious bursts for a moderator. Hoteliers
-see their trend, and why their score moved.
+see their trend and why their score moved, and can dispute a rating. Moderators can hold any rating
+by hand.
 
 ## Running it
 
@@ -35,6 +36,24 @@ that it answers to.
     key=$(site -X POST $url/hotels/ritz/key | cut -d '"' -f 8)
     curl -s -w '\n' -H "Authorization: Bearer $key" $url/hotels/ritz/breakdown
 
+### A dispute from start to end
+
+    hotelier() { curl -s -w '\n' -H "Authorization: Bearer $key" "$@"; }
+
+    # The hotelier looks through the ratings, and disputes one. It's `open`, and s1 goes on counting.
+    hotelier $url/hotels/ritz/ratings
+    hotelier -X PUT $url/hotels/ritz/disputes/s1 --json '{"reason": "This guest never arrived."}'
+
+    # A moderator finds it in the queue, and holds the rating by hand. The hotel goes from 4 ratings
+    # to 3. To turn the dispute down instead: mo -X POST $url/hotels/ritz/disputes/s1/dismissal
+    mo $url/disputes
+    burst=$(mo $url/hotels/ritz/holds --json '{"stays": ["s1"], "reason": "A no-show."}' | cut -d '"' -f 4)
+    curl -s -w '\n' $url/hotels/ritz
+
+    # The ruling closes the dispute. The hotelier sees that s1 is `rejected`, and the dispute `upheld`.
+    mo $url/bursts/$burst/ruling --json '{"verdict": "reject", "size": 1}'
+    hotelier "$url/hotels/ritz/ratings?limit=1"
+
 ## Routes
 
 | Who | Route | What it does |
@@ -48,7 +67,7 @@ that it answers to.
 | | `POST /hotels/:id/key` | Issues the hotelier's key, which is shown once and replaces the last |
 | | `DELETE /hotels/:id/key` | Revokes it |
 | Moderators | `GET /bursts` | A page of the open bursts, oldest first, or with `status=ruled` of the others |
-| | `GET /bursts/:id` | A burst with its ratings |
+| | `GET /bursts/:id` | A burst with its ratings, their disputes, and the statuses that it gave them. One that was opened by hand has `reason` and `opened_by`, in place of a lean and usual figures |
 | | `POST /bursts/:id/ruling` | `verdict` is `release` or `reject`, and `size` is the burst's size as it was read. The stays in `except` get the other verdict |
 | | `POST /hotels/:id/holds` | Holds the ratings of 1 to 1,000 `stays` in a new burst, with a `reason`. It's all or nothing. Released and rejected ratings can be held too, which is how a wrong ruling is undone |
 | | `GET /disputes` | A page of the open disputes in order of arrival, each with its `rating` |
@@ -91,7 +110,8 @@ mean of each rating's three.
 
 ## What can still be planted
 
-No rule can tell every planted rating from an honest one. These aren't held:
+No rule can tell every planted rating from an honest one. These aren't held, unless a moderator
+holds them by hand:
 
 - **Four in every 28 days** that lean one way, at any hotel. That's 52 a year.
 - **More at a busier hotel,** while they're fewer than its usual number or don't double its pace. At
@@ -142,7 +162,11 @@ from an empty store through every route, so nothing rechecks rows that an earlie
 - Every rating is in its hotel's town, and a rated hotel keeps its town.
 - Each hotel's and each town's sums are those of just its ratings that count, under their original
   dates. A held or rejected one adds nothing, and a released one adds what it did before its hold.
-- No change alters an earlier day's sums, or the town that a hotel was in then. A ruling is final.
+- No change alters an earlier day's sums, or the town that a hotel was in then.
+- A burst's ruling is never changed. When one of its ratings is held again, the status that it gave
+  that rating is kept, and never changed or removed. Showing the burst from those is only tested.
+- A new dispute is of a rating that counts at its hotel. It's never removed, and changes only by
+  being closed, once.
 
 **Proved of scores and reports**
 - The count, the scores and the town's average that the public is shown are those that the formulas
@@ -152,8 +176,8 @@ from an empty store through every route, so nothing rechecks rows that an earlie
   those days, for every aspect. That holds unless the clock was set back past a midnight. Turning a
   query and the clock into dates is only tested.
 - A breakdown's causes add up to its change, which is `after` minus `before`, and a cause that didn't
-  happen in the sums that it's given gets 0. How much each of the others gets, and the counts of
-  new, held and released ratings, are only tested.
+  happen in the sums that it's given gets 0. How much each of the others gets, the counts of
+  new, held and released ratings, and which releases and holds cancel, are only tested.
 - While the town's average stays put and no other rating gets held, five stars never lower a score,
   one star never raises it, and a dozen ratings move a hotel with the weight of 300 fresh ones by
   0.15 at most.
@@ -175,7 +199,22 @@ from an empty store through every route, so nothing rechecks rows that an earlie
   of the burst's ratings then gets the verdict that was asked for it, and no other rating changes.
 - Which burst a held rating joins, and what a moderator is shown of it, are only tested.
 
+**Proved of disputes and holds by hand**
+- Opening a dispute changes nothing that's stored but that one dispute. It's accepted just when the
+  hotel has that rating, and either it repeats the saved reason, or it's the first, the rating counts
+  and the hotel has fewer than 20 open.
+- A ruling closes the open disputes of its ratings, as `upheld` for those that it rejects and
+  `dismissed` for the others, and changes no other dispute.
+- At a hotel that exists, a hold by hand passes its checks just when each stay has a rating there
+  that isn't held. Those ratings are then held in its burst, and no other changes. If it's refused,
+  none does.
+- Which error a refusal gets, dismissals and the queue's order are only tested.
+
 **Proved of who sees what**
+- Only a hotel's own hotelier is let in to dispute its ratings. Its list of ratings lets in the same
+  callers as its reports, and has a `guest` or a `checked_out` only for a moderator. Each item is a
+  stored rating, with no dispute but its own. That it's that hotel's is checked on every call, which
+  would fail the request. Which ratings are on a page, and their order, are only tested.
 - A report's routes let in the moderators and that hotel's hotelier, and nobody else, and the report
   is about that hotel. No other code adds up a hotel's past. A key signs in only the hotelier that
   it's stored for, and each of the staff's roles takes a token from its own list. Replacing and
@@ -186,15 +225,22 @@ from an empty store through every route, so nothing rechecks rows that an earlie
   still see a burst's first ratings count and then go, and held ones help to get others held that
   lean their way.
 
-**Checked at every change:** only the booking system posts, only a moderator ends a hold, and every
-held rating is in an open burst.
+**Checked at every change:** only the booking system posts, and only a hotel's hotelier opens its
+disputes. A hotelier changes no rating or burst. Only a moderator ends a hold, holds a rating that
+has had a ruling, or closes a dispute. Every held rating is in an open burst, and one that was opened
+by hand never grows.
 
 **Only tested:** everything else. Scores, holds, trends and each cause of a breakdown are compared
-with a plain model over random histories, for past periods too. Ratings and rulings are tried under
-races, crashes and disk faults, and test/run.stet runs the built server at its limits.
+with a plain model over random histories, for past periods too. Ratings, holds by hand and rulings
+are tried under races, crashes and disk faults, and test/run.stet runs the built server at its
+limits.
 
 All data is kept in memory. With a million ratings over ten years in one town, the server took about
-160 MB, a hotel's score under 10 ms, and the slowest read 60 ms.
+160 MB, a hotel's score under 10 ms, and the slowest read 60 ms. That was before ratings could be
+listed, which takes about 40 bytes more for each.
+
+At a hotel with 100,000 ratings, a page of 100 took under 1 ms, and holding 1,000 by hand 40 ms. A
+breakdown visits each release in its period that was undone, and took 95 ms with 100,000 of them.
 
 At a hotel that gets 1,000 ratings every day, a stay and its rating took 1 to 3 ms. While such a
 hotel is new, or has doubled its pace, the time grows with how varied the stars are. With all 125
