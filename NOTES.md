@@ -14,12 +14,9 @@ The spec is a brief, so these were decided here. Each is the owner's to overrule
 4. **What is the average of a town with hardly any ratings?** It's made up with neutral ratings, or
    a town's only hotel would be pulled toward itself.
 5. **Can a guest correct a rating?** No, it's final.
-6. **Are the dates of a list of ratings checked as a report's are?** Only in part. A `from` after `to`
-   gets 400 `bad_period`, but a date in the future is allowed, since it's only a filter.
-7. **What does a hold by hand get at a hotel that doesn't exist?** 404, as on the hotel's other
-   routes, and not 422 `unknown_rating`.
-8. **Should a hotelier be able to dispute a rating again after a wrong ruling?** The ticket says no.
-   So a dispute can stay `upheld` though its rating counts again, or `dismissed` though it's rejected.
+6. **Are held and rejected ratings among a hotel's latest?** No. The ticket asks for the five newest
+   and names no status, but rule 2 outranks it. So `latest_ratings` and `last_rated_on` go by the
+   ratings that count, and an older one takes the place of one that's held.
 
 ## Rules that must always hold
 1. A completed stay contributes at most one rating, and there's no rating without one.
@@ -33,7 +30,7 @@ The spec is a brief, so these were decided here. Each is the owner's to overrule
 6. Only a moderator ends a hold, only once, and only for ratings that they were shown. A ruled burst
    keeps its size, its ruling, and its ratings with the statuses that it gave them.
 7. Only the booking system posts stays and ratings. A hotelier is never shown a guest's id, or
-   anything of another hotel's reports, ratings, stays or disputes.
+   anything of another hotel's reports, ratings, stays or disputes beyond what the public is shown.
 8. A rating is in its hotel's town, and reports show past scores as they were displayed, unless the
    clock ran ahead and was corrected, or the town was changed before former towns were kept.
 9. A rating that's already held or rejected never helps to get a rating held that leans the other way.
@@ -41,6 +38,8 @@ The spec is a brief, so these were decided here. Each is the owner's to overrule
 10. Nothing that a hotelier sends changes a score, a rating's status or a public reply.
 11. A rating is disputed at most once, by its own hotelier, and a closed dispute never changes.
 12. Only a moderator holds a released or rejected rating, and a burst that's opened by hand never grows.
+13. A hotel's latest ratings are its own, with the dates and stars that their guests gave, and they
+    name no guest or stay. Every caller is shown the same ones.
 
 ## Other rules that a user would notice
 - Ids have 1 to 64 letters, digits, hyphens or underscores. A town is such an id in lower case, so
@@ -55,7 +54,7 @@ The spec is a brief, so these were decided here. Each is the owner's to overrule
   a stay from years ago can get a rating of full weight today.
 - Keeping the clock right is the operator's job. If it runs days ahead, what's saved keeps those
   dates. Until they come, those ratings have no weight, and a breakdown can show a change that wasn't
-  displayed.
+  displayed. They're in the hotel's count all the same, and first among its latest ratings.
 - A hotel can have up to 1,000 ratings of one date. More get 409 `over_quota`.
 - A hotel with no ratings shows its town's average, with `ratings` of 0.
 - A new hotel has no usual pace and is compared with its town, or with 3.00 if that's new too. So
@@ -76,12 +75,16 @@ The spec is a brief, so these were decided here. Each is the owner's to overrule
   Further ratings join one of them, and no third is opened.
 - A ruling gets 409 `burst_changed` if its `size` is out of date, and `already_ruled` if it's the second.
 - A rejected rating still uses up its stay.
+- A list of ratings gets 400 `bad_period` if `from` is after `to`, but its dates may be in the future.
+- A hold by hand at a hotel that doesn't exist gets 404.
 - A hold by hand replies with the burst as a ruling does, without its ratings. A stay that's listed
   twice gets 400.
 - A release cancels in a breakdown only with the hold that follows it, and only if both are in the
   period. So hold, release, hold, release shows as one hold and one release.
 - A dispute stays open while its rating is held, still counts toward the hotel's 20, and can be
   dismissed. A released rating can be disputed.
+- A rating is never disputed twice, even after a wrong ruling. So a dispute can stay `upheld` though
+  its rating counts again, or `dismissed` though it's rejected.
 - A repeated dispute gets 200 and the dispute as it is now, even if it's closed. Its reason has to be
   exactly the same.
 - A ruled burst shows each of its ratings' disputes as it is now, even one that was opened later.
