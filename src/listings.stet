@@ -1,18 +1,21 @@
-// The public routes, which show today's scores. privacy.stet proves what their replies can't give
-// away, so keep all logic out of the handlers.
+// The public routes, which show today's scores and the latest ratings. privacy.stet proves what
+// their replies can't give away, so keep all logic out of the handlers.
 import error
 import json { Json }
-import time
+import time { Date }
 import server/http { Anyone, Request }
 import server/store
 import server/verbs { Verbs }
 import ./formula { Sums }
 import ./ids { Id, Town }
+import ./latest { PublicRating }
 import ./paging { Wanted }
 import ./score { Scores }
 import ./stars { Aspect }
 import ./state { database, Hotel, Hotels, State }
 import ./weighing { Weighing }
+
+const max_latest_ratings = 5
 
 pub fn add_routes(edit router: http.Router<Text>) {
   router.read("GET /hotels/:id", show_hotel)
@@ -29,6 +32,7 @@ fn show_town(_: Anyone, request: Request, town: Town, wanted: Wanted) -> TownRep
   database.read(request, state => town_reply(state, town, wanted, today))
 }
 
+// A town's page leaves out `latest_ratings`.
 pub data Listing is Json {
   id: Text,
   name: Text,
@@ -36,6 +40,8 @@ pub data Listing is Json {
   ratings: Int,
   scores: Scores,
   town_average: Scores,
+  last_rated_on: Date?,
+  latest_ratings: List<PublicRating>? = none,
 }
 
 pub fn hotel_reply(state: State, id: Text, today: Int) -> Listing {
@@ -43,7 +49,10 @@ pub fn hotel_reply(state: State, id: Text, today: Int) -> Listing {
   claim if succeeds and state.is_valid() { result.id == id and result.is_right(state, today) }
 
   hotel = error.found(state.hotels.get(id))
-  listing(state, id, hotel, average_of(state, hotel.town, today), today)
+  Listing {
+    ..listing(state, id, hotel, average_of(state, hotel.town, today), today),
+    latest_ratings: latest.ratings_of(state.ratings, id, max_latest_ratings),
+  }
 }
 
 pub data TownReply is Json { town: Text, average: Scores, hotels: List<Listing>, next: Text? }
@@ -92,6 +101,7 @@ fn listing(state: State, id: Text, hotel: Hotel, town_average: Scores, today: In
     ratings: own.size(),
     scores: score.hotel_scores(faded, town_average),
     town_average,
+    last_rated_on: latest.ratings_of(state.ratings, id, 1).first()?.rated_on,
   }
 }
 

@@ -69,15 +69,20 @@ pub fn add_usual_hotel(id: Str) {
   }
 }
 
-// An inn that's alone in Bath, where s1 to s24 gave four stars each month for two years. Today p1
-// to p4 gave one star, which takes it from 4.00 to 3.27. Returns its hotelier.
-pub fn add_planted_inn() -> TestClient {
+// An inn in Bath, where s1 to s24 gave four stars each month for two years, until 40 days ago.
+pub fn add_inn() {
   expect add_hotel("inn").status() == 201
   for number in 1..=24 {
     add_review("s{number}", "inn", stars: 4, days_ago: 760 - 30 * number)
   }
 
   expect count_and_score("inn") == (24, "4.00")
+}
+
+// That inn, alone in Bath. Today p1 to p4 gave one star, which takes it from 4.00 to 3.27. Returns
+// its hotelier.
+pub fn add_planted_inn() -> TestClient {
+  add_inn()
   for number in 1..=4 { add_review("p{number}", "inn", stars: 1) }
   expect count_and_score("inn") == (28, "3.27")
   hotelier("inn")

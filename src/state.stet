@@ -82,12 +82,13 @@ fn batch_key(hotel: Text, day: Int, stars: Stars, status: Status) -> BatchKey {
 }
 
 // `set_aside` has the held and rejected ratings, by hotel and day. The ledger counts the others.
-// `newest` has them all, by hotel and negated day.
+// `newest` has them all, by hotel and negated day, and `newest_counting` has just those that count.
 pub data RatingIndexes {
   batch: store.Index<BatchKey>,
   burst: store.Index<Text>,
   set_aside: store.Index<(Text, Int)>,
   newest: store.Index<(Text, Int)>,
+  newest_counting: store.Index<(Text, Int)>,
 }
 
 pub RatingIndexes is store.Indexes<Text, Rating> {
@@ -95,7 +96,11 @@ pub RatingIndexes is store.Indexes<Text, Rating> {
     day = rating.rated_on.day_number()
     @batch.add(batch_key(rating.hotel, day, rating.stars, rating.status))
     @newest.add((rating.hotel, -day))
-    if rating.status is :held(_) | :rejected(_) { @set_aside.add((rating.hotel, day)) }
+    match rating.status {
+      :counted | :released(_) => @newest_counting.add((rating.hotel, -day))
+      :held(_) | :rejected(_) => @set_aside.add((rating.hotel, day))
+    }
+
     if rating.status.burst() is some(id) { @burst.add(id) }
   }
 }

@@ -1,0 +1,120 @@
+import json
+import server/scenarios { anonymous, day, kill, move_clock, start }
+import ./scenes {
+  add_hotel, add_inn, add_stay, booking, count_and_score, date, fields, hotelier, moderator,
+  with_server,
+}
+
+with scenarios
+
+// Cleanliness, service and location.
+type Given = (Int, Int, Int)
+
+// The lodge and the manor have no ratings.
+fn with_town(scene: fn()) {
+  with_server(() => {
+    add_inn()
+    _ = (add_hotel("lodge"), add_hotel("manor"))
+    scene()
+  })
+}
+
+// A rating, as it's both posted and shown.
+fn rated(given: Given, days_ago: Int = 0) -> Text {
+  stars = json.object().put("cleanliness", given.0).put("service", given.1).put("location", given.2)
+  json.object().put("rated_on", date(days_ago)).object("stars", stars).finish()
+}
+
+fn fours(days_ago: [Int]) -> List<Text> { days_ago.map(days => rated((4, 4, 4), days)) }
+
+fn post(stay: Str, hotel: Str, given: Given, days_ago: Int = 0) {
+  expect add_stay(stay, hotel, days_ago).status() == 201
+  expect booking().put("/stays/{stay}/rating", rated(given, days_ago)).status() == 201
+}
+
+// The hotel's latest ratings are exactly these, and `last_rated_on` is the date of the first.
+fn expect_latest(hotel: Str, wanted: [Text]) {
+  reply = anonymous().get("/hotels/{hotel}")
+  expect reply.json_at("latest_ratings") == "[{wanted.join(",")}]"
+  if wanted.is_empty() {
+    expect not reply.contains("last_rated_on")
+  } else {
+    expect reply.text_at("last_rated_on") == reply.text_at("latest_ratings.0.rated_on")
+  }
+}
+
+test "every caller is shown the five newest ratings, with just their dates and stars" {
+  with_town(() => {
+    expect count_and_score("inn") == (24, "4.00")
+    expect_latest("inn", fours([40, 70, 100, 130, 160]))
+    for caller in [hotelier("inn"), hotelier("lodge"), moderator(), booking()] {
+      expect caller.get("/hotels/inn").body == anonymous().get("/hotels/inn").body
+    }
+  })
+}
+
+test "a hotel shows as many ratings as it has, and only its own" {
+  with_town(() => {
+    expect_latest("lodge", [])
+    _ = add_stay("unrated", "lodge")
+    expect_latest("lodge", [])
+
+    post("l1", "lodge", (5, 4, 3), days_ago: 9)
+    post("l2", "lodge", (2, 3, 4), days_ago: 3)
+    expect_latest("lodge", [rated((2, 3, 4), 3), rated((5, 4, 3), 9)])
+    expect_latest("inn", fours([40, 70, 100, 130, 160]))
+
+    // Its id is the start of the lodge's.
+    _ = add_hotel("lo")
+    expect_latest("lo", [])
+  })
+}
+
+test "ratings of one date go by their stays' ids, in character order" {
+  with_town(() => {
+    post("t9", "inn", (5, 4, 3))
+    post("t10", "inn", (3, 4, 5))
+    expect_latest("inn", [rated((3, 4, 5)), rated((5, 4, 3))] + fours([40, 70, 100]))
+  })
+}
+
+test "a rating goes by its date, whenever it was posted" {
+  with_town(() => {
+    post("late", "inn", (3, 4, 4), days_ago: 85)
+    post("later", "inn", (5, 5, 5), days_ago: 200)
+    expect_latest("inn", fours([40, 70]) + [rated((3, 4, 4), 85)] + fours([100, 130]))
+  })
+}
+
+test "the stay's id settles who gets the fifth place" {
+  with_town(() => {
+    given: List<Given> = [(4, 4, 5), (4, 5, 4), (5, 4, 4), (4, 4, 3), (4, 3, 4), (3, 4, 4)]
+    for at, stars in reverse given { post("u{at + 1}", "inn", stars) }
+    expect count_and_score("inn").0 == 30
+    expect_latest("inn", given[..5].map(stars => rated(stars)))
+  })
+}
+
+test "a town's page says when each hotel was last rated, and lists no ratings" {
+  with_town(() => {
+    post("l1", "lodge", (5, 4, 3), days_ago: 9)
+    town = anonymous().get("/towns/bath")
+    expect fields(town, "hotels", "id") == ["inn", "lodge", "manor"]
+    expect town.text_at("hotels.0.last_rated_on") == date(40)
+    expect town.text_at("hotels.1.last_rated_on") == date(9)
+    expect not town.json_at("hotels.2").contains("last_rated_on")
+    expect not town.contains("latest_ratings")
+  })
+}
+
+test "the latest ratings outlast a restart, and are never too old" {
+  with_town(() => {
+    wanted = fours([40, 70, 100, 130, 160])
+    kill()
+    start([])
+    expect_latest("inn", wanted)
+
+    move_clock(day * 800)
+    expect_latest("inn", wanted)
+  })
+}
