@@ -1,8 +1,8 @@
 import json
 import server/scenarios { anonymous, day, kill, move_clock, start }
 import ./scenes {
-  add_hotel, add_inn, add_stay, booking, count_and_score, date, fields, hotelier, moderator,
-  with_server,
+  add_hotel, add_inn, add_ratings, add_stay, booking, count_and_score, date, dispute, fields, hold,
+  hotelier, moderator, open_burst, rule_on, with_server,
 }
 
 with scenarios
@@ -116,5 +116,58 @@ test "the latest ratings outlast a restart, and are never too old" {
 
     move_clock(day * 800)
     expect_latest("inn", wanted)
+  })
+}
+
+fn public_replies() -> List<Text> {
+  ["/hotels/inn", "/towns/bath"].map(path => anonymous().get(path).body)
+}
+
+test "a burst isn't shown while it's held or rejected, and is under its own date once released" {
+  with_town(() => {
+    before = public_replies()
+    add_ratings("inn", "p", 5, stars: 1, days_ago: 2)
+    expect public_replies() == before
+
+    move_clock(day)
+    expect rule_on(open_burst(), "reject", 5, except: ["p3"]).status() == 200
+    expect_latest("inn", [rated((1, 1, 1), 3)] + fours([41, 71, 101, 131]))
+    expect anonymous().get("/towns/bath").text_at("hotels.0.last_rated_on") == date(3)
+  })
+}
+
+test "a disputed rating is shown until it's held by hand, and an older one then fills its place" {
+  with_town(() => {
+    expect dispute(hotelier("inn"), "s24").status() == 201
+    expect_latest("inn", fours([40, 70, 100, 130, 160]))
+
+    expect hold(["s24", "s22"]).status() == 201
+    expect_latest("inn", fours([70, 130, 160, 190, 220]))
+    expect rule_on(open_burst(), "release", 2).status() == 200
+    expect_latest("inn", fours([40, 70, 100, 130, 160]))
+
+    expect hold(["s24"]).status() == 201
+    kill()
+    start([])
+    expect_latest("inn", fours([70, 100, 130, 160, 190]))
+  })
+}
+
+test "a hotel whose ratings are all held looks as if it had never been rated" {
+  with_town(() => {
+    before = public_replies()
+    add_ratings("lodge", "p", 5, stars: 1)
+    expect_latest("lodge", [])
+    expect public_replies() == before
+  })
+}
+
+test "a rating that was saved while the clock ran ahead is shown, as it's counted" {
+  with_town(() => {
+    move_clock(day * 10)
+    post("ahead", "lodge", (5, 4, 3))
+    move_clock(day * -10)
+    expect count_and_score("lodge").0 == 1
+    expect_latest("lodge", [rated((5, 4, 3), -10)])
   })
 }

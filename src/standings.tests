@@ -3,7 +3,9 @@
 import json
 import random
 import server/scenarios { Reply, anonymous, day, move_clock }
-import ./scenes { add_hotel, add_stay, booking, date, hold, moderator, rule_on, with_server }
+import ./scenes {
+  add_hotel, add_stay, booking, date, fields, hold, moderator, rule_on, with_server,
+}
 
 with scenarios
 
@@ -163,6 +165,27 @@ fn check_scores(reply: Reply, at: Str, hotel: Int, then: Snapshot) {
   }
 }
 
+// The five newest that count, and of one date, the first by their stays' ids as text.
+fn model_latest(reviews: [Review], hotel: Int) -> List<Review> {
+  positions = positions_where(reviews, it => it.hotel == hotel and it.counts())
+  positions.sorted_by(at => (-reviews[at].dated, "{at}")).first_items(5).map(at => reviews[at])
+}
+
+fn check_latest(reply: Reply, hotel: Int, now: Snapshot) {
+  wanted = model_latest(now.reviews, hotel)
+  expect fields(reply, "latest_ratings", "rated_on") == wanted.map(it => date(now.day - it.dated))
+  for at, review in wanted {
+    expect aspects[1..].map(name => reply.int_at("latest_ratings.{at}.stars.{name}"))
+      == review.stars
+  }
+
+  if wanted.first() is some(newest) {
+    expect reply.text_at("last_rated_on") == date(now.day - newest.dated)
+  } else {
+    expect not reply.contains("last_rated_on")
+  }
+}
+
 // The score before a period, and then after each of a breakdown's five causes.
 fn model_stages(from: Snapshot, to: Snapshot, hotel: Int, aspect: Int) -> List<Int> {
   average = model_average(from.reviews, hotel, from.day, aspect)
@@ -242,7 +265,9 @@ test "scores, holds, trends and breakdowns match the model" {
       // Each hotel gets one period that ends now, and one that has ended.
       now = Snapshot { date: date(0), day: today, reviews }
       for hotel in 0..3 {
-        check_scores(anonymous().get("/hotels/{hotels[hotel].0}"), "", hotel, now)
+        listing = anonymous().get("/hotels/{hotels[hotel].0}")
+        check_scores(listing, "", hotel, now)
+        check_latest(listing, hotel, now)
         first = rng.below(pasts.size)
         check_reports(hotel, 0, pasts[first], now)
         check_reports(
