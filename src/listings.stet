@@ -47,6 +47,11 @@ pub data Listing is Json {
 pub fn hotel_reply(state: State, id: Text, today: Int) -> Listing {
   claim fails == (state.hotels.row(id) is none)
   claim if succeeds and state.is_valid() { result.id == id and result.is_right(state, today) }
+  claim if succeeds {
+    result.latest_ratings is some(shown)
+      and latest.are_latest(shown, state.ratings, id, 5)
+      and result.last_rated_on == shown.first()?.rated_on
+  }
 
   hotel = error.found(state.hotels.get(id))
   Listing {
@@ -61,6 +66,10 @@ pub fn town_reply(state: State, town: Text, wanted: Wanted, today: Int) -> TownR
   claim if succeeds and state.is_valid() {
     is_average(result.average, state, town, today)
       and every shown in result.hotels { shown.town == town and shown.is_right(state, today) }
+  }
+
+  claim if succeeds {
+    every shown in result.hotels { shown.latest_ratings is none }
   }
 
   page = hotels_in(state.hotels, town, wanted)
@@ -83,6 +92,8 @@ fn hotels_in(hotels: Hotels, town: Text, wanted: Wanted) -> store.Page<(Text, Ho
 
 fn listing(state: State, id: Text, hotel: Hotel, town_average: Scores, today: Int) -> Listing {
   claim result.id == id and result.name == hotel.name and result.town == hotel.town
+  claim latest.is_last_date(result.last_rated_on, state.ratings, id)
+  claim result.latest_ratings is none
   claim if state.is_valid()
       and state.hotels.row(id) == some(hotel)
       and is_average(town_average, state, hotel.town, today) {
@@ -101,7 +112,7 @@ fn listing(state: State, id: Text, hotel: Hotel, town_average: Scores, today: In
     ratings: own.size(),
     scores: score.hotel_scores(faded, town_average),
     town_average,
-    last_rated_on: latest.ratings_of(state.ratings, id, 1).first()?.rated_on,
+    last_rated_on: latest.last_rated_on(state.ratings, id),
   }
 }
 
@@ -111,7 +122,8 @@ fn average_of(state: State, town: Text, today: Int) -> Scores {
   score.town_average(state.town_ledger.present(town).faded(today))
 }
 
-// It shows the count and the scores that the formula gives for just the ratings that count.
+// It shows the count and the scores that the formula gives for just the ratings that count, and the
+// date of the newest of them.
 pub spec fn Listing.is_right(self, state: State, today: Int) -> Bool {
   spec own = state.faded(:hotel, @id, today)
   spec town = state.faded(:town, @town, today)
@@ -119,6 +131,7 @@ pub spec fn Listing.is_right(self, state: State, today: Int) -> Bool {
     and hotel.name == @name
     and hotel.town == @town
     and @ratings == state.sums(:hotel, @id, Weighing {}).size
+    and latest.is_last_date(@last_rated_on, state.ratings, @id)
     and is_average(@town_average, state, @town, today)
     and every aspect: Aspect {
       @scores.get(aspect).units == formula.hotel_score(own, town, aspect)

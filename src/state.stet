@@ -83,21 +83,22 @@ fn batch_key(hotel: Text, day: Int, stars: Stars, status: Status) -> BatchKey {
 
 // `set_aside` has the held and rejected ratings, by hotel and day. The ledger counts the others.
 // `newest` has them all, by hotel and negated day, and `newest_counting` has just those that count.
+// Its key ends with the stay, since a proof doesn't know the order of rows that share a key.
 pub data RatingIndexes {
   batch: store.Index<BatchKey>,
   burst: store.Index<Text>,
   set_aside: store.Index<(Text, Int)>,
   newest: store.Index<(Text, Int)>,
-  newest_counting: store.Index<(Text, Int)>,
+  newest_counting: store.Index<(Text, Int, Text)>,
 }
 
 pub RatingIndexes is store.Indexes<Text, Rating> {
-  fn add_keys(edit self, _stay: Text, rating: Rating) {
+  fn add_keys(edit self, stay: Text, rating: Rating) {
     day = rating.rated_on.day_number()
     @batch.add(batch_key(rating.hotel, day, rating.stars, rating.status))
     @newest.add((rating.hotel, -day))
     match rating.status {
-      :counted | :released(_) => @newest_counting.add((rating.hotel, -day))
+      :counted | :released(_) => @newest_counting.add((rating.hotel, -day, stay))
       :held(_) | :rejected(_) => @set_aside.add((rating.hotel, day))
     }
 
