@@ -1,4 +1,6 @@
 // A hotel's latest ratings, as the public is shown them.
+part proofs/same_latest
+
 import json { Json }
 import time { Date }
 import ./stars { Stars }

@@ -1,5 +1,7 @@
 // Proves that no public reply depends on a held or rejected rating. Nothing calls this.
 import error
+import time { Date }
+import ./latest
 import ./listings { Listing, TownReply }
 import ./paging { Wanted }
 import ./rating { Rating }
@@ -51,6 +53,22 @@ pub fn held_ratings_change_no_reply(
   } by {
     state.same_sum(one.ratings, other.ratings, it => state.contribution(it, level, place, measure))
   }
+
+  prove every hotel: Text { latest.count_alike(one.ratings, other.ratings, hotel) }
+  prove every hotel: Text {
+    every first: Date? {
+      every second: Date? {
+        if latest.is_last_date(first, one.ratings, hotel)
+            and latest.is_last_date(second, other.ratings, hotel) {
+          first == second
+        }
+      }
+    }
+  } by {
+    latest.same_last_date(one.ratings, other.ratings, hotel)
+  }
+
+  proof if get is :hotel(id) { latest.same_latest(one.ratings, other.ratings, id, 5) }
 
   (first, second) = (outcome(one, get, today), outcome(other, get, today))
   proof_only(identical(first, second))
