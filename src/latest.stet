@@ -14,13 +14,10 @@ pub fn ratings_of(ratings: Ratings, hotel: Text, most: u8) -> List<PublicRating>
   claim are_latest(result, ratings, hotel, most)
 
   stays = newest_stays(ratings, hotel, most)
-  shown = stays.map(stay => {
+  stays.map(stay => {
     rating = ratings.get(stay) else panic("an index has only saved ratings")
     PublicRating { rated_on: rating.rated_on, stars: rating.stars }
   })
-
-  prove are_newest(stays, ratings, hotel, most) and are_from(shown, stays, ratings)
-  shown
 }
 
 pub fn last_rated_on(ratings: Ratings, hotel: Text) -> Date? {

@@ -34,7 +34,6 @@ pub proof fn same_latest(one: Ratings, other: Ratings, hotel: Text, most: u8) {
     }
   } by {
     if are_newest(first, one, hotel, most) and are_newest(second, other, hotel, most) {
-      prove are_newest(second, one, hotel, most)
       same_start(first, second, one, hotel, most, min(first.size, second.size))
     }
   }
@@ -63,8 +62,5 @@ proof fn same_start(
   claim (count == first.size) == (count == second.size)
   decreases count
 
-  if count > 0 {
-    same_start(first, second, ratings, hotel, most, count - 1)
-    prove first[count - 1] == second[count - 1]
-  }
+  if count > 0 { same_start(first, second, ratings, hotel, most, count - 1) }
 }
