@@ -50,6 +50,12 @@ fn add_hotel(booking: web.Client, id: Str) -> Hotel {
 
 fn Hotel.count(self) -> Int { @booking.get("/hotels/{@id}").json().at("ratings").int() }
 
+// The dates of its latest ratings.
+fn Hotel.latest(self) -> List<Text> {
+  listing = @booking.get("/hotels/{@id}").json()
+  listing.at("latest_ratings").items().map(rating => Text(rating.at("rated_on").text()))
+}
+
 // Returns the status of the rating's request.
 fn Hotel.add_rating(self, number: Int, stars: Int, date: time.Date) -> u16? {
   id = "{@id}{number.zero_pad(64 - @id.size)}"  // as long as an id can be
@@ -86,8 +92,11 @@ fn hold_the_most(edit hotel: Hotel, today: time.Date) {
 
   hotel.add_ratings(4, 5, days_before(today, 100))
   ensure(hotel.count() == 55 * most + 3, "usual ratings were held")
+  ensure(hotel.latest() == List.filled(5, "{today}"), "the latest ratings aren't today's")
   hotel.add_ratings(1, 3, days_before(today, 27))
   ensure(hotel.count() == 4, "the longest run wasn't all held")
+  older = List.filled(4, "{days_before(today, 100)}")
+  ensure(hotel.latest() == older, "the latest ratings aren't those from before the held run")
 }
 
 fn release_by_exceptions(moderator: web.Client) {
