@@ -58,8 +58,8 @@ that it answers to.
 
 | Who | Route | What it does |
 |-|-|-|
-| Anyone | `GET /hotels/:id` | The hotel's scores, its count of ratings and its town's average |
-| | `GET /towns/:town` | The town's average, and a page of its hotels |
+| Anyone | `GET /hotels/:id` | The hotel's scores, its count of ratings, its town's average, `latest_ratings` and `last_rated_on` |
+| | `GET /towns/:town` | The town's average, and a page of its hotels, with `last_rated_on` but no `latest_ratings` |
 | | `GET /healthz` | Whether the server is ready |
 | The booking system | `PUT /hotels/:id` | Adds or renames a hotel: `name`, `town` |
 | | `PUT /stays/:id` | Adds a completed stay: `hotel`, `guest`, `checked_out` |
@@ -81,6 +81,21 @@ Dates are in UTC. A report's period defaults to the last 30 days, and runs from 
 of `to`, or to now. Pages take a `limit` of up to 100, and the last page's `next` as their `cursor`.
 An error is `{"error": CODE, "message": …}`. A stay or a rating that's sent again gets 200, and a
 different one under the same id gets 409.
+
+### A hotel's latest ratings
+
+    "last_rated_on": "2027-01-05",
+    "latest_ratings": [
+      {"rated_on": "2027-01-05", "stars": {"cleanliness": 2, "service": 3, "location": 4}},
+      {"rated_on": "2026-12-30", "stars": {"cleanliness": 5, "service": 4, "location": 3}}
+    ]
+
+- **`latest_ratings`** has the hotel's five newest ratings that count, or as many as it has, however
+  old they are. The newest `rated_on` comes first, and those of one date go by stay id in character
+  order. They name no guest or stay.
+- **`last_rated_on`** is the date of the first of them, and is left out if there are none.
+
+A held or rejected rating is in neither, and a released one is back under its original date.
 
 ## How scores are worked out
 
@@ -182,6 +197,14 @@ from an empty store through every route, so nothing rechecks rows that an earlie
   one star never raises it, and a dozen ratings move a hotel with the weight of 300 fresh ones by
   0.15 at most.
 
+**Proved of the latest ratings**
+- `latest_ratings` has the dates and stars of the hotel's own five newest ratings that count, or all
+  if it has fewer, in the order above. That no rating comes twice is checked on every call, which
+  would fail the request.
+- On both routes, `last_rated_on` is the date of the hotel's newest rating that counts, and is missing
+  just when none does. A town's page has no `latest_ratings`.
+- That the JSON has no other field for a rating, and is the same for every caller, is only tested.
+
 **Proved of bursts**
 - Every new rating is screened as it's added. That holds each rating that counts and is in a burst by
   the rule above, in any period that includes the new one's date, and changes no other rating. This
@@ -222,25 +245,27 @@ from an empty store through every route, so nothing rechecks rows that an earlie
 - If two stores have the same hotels and the same ratings that count, `GET /hotels/:id` and
   `GET /towns/:town` give the same reply or refusal, whatever is held or rejected. That the bytes
   sent are the same too is only tested, and timing isn't covered. Anyone who watches a score can
-  still see a burst's first ratings count and then go, and held ones help to get others held that
-  lean their way.
+  still see a burst's first ratings count and then go, from the latest ratings too, and held ones help
+  to get others held that lean their way.
 
 **Checked at every change:** only the booking system posts, and only a hotel's hotelier opens its
 disputes. A hotelier changes no rating or burst. Only a moderator ends a hold, holds a rating that
 has had a ruling, or closes a dispute. Every held rating is in an open burst, and one that was opened
 by hand never grows.
 
-**Only tested:** everything else. Scores, holds, trends and each cause of a breakdown are compared
-with a plain model over random histories, for past periods too. Ratings, holds by hand and rulings
-are tried under races, crashes and disk faults, and test/run.stet runs the built server at its
-limits.
+**Only tested:** everything else. Scores, latest ratings, holds, trends and each cause of a breakdown
+are compared with a plain model over random histories, for past periods too. Ratings, holds by hand
+and rulings are tried under races, crashes and disk faults, and test/run.stet runs the built server at
+its limits. The largest hold is in slow/largest_hold.stet, which is run by hand.
 
 All data is kept in memory. With a million ratings over ten years in one town, the server took about
 160 MB, a hotel's score under 10 ms, and the slowest read 60 ms. That was before ratings could be
-listed, which takes about 40 bytes more for each.
+listed or shown as latest, which each take about 40 bytes more for a rating with a short stay id.
 
 At a hotel with 100,000 ratings, a page of 100 took under 1 ms, and holding 1,000 by hand 40 ms. A
 breakdown visits each release in its period that was undone, and took 95 ms with 100,000 of them.
+The hotel's scores and latest ratings took 0.3 ms, even with all but its oldest rating held, and its
+town's page of 100 hotels 1 ms.
 
 At a hotel that gets 1,000 ratings every day, a stay and its rating took 1 to 3 ms. While such a
 hotel is new, or has doubled its pace, the time grows with how varied the stars are. With all 125
