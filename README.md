@@ -166,18 +166,24 @@ Planted ratings can also get honest ones held, until a moderator releases them:
 
 ## What's proved, and what isn't
 
-The proofs cover calls that return, and trust the library's store and sign-in. They follow the data
-from an empty store through every route, so nothing rechecks rows that an earlier build saved.
-`stet prove --list-claims` lists the claims.
+`stet prove --list-claims` lists the claims. All the rules below share these limits:
+
+- **Reading a request is only tested.** So it isn't proved that a valid stay or rating is accepted, or
+  that it's saved with the stars and date that were sent. Nor is it proved that a route uses the
+  verdict or period that was asked for, or takes the right day from the clock.
+- **Writing a reply as JSON is only tested,** including that it has no other fields.
+- The proofs start from an empty store, so nothing rechecks data that an earlier build saved.
+- They trust the library's store and sign-in, and don't rule out a panic, which fails its request.
+  So does breaking a rule that's "checked on every call".
 
 **Proved of the stored data, after every route**
 - No rating is replaced, redated or removed, or saved without a stay at its hotel that ended by its
   date. A stay has at most one, since ratings are stored under their stays' ids. No stay or rating
   is saved with a date in the future.
 - Every rating is in its hotel's town, and a rated hotel keeps its town.
-- Each hotel's and each town's sums are those of just its ratings that count, under their original
-  dates. A held or rejected one adds nothing, and a released one adds what it did before its hold.
-- No change alters an earlier day's sums, or the town that a hotel was in then.
+- The totals behind each hotel's score and each town's average have just the ratings that count, under
+  their original dates. A held or rejected one adds nothing, and a released one adds what it did before.
+- No change alters an earlier day's totals, or the town that a hotel was in then.
 - A burst's ruling is never changed. When one of its ratings is held again, the status that it gave
   that rating is kept, and never changed or removed. Showing the burst from those is only tested.
 - A new dispute is of a rating that counts at its hotel. It's never removed, and changes only by
@@ -188,65 +194,62 @@ from an empty store through every route, so nothing rechecks rows that an earlie
   above give for the ratings that count, to the nearest hundredth. That the table of weights halves
   every 365 days is only tested, and so is which of a town's hotels are on a page.
 - A trend's points, and a breakdown's `before` and `after`, are what was displayed at the end of
-  those days, for every aspect. That holds unless the clock was set back past a midnight. Turning a
-  query and the clock into dates is only tested.
-- A breakdown's causes add up to its change, which is `after` minus `before`, and a cause that didn't
-  happen in the sums that it's given gets 0. How much each of the others gets, the counts of
-  new, held and released ratings, and which releases and holds cancel, are only tested.
-- While the town's average stays put and no other rating gets held, five stars never lower a score,
-  one star never raises it, and a dozen ratings move a hotel with the weight of 300 fresh ones by
-  0.15 at most.
+  those days, for every aspect, unless the clock was set back past a midnight. So a rating that's
+  posted late, as in an import, is in no earlier day's point.
+- A breakdown's causes add up to its change, which is `after` minus `before`. A cause gets 0 if nothing
+  was found for it. Finding what happened in the period, and how much each cause gets, are only
+  tested. So are the counts of new, held and released ratings, and which releases and holds cancel.
+- Five stars never lower a score, one star never raises it, and a dozen ratings move a hotel with the
+  weight of 300 fresh ones by 0.15 at most. This leaves out what they do to the town's average, and
+  any other ratings that they get held.
 
 **Proved of the latest ratings**
 - `latest_ratings` has the dates and stars of the hotel's own five newest ratings that count, or all
-  if it has fewer, in the order above. That no rating comes twice is checked on every call, which
-  would fail the request.
+  if it has fewer, in the order above. That no rating comes twice is checked on every call.
 - On both routes, `last_rated_on` is the date of the hotel's newest rating that counts, and is missing
   just when none does. A town's page has no `latest_ratings`.
-- That the JSON has no other field for a rating, and is the same for every caller, is only tested.
+- That every caller gets the same reply is only tested.
 
 **Proved of bursts**
-- Every new rating is screened as it's added. That holds each rating that counts and is in a burst by
-  the rule above, in any period that includes the new one's date, and changes no other rating. This
-  covers what's usual, leaning and the early count. That the batches have each rating just once is
-  checked on every call, which would fail the request, and it's only tested that they always do.
-- So when a rating arrives, a dozen around it that lean one way in a week stop counting at any hotel
-  that usually gets up to six a week, and so do a dozen in 28 days at any that usually gets up to six
-  in that time. What's usual is judged as of that rating's date, and released ratings aren't among
-  the dozen. Fewer than five are never a burst. One star throughout leans low at a usual score of
-  1.50 or more, and five lean high at up to 4.50.
-- Ratings that are already held or rejected make no difference to whether a rating is held, unless
-  they lean its way in the seven-day test or the 28-day one. It's held just when it would be if they
-  weren't stored at all.
-- A ruling on an open burst passes its checks just when its `size` and its exceptions are right. Each
-  of the burst's ratings then gets the verdict that was asked for it, and no other rating changes.
+- Each new rating sets off the tests above, for every 7 and 28 days that include its date. They hold
+  the ratings that lean a burst's way, and change no other. Released ratings are never among those
+  that lean. That the tests see each nearby rating just once is checked on every call.
+- So a dozen that lean one way and are dated within a week are held, at a hotel that usually gets up
+  to six a week. So are a dozen within 28 days, at one that usually gets up to six in that time.
+  What's usual is judged as of the new rating's date. A dozen that arrive together but are dated
+  further apart aren't covered.
+- One star throughout leans low at a usual score of 1.50 or more, and five stars lean high at up to
+  4.50. Beyond those scores, they may not lean, and then no number of them is held.
+- A test holds a rating only if at least five lean its way. Those can include held and rejected
+  ones, so a rating can be held alone.
+- Held and rejected ratings make no difference to whether another is held, unless they lean its way
+  in the seven-day test or the 28-day one.
+- A ruling on an open burst is accepted just when its `size` is right and each stay in `except` is in
+  the burst. Each of the burst's ratings then gets its verdict, and no other rating changes.
 - Which burst a held rating joins, and what a moderator is shown of it, are only tested.
 
 **Proved of disputes and holds by hand**
-- Opening a dispute changes nothing that's stored but that one dispute. It's accepted just when the
-  hotel has that rating, and either it repeats the saved reason, or it's the first, the rating counts
-  and the hotel has fewer than 20 open.
+- Opening a dispute changes nothing else that's stored. A rating's first dispute is accepted just when
+  the rating counts at that hotel, and the hotel has fewer than 20 open. A repeat is accepted just when
+  it has the same reason. That an accepted dispute is saved, and reaches the queue, is only tested.
 - A ruling closes the open disputes of its ratings, as `upheld` for those that it rejects and
   `dismissed` for the others, and changes no other dispute.
-- At a hotel that exists, a hold by hand passes its checks just when each stay has a rating there
-  that isn't held. Those ratings are then held in its burst, and no other changes. If it's refused,
-  none does.
+- At a hotel that exists, a hold by hand is accepted just when each stay has a rating there that isn't
+  held. Those ratings are then held in its burst, and no other changes. If it's refused, none does.
 - Which error a refusal gets, dismissals and the queue's order are only tested.
 
 **Proved of who sees what**
-- Only a hotel's own hotelier is let in to dispute its ratings. Its list of ratings lets in the same
-  callers as its reports, and has a `guest` or a `checked_out` only for a moderator. Each item is a
-  stored rating, with no dispute but its own. That it's that hotel's is checked on every call, which
-  would fail the request. Which ratings are on a page, and their order, are only tested.
-- A report's routes let in the moderators and that hotel's hotelier, and nobody else, and the report
-  is about that hotel. No other code adds up a hotel's past. A key signs in only the hotelier that
-  it's stored for, and each of the staff's roles takes a token from its own list. Replacing and
-  revoking a key are only tested.
-- If two stores have the same hotels and the same ratings that count, `GET /hotels/:id` and
-  `GET /towns/:town` give the same reply or refusal, whatever is held or rejected. That the bytes
-  sent are the same too is only tested, and timing isn't covered. Anyone who watches a score can
-  still see a burst's first ratings count and then go, from the latest ratings too, and held ones help
-  to get others held that lean their way.
+- Only moderators and a hotel's own hotelier can read its trend, its breakdown and its list of ratings.
+  No other route works out its past scores. Only its hotelier can dispute its ratings.
+- That list shows `guest` and `checked_out` only to moderators. Each item is a stored rating, with no
+  dispute but its own. That it's this hotel's is checked on every call. Which ratings are on a page,
+  and their order, are only tested.
+- Bursts and the queue of disputes show guests too. That only moderators can read them is only tested.
+- A key signs in only its own hotel's hotelier. Moderators and the booking system each need a token
+  from their own list. Replacing and revoking a key are only tested.
+- `GET /hotels/:id` and `GET /towns/:town` answer as if held and rejected ratings weren't stored. How
+  long they take isn't covered. Anyone who keeps watching can still see ratings count and then go,
+  from the score and from the latest ratings.
 
 **Checked at every change:** only the booking system posts, and only a hotel's hotelier opens its
 disputes. A hotelier changes no rating or burst. Only a moderator ends a hold, holds a rating that
