@@ -51,3 +51,52 @@ first. The inn is README.md's, which scores 4.00 and has the only ratings in its
    that date, when it fell to 3.25. A breakdown of a quiet day in between listed them as new.
 9. **Rejected ratings use up a date's 1,000.** After 1,000 were rejected, an honest rating of that date
    got 409 `over_quota`.
+
+## 2027-01-07, at a7d136a
+
+**No bug was found.** This second review looked where the first didn't.
+
+### What was tried
+- **Which burst a rating joins,** and the lean, usual scores and pace that a moderator is shown. A
+  model written from README.md and NOTES.md agreed with the built server after each of 15,000
+  ratings, posted in and out of order among rulings and holds by hand. They opened 541 bursts.
+- **Upgrades** from four earlier releases, each directly and all in turn, after a stop and after a
+  kill, with open and ruled bursts, disputes and keys. Every saved score, report and burst was as
+  before. Going back was either refused or lost nothing.
+- **Pages:** ties, ids that begin with other ids, dates around 1970, a cursor with every other
+  period, and both queues while they were being emptied. The queues kept their order through
+  restarts and a clock that was set back.
+- **The largest hold,** of 55,000, with the longest ids and beside 150,000 other ratings. It took up to
+  4 s, was whole or absent after each of seven kills, and its 55 bursts could all be released.
+- **A full disk,** full memory, a clock set back over midnight, misspelled fields, another hotel's id
+  in a query or a body, and tokens in the log or the data.
+- **A town of 100 hotels** with seven years of daily ratings. Its page took 41 ms. With 64 strangers
+  asking for it at once, none was refused, and a stay and its rating took at most 23 ms.
+- **Honest traffic** over six months to two years, at steady, seasonal and new hotels.
+
+### For the owner to decide
+None of these breaks a rule in README.md or NOTES.md, but each could hurt a user. All were run, and
+the worst come first. The inn is README.md's.
+
+1. **A hold that gets no ruling feeds itself,** since held ratings never become part of the usual
+   pace or score. A bad new hotel beside the inn got two honest one-star ratings a week for six
+   months. All 52 were held in one burst, and travellers saw **4.00** and no ratings. Once they were
+   released, it showed 1.21.
+2. **A seasonal hotel's honest ratings are held each time it reopens,** since its usual pace is then
+   0. One got a five, a four and a three every day for 180 days a year. In its second season, a
+   moderator who released daily had 12 bursts to rule on, with 60 ratings. With no ruling, 360 of the
+   540 were held. Steady hotels with one to seven ratings a week had up to two honest bursts a year.
+3. **A release makes room for four more planted ratings.** Four one-star ratings at the inn were held
+   by hand and released, and then four more. With a third four, all dated that day, no test had held
+   any of the dozen, and the inn showed 2.53.
+4. **Hoteliers can use up the server's memory.** The limit of 20 disputes doesn't cover repeats of one
+   under new `Idempotency-Key`s, which the server library keeps for a day. One hotelier sent 100,000
+   in 40 s, and took the server to 144 MB. With `STET_MEMORY=256M`, four filled it. About 45,000
+   ratings later, new ratings, holds and rulings got 507, even after those hoteliers' keys were revoked.
+5. **A closed hotel can't be taken off its town's page,** and a stay that was posted at the wrong
+   hotel can't be corrected, even before it's rated. `DELETE` gets 405, and the right stay gets 409.
+6. **The largest hold needs more than a small server has.** With the longest ids and
+   `STET_MEMORY=256M`, the rating that completes it got 500, and all the others went on counting.
+   With 512M it was held.
+7. **A query's unknown names are ignored,** though a body's get 400. So `ratings?status=held` lists
+   every status, and `breakdown?form=…` explains the last 30 days.
