@@ -1,8 +1,8 @@
 import tasks
 import server/scenarios { anonymous, day, kill, move_clock, start, stored_rows, wait }
 import ./scenes {
-  add_hotel, add_planted_inn, add_review, add_stay, booking, count_and_score, dismiss, dispute,
-  dispute_status, fields, hotelier, moderator, open_burst, rule_on, with_server,
+  add_hotel, add_inn, add_planted_inn, add_review, add_stay, booking, count_and_score, dismiss,
+  dispute, dispute_status, fields, hotelier, moderator, open_burst, rule_on, with_server,
 }
 
 with scenarios
@@ -51,6 +51,28 @@ test "a rating is disputed only once, even if it has been held since" {
     expect again.status() == 200 and again.body == first.body
     other = dispute(inn, "p1", "Rude")
     expect other.status() == 409 and other.text_at("error") == "already_disputed"
+  })
+}
+
+test "a dispute ignores its idempotency key, and a repeat saves nothing" {
+  with_server(() => {
+    add_inn()
+    inn = hotelier("inn")
+    keyed = inn.with_header("idempotency-key", "first")
+    expect dispute(keyed, "s1").status() == 201
+
+    saved = stored_rows()
+    for number in 0..1_000 {
+      expect dispute(inn.with_header("idempotency-key", "key-{number}"), "s1").status() == 200
+    }
+
+    expect stored_rows().size == saved.size
+    expect dispute(keyed, "s1").status() == 200 and stored_rows() == saved
+    expect dispute(keyed, "s2").status() == 201
+
+    expect dismiss("s1").status() == 200
+    again = dispute(keyed, "s1")
+    expect again.status() == 200 and again.text_at("status") == "dismissed"
   })
 }
 
