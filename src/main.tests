@@ -3,7 +3,7 @@ import json
 import tasks
 import server/access_test { Customer }
 import server/request_search
-import server/scenarios { anonymous, stored_rows }
+import server/scenarios { anonymous, fill_in_path, served_routes, stored_rows }
 import ./scenes {
   add_hotel, add_ratings, add_review, add_stay, booking, count_and_score, dispute, dispute_status,
   hold, hotelier, moderator, open_burst, overall, rate, rule_on, with_server,
@@ -111,4 +111,36 @@ fn set_up_writers(name: Str) -> Customer {
 test "no sequence of requests breaks a rule" (seed: request_search.Seed) {
   set_time_limit(5m)
   request_search.run(with_server, seed, set_up_writers)
+}
+
+// The library stores rows of its own, which `State.rules` can't see, so this looks at the disk.
+test "whatever a hotelier sends to any route, nothing is kept but a new dispute" {
+  key = each("", "same", "new")
+  with_server(() => {
+    ritz = set_up_hotel("ritz").people[0]
+    var sent = 0
+    for (method, pattern) in served_routes() {
+      for path in fill_in_path(pattern, ["ritz", "ritz-ruled2", "ritz-held0"]) {
+        for reason in ["Fake", "Fake", "Rude"] {
+          sent += 1
+          client = match key {
+            "" => ritz
+            "same" => ritz.with_header("idempotency-key", "same")
+            else => ritz.with_header("idempotency-key", "key-{sent}")
+          }
+
+          body = if method == "GET" { "" } else { json.object().put("reason", reason).finish() }
+          (rows, disputes) = (stored_rows(), stored_rows("disputes").size)
+          if client.call(method, path, body).status() == 201 {
+            expect stored_rows("disputes").size == disputes + 1
+            expect stored_rows().size == rows.size + 1
+          } else {
+            expect stored_rows().filter(row => not rows.has(row)) == []
+          }
+        }
+      }
+    }
+
+    expect stored_rows("disputes").size == 2
+  })
 }
