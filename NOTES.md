@@ -40,6 +40,7 @@ The spec is a brief, so these were decided here. Each is the owner's to overrule
 12. Only a moderator holds a released or rejected rating, and a burst that's opened by hand never grows.
 13. A hotel's latest ratings are its own, with the dates and stars that their guests gave, and they
     name no guest or stay. Every caller is shown the same ones.
+14. However many requests hoteliers send, the server keeps nothing for them but their disputes.
 
 ## Other rules that a user would notice
 - Ids have 1 to 64 letters, digits, hyphens or underscores. A town is such an id in lower case, so
@@ -85,7 +86,7 @@ The spec is a brief, so these were decided here. Each is the owner's to overrule
   dismissed. A released rating can be disputed.
 - A rating is never disputed twice, even after a wrong ruling. So a dispute can stay `upheld` though
   its rating counts again, or `dismissed` though it's rejected.
-- A repeated dispute gets 200 and the dispute as it is now, even if it's closed. Its reason has to be
-  exactly the same.
+- A repeated dispute gets 200 and the dispute as it is now, even if it's closed, under any
+  `Idempotency-Key` or none. Its reason has to be exactly the same.
 - A ruled burst shows each of its ratings' disputes as it is now, even one that was opened later.
 - The server won't start if a moderator and the booking system share a name or a token.

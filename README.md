@@ -80,7 +80,8 @@ that it answers to.
 Dates are in UTC. A report's period defaults to the last 30 days, and runs from the end of `from` to the end
 of `to`, or to now. Pages take a `limit` of up to 100, and the last page's `next` as their `cursor`.
 An error is `{"error": CODE, "message": …}`. A stay or a rating that's sent again gets 200, and a
-different one under the same id gets 409.
+different one under the same id gets 409. A write that's repeated within a day under the same
+`Idempotency-Key` gets its first reply, and isn't done again. A dispute ignores that header.
 
 ### A hotel's latest ratings
 
@@ -229,9 +230,10 @@ Planted ratings can also get honest ones held, until a moderator releases them:
 - Which burst a held rating joins, and what a moderator is shown of it, are only tested.
 
 **Proved of disputes and holds by hand**
-- Opening a dispute changes nothing else that's stored. A rating's first dispute is accepted just when
-  the rating counts at that hotel, and the hotel has fewer than 20 open. A repeat is accepted just when
-  it has the same reason. That an accepted dispute is saved, and reaches the queue, is only tested.
+- Opening a dispute changes nothing else in the service's tables. A rating's first dispute is accepted
+  just when the rating counts at that hotel, and the hotel has fewer than 20 open. A repeat is accepted
+  just when it has the same reason. That an accepted dispute is saved, and reaches the queue, is only
+  tested. So is that a repeat saves nothing, and that no idempotency key is kept for a hotelier.
 - A ruling closes the open disputes of its ratings, as `upheld` for those that it rejects and
   `dismissed` for the others, and changes no other dispute.
 - At a hotel that exists, a hold by hand is accepted just when each stay has a rating there that isn't

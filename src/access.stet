@@ -5,6 +5,7 @@ import settings
 import server/auth
 import server/config
 import server/http { SignedIn }
+import server/rules
 import server/verbs { NoDatabase }
 import ./state { database, State }
 
@@ -96,8 +97,9 @@ pub Moderator is verbs.Caller<Text> {
 
 data InPath { id: Text }
 
-// The hotelier of the hotel in the path.
-pub check Hotelier { pub readonly caller: SignedIn<Text>, pub readonly hotel: Text }
+// The hotelier of the hotel in the path. Their writes ignore idempotency keys, which the store
+// would otherwise keep without limit.
+pub check Hotelier { pub readonly caller: rules.Actor<Text>, pub readonly hotel: Text }
 
 pub Hotelier is verbs.Caller<Text> {
   checks = ["the hotel's hotelier"]
@@ -110,7 +112,7 @@ pub Hotelier is verbs.Caller<Text> {
       fail error.forbidden("only this hotel's hotelier may do this")
     }
 
-    Hotelier { caller: by, hotel: given.id }
+    Hotelier { caller: rules.caller(by).ignore_idempotency_key(), hotel: given.id }
   }
 }
 

@@ -4,6 +4,7 @@ import format
 import json { Json }
 import time
 import server/http { Request, Response }
+import server/saved_state { Tx }
 import server/verbs { Verbs }
 import ./access { Hotelier, Moderator }
 import ./dispute { Dispute, DisputeKey, Reason, ShownDispute }
@@ -24,19 +25,24 @@ data NewDispute is Json { reason: Reason }
 
 fn put_dispute(by: Hotelier, request: Request, stay: Id, new: NewDispute) -> Response {
   database.write(request, by.caller, (state, tx) => {
-    wanted = Dispute { reason: new.reason, opened_on: time.date(tx.now), arrival: tx.new_id() }
     status: u16 = if state.disputes.has((by.hotel, stay)) { 200 } else { 201 }
-    http.json_of(status, open_dispute(edit state, by.hotel, stay, wanted))
+    http.json_of(status, open_dispute(edit state, edit tx, by.hotel, stay, new.reason))
   })
 }
 
 // Saves the dispute, unless it repeats one, and returns what's saved.
-fn open_dispute(edit state: State, hotel: Text, stay: Text, new: Dispute) -> ShownDispute {
+fn open_dispute(
+  edit state: State,
+  edit tx: Tx,
+  hotel: Text,
+  stay: Text,
+  reason: Reason,
+) -> ShownDispute {
   // This is all that a hotelier can send, and it changes nothing but that one dispute.
   claim state.differs_only_in_disputes(old state)
   claim state.disputes.differs_only_at(old state.disputes, (hotel, stay))
   claim if succeeds {
-    result.hotel == hotel and result.stay == stay and result.reason == new.reason
+    result.hotel == hotel and result.stay == stay and result.reason == reason
   }
 
   // It's taken if it's a repeat, or the first of a rating that counts while the hotel has room.
@@ -44,7 +50,7 @@ fn open_dispute(edit state: State, hotel: Text, stay: Text, new: Dispute) -> Sho
     == ((old state).ratings.row(stay) is some(rating)
       and rating.hotel == hotel
       and if (old state).disputes.row((hotel, stay)) is some(saved) {
-        saved.reason == new.reason
+        saved.reason == reason
       } else {
         rating.status is :counted | :released(_)
           and (old state).disputes.rows_with(it => it.open_at, hotel).size() < 20
@@ -54,7 +60,7 @@ fn open_dispute(edit state: State, hotel: Text, stay: Text, new: Dispute) -> Sho
   rating = state.rating_at(hotel, stay) else fail error.not_found()
   key = (hotel, stay)
   if state.disputes.get(key) is some(saved) {
-    if saved.reason != new.reason {
+    if saved.reason != reason {
       fail error.conflict("this rating has been disputed already", code: "already_disputed")
     }
 
@@ -69,6 +75,8 @@ fn open_dispute(edit state: State, hotel: Text, stay: Text, new: Dispute) -> Sho
     fail error.conflict("this hotel has too many open disputes", code: "too_many_disputes")
   }
 
+  // Drawing an id is a write to the disk too, so a repeat mustn't do it.
+  new = Dispute { reason, opened_on: time.date(tx.now), arrival: tx.new_id() }
   state.disputes.insert(key, new)
   new.shown(key)
 }

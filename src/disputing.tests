@@ -68,6 +68,12 @@ test "a dispute ignores its idempotency key, and a repeat saves nothing" {
 
     expect stored_rows().size == saved.size
     expect dispute(keyed, "s1").status() == 200 and stored_rows() == saved
+
+    // Even a key that the other routes would refuse is ignored.
+    for odd in ["", "é"] {
+      expect dispute(inn.with_header("idempotency-key", odd), "s1").status() == 200
+    }
+
     expect dispute(keyed, "s2").status() == 201
 
     expect dismiss("s1").status() == 200
