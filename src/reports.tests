@@ -1,7 +1,7 @@
 import server/scenarios { Reply, anonymous, day, kill, move_clock, start }
 import ./scenes {
-  add_hotel, add_ratings, add_stay, add_usual_hotel, booking, changes, date, fields, hold, hotelier,
-  moderator, open_burst, overall, rule_on, with_server,
+  add_hotel, add_inn, add_ratings, add_stay, add_usual_hotel, booking, changes, date, fields, hold,
+  hotelier, moderator, open_burst, overall, rule_on, with_server,
 }
 import ./stars { Star }
 import ./state { Verdict }
@@ -123,6 +123,68 @@ test "a breakdown shows fading, for the aspect that's asked for" {
       == "-0.14 = -0.05 0.00 0.00 0.00 -0.09"
     expect changes("ritz", "from=2027-03-01&aspect=service") == "0.14 = 0.05 0.00 0.00 0.00 0.09"
     expect changes("ritz", "from=2027-03-01") == "0.00 = 0.00 0.00 0.00 0.00 0.00"
+  })
+}
+
+// The overall score before and after a period, and its changes.
+fn explained(hotel: Str, query: Str) -> Text {
+  reply = moderator().get("/hotels/{hotel}/breakdown?{query}")
+  "{reply.json_at("before")} to {reply.json_at("after")}: {changes(hotel, query)}"
+}
+
+// The lodge is in the inn's town, and has no ratings.
+fn add_inn_and_lodge() {
+  add_inn()
+  expect add_hotel("lodge").status() == 201
+}
+
+test "the town isn't credited with the ratings of its only hotel" {
+  with_server(() => {
+    add_inn_and_lodge()
+    _ = add_hotel("manor", "york")
+    add_ratings("manor", "m", 4, stars: 5)
+    expect explained("manor", "") == "3.00 to 4.00: 1.00 = 0.00 1.00 0.00 0.00 0.00"
+  })
+}
+
+test "new, held and released ratings each take in what they did to the town's average" {
+  with_server(() => {
+    add_inn_and_lodge()
+    move_clock(day)
+    add_ratings("inn", "p", 4, stars: 1)
+    move_clock(day)
+    _ = hold(["p0", "p1", "p2", "p3"])
+    move_clock(day)
+    _ = rule_on(open_burst(), "reject", 4, except: ["p0", "p1"])
+
+    first_day = "from=2027-03-01&to=2027-03-02"
+    expect explained("inn", first_day) == "4.00 to 3.27: -0.73 = 0.00 -0.73 0.00 0.00 0.00"
+    expect changes("lodge", first_day) == "-0.73 = 0.00 0.00 0.00 0.00 -0.73"
+    expect changes("inn", "from=2027-03-02&to=2027-03-03") == "0.73 = 0.00 0.00 0.73 0.00 0.00"
+    expect changes("inn", "from=2027-03-03") == "-0.42 = 0.00 0.00 0.00 -0.42 0.00"
+    expect explained("inn", "from=2027-03-01") == "4.00 to 3.58: -0.42 = 0.00 -0.73 0.73 -0.42 0.00"
+  })
+}
+
+test "the town's average gets what a neighbour's ratings did" {
+  with_server(() => {
+    add_inn_and_lodge()
+    move_clock(day)
+    add_ratings("inn", "p", 4, stars: 1)
+    add_ratings("lodge", "q", 4, stars: 5)
+    expect explained("inn", "from=2027-03-01") == "4.00 to 3.46: -0.54 = 0.00 -0.73 0.00 0.00 0.19"
+    expect explained("lodge", "from=2027-03-01")
+      == "4.00 to 3.84: -0.16 = 0.00 0.37 0.00 0.00 -0.53"
+  })
+}
+
+test "a hotel's own ratings fade under fading, and a neighbour's under the town's average" {
+  with_server(() => {
+    add_inn_and_lodge()
+    move_clock(day * 365)
+    expect explained("inn", "from=2027-03-01") == "4.00 to 3.71: -0.29 = -0.29 0.00 0.00 0.00 0.00"
+    expect explained("lodge", "from=2027-03-01")
+      == "4.00 to 3.62: -0.38 = 0.00 0.00 0.00 0.00 -0.38"
   })
 }
 
