@@ -16,6 +16,15 @@ pub spec fn Sums.of(tally: Tally) -> Sums {
   }
 }
 
+pub spec fn Sums.minus(self, part: Sums) -> Sums {
+  Sums {
+    size: @size - part.size,
+    cleanliness: @cleanliness - part.cleanliness,
+    service: @service - part.service,
+    location: @location - part.location,
+  }
+}
+
 pub spec fn town_average(town: Sums, aspect: Aspect) -> Int {
   mean(town, aspect, 300, max(10_000_000 - town.size, 0))
 }

@@ -7,7 +7,7 @@ import server/http { Request }
 import server/verbs { Verbs }
 import ./access { ReportReader }
 import ./explanation { Explanation, Facts }
-import ./formula
+import ./formula { Sums }
 import ./ledger { Moves }
 import ./rehold
 import ./score { Scores }
@@ -129,6 +129,14 @@ spec fn displayed(
   )
 }
 
+// The town that a hotel was in on a date, and the sums of the other hotels' ratings there. Its own
+// are all in the town that it's in now.
+spec fn neighbours(state: State, id: Text, hotel: Hotel, date: Date, today: Date) -> (Text, Sums) {
+  spec town = hotel.town_for(date, today)
+  spec all = state.faded_on(date, today, :town, town)
+  (town, if town == hotel.town { all.minus(state.faded_on(date, today, :hotel, id)) } else { all })
+}
+
 data WantedBreakdown is http.Query { from: Date?, to: Date?, aspect: Aspect = :overall }
 
 // How many ratings were added, held and released in a period.
@@ -169,6 +177,17 @@ fn breakdown(
         == displayed(state, reader.hotel, hotel, period.from, today, aspect)
       and result.explanation.value.after.units
         == displayed(state, reader.hotel, hotel, period.to, today, aspect)
+  }
+
+  // The town gets no blame unless the hotel left it, or the other hotels' ratings there changed.
+  claim if succeeds
+      and state.is_valid()
+      and state.hotels.row(reader.hotel) is some(hotel)
+      and neighbours(state, reader.hotel, hotel, period.from, today)
+        == neighbours(state, reader.hotel, hotel, period.to, today) {
+    every effect in result.explanation.value.causes {
+      if effect.cause is :town_average { effect.change == 0 }
+    }
   }
 
   Period { from, to } = period

@@ -188,7 +188,6 @@ fn check_latest(reply: Reply, hotel: Int, now: Snapshot) {
 
 // The score before a period, and then after each of a breakdown's five causes.
 fn model_stages(from: Snapshot, to: Snapshot, hotel: Int, aspect: Int) -> List<Int> {
-  average = model_average(from.reviews, hotel, from.day, aspect)
   with_new = with_new_ones(from, to)
   with_holds = List.filled_by(with_new.size, at => {
     is_newly_held = listed_moves(from, to, at).has('H')
@@ -196,13 +195,28 @@ fn model_stages(from: Snapshot, to: Snapshot, hotel: Int, aspect: Int) -> List<I
   })
 
   [
-    pulled_to(average, from.reviews, hotel, from.day, aspect),
-    pulled_to(average, from.reviews, hotel, to.day, aspect),
-    pulled_to(average, with_new, hotel, to.day, aspect),
-    pulled_to(average, with_holds, hotel, to.day, aspect),
-    pulled_to(average, to.reviews, hotel, to.day, aspect),
+    model_score(from.reviews, hotel, from.day, aspect),
+    score_if_others_stood(from, from.reviews, hotel, to.day, aspect),
+    score_if_others_stood(from, with_new, hotel, to.day, aspect),
+    score_if_others_stood(from, with_holds, hotel, to.day, aspect),
+    score_if_others_stood(from, to.reviews, hotel, to.day, aspect),
     model_score(to.reviews, hotel, to.day, aspect),
   ]
+}
+
+// The hotel has its own `reviews`. The other hotels' are as they stood at `from`, and are redated
+// to be as old as they were then.
+fn score_if_others_stood(
+  from: Snapshot,
+  reviews: [Review],
+  hotel: Int,
+  on: Int,
+  aspect: Int,
+) -> Int {
+  others = from.reviews
+    .filter(it => it.hotel != hotel)
+    .map(it => Review { ..it, dated: it.dated + on - from.day })
+  model_score(others + reviews.filter(it => it.hotel == hotel), hotel, on, aspect)
 }
 
 // A review's moves in a period, without each release that a hold followed.
