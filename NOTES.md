@@ -24,7 +24,8 @@ The spec is a brief, so these were decided here. Each is the owner's to overrule
    reply shows that it's there.
 3. A released rating counts from its original date, as if it had never been held. However often a
    rating is held and released, it counts at most once, and reports of past days stay as they were.
-4. The listed causes of a score's change add up to the displayed change.
+4. The listed causes of a score's change add up to the displayed change. `town_average` is 0.00 if the
+   hotel kept its town, and no other hotel there had a rating that counted at either end of the period.
 5. A dozen ratings that lean one way are held, if they're dated within a week or within 28 days at a
    hotel that usually gets up to six in that time. README.md lists what can still swing a score.
 6. Only a moderator ends a hold, only once, and only for ratings that they were shown. A ruled burst
@@ -46,8 +47,10 @@ The spec is a brief, so these were decided here. Each is the owner's to overrule
 - Ids have 1 to 64 letters, digits, hyphens or underscores. A town is such an id in lower case, so
   two towns with one name need different ids. A hotel's name has up to 200 characters.
 - A hotel can change its town only until it has a rating. Nothing is ever deleted but a key.
-- Reports use the town that a hotel was in at the end of each day, and a breakdown puts a change of
-  town down to `town_average`. For days before it was listed, they use the town of its first day.
+- Reports use the town that a hotel was in at the end of each day. For days before it was listed,
+  they use the town of its first day.
+- If the clock is set back past a change of town, a report can have a rated hotel in its former town.
+  Its ratings aren't in that town's average, so a breakdown then counts only what they did directly.
 - The booking system's id is what makes a stay distinct, so two bookings by one guest are two stays.
 - A stay is refused until its check-out date, and a rating's date has to be from then to today.
 - "Today" is UTC's, and the booking system sends its dates in UTC.
@@ -62,7 +65,6 @@ The spec is a brief, so these were decided here. Each is the owner's to overrule
   the first months of an imported history are likely to be held. Import it oldest first.
 - A burst's first ratings count until the one that completes it arrives, and are then taken out.
 - A rating that's held on arrival shows in a breakdown as both new and held.
-- `town_average` in a breakdown includes what the hotel's own ratings did to that average.
 - Held and rejected ratings are still among the five or more that lean, for a burst that leans their
   way. Released ones add only to the pace, and no test holds them again. Tests go by a rating's
   present status, whether a test or a moderator gave it.

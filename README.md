@@ -121,6 +121,10 @@ mean of each rating's three.
   complete a high burst and a low one at once.
 - **A breakdown** applies its causes in order: `fading`, `new_ratings`, `held_ratings`,
   `released_ratings` and `town_average`. Each gets the difference that it makes to the rounded score.
+  The first four take in all that the hotel's own ratings did, both directly and through its town's
+  average. For those, the town is the one that it was in at `from`, and the other hotels' ratings stay
+  as they stood then, with that day's weights. `town_average` gets the rest: what other hotels' ratings
+  did, including their fading, and any change of town.
   If a rating is released and then held again within the period, those two cancel, in the counts too.
   A hold of a rejected rating shows nowhere.
 
@@ -200,6 +204,8 @@ Planted ratings can also get honest ones held, until a moderator releases them:
 - A breakdown's causes add up to its change, which is `after` minus `before`. A cause gets 0 if nothing
   was found for it. Finding what happened in the period, and how much each cause gets, are only
   tested. So are the counts of new, held and released ratings, and which releases and holds cancel.
+- `town_average` is 0.00 if the hotel is in the same town at both ends of the period, and that town's
+  faded totals, less the hotel's own, are the same at both, as they are if it's the only rated hotel.
 - Five stars never lower a score, one star never raises it, and a dozen ratings move a hotel with the
   weight of 300 fresh ones by 0.15 at most. This leaves out what they do to the town's average, and
   any other ratings that they get held.

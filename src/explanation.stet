@@ -3,7 +3,7 @@
 import json { Json }
 import ./formula { Sums }
 import ./ledger { Moves }
-import ./score { Points, Score, Scores, hotel_scores }
+import ./score { Points, Score, hotel_scores, town_average }
 import ./stars { Aspect }
 import ./tally { Tally }
 
@@ -22,33 +22,48 @@ pub type Explanation {
 pub Explanation is Json
 
 // What happened to a hotel over a period. `start` is its faded ratings at the start, and `aged` is
-// the same ratings with the weights that they have at the end, which `moves` has too.
-pub data Facts { start: Tally, aged: Tally, moves: Moves, town_start: Scores, town_end: Scores }
+// the same ratings with the weights that they have at the end, which `moves` has too. `town_start`
+// and `town_end` are the faded ratings of the town that it was in at each end, and `is_in_town`
+// says whether its own are among them.
+pub data Facts {
+  start: Tally,
+  aged: Tally,
+  moves: Moves,
+  town_start: Tally,
+  town_end: Tally,
+  is_in_town: Bool,
+}
+
+// The hotel's score if it had these ratings, and the other hotels' stood as they did at the start.
+fn Facts.score_with(self, own: Tally, aspect: Aspect) -> Score {
+  town = if @is_in_town { @town_start.minus(@start).plus(own) } else { @town_start }
+  score_in(town, own, aspect)
+}
+
+fn score_in(town: Tally, own: Tally, aspect: Aspect) -> Score {
+  claim result.units == formula.hotel_score(Sums.of(own), Sums.of(town), aspect)
+
+  hotel_scores(own, town_average(town)).get(aspect)
+}
 
 pub fn explain(facts: Facts, aspect: Aspect) -> Explanation {
-  claim result.before == hotel_scores(facts.start, facts.town_start).get(aspect)
-  claim result.after == hotel_scores(facts.moves.applied_to(facts.aged), facts.town_end).get(aspect)
   claim result.before.units
-    == formula.mean(Sums.of(facts.start), aspect, facts.town_start.get(aspect).units, 20_000_000)
-  claim result.after.units == formula.mean(
-    facts.moves.sums_after(facts.aged),
-    aspect,
-    facts.town_end.get(aspect).units,
-    20_000_000,
-  )
+    == formula.hotel_score(Sums.of(facts.start), Sums.of(facts.town_start), aspect)
+  claim result.after.units
+    == formula.hotel_score(facts.moves.sums_after(facts.aged), Sums.of(facts.town_end), aspect)
 
   // Nothing is put down to a cause that didn't happen.
   claim every effect in result.causes {
     if not happened(facts, effect.cause) { effect.change == 0 }
   }
 
-  Facts { start, aged, moves, town_start, town_end } = facts
-  before = hotel_scores(start, town_start).get(aspect)
-  faded = hotel_scores(aged, town_start).get(aspect)
-  with_new = hotel_scores(aged.plus(moves.added), town_start).get(aspect)
-  with_holds = hotel_scores(aged.plus(moves.added).minus(moves.held), town_start).get(aspect)
-  with_releases = hotel_scores(moves.applied_to(aged), town_start).get(aspect)
-  after = hotel_scores(moves.applied_to(aged), town_end).get(aspect)
+  Facts { start, aged, moves, town_start, town_end, .. } = facts
+  before = score_in(town_start, start, aspect)
+  faded = facts.score_with(aged, aspect)
+  with_new = facts.score_with(aged.plus(moves.added), aspect)
+  with_holds = facts.score_with(aged.plus(moves.added).minus(moves.held), aspect)
+  with_releases = facts.score_with(moves.applied_to(aged), aspect)
+  after = score_in(town_end, moves.applied_to(aged), aspect)
 
   causes: List<Effect> = [
     Effect { cause: :fading, change: faded - before },
@@ -67,6 +82,11 @@ spec fn happened(facts: Facts, cause: Cause) -> Bool {
     :new_ratings => facts.moves.added.size > 0
     :held_ratings => facts.moves.held.size > 0
     :released_ratings => facts.moves.released.size > 0
-    :town_average => facts.town_end != facts.town_start
+    :town_average => if facts.is_in_town {
+      Sums.of(facts.town_end).minus(facts.moves.sums_after(facts.aged))
+        != Sums.of(facts.town_start).minus(Sums.of(facts.start))
+    } else {
+      facts.town_end != facts.town_start
+    }
   }
 }

@@ -157,7 +157,7 @@ test "a wrong rejection is undone by a hold, which shows nowhere, and a release"
 
     whole = moderator().get("/hotels/inn/breakdown?{days(0, 200)}")
     expect whole.json_at("before") == "4.00" and whole.json_at("after") == "3.14"
-    expect changes("inn", days(0, 200)) == "-0.86 = 0.00 0.00 0.00 -0.32 -0.54"
+    expect changes("inn", days(0, 200)) == "-0.86 = -0.11 0.00 0.00 -0.75 0.00"
     expect moved(days(0, 200)) == (0, 5)
   })
 }
@@ -224,11 +224,11 @@ test "a release and the hold after it cancel, if both are in a breakdown's perio
     }
 
     expect trend(days(0, 3)) == ["3.27", "4.00", "3.27", "4.00"]
-    expect changes("inn", days(0, 3)) == "0.73 = 0.00 0.00 0.28 0.00 0.45"
+    expect changes("inn", days(0, 3)) == "0.73 = 0.00 0.00 0.73 0.00 0.00"
     expect moved(days(0, 3)) == (4, 0)
     expect changes("inn", days(1, 3)) == "0.00 = 0.00 0.00 0.00 0.00 0.00"
     expect moved(days(1, 3)) == (0, 0)
-    expect changes("inn", days(0, 2)) == "0.00 = 0.00 0.00 0.28 -0.28 0.00"
+    expect changes("inn", days(0, 2)) == "0.00 = 0.00 0.00 0.73 -0.73 0.00"
     expect moved(days(0, 2)) == (4, 4)
     expect moved(days(1, 2)) == (0, 4) and moved(days(2, 3)) == (4, 0)
   })

@@ -198,7 +198,7 @@ fn breakdown(
   standing.rewind(state, end)
   proof standing.has_sums_of(state, to, today)
   spec at_end = standing.hotel.sums(Weighing { faded_on: end.day })
-  town_end = standing.town_average()
+  (town_end, ends_in_town) = (standing.town.faded(end.day), standing.is_in_town())
   standing.rewind(state, start)
   proof standing.has_sums_of(state, from, today)
 
@@ -207,8 +207,9 @@ fn breakdown(
     start: standing.hotel.faded(start.day),
     aged: standing.hotel.faded(end.day),
     moves: listed_moves(state, id, after, through, Weighing { faded_on: end.day }),
-    town_start: standing.town_average(),
+    town_start: standing.town.faded(start.day),
     town_end,
+    is_in_town: standing.is_in_town() and ends_in_town,
   }
 
   Moves { added, held, released } = listed_moves(state, id, after, through, Weighing {})

@@ -97,11 +97,11 @@ test "a breakdown puts each day's change down to what happened that day" {
     move_clock(day)
     _ = rule_on(open_burst(), "release", 5)
 
-    // The Ritz's 4s have the weight of 14.5 fresh ratings, so it gets (58 + 4 + 20 * 4) / 38.5 =
-    // 3.69, and then Bath's average falls to 3.35.
-    expect changes("ritz", "from=2027-03-01&to=2027-03-02") == "-0.65 = 0.00 -0.31 0.00 0.00 -0.34"
-    expect changes("ritz", "from=2027-03-02&to=2027-03-03") == "0.65 = 0.00 -0.06 0.33 0.00 0.38"
-    expect changes("ritz", "from=2027-03-03") == "-0.77 = 0.00 0.00 0.00 -0.38 -0.39"
+    // The Ritz's 4s have the weight of 14.5 fresh ratings, so it and Bath both fall to
+    // (58 + 4) / 18.5 = 3.35.
+    expect changes("ritz", "from=2027-03-01&to=2027-03-02") == "-0.65 = 0.00 -0.65 0.00 0.00 0.00"
+    expect changes("ritz", "from=2027-03-02&to=2027-03-03") == "0.65 = 0.00 -0.12 0.77 0.00 0.00"
+    expect changes("ritz", "from=2027-03-03") == "-0.77 = 0.00 0.00 0.00 -0.77 0.00"
     expect changes("inn", "from=2027-03-03") == "-0.77 = 0.00 0.00 0.00 0.00 -0.77"
     expect changes("ritz", "from=2027-03-04") == "0.00 = 0.00 0.00 0.00 0.00 0.00"
 
@@ -118,10 +118,10 @@ test "a breakdown shows fading, for the aspect that's asked for" {
     _ = booking().put("/stays/s/rating", `{"stars":{"cleanliness":5,"service":1,"location":3}}`)
     move_clock(day * 365)
 
-    // (5 + 20 * 3.2) / 21 = 3.29, then (2.5 + 20 * 3.2) / 20.5 = 3.24, then with 3.1 it's 3.15.
+    // (5 + 20 * 3.2) / 21 = 3.29, and then (2.5 + 20 * 3.1) / 20.5 = 3.15.
     expect changes("ritz", "from=2027-03-01&aspect=cleanliness")
-      == "-0.14 = -0.05 0.00 0.00 0.00 -0.09"
-    expect changes("ritz", "from=2027-03-01&aspect=service") == "0.14 = 0.05 0.00 0.00 0.00 0.09"
+      == "-0.14 = -0.14 0.00 0.00 0.00 0.00"
+    expect changes("ritz", "from=2027-03-01&aspect=service") == "0.14 = 0.14 0.00 0.00 0.00 0.00"
     expect changes("ritz", "from=2027-03-01") == "0.00 = 0.00 0.00 0.00 0.00 0.00"
   })
 }
@@ -197,6 +197,35 @@ test "a breakdown puts a corrected town down to the town's average" {
     _ = add_hotel("inn", "bath")
     expect overall("inn") == "3.80"
     expect changes("inn", "from=2027-03-01") == "0.80 = 0.00 0.00 0.00 0.00 0.80"
+  })
+}
+
+test "a hotel that moves and is then rated has its ratings tried in the town that it left" {
+  with_server(() => {
+    _ = (add_hotel("ritz"), add_hotel("inn", "barth"))
+    add_ratings("ritz", "s", 4, stars: 5)
+    move_clock(day)
+    _ = add_hotel("inn", "bath")
+    add_ratings("inn", "p", 4, stars: 1)
+
+    // In Barth it would have (4 + 20 * 2.2) / 24, and in Bath it has (4 + 20 * 3) / 24.
+    expect explained("inn", "from=2027-03-01") == "3.00 to 2.67: -0.33 = 0.00 -1.00 0.00 0.00 0.67"
+  })
+}
+
+test "a breakdown still adds up if the clock was set back past a change of town" {
+  with_server(() => {
+    _ = add_hotel("inn", "barth")
+    move_clock(day * 3)
+    _ = add_hotel("inn", "bath")
+    move_clock(day * -2)
+    add_ratings("inn", "s", 4, stars: 5)
+    move_clock(day * 2)
+
+    // Reports have it in Barth until today, though its ratings are in Bath's average.
+    expect explained("inn", "from=2027-03-01&to=2027-03-02")
+      == "3.00 to 3.33: 0.33 = 0.00 0.33 0.00 0.00 0.00"
+    expect explained("inn", "from=2027-03-02") == "3.33 to 4.00: 0.67 = 0.00 0.00 0.00 0.00 0.67"
   })
 }
 
