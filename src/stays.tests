@@ -1,6 +1,9 @@
 import tasks
-import server/scenarios { day, move_clock, stored_rows }
-import ./scenes { add_hotel, add_stay, booking, rate, with_server }
+import server/scenarios { anonymous, day, kill, move_clock, start, stored_rows }
+import ./scenes {
+  add_hotel, add_inn, add_stay, booking, count_and_score, hold, hotelier, moderator, open_burst,
+  rate, rule_on, with_server,
+}
 
 with scenarios
 
@@ -58,5 +61,28 @@ test "of three ratings that race for a stay, one is saved" {
     statuses = simulate(only: [], () => tasks.map_index(3, i => rate("s1", i + 1).status()))
     expect statuses.sorted() == [201, 409, 409]
     expect stored_rows("ratings").size == 1
+  })
+}
+
+test "a stay at the wrong hotel is removed and posted again, unless it has a rating" {
+  with_server(() => {
+    add_inn()
+    _ = (add_hotel("lodge"), add_stay("x", "lodge"))
+    expect add_stay("x", "inn").text_at("error") == "stay_differs"
+    clients = [anonymous(), moderator(), hotelier("lodge"), booking()]
+    expect clients.map(client => client.delete("/stays/x").status()) == [401, 403, 403, 204]
+
+    kill()
+    start([])
+    expect booking().delete("/stays/x").status() == 404 and rate("x", 4).status() == 404
+    expect add_stay("x", "inn").status() == 201 and rate("x", 4).status() == 201
+    expect count_and_score("inn").0 == 25 and count_and_score("lodge").0 == 0
+
+    refused = booking().delete("/stays/x")
+    expect refused.status() == 409 and refused.text_at("error") == "already_rated"
+    expect hold(["x"]).status() == 201
+    expect booking().delete("/stays/x").text_at("error") == "already_rated"
+    expect rule_on(open_burst(), each("reject", "release"), 1).status() == 200
+    expect booking().delete("/stays/x").text_at("error") == "already_rated"
   })
 }
