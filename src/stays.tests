@@ -86,3 +86,73 @@ test "a stay at the wrong hotel is removed and posted again, unless it has a rat
     expect booking().delete("/stays/x").text_at("error") == "already_rated"
   })
 }
+
+type Booked = inn | lodge
+type StayId = x | y
+type Step = post(StayId, Booked) | rate(StayId) | remove(StayId)
+
+// What the booking system has been told of a stay.
+data Known { hotel: Booked, is_rated: Bool = false }
+
+// Takes a step in a plain model, and returns the status that it should get.
+fn model_status(edit known: Map<StayId, Known>, step: Step) -> Int {
+  match step {
+    :post(id, hotel) => {
+      if known.get(id) is some(stay) {
+        return if stay.hotel == hotel { 200 } else { 409 }
+      }
+
+      known[id] = Known { hotel }
+      201
+    }
+
+    :rate(id) => {
+      edit stay = known.get(id) else return 404
+      if replace(edit stay.is_rated, true) { 200 } else { 201 }
+    }
+
+    :remove(id) => {
+      stay = known.get(id) else return 404
+      if stay.is_rated { return 409 }
+      _ = known.swap_remove(id)
+      204
+    }
+  }
+}
+
+test "any stay can be put right until it's rated, and its rating counts where it was last posted" (
+  steps: [Step; 16],
+) {
+  with_server(() => {
+    for hotel in Booked.all { _ = add_hotel(hotel.name) }
+    var known = Map<StayId, Known>()
+    for step in steps {
+      reply = match step {
+        :post(id, hotel) => add_stay(id.name, hotel.name)
+        :rate(id) => rate(id.name, 4)
+        :remove(id) => booking().delete("/stays/{id.name}")
+      }
+
+      expect reply.status() == model_status(edit known, step)
+    }
+
+    expect stored_rows("stays").size == known.size
+    for hotel in Booked.all {
+      expect count_and_score(hotel.name).0
+        == known.count((_, stay) => stay.hotel == hotel and stay.is_rated)
+    }
+  })
+}
+
+test "of a removal and a rating that race for a stay, just one is saved" {
+  with_server(() => {
+    _ = (add_hotel("inn"), add_stay("x", "inn"))
+    statuses = simulate(only: [], () => tasks.map_index(2, task => {
+      (if task == 0 { booking().delete("/stays/x") } else { rate("x", 4) }).status()
+    }))
+
+    saved = stored_rows("ratings").size
+    expect statuses == if saved == 1 { [409, 201] } else { [204, 404] }
+    expect stored_rows("stays").size == saved
+  })
+}
