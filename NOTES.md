@@ -19,7 +19,8 @@ The spec is a brief, so these were decided here. Each is the owner's to overrule
    ratings that count, and an older one takes the place of one that's held.
 
 ## Rules that must always hold
-1. A completed stay contributes at most one rating, and there's no rating without one.
+1. A completed stay contributes at most one rating, and there's no rating without one. A rated stay is
+   never changed or removed, even if a removal and a rating arrive together.
 2. A held or rejected rating affects neither its hotel's score nor its town's average, and no public
    reply shows that it's there.
 3. A released rating counts from its original date, as if it had never been held. However often a
@@ -30,8 +31,9 @@ The spec is a brief, so these were decided here. Each is the owner's to overrule
    hotel that usually gets up to six in that time. README.md lists what can still swing a score.
 6. Only a moderator ends a hold, only once, and only for ratings that they were shown. A ruled burst
    keeps its size, its ruling, and its ratings with the statuses that it gave them.
-7. Only the booking system posts stays and ratings. A hotelier is never shown a guest's id, or
-   anything of another hotel's reports, ratings, stays or disputes beyond what the public is shown.
+7. Only the booking system posts stays and ratings, or removes a stay. A hotelier is never shown a
+   guest's id, or anything of another hotel's reports, ratings, stays or disputes beyond what the
+   public is shown.
 8. A rating is in its hotel's town, and reports show past scores as they were displayed, unless the
    clock ran ahead and was corrected, or the town was changed before former towns were kept.
 9. A rating that's already held or rejected never helps to get a rating held that leans the other way.
@@ -46,12 +48,15 @@ The spec is a brief, so these were decided here. Each is the owner's to overrule
 ## Other rules that a user would notice
 - Ids have 1 to 64 letters, digits, hyphens or underscores. A town is such an id in lower case, so
   two towns with one name need different ids. A hotel's name has up to 200 characters.
-- A hotel can change its town only until it has a rating. Nothing is ever deleted but a key.
+- A hotel can change its town only until it has a rating. Nothing is ever deleted but a key or an
+  unrated stay.
 - Reports use the town that a hotel was in at the end of each day. For days before it was listed,
   they use the town of its first day.
 - If the clock is set back past a change of town, a report can have a rated hotel in its former town.
   Its ratings aren't in that town's average, so a breakdown then counts only what they did directly.
 - The booking system's id is what makes a stay distinct, so two bookings by one guest are two stays.
+- Nothing remembers a removed stay, so a late retry of its `PUT` adds it again. One under its first
+  `Idempotency-Key` gets its first 201 instead, and adds nothing. So a corrected stay needs a new key.
 - A stay is refused until its check-out date, and a rating's date has to be from then to today.
 - "Today" is UTC's, and the booking system sends its dates in UTC.
 - The booking system is trusted with who rates, and how late. Nothing limits one guest's ratings, and

@@ -63,6 +63,7 @@ that it answers to.
 | | `GET /healthz` | Whether the server is ready |
 | The booking system | `PUT /hotels/:id` | Adds or renames a hotel: `name`, `town` |
 | | `PUT /stays/:id` | Adds a completed stay: `hotel`, `guest`, `checked_out` |
+| | `DELETE /stays/:id` | Removes a stay that has no rating, and frees its id. One with a rating of any status gets 409 `already_rated` |
 | | `PUT /stays/:id/rating` | Adds its rating: `stars`, each 1 to 5, and `rated_on`, which defaults to today |
 | | `POST /hotels/:id/key` | Issues the hotelier's key, which is shown once and replaces the last |
 | | `DELETE /hotels/:id/key` | Revokes it |
@@ -185,6 +186,7 @@ Planted ratings can also get honest ones held, until a moderator releases them:
 - No rating is replaced, redated or removed, or saved without a stay at its hotel that ended by its
   date. A stay has at most one, since ratings are stored under their stays' ids. No stay or rating
   is saved with a date in the future.
+- No stay is changed, and none that has a rating is removed. That an unrated one can be is only tested.
 - Every rating is in its hotel's town, and a rated hotel keeps its town.
 - The totals behind each hotel's score and each town's average have just the ratings that count, under
   their original dates. A held or rejected one adds nothing, and a released one adds what it did before.
@@ -259,8 +261,8 @@ Planted ratings can also get honest ones held, until a moderator releases them:
   long they take isn't covered. Anyone who keeps watching can still see ratings count and then go,
   from the score and from the latest ratings.
 
-**Checked at every change:** only the booking system posts, and only a hotel's hotelier opens its
-disputes. A hotelier changes no rating or burst. Only a moderator ends a hold, holds a rating that
+**Checked at every change:** only the booking system posts or removes, and only a hotel's hotelier
+opens its disputes. A hotelier changes no rating or burst. Only a moderator ends a hold, holds a rating that
 has had a ruling, or closes a dispute. Every held rating is in an open burst, and one that was opened
 by hand never grows.
 

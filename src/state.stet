@@ -466,8 +466,12 @@ pub State is saved_state.Stored {
       tx.keeps_rule("a hotel stays in the town whose average has its ratings", towns_are_fixed)
     proved require kept_hotels
 
-    stays_are_final = stays.all_old_rows(before.stays, _ => false)
-    kept_stays = tx.keeps_rule("a stay is never changed or removed", stays_are_final)
+    stays_are_final = stays.all_changes(before.stays, (id, was, now) => {
+      was is none or (now is none and not ratings.has(id))
+    })
+
+    kept_stays =
+      tx.keeps_rule("a stay is never changed, or removed once it's rated", stays_are_final)
     proved require kept_stays
 
     today = time.date(tx.now)

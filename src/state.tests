@@ -33,7 +33,7 @@ const upheld = Dispute { ..challenge, status: :upheld }
 fn sample_state() -> State {
   var state = State {}
   state.hotels.insert("ritz", ritz)
-  for id in ["rated", "unrated"] { state.stays.insert(id, stay) }
+  for id in ["rated", "unrated", "held", "rejected"] { state.stays.insert(id, stay) }
   state.ratings.insert("rated", given)
   state.ratings.insert("theirs", Rating { ..given, hotel: "inn" })
   state.disputes.insert(("ritz", "open"), challenge)
@@ -63,15 +63,21 @@ test "only the booking system posts hotels, keys, stays and ratings" {
   expect is_allowed(role, state => state.hotelier_keys.put("ritz", HotelierKey { hash: "00" }))
     == may
   expect is_allowed(role, state => state.stays.insert("new", stay)) == may
+  expect is_allowed(role, state => state.stays.remove("unrated")) == may
   expect is_allowed(role, state => state.ratings.insert("unrated", given)) == may
 }
 
-test "a stay is never changed or removed" {
-  expect not is_allowed(booking_role, state => state.stays.remove("rated"))
-  expect not is_allowed(booking_role, state => state.stays.put("rated", Stay {
-    ..stay,
-    guest: "bo",
-  }))
+test "a stay is never changed, or removed once it's rated" {
+  for id in ["rated", "held", "rejected"] {
+    expect not is_allowed(booking_role, state => state.stays.remove(id))
+  }
+
+  changed = Stay { ..stay, guest: "bo" }
+  expect not is_allowed(booking_role, state => state.stays.put(each("rated", "unrated"), changed))
+  expect not is_allowed(booking_role, state => {
+    state.ratings.insert("unrated", given)
+    state.stays.remove("unrated")
+  })
 }
 
 test "no stay or rating is dated in the future" {

@@ -1,5 +1,5 @@
-// The routes by which the booking system posts completed stays and their ratings. Both take the
-// booking system's own id, so a request can be repeated safely however much later.
+// The routes by which the booking system posts completed stays and their ratings, and removes a
+// stay that's wrong. They take its own id, so posting one that's already saved changes nothing.
 import error
 import json { Json }
 import time { Date }
@@ -17,6 +17,7 @@ const max_daily_ratings = 1_000
 
 pub fn add_routes(edit router: http.Router<Text>) {
   router.write("PUT /stays/:id", put_stay)
+  router.write("DELETE /stays/:id", remove_stay)
 
   // One rating can have 55 full days of others held with it. If that ran out of time, the rating
   // would be refused at every retry, and the burst would go on counting.
@@ -49,6 +50,18 @@ fn put_stay(by: BookingSystem, request: Request, id: Id, new: NewStay) -> Respon
 
     state.stays.insert(id, stay)
     http.json_of(201, reply)
+  })
+}
+
+fn remove_stay(by: BookingSystem, request: Request, id: Id) -> Response {
+  database.write(request, by.caller, (state, _) => {
+    if not state.stays.has(id) { fail error.not_found("there's no such stay") }
+    if state.ratings.has(id) {
+      fail error.conflict("this stay already has a rating", code: "already_rated")
+    }
+
+    state.stays.remove(id)
+    http.empty(204)
   })
 }
 
