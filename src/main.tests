@@ -5,8 +5,8 @@ import server/access_test { Customer }
 import server/request_search
 import server/scenarios { anonymous, fill_in_path, served_routes, stored_rows }
 import ./scenes {
-  add_hotel, add_ratings, add_review, add_stay, booking, count_and_score, dispute, dispute_status,
-  hold, hotelier, moderator, open_burst, overall, rate, rule_on, with_server,
+  add_hotel, add_inn, add_ratings, add_review, add_stay, booking, count_and_score, dispute,
+  dispute_status, hold, hotelier, moderator, open_burst, overall, rate, rule_on, with_server,
 }
 
 with scenarios
@@ -142,5 +142,26 @@ test "whatever a hotelier sends to any route, nothing is kept but a new dispute"
     }
 
     expect stored_rows("disputes").size == 2
+  })
+}
+
+test "a misspelled query is refused, and not answered as another question" {
+  with_server(() => {
+    add_inn()
+    for (path, name) in [
+      ("/hotels/inn/ratings?status=held", "status"),
+      ("/hotels/inn/breakdown?form=2026-01-01", "form"),
+      ("/hotels/inn/trend?step=7", "step"),
+      ("/bursts?state=", "state"),
+      ("/disputes?limit=5&hotel=inn", "hotel"),
+    ] {
+      refused = moderator().get(path)
+      expect refused.status() == 400 and refused.text_at("error") == "unknown_name"
+      expect refused.text_at("message") == "{name}: isn't a known field"
+      expect anonymous().get(path).status() == 401 and booking().get(path).status() == 403
+    }
+
+    expect moderator().get("/bursts?status=ruled&limit=5").status() == 200
+    expect anonymous().get("/hotels/inn?ref=mail").status() == 200
   })
 }
