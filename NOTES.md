@@ -84,6 +84,7 @@ The spec is a brief, so these were decided here. Each is the owner's to overrule
 - A ruling gets 409 `burst_changed` if its `size` is out of date, and `already_ruled` if it's the second.
 - A rejected rating still uses up its stay.
 - A list of ratings gets 400 `bad_period` if `from` is after `to`, but its dates may be in the future.
+- A query with an unknown name and a bad value gets `unknown_name`, for the first such name.
 - A hold by hand at a hotel that doesn't exist gets 404.
 - A hold by hand replies with the burst as a ruling does, without its ratings. A stay that's listed
   twice gets 400.

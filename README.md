@@ -84,6 +84,10 @@ An error is `{"error": CODE, "message": …}`. A stay or a rating that's sent ag
 different one under the same id gets 409. A write that's repeated within a day under the same
 `Idempotency-Key` gets its first reply, and isn't done again. A dispute ignores that header.
 
+A name that a body doesn't take gets 400 `unknown_name`. So does one in the query of a hotel's ratings,
+trend or breakdown, `GET /bursts` or `GET /disputes`, even with an empty value. Other routes ignore a
+query's unknown names, since links add their own.
+
 ### A hotel's latest ratings
 
     "last_rated_on": "2027-01-05",

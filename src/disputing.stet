@@ -3,13 +3,14 @@ import error
 import format
 import json { Json }
 import time
-import server/http { Request, Response }
+import server/http { Later, Request, Response }
 import server/saved_state { Tx }
 import server/verbs { Verbs }
 import ./access { Hotelier, Moderator }
 import ./dispute { Dispute, DisputeKey, Reason, ShownDispute }
 import ./ids { Id }
 import ./paging { Wanted }
+import ./query
 import ./rating_list { ListedRating }
 import ./state { database, Disputes, Ratings, State }
 
@@ -84,7 +85,8 @@ fn open_dispute(
 data QueuedDispute is Json { dispute: format.Flat<ShownDispute>, rating: ListedRating }
 data DisputeList is Json { disputes: List<QueuedDispute>, next: Text? }
 
-fn list_disputes(_: Moderator, request: Request, wanted: Wanted) -> DisputeList {
+fn list_disputes(_: Moderator, request: Request, sent: Later<Wanted>) -> DisputeList {
+  wanted = query.read_strictly(request, sent)
   database.read(request, state => {
     queue = state.disputes.all_by(it => it.queue)
     page = queue.page(wanted.cursor, wanted.limit, (key, dispute) => {

@@ -2,13 +2,14 @@
 import error
 import json { Json }
 import time { Date }
-import server/http { Request, Response }
+import server/http { Later, Request, Response }
 import server/verbs { Verbs }
 import ./access { Moderator }
 import ./dispute { DisputeKey }
 import ./disputing
 import ./ids { Id }
 import ./paging { PageSize }
+import ./query
 import ./rating { Rating, Status }
 import ./rating_list { ListedRating }
 import ./score { Scores }
@@ -68,7 +69,8 @@ data WantedBursts is http.Query { status: Queue = :open, cursor: Text = "", limi
 data BurstList is Json { bursts: List<Summary>, next: Text? }
 
 // The oldest come first.
-fn list_bursts(_: Moderator, request: Request, wanted: WantedBursts) -> BurstList {
+fn list_bursts(_: Moderator, request: Request, sent: Later<WantedBursts>) -> BurstList {
+  wanted = query.read_strictly(request, sent)
   database.read(request, state => {
     bursts = state.bursts.all_with_key(it => it.is_open, wanted.status is :open)
     page = bursts.page(wanted.cursor, wanted.limit, (id, burst) => summary(state, id, burst))

@@ -2,12 +2,13 @@
 import error
 import json { Json }
 import time { Date }
-import server/http { Request }
+import server/http { Later, Request }
 import server/store
 import server/verbs { Verbs }
 import ./access { ReportReader }
 import ./dispute { ShownDispute }
 import ./paging { PageSize }
+import ./query
 import ./rating { Rating, Stage }
 import ./stars { Stars }
 import ./state { database, Ratings, State }
@@ -50,7 +51,8 @@ pub fn for_moderator(state: State, stay: Text, rating: Rating) -> ListedRating {
 data WantedRatings is http.Query { from: Date?, to: Date?, cursor: Text = "", limit: PageSize = 50 }
 data RatingList is Json { ratings: List<ListedRating>, next: Text? }
 
-fn list_ratings(reader: ReportReader, request: Request, wanted: WantedRatings) -> RatingList {
+fn list_ratings(reader: ReportReader, request: Request, sent: Later<WantedRatings>) -> RatingList {
+  wanted = query.read_strictly(request, sent)
   if wanted.from is some(from) and wanted.to is some(to) and from > to {
     fail error.bad_request("from can't be after to", code: "bad_period")
   }

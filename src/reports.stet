@@ -3,12 +3,13 @@ import error
 import format
 import json { Json }
 import time { Date }
-import server/http { Request }
+import server/http { Later, Request }
 import server/verbs { Verbs }
 import ./access { ReportReader }
 import ./explanation { Explanation, Facts }
 import ./formula { Sums }
 import ./ledger { Moves }
+import ./query
 import ./rehold
 import ./score { Scores }
 import ./standings { AsOf, Standing }
@@ -65,7 +66,8 @@ data WantedTrend is http.Query { from: Date?, to: Date?, step_days: Step = 1 }
 data Point is Json { date: Date, ratings: Int, scores: Scores, town_average: Scores }
 data Trend is Json { hotel: Text, points: List<Point> }
 
-fn show_trend(reader: ReportReader, request: Request, wanted: WantedTrend) -> Trend {
+fn show_trend(reader: ReportReader, request: Request, sent: Later<WantedTrend>) -> Trend {
+  wanted = query.read_strictly(request, sent)
   today = time.date(Clock.now())
   dates = Period(wanted.from, wanted.to, today).dates(wanted.step_days)
   database.read(request, state => trend(state, reader, dates, today))
@@ -151,7 +153,12 @@ data Breakdown is Json {
   ratings: Activity,
 }
 
-fn show_breakdown(reader: ReportReader, request: Request, wanted: WantedBreakdown) -> Breakdown {
+fn show_breakdown(
+  reader: ReportReader,
+  request: Request,
+  sent: Later<WantedBreakdown>,
+) -> Breakdown {
+  wanted = query.read_strictly(request, sent)
   today = time.date(Clock.now())
   period = Period(wanted.from, wanted.to, today)
   database.read(request, state => breakdown(state, reader, period, wanted.aspect, today))
