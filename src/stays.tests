@@ -1,8 +1,8 @@
 import tasks
 import server/scenarios { anonymous, day, kill, move_clock, start, stored_rows }
 import ./scenes {
-  add_hotel, add_inn, add_stay, booking, count_and_score, hold, hotelier, moderator, open_burst,
-  rate, rule_on, with_server,
+  add_hotel, add_inn, add_ratings, add_stay, booking, count_and_score, hold, hotelier, moderator,
+  open_burst, rate, rule_on, with_server,
 }
 
 with scenarios
@@ -154,5 +154,25 @@ test "of a removal and a rating that race for a stay, just one is saved" {
     saved = stored_rows("ratings").size
     expect statuses == if saved == 1 { [409, 201] } else { [204, 404] }
     expect stored_rows("stays").size == saved
+  })
+}
+
+test "held ratings count toward a date's 1,000, and rejected ones don't" {
+  set_time_limit(120s)
+  with_server(() => {
+    add_inn()
+    add_ratings("inn", "p", 1_000, stars: 1)
+    _ = (add_stay("h", "inn"), add_stay("late", "inn"))
+    refused = rate("h", 4)
+    expect refused.status() == 409 and refused.text_at("error") == "over_quota"
+
+    expect rule_on(open_burst(), "reject", 1_000).status() == 200
+    expect rate("h", 4).status() == 201 and count_and_score("inn") == (25, "4.00")
+
+    // Undoing the rejection takes the date past its limit, which refuses only new ratings.
+    expect hold(List.filled_by(1_000, number => "p{number}")).status() == 201
+    expect rate("late", 4).text_at("error") == "over_quota"
+    expect rule_on(open_burst(), "release", 1_000).status() == 200
+    expect count_and_score("inn").0 == 1_025 and rate("late", 4).text_at("error") == "over_quota"
   })
 }
