@@ -325,8 +325,13 @@ pub fn State.has_ratings(self, hotel: Str) -> Bool {
   not first.is_empty()
 }
 
-// How many ratings a hotel has of one date, whatever their status.
-pub fn State.count_ratings(self, hotel: Str, day: Int) -> Size {
+// How many of a date's places a hotel's ratings take up.
+pub fn State.count_ratings(self, hotel: Text, day: Int) -> Size {
+  // Each that counts or is waiting for a ruling takes one, and nothing else does.
+  claim result == @ratings.entries().count(row => {
+    is_dated(row.1, hotel, day, day) and row.1.status is :counted | :held(_) | :released(_)
+  })
+
   @ratings.all_by(it => it.batch).under((hotel, day)).count()
 }
 
