@@ -64,7 +64,8 @@ The spec is a brief, so these were decided here. Each is the owner's to overrule
 - Keeping the clock right is the operator's job. If it runs days ahead, what's saved keeps those
   dates. Until they come, those ratings have no weight, and a breakdown can show a change that wasn't
   displayed. They're in the hotel's count all the same, and first among its latest ratings.
-- A hotel can have up to 1,000 ratings of one date. More get 409 `over_quota`.
+- A new rating gets 409 `over_quota` if its hotel has 1,000 of that date, counting held ones but not
+  rejected ones. That never refuses a hold or a ruling, so undoing a rejection can take a date past it.
 - A hotel with no ratings shows its town's average, with `ratings` of 0.
 - A new hotel has no usual pace and is compared with its town, or with 3.00 if that's new too. So
   the first months of an imported history are likely to be held. Import it oldest first.

@@ -239,6 +239,8 @@ Planted ratings can also get honest ones held, until a moderator releases them:
   in the seven-day test or the 28-day one.
 - A ruling on an open burst is accepted just when its `size` is right and each stay in `except` is in
   the burst. Each of the burst's ratings then gets its verdict, and no other rating changes.
+- The count for a hotel's limit of 1,000 ratings of one date has all but the rejected ones. Refusing
+  a rating at that limit, and never a hold or a ruling, is only tested.
 - Which burst a held rating joins, and what a moderator is shown of it, are only tested.
 
 **Proved of disputes and holds by hand**

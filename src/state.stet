@@ -81,13 +81,15 @@ fn batch_key(hotel: Text, day: Int, stars: Stars, status: Status) -> BatchKey {
   (hotel, day, stars, status.stage().name, status.burst() else "")
 }
 
-// `set_aside` has the held and rejected ratings, by hotel and day. The ledger counts the others.
+// `set_aside` has the held and rejected ratings, by hotel and day, and `rejected` just the latter.
+// The ledger counts the others.
 // `newest` has them all, by hotel and negated day, and `newest_counting` has just those that count.
 // Its key ends with the stay, since a proof doesn't know the order of rows that share a key.
 pub data RatingIndexes {
   batch: store.Index<BatchKey>,
   burst: store.Index<Text>,
   set_aside: store.Index<(Text, Int)>,
+  rejected: store.Index<(Text, Int)>,
   newest: store.Index<(Text, Int)>,
   newest_counting: store.Index<(Text, Int, Text)>,
 }
@@ -102,6 +104,7 @@ pub RatingIndexes is store.Indexes<Text, Rating> {
       :held(_) | :rejected(_) => @set_aside.add((rating.hotel, day))
     }
 
+    if rating.status is :rejected(_) { @rejected.add((rating.hotel, day)) }
     if rating.status.burst() is some(id) { @burst.add(id) }
   }
 }
@@ -326,13 +329,28 @@ pub fn State.has_ratings(self, hotel: Str) -> Bool {
 }
 
 // How many of a date's places a hotel's ratings take up.
-pub fn State.count_ratings(self, hotel: Text, day: Int) -> Size {
+pub fn State.places_taken(self, hotel: Text, day: Int) -> Size {
   // Each that counts or is waiting for a ruling takes one, and nothing else does.
   claim result == @ratings.entries().count(row => {
     is_dated(row.1, hotel, day, day) and row.1.status is :counted | :held(_) | :released(_)
   })
 
-  @ratings.all_by(it => it.batch).under((hotel, day)).count()
+  all: Count = @ratings.count_by(it => it.newest, (hotel, -day))
+  rejected: Count = @ratings.count_by(it => it.rejected, (hotel, day))
+  proof {
+    table_sums.size_of_picked(
+      @ratings.rows_with(it => it.newest, (hotel, -day)),
+      @ratings.entries(),
+      row => is_dated(row.1, hotel, day, day),
+    )
+    table_sums.size_of_picked(
+      @ratings.rows_with(it => it.rejected, (hotel, day)),
+      @ratings.entries(),
+      row => is_dated(row.1, hotel, day, day) and row.1.status is :rejected(_),
+    )
+  }
+
+  all - rejected
 }
 
 // The store stops counting at `1 << 50`, so a lower count is exact.

@@ -12,7 +12,8 @@ import ./rating { Rating, Stage }
 import ./stars { Stars }
 import ./state { database, Stay }
 
-// Several times what the largest hotel could get. It bounds the work of looking for a burst.
+// Several times what the largest hotel could get. It bounds how many ratings one test can hold.
+// Rejected ratings are left out, or planted ones could shut out honest guests.
 const max_daily_ratings = 1_000
 
 pub fn add_routes(edit router: http.Router<Text>) {
@@ -99,7 +100,7 @@ fn put_rating(by: BookingSystem, request: Request, id: Id, new: NewRating) -> Re
       fail error.new(422, "rated_on must be from the check-out to today", code: "bad_date")
     }
 
-    if state.count_ratings(stay.hotel, rated_on.day_number()) >= max_daily_ratings {
+    if state.places_taken(stay.hotel, rated_on.day_number()) >= max_daily_ratings {
       fail error.conflict("this hotel has too many ratings of that date", code: "over_quota")
     }
 
