@@ -40,6 +40,14 @@ fn hold_by_hand(moderator: web.Client, date: time.Date) {
   ensure(burst.at("size").int() == most, "the largest hold by hand is incomplete")
 }
 
+// Rejects the newest burst, which has a full day's ratings.
+fn reject_day(hotel: Hotel, moderator: web.Client, date: time.Date) {
+  id = moderator.get("/bursts").json().at("bursts").item(1).at("id").text()
+  ruling = json.object().put("verdict", "reject").put("size", most)
+  _ = moderator.post("/bursts/{id}/ruling", :json(ruling.finish()))
+  ensure(hotel.add_rating(most + 1, 3, date) == 201, "rejected ratings use up the day's quota")
+}
+
 fn main() {
   (booking, moderator) = (driver.as_booking(), driver.as_moderator())
   today = time.date(Clock.now())
@@ -64,5 +72,7 @@ fn main() {
   from = days_before(today, 365)
   trend = moderator.get("/hotels/ritz/trend?from={from}&to={today}").json()
   ensure(trend.at("points").items().count() == 366, "the longest trend is incomplete")
+
+  reject_day(ritz, moderator, today)
   ensure(exec.stop(server, :term, 10s) is :exited(0), "the server didn't stop cleanly")
 }
