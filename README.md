@@ -82,7 +82,8 @@ Dates are in UTC. A report's period defaults to the last 30 days, and runs from 
 of `to`, or to now. Pages take a `limit` of up to 100, and the last page's `next` as their `cursor`.
 An error is `{"error": CODE, "message": …}`. A stay or a rating that's sent again gets 200, and a
 different one under the same id gets 409. A write that's repeated within a day under the same
-`Idempotency-Key` gets its first reply, and isn't done again. A dispute ignores that header.
+`Idempotency-Key` isn't done again, and gets its first reply unless that had a hotelier's key. A
+dispute ignores that header.
 
 A name that a body doesn't take gets 400 `unknown_name`. So does one in the query of a hotel's ratings,
 trend or breakdown, `GET /bursts` or `GET /disputes`, even with an empty value. Other routes ignore a
@@ -211,7 +212,8 @@ Planted ratings can also get honest ones held, until a moderator releases them:
   was found for it. Finding what happened in the period, and how much each cause gets, are only
   tested. So are the counts of new, held and released ratings, and which releases and holds cancel.
 - `town_average` is 0.00 if the hotel is in the same town at both ends of the period, and that town's
-  faded totals, less the hotel's own, are the same at both, as they are if it's the only rated hotel.
+  faded totals, less the hotel's own, are the same at both. That this is so whenever it has no rated
+  neighbour is only tested.
 - Five stars never lower a score, one star never raises it, and a dozen ratings move a hotel with the
   weight of 300 fresh ones by 0.15 at most. This leaves out what they do to the town's average, and
   any other ratings that they get held.
@@ -268,9 +270,9 @@ Planted ratings can also get honest ones held, until a moderator releases them:
   from the score and from the latest ratings.
 
 **Checked at every change:** only the booking system posts or removes, and only a hotel's hotelier
-opens its disputes. A hotelier changes no rating or burst. Only a moderator ends a hold, holds a rating that
-has had a ruling, or closes a dispute. Every held rating is in an open burst, and one that was opened
-by hand never grows.
+opens its disputes. A hotelier changes no rating or burst. Only a moderator ends a hold, holds a
+rating that has had a ruling, or closes a dispute. Every held rating is in an open burst, and one that
+was opened by hand never grows.
 
 **Only tested:** everything else. Scores, latest ratings, holds, trends and each cause of a breakdown
 are compared with a plain model over random histories, for past periods too. Ratings, holds by hand

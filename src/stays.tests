@@ -176,3 +176,22 @@ test "held ratings count toward a date's 1,000, and rejected ones don't" {
     expect count_and_score("inn").0 == 1_025 and rate("late", 4).text_at("error") == "over_quota"
   })
 }
+
+test "a post or a removal that's repeated under its idempotency key isn't done again" {
+  with_server(() => {
+    _ = (add_hotel("inn"), add_hotel("lodge"))
+    posting = booking().with_header("idempotency-key", "post")
+    removing = booking().with_header("idempotency-key", "remove")
+    wrong = `{"hotel":"lodge","guest":"ann","checked_out":"2027-03-01"}`
+    for _ in 0..2 {
+      expect posting.put("/stays/x", wrong).status() == 201
+      expect stored_rows("stays").size == 1
+    }
+
+    expect removing.delete("/stays/x").status() == 204
+    expect posting.put("/stays/x", wrong).status() == 201 and stored_rows("stays").is_empty()
+    expect posting.put("/stays/x", wrong.replace("lodge", "inn")).text_at("error") == "key_reused"
+    expect add_stay("x", "inn").status() == 201
+    expect removing.delete("/stays/x").status() == 204 and stored_rows("stays").size == 1
+  })
+}
