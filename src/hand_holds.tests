@@ -2,8 +2,9 @@ import json
 import tasks
 import server/scenarios { anonymous, day, move_clock, stored_rows }
 import ./scenes {
-  add_hotel, add_planted_inn, add_review, add_stay, booking, changes, count_and_score, dismiss,
-  dispute, dispute_status, fields, hold, moderator, open_burst, rate, rule_on, with_server,
+  add_hotel, add_inn_and_lodge, add_planted_inn, add_review, add_stay, booking, changes,
+  count_and_score, dismiss, dispute, dispute_status, fields, hold, hotelier, moderator, open_burst,
+  rate, rule_on, with_server,
 }
 
 with scenarios
@@ -268,5 +269,27 @@ test "a rating that's released after a hold by hand isn't held by a test" {
     expect count_and_score("inn").0 == 32
     add_review("p9", "inn", stars: 1)
     expect members(open_burst(), "stay") == ["p5", "p6", "p7", "p8", "p9"]
+  })
+}
+
+// The status that a burst gave its first rating, and that of the rating's dispute.
+fn first_statuses(burst: Str) -> (Text, Text) {
+  shown = moderator().get("/bursts/{burst}")
+  (shown.text_at("ratings.0.status"), shown.text_at("ratings.0.dispute.status"))
+}
+
+test "a ruled burst shows a later dispute as it is now, and an upheld one outlasts a release" {
+  with_server(() => {
+    add_inn_and_lodge()
+    first = hold(["s24"]).text_at("id")
+    expect rule_on(first, "release", 1).status() == 200
+    expect dispute(hotelier("inn"), "s24").status() == 201
+    expect first_statuses(first) == ("released", "open")
+
+    expect rule_on(hold(["s24"]).text_at("id"), "reject", 1).status() == 200
+    expect count_and_score("inn").0 == 23 and first_statuses(first) == ("released", "upheld")
+
+    expect rule_on(hold(["s24"]).text_at("id"), "release", 1).status() == 200
+    expect count_and_score("inn") == (24, "4.00") and dispute_status("s24") == "upheld"
   })
 }

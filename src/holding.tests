@@ -1,8 +1,8 @@
 import tasks
 import server/scenarios { anonymous, day, move_clock, stored_rows }
 import ./scenes {
-  add_hotel, add_ratings, add_stay, add_usual_hotel, booking, moderator, open_burst, overall, rate,
-  rule_on, with_server,
+  add_hotel, add_inn_and_lodge, add_ratings, add_stay, add_usual_hotel, booking, moderator,
+  open_burst, overall, rate, rule_on, with_server,
 }
 
 with scenarios
@@ -503,5 +503,32 @@ test "ratings add to the month's pace even as the week's test holds them" {
     expect count("inn") == 50
     add_ratings("inn", "last", 1, stars: 1)
     expect standing() == (39 + usual, "4.00", ["low {planted}", "high 6"])
+  })
+}
+
+test "each release makes room for four more planted ratings" {
+  with_server(() => {
+    add_inn_and_lodge()
+    for prefix in ["first", "second"] {
+      add_ratings("inn", prefix, 4, stars: 1)
+      burst = scenes.hold(List.filled_by(4, number => "{prefix}{number}")).text_at("id")
+      expect rule_on(burst, "release", 4).status() == 200
+    }
+
+    add_ratings("inn", "third", 4, stars: 1)
+    expect standing() == (36, "2.53", []) and stored_rows("bursts").size == 2
+  })
+}
+
+test "a hold with no ruling feeds itself" {
+  with_server(() => {
+    add_inn_and_lodge()
+    for week in reverse 0..26 {
+      add_ratings("lodge", "week-{week}-", 2, stars: 1, days_ago: 7 * week)
+    }
+
+    expect count("lodge") == 0 and overall("lodge") == "4.00" and queue() == ["low 52"]
+    expect rule_on(open_burst(), "release", 52).status() == 200
+    expect count("lodge") == 52 and overall("lodge") == "1.21"
   })
 }

@@ -1,6 +1,8 @@
 import tasks
-import server/scenarios { anonymous, kill, start }
-import ./scenes { booking, add_hotel, add_ratings, add_stay, overall, rate, with_server }
+import server/scenarios { anonymous, as_user, kill, start }
+import ./scenes {
+  booking, add_hotel, add_inn_and_lodge, add_ratings, add_stay, overall, rate, with_server,
+}
 
 with scenarios
 
@@ -44,5 +46,21 @@ test "a hotel that moves as it gets its first rating takes the rating with it, o
     expect rated == 201 and (moved == 200 or moved == 409)
     expect [overall("inn"), overall("far")]
       == if moved == 200 { ["3.00", "3.20"] } else { ["3.20", "3.00"] }
+  })
+}
+
+test "a key that's asked for twice under one idempotency key is shown once, and goes on working" {
+  with_server(() => {
+    add_inn_and_lodge()
+    keyed = booking().with_header("idempotency-key", "once")
+    first = keyed.post("/hotels/inn/key", "")
+    expect first.status() == 201
+
+    again = keyed.post("/hotels/inn/key", "")
+    expect again.status() == 409 and again.text_at("error") == "already_done"
+    expect not again.contains(`"key"`) and not again.contains(first.text_at("key"))
+
+    inn = as_user("inn").with_login(first, token_at: "key")
+    expect inn.get("/hotels/inn/trend").status() == 200
   })
 }

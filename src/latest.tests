@@ -171,3 +171,11 @@ test "a rating that was saved while the clock ran ahead is shown, as it's counte
     expect_latest("lodge", [rated((5, 4, 3), -10)])
   })
 }
+
+test "a rating that has faded away is still counted and shown, and moves no score" {
+  with_town(() => {
+    post("ancient", "lodge", (1, 1, 1), days_ago: 8_000)
+    expect count_and_score("lodge") == (1, "4.00") and count_and_score("inn") == (24, "4.00")
+    expect_latest("lodge", [rated((1, 1, 1), 8_000)])
+  })
+}

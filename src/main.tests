@@ -3,7 +3,9 @@ import json
 import tasks
 import server/access_test { Customer }
 import server/request_search
-import server/scenarios { anonymous, fill_in_path, served_routes, stored_rows }
+import server/scenarios {
+  anonymous, fill_in_path, main_host, run_command, served_routes, stored_rows,
+}
 import ./scenes {
   add_hotel, add_inn, add_ratings, add_review, add_stay, booking, count_and_score, dispute,
   dispute_status, hold, hotelier, moderator, open_burst, overall, rate, rule_on, with_server,
@@ -12,6 +14,23 @@ import ./scenes {
 with scenarios
 
 fn count() -> Int { anonymous().get("/hotels/ritz").int_at("ratings") }
+
+// A scene's disk starts with the usual data folder, so this names another.
+test "the server won't start if a moderator has the booking system's name or token" {
+  clashing = each("site:a-token-for-the-moderator", "mo:a-token-for-the-booking-system")
+  moderators = "MODERATOR_TOKENS={clashing}"
+  environment: List<Str> = [
+    "BOOKING_TOKENS=site:a-token-for-the-booking-system",
+    moderators,
+    "DATA=new-data",
+  ]
+  scenarios.run(main, autostart: false, settings: environment, () => {
+    refused = run_command("")
+    expect refused.exit_code == 2 and refused.stderr.contains("MODERATOR_TOKENS")
+    expect refused.stderr.contains("shares a name or a token")
+    expect not main_host().edit_disk(disk => disk.is_folder("new-data"))
+  })
+}
 
 test "whatever fails, acknowledged ratings are kept, and a burst is held whole or not at all" {
   with_server(() => {

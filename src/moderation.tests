@@ -1,8 +1,8 @@
 import tasks
 import server/scenarios { anonymous, day, move_clock }
 import ./scenes {
-  add_hotel, add_ratings, add_usual_hotel, booking, hotelier, moderator, open_burst, overall, rate,
-  rule_on, with_server,
+  add_hotel, add_inn_and_lodge, add_ratings, add_usual_hotel, booking, fields, hold, hotelier,
+  moderator, open_burst, overall, rate, rule_on, with_server,
 }
 
 with scenarios
@@ -134,5 +134,38 @@ test "a hotelier can't read or release their own burst" {
     (burst, ritz) = (plant_burst(), hotelier("ritz"))
     expect ritz.get("/bursts/{burst}").status() == 403
     expect ritz.post("/bursts/{burst}/ruling", `{"verdict":"release","size":6}`).status() == 403
+  })
+}
+
+test "a ruling with a misspelled name is refused, and its burst stays open" {
+  with_server(() => {
+    add_inn_and_lodge()
+    burst = hold(["s1", "s2"]).text_at("id")
+    misspelled = `{"verdict":"release","size":2,"exept":["s1"]}`
+    refused = moderator().post("/bursts/{burst}/ruling", misspelled)
+    expect refused.status() == 400 and refused.text_at("error") == "unknown_name"
+    expect open_burst() == burst
+  })
+}
+
+test "a cursor keeps its place among the open bursts when an earlier one gets its ruling" {
+  with_server(() => {
+    add_inn_and_lodge()
+    bursts = ["s1", "s2", "s3"].map(stay => hold([stay]).text_at("id"))
+    first = moderator().get("/bursts?limit=2")
+    expect fields(first, "bursts", "id") == bursts[..2]
+
+    expect rule_on(bursts[0], "release", 1).status() == 200
+    rest = moderator().get("/bursts?limit=2&cursor={first.text_at("next")}")
+    expect fields(rest, "bursts", "id") == bursts[2..] and not rest.contains(`"next"`)
+  })
+}
+
+test "a burst that doesn't exist can't be read or ruled on" {
+  with_server(() => {
+    add_inn_and_lodge()
+    expect hold(["s1"]).status() == 201
+    expect moderator().get("/bursts/nothing").status() == 404
+    expect rule_on("nothing", "release", 1).status() == 404
   })
 }

@@ -1,7 +1,7 @@
 import server/scenarios { Reply, anonymous, day, kill, move_clock, start }
 import ./scenes {
-  add_hotel, add_inn, add_ratings, add_stay, add_usual_hotel, booking, changes, date, fields, hold,
-  hotelier, moderator, open_burst, overall, rule_on, with_server,
+  add_hotel, add_inn_and_lodge, add_ratings, add_stay, add_usual_hotel, booking, changes, date,
+  fields, hold, hotelier, moderator, open_burst, overall, rule_on, with_server,
 }
 import ./stars { Star }
 import ./state { Verdict }
@@ -130,12 +130,6 @@ test "a breakdown shows fading, for the aspect that's asked for" {
 fn explained(hotel: Str, query: Str) -> Text {
   reply = moderator().get("/hotels/{hotel}/breakdown?{query}")
   "{reply.json_at("before")} to {reply.json_at("after")}: {changes(hotel, query)}"
-}
-
-// The lodge is in the inn's town, and has no ratings.
-fn add_inn_and_lodge() {
-  add_inn()
-  expect add_hotel("lodge").status() == 201
 }
 
 test "the town isn't credited with the ratings of its only hotel" {

@@ -79,7 +79,13 @@ pub fn add_inn() {
   expect count_and_score("inn") == (24, "4.00")
 }
 
-// That inn, alone in Bath. Today p1 to p4 gave one star, which takes it from 4.00 to 3.27. Returns
+// The lodge is in the inn's town, and has no ratings.
+pub fn add_inn_and_lodge() {
+  add_inn()
+  expect add_hotel("lodge").status() == 201
+}
+
+// The inn, alone in Bath. Today p1 to p4 gave one star, which takes it from 4.00 to 3.27. Returns
 // its hotelier.
 pub fn add_planted_inn() -> TestClient {
   add_inn()

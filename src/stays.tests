@@ -1,8 +1,8 @@
 import tasks
 import server/scenarios { anonymous, day, kill, move_clock, start, stored_rows }
 import ./scenes {
-  add_hotel, add_inn, add_ratings, add_stay, booking, count_and_score, hold, hotelier, moderator,
-  open_burst, rate, rule_on, with_server,
+  add_hotel, add_inn_and_lodge, add_inn, add_ratings, add_stay, booking, count_and_score, hold,
+  hotelier, moderator, open_burst, rate, rule_on, with_server,
 }
 
 with scenarios
@@ -193,5 +193,31 @@ test "a post or a removal that's repeated under its idempotency key isn't done a
     expect posting.put("/stays/x", wrong.replace("lodge", "inn")).text_at("error") == "key_reused"
     expect add_stay("x", "inn").status() == 201
     expect removing.delete("/stays/x").status() == 204 and stored_rows("stays").size == 1
+  })
+}
+
+test "a rating with a misspelled name is refused, and not saved under today's date" {
+  with_server(() => {
+    add_inn_and_lodge()
+    _ = add_stay("x", "inn", days_ago: 1)
+    stars = `"stars":{"cleanliness":4,"service":4,"location":4}`
+    refused = booking().put("/stays/x/rating", `{"rated":"2027-02-28",` + stars + "}")
+    expect refused.status() == 400 and refused.text_at("error") == "unknown_name"
+    expect refused.text_at("message") == "rated: isn't a known field"
+    expect count_and_score("inn").0 == 24
+    expect booking().put("/stays/x/rating", `{` + stars + "}").status() == 201
+  })
+}
+
+test "one guest's ratings of four stays all count" {
+  with_server(() => {
+    add_inn_and_lodge()
+    stay = `{"hotel":"inn","guest":"ann","checked_out":"2027-03-01"}`
+    for id in ["a", "b", "c", "d"] {
+      expect booking().put("/stays/{id}", stay).status() == 201
+      expect rate(id, 1).text_at("status") == "counted"
+    }
+
+    expect count_and_score("inn") == (28, "3.27")
   })
 }
