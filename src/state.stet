@@ -1,5 +1,6 @@
 // The stored data, and the rules that every change to it has to follow.
-part meaning
+part state/hotels, state/stays, state/ratings, state/moves, state/batches, state/bursts
+part state/disputes, meaning
 
 import error
 import json { Json }
@@ -20,154 +21,6 @@ import ./stars { Stars }
 import ./tally { Tally }
 import ./weighing { Measure, Weighing }
 
-pub type HotelName = Text
-  where 1 <= it.char_count() <= 200 and not it.is_blank(),
-    "must be 1 to 200 characters, and not blank"
-
-// `former_towns` are oldest first. A hotel that an early build saved has no `listed_on`.
-pub data Hotel {
-  name: HotelName,
-  town: Town,
-  listed_on: Date? = none,
-  former_towns: List<FormerTown> = [],
-}
-
-pub data FormerTown { town: Town, left_on: Date }
-
-// The town that it was in at the end of a day.
-pub fn Hotel.town_on(self, day: Int) -> Town {
-  @former_towns.first_where(former => day < former.left_on.day_number())?.town else @town
-}
-
-pub fn Hotel.move_to(edit self, town: Town, today: Date) {
-  if town == @town { return }
-
-  // A town that it's in for only part of a day is in no report, so it isn't kept.
-  since = @former_towns.last()?.left_on else @listed_on
-  if since != some(today) {
-    @former_towns.push(FormerTown { town: @town, left_on: today })
-  }
-
-  @town = town
-}
-
-pub data HotelIndexes { town: store.Index<Text> }
-
-pub HotelIndexes is store.Indexes<Text, Hotel> {
-  fn add_keys(edit self, _id: Text, hotel: Hotel) { @town.add(hotel.town) }
-}
-
-pub type Hotels = store.Table<Text, Hotel, store.InMemory, HotelIndexes>
-
-// The key itself is never stored.
-pub data HotelierKey { hash: Text }
-
-pub data KeyIndexes { hash: store.Index<Text> }
-
-pub KeyIndexes is store.Indexes<Text, HotelierKey> {
-  fn add_keys(edit self, _hotel: Text, key: HotelierKey) { @hash.add_unique(key.hash) }
-}
-
-// Only completed stays are stored.
-pub data Stay { hotel: Id, guest: Id, checked_out: Date }
-
-// A hotel's ratings that have the same date, stars and status, and so are all screened alike.
-pub data Batch { day: Int, stars: Stars, status: Status, size: Size }
-
-// The hotel, the day, the stars, the stage and any burst.
-pub type BatchKey = (Text, Int, Stars, Text, Text)
-
-fn batch_key(hotel: Text, day: Int, stars: Stars, status: Status) -> BatchKey {
-  (hotel, day, stars, status.stage().name, status.burst() else "")
-}
-
-// `set_aside` has the held and rejected ratings, by hotel and day, and `rejected` just the latter.
-// The ledger counts the others.
-// `newest` has them all, by hotel and negated day, and `newest_counting` has just those that count.
-// Its key ends with the stay, since a proof doesn't know the order of rows that share a key.
-pub data RatingIndexes {
-  batch: store.Index<BatchKey>,
-  burst: store.Index<Text>,
-  set_aside: store.Index<(Text, Int)>,
-  rejected: store.Index<(Text, Int)>,
-  newest: store.Index<(Text, Int)>,
-  newest_counting: store.Index<(Text, Int, Text)>,
-}
-
-pub RatingIndexes is store.Indexes<Text, Rating> {
-  fn add_keys(edit self, stay: Text, rating: Rating) {
-    day = rating.rated_on.day_number()
-    @batch.add(batch_key(rating.hotel, day, rating.stars, rating.status))
-    @newest.add((rating.hotel, -day))
-    match rating.status {
-      :counted | :released(_) => @newest_counting.add((rating.hotel, -day, stay))
-      :held(_) | :rejected(_) => @set_aside.add((rating.hotel, day))
-    }
-
-    if rating.status is :rejected(_) { @rejected.add((rating.hotel, day)) }
-    if rating.status.burst() is some(id) { @burst.add(id) }
-  }
-}
-
-pub type Ratings = store.Table<Text, Rating, store.InMemory, RatingIndexes>
-
-pub type Verdict = release | reject
-pub data Ruling is Json { verdict: Verdict, moderator: Text, ruled_on: Date }
-
-// What a test looked for. `usual` and `usual_count` are what it compared the ratings with.
-pub data Finding { lean: Lean, usual: Scores, usual_count: Int }
-
-// How a burst came to be opened.
-pub type Origin = found(Finding) | by_hand(reason: Reason, moderator: Text)
-
-pub data Burst { hotel: Id, opened_on: Date, origin: Origin, ruling: Ruling? = none }
-
-pub Burst is store.Row {
-  version = 2
-
-  fn upgrade(take old: BurstV1) -> Burst {
-    finding = Finding { lean: old.lean, usual: old.usual, usual_count: old.usual_count }
-    Burst {
-      hotel: old.hotel,
-      opened_on: old.opened_on,
-      origin: :found(finding),
-      ruling: old.ruling,
-    }
-  }
-}
-
-// A burst as it was saved while only a test could open one.
-data BurstV1 {
-  hotel: Id,
-  lean: Lean,
-  opened_on: Date,
-  usual: Scores,
-  usual_count: Int,
-  ruling: Ruling? = none,
-}
-
-pub BurstV1 is store.Row
-
-pub data BurstIndexes { is_open: store.Index<Bool> }
-
-pub BurstIndexes is store.Indexes<Text, Burst> {
-  fn add_keys(edit self, _id: Text, burst: Burst) { @is_open.add(burst.ruling is none) }
-}
-
-// These have only the open disputes, by hotel and by arrival.
-pub data DisputeIndexes { open_at: store.Index<Text>, queue: store.Index<Text> }
-
-pub DisputeIndexes is store.Indexes<DisputeKey, Dispute> {
-  fn add_keys(edit self, key: DisputeKey, dispute: Dispute) {
-    if dispute.status is :open {
-      @open_at.add(key.0)
-      @queue.add(dispute.arrival)
-    }
-  }
-}
-
-pub type Disputes = store.Table<DisputeKey, Dispute, store.InMemory, DisputeIndexes>
-
 pub type State {
   pub hotels: store.Table<Text, Hotel, store.InMemory, HotelIndexes> = store.Table(),
   pub hotelier_keys: store.Table<Text, HotelierKey, store.InMemory, KeyIndexes> = store.Table(),
@@ -184,272 +37,6 @@ pub type State {
 pub State is store.Tables
 
 pub const database = saved_state.Database<State>.new()
-
-// This and `move_rating` are the only ways to save a rating, and keep both ledgers in step with it.
-pub fn State.add_rating(edit self, stay: Str, rating: Rating) {
-  require rating.status is :counted
-  claim @ledgers_gained(old self, rating, 1)
-  claim if (old self).has_right_sums() { @has_right_sums() }
-  claim @only_changes(old self, rating.moved_on)
-
-  @ratings.insert(stay, rating)
-  prove every level: Level {
-    every place: Text {
-      every measure: Measure {
-        total(@ratings, level, place, measure) - total(old @ratings, level, place, measure)
-          == contribution(rating, level, place, measure)
-      }
-    }
-  }
-
-  @record(rating)
-}
-
-pub fn State.move_rating(edit self, stay: Str, status: Status, today: Date) {
-  // A hold takes just this rating out of both ledgers, a release puts it back under its original
-  // date, and a rejection leaves it out. So does a hold of one that was rejected.
-  claim (old @ratings).row(stay) is some(earlier)
-    and @ratings.row(stay) is some(later)
-    and later.status == status
-    and later.rated_on == earlier.rated_on
-    and @ledgers_gained(old self, earlier, copies(status) - copies(earlier.status))
-  claim if (old self).has_right_sums() { @has_right_sums() }
-  claim @only_changes(old self, today)
-  claim @ratings.differs_only_at(old @ratings, stay)
-  claim if (old @ratings).row(stay)?.status is some(:counted | :held(_)) {
-    identical(@reholds, old @reholds)
-  }
-
-  was = @ratings.get(stay) else panic("only a saved rating is moved")
-  if not was.status.may_become(status) { panic("a rating can't skip a stage or stay in one") }
-
-  spec moving = was
-
-  // If the clock has been set back, a rating still can't leave a score before it has entered it.
-  rating = Rating {
-    ..was,
-    status,
-    moved_on: if today < was.moved_on { was.moved_on } else { today },
-  }
-
-  if was.status is :released(burst) | :rejected(burst) {
-    @reholds.insert((burst, stay), Rehold { was, held_on: rating.moved_on })
-  }
-
-  @ratings.put(stay, rating)
-  prove every measure: Measure { measure_of(rating, measure) == measure_of(moving, measure) }
-  prove every level: Level {
-    every place: Text {
-      every measure: Measure {
-        total(@ratings, level, place, measure) - total(old @ratings, level, place, measure)
-          == contribution(rating, level, place, measure)
-            - contribution(moving, level, place, measure)
-      }
-    }
-  }
-
-  // A rejected rating is out of the scores already.
-  if was.status is not :rejected(_) { @record(rating) }
-}
-
-// Records the move that gave a rating its status, under the rating's original date.
-fn State.record(edit self, rating: Rating) {
-  spec count = match rating.status {
-    :counted | :released(_) => 1
-    :held(_) => -1
-    :rejected(_) => 0
-  }
-
-  claim @ledgers_gained(old self, rating, count)
-  claim @only_changes(old self, rating.moved_on)
-  claim every place: Text {
-    every measure: Measure {
-      spec gain = count * measure_of(rating, measure)
-      @hotel_ledger.total(place, measure) - (old @hotel_ledger).total(place, measure)
-          == (if place == rating.hotel { gain } else { 0 })
-        and @town_ledger.total(place, measure) - (old @town_ledger).total(place, measure)
-          == (if place == rating.town { gain } else { 0 })
-    }
-  }
-
-  one = Tally.of_one(rating.stars)
-  moves = match rating.status {
-    :counted => Moves { added: one }
-    :held(_) => Moves { held: one }
-    :released(_) => Moves { released: one }
-    :rejected(_) => return  // It left the scores when it was held.
-  }
-
-  (moved, rated) = (rating.moved_on.day_number(), rating.rated_on.day_number())
-  prove every measure: Measure {
-    moves.gain(rated, measure) == count * measure_of(rating, measure)
-  }
-
-  @hotel_ledger.record(rating.hotel, moved, rated, moves)
-  @town_ledger.record(rating.town, moved, rated, moves)
-}
-
-// How many times a rating should count.
-pub spec fn copies(status: Status) -> Int {
-  if status is :held(_) | :rejected(_) { 0 } else { 1 }
-}
-
-spec fn State.ledgers_gained(self, before: State, rating: Rating, count: Int) -> Bool {
-  spec rated = rating.rated_on.day_number()
-  @hotel_ledger.gained(before.hotel_ledger, (rating.hotel, rated), count, rating.stars)
-    and @town_ledger.gained(before.town_ledger, (rating.town, rated), count, rating.stars)
-}
-
-pub fn State.burst_size(self, id: Str) -> Int {
-  @ratings.count_by(it => it.burst, id) + @reholds.count_under(id)
-}
-
-// A burst's stays in order, and their ratings with the statuses that it gave them.
-pub fn State.burst_ratings(self, id: Str) -> List<(Text, Rating)> {
-  present = @ratings.all_with_key(it => it.burst, id).to_list()
-  former = @reholds.all().under(id).to_list().map(((key, rehold)) => (key.1, rehold.was))
-  (present + former).sorted_by(member => member.0[..])
-}
-
-// A stay's rating, unless it's another hotel's.
-pub fn State.rating_at(self, hotel: Str, stay: Str) -> Rating? {
-  rating = try @ratings.get(stay)
-  if rating.hotel == hotel { rating } else { none }
-}
-
-pub fn State.has_ratings(self, hotel: Str) -> Bool {
-  claim result == any stay: Text { @ratings.row(stay) is some(rating) and rating.hotel == hotel }
-
-  first = @ratings.all_by(it => it.batch).under(hotel).limit(1).keys()
-  prove if first.size > 0 {
-    @ratings.row(first[0]) is some(rating) and rating.hotel == hotel
-  }
-
-  not first.is_empty()
-}
-
-// How many of a date's places a hotel's ratings take up.
-pub fn State.places_taken(self, hotel: Text, day: Int) -> Size {
-  // Each that counts or is waiting for a ruling takes one, and nothing else does.
-  claim result == @ratings.entries().count(row => {
-    is_dated(row.1, hotel, day, day) and row.1.status is :counted | :held(_) | :released(_)
-  })
-
-  all: Count = @ratings.count_by(it => it.newest, (hotel, -day))
-  rejected: Count = @ratings.count_by(it => it.rejected, (hotel, day))
-  proof {
-    table_sums.size_of_picked(
-      @ratings.rows_with(it => it.newest, (hotel, -day)),
-      @ratings.entries(),
-      row => is_dated(row.1, hotel, day, day),
-    )
-    table_sums.size_of_picked(
-      @ratings.rows_with(it => it.rejected, (hotel, day)),
-      @ratings.entries(),
-      row => is_dated(row.1, hotel, day, day) and row.1.status is :rejected(_),
-    )
-  }
-
-  all - rejected
-}
-
-// The store stops counting at `1 << 50`, so a lower count is exact.
-type Count = Int where 0 <= it < 1 << 50
-
-pub fn State.count_set_aside(self, hotel: Text, first: Int, last: Int) -> Size {
-  claim result == number_set_aside(@ratings, hotel, first, last)
-
-  var total = 0
-  for day in first..last + 1 {
-    invariant total == number_set_aside(@ratings, hotel, first, day - 1)
-
-    count: Count = @ratings.count_by(it => it.set_aside, (hotel, day))
-    proof table_sums.size_of_picked(
-      @ratings.rows_with(it => it.set_aside, (hotel, day)),
-      @ratings.entries(),
-      row => is_dated(row.1, hotel, day, day) and copies(row.1.status) == 0,
-    )
-    total += count
-  }
-
-  total
-}
-
-fn State.batch_of(self, rating: Rating) -> Batch {
-  claim result.has(rating.hotel, rating)
-  claim result.size == @ratings.entries().count(row => result.has(rating.hotel, row.1))
-
-  day = rating.rated_on.day_number()
-  key = batch_key(rating.hotel, day, rating.stars, rating.status)
-  size: Count = @ratings.count_by(it => it.batch, key)
-  batch = Batch { day, stars: rating.stars, status: rating.status, size }
-  proof table_sums.size_of_picked(
-    @ratings.rows_with(it => it.batch, key),
-    @ratings.entries(),
-    row => batch.has(rating.hotel, row.1),
-  )
-  batch
-}
-
-// A hotel's ratings that are dated from one day through another, in batches, oldest first. It reads
-// only one of each batch, so that its time hardly depends on how busy the hotel is. A proof can't
-// follow those leaps through the index, so it checks that they found each of the `count` just once.
-pub fn State.batches(self, hotel: Text, first: Int, last: Int, count: Size) -> List<Batch> {
-  claim if count == number_dated(@ratings, hotel, first, last) {
-    are_batches_of(result, @ratings, hotel, first, last)
-  }
-
-  var batches = List<Batch>(), key: BatchKey? = none
-  loop {
-    invariant batches.all_distinct(batch => (batch.day, batch.stars, batch.status))
-    invariant every batch in batches {
-      first <= batch.day <= last
-        and batch.size == @ratings.entries().count(row => batch.has(hotel, row.1))
-        and key is some(done)
-        and batch_key(hotel, batch.day, batch.stars, batch.status) <= done
-    }
-
-    var rest = @ratings.all_by(it => it.batch).through((hotel, last))
-    rest = if key is some(done) { rest.after(done) } else { rest.from((hotel, first)) }
-    rating = (rest.next() else break).value()
-    batch = @batch_of(rating)
-    found = batch_key(hotel, batch.day, batch.stars, batch.status)
-    is_next = rating.hotel == hotel
-      and first <= batch.day <= last
-      and (if key is some(done) { done < found } else { true })
-    if not is_next { panic("the index is in order") }
-    batches.push(batch)
-    key = found
-  }
-
-  if batches.sum(batch => batch.size) != count { panic("the index has every rating") }
-  proof {
-    table_sums.sum_of_groups(
-      @ratings.entries(),
-      batches,
-      (row, batch) => batch.has(hotel, row.1),
-      batch => batch.size,
-      _ => true,
-    )
-    table_sums.same_count(
-      @ratings.entries(),
-      row => batches.any(batch => batch.has(hotel, row.1)),
-      row => is_dated(row.1, hotel, first, last),
-    )
-  }
-
-  batches
-}
-
-// The stays whose ratings are in a batch now.
-pub fn State.stays_in(self, hotel: Text, batch: Batch) -> List<Text> {
-  claim every stay: Text {
-    result.has(stay) == (@ratings.row(stay) is some(rating) and batch.has(hotel, rating))
-  }
-
-  key = batch_key(hotel, batch.day, batch.stars, batch.status)
-  @ratings.all_with_key(it => it.batch, key).keys()
-}
 
 pub State is saved_state.Stored {
   // Only hoteliers sign in with a stored key, which may have ended since their request began.
