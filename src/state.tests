@@ -56,7 +56,7 @@ fn is_allowed(role: Int, make_edit: fn(edit State)) -> Bool {
   tx.broken_rule is none
 }
 
-test "only the booking system posts hotels, keys, stays and ratings" {
+test "only the booking system changes hotels, keys and stays, or adds ratings" {
   role = each(0..3)
   may = role == booking_role
   expect is_allowed(role, state => state.hotels.insert("savoy", ritz)) == may

@@ -54,3 +54,59 @@ pub fn State.burst_ratings(self, id: Str) -> List<(Text, Rating)> {
   former = @reholds.all().under(id).to_list().map(((key, rehold)) => (key.1, rehold.was))
   (present + former).sorted_by(member => member.0[..])
 }
+
+fn burst_rules(before: State, after: State, edit tx: Tx) {
+  rulings_are_final = after.bursts.all_old_rows(before.bursts, burst => burst.ruling is none)
+  kept_rulings = tx.keeps_rule("a ruling is final", rulings_are_final)
+  proved require kept_rulings
+
+  kept_members =
+    tx.keeps_rule("a ruled burst keeps its ratings as it left them", after.keeps_members(before))
+  proved require kept_members
+
+  // Otherwise a held rating would be in no moderator's queue.
+  holds_are_open = after.all_new_holds(before, id => after.is_open(id))
+  rulings_end_holds = after.bursts.all_changes(
+    before.bursts,
+    (id, _, _) => after.is_open(id) or not after.holds_any(id),
+  )
+  tx.guard_rule("every held rating is in an open burst", holds_are_open and rulings_end_holds)
+
+  hand_holds_are_whole =
+    after.all_new_holds(before, id => before.bursts.get(id)?.origin is not some(:by_hand(_, _)))
+  tx.guard_rule("a burst that was opened by hand never grows", hand_holds_are_whole)
+}
+
+// What a ruling gave a rating is put in `reholds` as it's held again, and nothing else ever is.
+fn State.keeps_members(self, before: State) -> Bool {
+  all_are_recorded = @ratings.all_changes(before.ratings, (stay, was, _) => {
+    if was?.status is some(:released(id) | :rejected(id)) {
+      @reholds.get((id, stay))?.was == was
+    } else {
+      true
+    }
+  })
+
+  all_are_recorded and @reholds.all_changes(before.reholds, ((id, stay), was, now) => {
+    was is none
+      and now is some(rehold)
+      and (rehold.was.status == :released(id) or rehold.was.status == :rejected(id))
+      and before.ratings.get(stay) == some(rehold.was)
+      and @ratings.get(stay) != some(rehold.was)
+  })
+}
+
+// Whether each rating that has just been held is in a burst that `may_grow`.
+fn State.all_new_holds(self, before: State, may_grow: fn(Text) -> Bool) -> Bool {
+  @ratings.all_new_values(
+    before.ratings,
+    it => it.status,
+    status => if status is :held(id) { may_grow(id) } else { true },
+  )
+}
+
+fn State.is_open(self, id: Str) -> Bool { @bursts.get(id) is some(burst) and burst.ruling is none }
+
+fn State.holds_any(self, burst: Str) -> Bool {
+  @ratings.all_with_key(it => it.burst, burst).values().any(rating => rating.status is :held(_))
+}

@@ -14,3 +14,20 @@ pub DisputeIndexes is store.Indexes<DisputeKey, Dispute> {
 }
 
 pub type Disputes = store.Table<DisputeKey, Dispute, store.InMemory, DisputeIndexes>
+
+fn dispute_rules(before: State, after: State, edit tx: Tx) {
+  disputes_have_ratings = after.disputes.all_changes(before.disputes, (key, was, _) => {
+    was is not none or after.rating_at(key.0, key.1)?.status is some(:counted | :released(_))
+  })
+
+  kept_subjects =
+    tx.keeps_rule("a new dispute is of a rating that counts at its hotel", disputes_have_ratings)
+  proved require kept_subjects
+
+  disputes_are_final = after.disputes.all_changes(before.disputes, (_, was, now) => {
+    was is none or (was is some(earlier) and now is some(later) and earlier.may_become(later))
+  })
+
+  kept_disputes = tx.keeps_rule("a dispute changes only by being closed, once", disputes_are_final)
+  proved require kept_disputes
+}

@@ -48,3 +48,13 @@ pub data KeyIndexes { hash: store.Index<Text> }
 pub KeyIndexes is store.Indexes<Text, HotelierKey> {
   fn add_keys(edit self, _hotel: Text, key: HotelierKey) { @hash.add_unique(key.hash) }
 }
+
+fn hotel_rules(before: State, after: State, edit tx: Tx) {
+  towns_are_fixed = after.hotels.all_changes(before.hotels, (id, was, now) => {
+    was?.town == now?.town or not after.has_ratings(id)
+  })
+
+  kept_hotels =
+    tx.keeps_rule("a hotel stays in the town whose average has its ratings", towns_are_fixed)
+  proved require kept_hotels
+}

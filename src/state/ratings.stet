@@ -75,3 +75,34 @@ pub fn State.places_taken(self, hotel: Text, day: Int) -> Size {
 
 // The store stops counting at `1 << 50`, so a lower count is exact.
 type Count = Int where 0 <= it < 1 << 50
+
+fn rating_rules(before: State, after: State, edit tx: Tx) {
+  State { hotels, ratings, .. } = after
+
+  ratings_have_stays = ratings.all_changes(before.ratings, (id, was, now) => {
+    was is not none or (now is some(rating) and after.has_stay_for(id, rating))
+  })
+
+  kept_link = tx.keeps_rule("a rating follows a stay at its hotel", ratings_have_stays)
+  proved require kept_link
+
+  towns_match = ratings.all_changes(before.ratings, (_, was, now) => {
+    was is not none or (now is some(rating) and hotels.get(rating.hotel)?.town == rating.town)
+  })
+
+  kept_towns = tx.keeps_rule("a new rating is in its hotel's town", towns_match)
+  proved require kept_towns
+
+  ratings_are_final = ratings.all_changes(before.ratings, (_, was, now) => {
+    was is none or (was is some(earlier) and now is some(later) and earlier.may_become(later))
+  })
+
+  kept_ratings = tx.keeps_rule("a rating is never replaced, redated or removed", ratings_are_final)
+  proved require kept_ratings
+}
+
+fn State.has_stay_for(self, id: Text, rating: Rating) -> Bool {
+  @stays.get(id) is some(stay)
+    and stay.hotel == rating.hotel
+    and stay.checked_out <= rating.rated_on
+}
