@@ -1,13 +1,13 @@
 import tasks
 import server/scenarios { anonymous, day, kill, move_clock, start, stored_rows, wait }
 import ./scenes {
-  add_hotel, add_inn, add_planted_inn, add_review, add_stay, booking, count_and_score, dismiss,
+  add_hotel, add_inn, add_planted_inn, add_rating, add_stay, booking, count_and_score, dismiss,
   dispute, dispute_status, fields, hotelier, moderator, open_burst, rule_on, with_server,
 }
 
 with scenarios
 
-fn queue() -> List<Text> { fields(moderator().get("/disputes"), "disputes", "stay") }
+fn dispute_queue() -> List<Text> { fields(moderator().get("/disputes"), "disputes", "stay") }
 
 test "a disputed rating goes on counting, and its dispute joins the moderators' queue" {
   with_server(() => {
@@ -15,7 +15,7 @@ test "a disputed rating goes on counting, and its dispute joins the moderators' 
     public = anonymous().get("/hotels/inn").body
     for stay in ["p3", "p1", "p2"] { expect dispute(inn, stay).status() == 201 }
     expect anonymous().get("/hotels/inn").body == public
-    expect queue() == ["p3", "p1", "p2"]
+    expect dispute_queue() == ["p3", "p1", "p2"]
 
     first = moderator().get("/disputes?limit=2")
     expect fields(moderator().get("/disputes?cursor={first.text_at("next")}"), "disputes", "stay")
@@ -35,7 +35,7 @@ test "a dispute is shown with its rating, and the rating with its dispute" {
     expect moderator().get("/disputes").json_at("disputes.0")
       == shown.trim_suffix("}") + `,"rating":` + listed + "}"
 
-    add_review("p5", "inn", stars: 1)
+    add_rating("p5", "inn", stars: 1)
     expect moderator().get("/bursts/{open_burst()}").json_at("ratings.0.dispute") == shown
   })
 }
@@ -45,7 +45,7 @@ test "a rating is disputed only once, even if it has been held since" {
     inn = add_planted_inn()
     first = dispute(inn, "p1")
     move_clock(day)
-    if each(false, true) { add_review("p5", "inn", stars: 1) }
+    if each(false, true) { add_rating("p5", "inn", stars: 1) }
 
     again = dispute(inn, "p1")
     expect again.status() == 200 and again.body == first.body
@@ -85,9 +85,8 @@ test "a dispute ignores its idempotency key, and a repeat saves nothing" {
 test "another hotel's stay gets the same 404 as one that's unrated or doesn't exist" {
   with_server(() => {
     _ = (add_hotel("inn"), add_hotel("ritz"), add_stay("unrated", "inn"))
-    for stay in ["theirs", "disputed"] { add_review(stay, "ritz", stars: 1) }
-    expect hotelier("ritz").put("/hotels/ritz/disputes/disputed", `{"reason":"Fake"}`).status()
-      == 201
+    for stay in ["theirs", "disputed"] { add_rating(stay, "ritz", stars: 1) }
+    expect dispute(hotelier("ritz"), "disputed", hotel: "ritz").status() == 201
 
     inn = hotelier("inn")
     missing = dispute(inn, "nothing")
@@ -101,7 +100,7 @@ test "another hotel's stay gets the same 404 as one that's unrated or doesn't ex
 test "a held or rejected rating can't be disputed, and a released one can" {
   with_server(() => {
     inn = add_planted_inn()
-    add_review("p5", "inn", stars: 1)
+    add_rating("p5", "inn", stars: 1)
     refused = dispute(inn, "p1")
     expect refused.status() == 409 and refused.text_at("error") == "not_counted"
     _ = rule_on(open_burst(), "reject", 5, except: ["p2"])
@@ -141,7 +140,7 @@ test "a key that's revoked while its dispute is on the way saves nothing" {
       booking().delete("/hotels/inn/key").status()
     })
 
-    expect statuses == [401, 204] and queue().is_empty()
+    expect statuses == [401, 204] and dispute_queue().is_empty()
   })
 }
 
@@ -154,8 +153,8 @@ test "of disputes that race for a hotel's last place, one gets it" {
 
     // Another hotel has its own 20.
     _ = add_hotel("ritz", "york")
-    add_review("r", "ritz", stars: 1)
-    expect hotelier("ritz").put("/hotels/ritz/disputes/r", `{"reason":"Fake"}`).status() == 201
+    add_rating("r", "ritz", stars: 1)
+    expect dispute(hotelier("ritz"), "r", hotel: "ritz").status() == 201
     expect count_and_score("inn") == (28, "3.27")
   })
 }
@@ -165,7 +164,7 @@ test "a dismissal closes a dispute for good, and changes no rating" {
     inn = add_planted_inn()
     _ = dispute(inn, "p1")
     expect dismiss("p1").text_at("status") == "dismissed"
-    expect count_and_score("inn") == (28, "3.27") and queue().is_empty()
+    expect count_and_score("inn") == (28, "3.27") and dispute_queue().is_empty()
 
     second = dismiss("p1")
     expect second.status() == 409 and second.text_at("error") == "already_closed"
@@ -180,7 +179,7 @@ test "only a moderator dismisses a dispute, and only under its own hotel" {
     (inn, _) = (add_planted_inn(), add_hotel("ritz"))
     _ = dispute(inn, "p1")
     expect dismiss("p2").status() == 404
-    expect moderator().post("/hotels/ritz/disputes/p1/dismissal", "").status() == 404
+    expect dismiss("p1", hotel: "ritz").status() == 404
     expect [inn, booking(), anonymous(), moderator()].map(
       client => client.post("/hotels/inn/disputes/p1/dismissal", "").status()
     ) == [403, 403, 401, 200]
@@ -191,15 +190,15 @@ test "a ruling closes its ratings' open disputes, and no others" {
   with_server(() => {
     inn = add_planted_inn()
     for stay in ["p1", "p2", "p3", "s24"] { _ = dispute(inn, stay) }
-    add_review("p5", "inn", stars: 1)
-    expect queue() == ["p1", "p2", "p3", "s24"]
+    add_rating("p5", "inn", stars: 1)
+    expect dispute_queue() == ["p1", "p2", "p3", "s24"]
     expect dismiss("p3").status() == 200
 
     (verdict, most, one) =
       each(("reject", "upheld", "dismissed"), ("release", "dismissed", "upheld"))
     expect rule_on(open_burst(), verdict, 5, except: ["p2"]).status() == 200
     expect ["p1", "p2", "p3"].map(stay => dispute_status(stay)) == [most, one, "dismissed"]
-    expect queue() == ["s24"]
+    expect dispute_queue() == ["s24"]
   })
 }
 
@@ -218,9 +217,9 @@ test "a hotel has up to 20 open disputes, which keep their order after a restart
     expect dismiss("s1").status() == 200 and dispute(inn, "p1").status() == 201
     kill()
     start([])
-    expect queue() == List.filled_by(19, at => "s{at + 2}") + ["p1"]
+    expect dispute_queue() == List.filled_by(19, at => "s{at + 2}") + ["p1"]
 
-    add_review("p5", "inn", stars: 1)
+    add_rating("p5", "inn", stars: 1)
     expect dispute(inn, "p2").text_at("error") == "not_counted"
   })
 }
@@ -228,13 +227,13 @@ test "a hotel has up to 20 open disputes, which keep their order after a restart
 test "of a dismissal and a ruling that race, the first closes the dispute" {
   with_server(() => {
     _ = dispute(add_planted_inn(), "p1")
-    add_review("p5", "inn", stars: 1)
+    add_rating("p5", "inn", stars: 1)
     burst = open_burst()
     statuses = simulate(only: [], () => tasks.map_index(2, task => {
       (if task == 0 { dismiss("p1") } else { rule_on(burst, "reject", 5) }).status()
     }))
 
     expect statuses == [if dispute_status("p1") == "upheld" { 409 } else { 200 }, 200]
-    expect queue().is_empty()
+    expect dispute_queue().is_empty()
   })
 }

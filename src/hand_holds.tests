@@ -2,9 +2,9 @@ import json
 import tasks
 import server/scenarios { anonymous, day, move_clock, stored_rows }
 import ./scenes {
-  add_hotel, add_inn_and_lodge, add_planted_inn, add_review, add_stay, booking, changes,
+  add_hotel, add_inn_and_lodge, add_planted_inn, add_rating, add_stay, booking, changes,
   count_and_score, dismiss, dispute, dispute_status, fields, hold, hotelier, moderator, open_burst,
-  rate, rule_on, with_server,
+  rate, rating_count, rule_on, with_server,
 }
 
 with scenarios
@@ -60,8 +60,8 @@ test "ratings that are held by hand help to catch a fifth, which gets a burst of
 test "a hold by hand is all or nothing" {
   with_server(() => {
     _ = (add_planted_inn(), hold(planted), add_hotel("ritz", "york"), add_stay("unrated", "inn"))
-    add_review("p5", "inn", stars: 1)
-    add_review("theirs", "ritz", stars: 1)
+    add_rating("p5", "inn", stars: 1)
+    add_rating("theirs", "ritz", stars: 1)
 
     held = hold(["s24", "p5"])
     expect held.status() == 409 and held.text_at("error") == "already_held"
@@ -78,16 +78,16 @@ test "a hold by hand sets off no test" {
   with_server(() => {
     _ = add_hotel("inn")
     usual = List.filled_by(18, number => "usual{number}")
-    for stay in usual { add_review(stay, "inn", stars: 3, days_ago: 28) }
+    for stay in usual { add_rating(stay, "inn", stars: 3, days_ago: 28) }
     for number in reverse 0..5 {
-      add_review("low{number}", "inn", stars: 1, days_ago: 5 * number)
+      add_rating("low{number}", "inn", stars: 1, days_ago: 5 * number)
     }
 
     // Without its usual pace, the hotel's five low ratings are a burst, which the next rating
     // finds.
-    expect hold(usual).status() == 201 and count_and_score("inn").0 == 5
-    add_review("next", "inn", stars: 3)
-    expect count_and_score("inn").0 == 1
+    expect hold(usual).status() == 201 and rating_count("inn") == 5
+    add_rating("next", "inn", stars: 3)
+    expect rating_count("inn") == 1
   })
 }
 
@@ -122,7 +122,7 @@ test "of two holds that race for a rating, one gets all of its ratings and the o
     _ = add_planted_inn()
     wanted: List<List<Text>> = [["p1", "p2"], ["p3", "p2"]]
     statuses = simulate(only: [], () => tasks.map_index(2, i => hold(wanted[i]).status()))
-    expect statuses.sorted() == [201, 409] and count_and_score("inn").0 == 26
+    expect statuses.sorted() == [201, 409] and rating_count("inn") == 26
     expect members(open_burst(), "stay") == wanted[if statuses[0] == 201 { 0 } else { 1 }].sorted()
   })
 }
@@ -142,7 +142,7 @@ fn moved(query: Str) -> (Int, Int) {
 test "a wrong rejection is undone by a hold, which shows nowhere, and a release" {
   with_server(() => {
     _ = add_planted_inn()
-    add_review("p5", "inn", stars: 1)
+    add_rating("p5", "inn", stars: 1)
     expect rule_on(open_burst(), "reject", 5).status() == 200
 
     move_clock(day * 100)
@@ -185,7 +185,7 @@ test "a wrong release is undone by a hold and a rejection, and its dispute stays
   with_server(() => {
     inn = add_planted_inn()
     _ = dispute(inn, "p1")
-    add_review("p5", "inn", stars: 1)
+    add_rating("p5", "inn", stars: 1)
     expect count_and_score("inn") == (24, "4.00") and dispute_status("p1") == "open"
 
     first = open_burst()
@@ -204,7 +204,7 @@ test "a wrong release is undone by a hold and a rejection, and its dispute stays
 
 // Holds the planted ratings, or releases them if they're held.
 fn hold_or_release() {
-  if count_and_score("inn").0 == 28 {
+  if rating_count("inn") == 28 {
     expect hold(planted).status() == 201
   } else {
     expect rule_on(open_burst(), "release", 4).status() == 200
@@ -265,9 +265,9 @@ test "a rating that's released after a hold by hand isn't held by a test" {
   with_server(() => {
     _ = add_planted_inn()
     for _ in 0..2 { hold_or_release() }
-    for number in 5..=8 { add_review("p{number}", "inn", stars: 1) }
-    expect count_and_score("inn").0 == 32
-    add_review("p9", "inn", stars: 1)
+    for number in 5..=8 { add_rating("p{number}", "inn", stars: 1) }
+    expect rating_count("inn") == 32
+    add_rating("p9", "inn", stars: 1)
     expect members(open_burst(), "stay") == ["p5", "p6", "p7", "p8", "p9"]
   })
 }
@@ -287,7 +287,7 @@ test "a ruled burst shows a later dispute as it is now, and an upheld one outlas
     expect first_statuses(first) == ("released", "open")
 
     expect rule_on(hold(["s24"]).text_at("id"), "reject", 1).status() == 200
-    expect count_and_score("inn").0 == 23 and first_statuses(first) == ("released", "upheld")
+    expect rating_count("inn") == 23 and first_statuses(first) == ("released", "upheld")
 
     expect rule_on(hold(["s24"]).text_at("id"), "release", 1).status() == 200
     expect count_and_score("inn") == (24, "4.00") and dispute_status("s24") == "upheld"

@@ -1,13 +1,11 @@
 import tasks
 import server/scenarios { anonymous, day, move_clock, stored_rows }
 import ./scenes {
-  add_hotel, add_inn_and_lodge, add_ratings, add_stay, add_usual_hotel, booking, moderator,
-  open_burst, overall, rate, rule_on, with_server,
+  add_hotel, add_inn, add_inn_and_lodge, add_mixed_rating, add_ratings, add_stay, add_usual_hotel,
+  count_and_score, moderator, open_burst, overall, rate, rating_count, rule_on, with_server,
 }
 
 with scenarios
-
-fn count(hotel: Str) -> Int { anonymous().get("/hotels/{hotel}").int_at("ratings") }
 
 test "a dozen planted ratings leave the hotel and its town as they were" {
   with_server(() => {
@@ -24,10 +22,10 @@ test "the fifth suspect in a week takes the first four out of the score" {
   with_server(() => {
     add_usual_hotel("ritz")
     add_ratings("ritz", "early", 4, stars: 1)
-    expect count("ritz") == 24 and overall("ritz") != "4.00"
+    expect rating_count("ritz") == 24 and overall("ritz") != "4.00"
     move_clock(day * 6)
     add_ratings("ritz", "late", 1, stars: 1)
-    expect count("ritz") == 20 and overall("ritz") == "4.00"
+    expect count_and_score("ritz") == (20, "4.00")
   })
 }
 
@@ -38,7 +36,7 @@ test "a rush of usual ratings counts, and so does a trickle of low ones" {
     add_ratings("ritz", "early", 4, stars: 1)
     move_clock(day * 28)
     add_ratings("ritz", "late", 4, stars: 1)
-    expect count("ritz") == 40
+    expect rating_count("ritz") == 40
   })
 }
 
@@ -49,7 +47,7 @@ test "padding doesn't hide a burst, and isn't held with it" {
       for stars in [1, 4, 5] { add_ratings("ritz", "s{round}-{stars}-", 1, stars) }
     }
 
-    expect count("ritz") == 26 and overall("ritz") == "4.00"
+    expect count_and_score("ritz") == (26, "4.00")
     expect stored_rows("bursts").size == 2
   })
 }
@@ -58,7 +56,7 @@ test "a burst is held when its ratings arrive latest first" {
   with_server(() => {
     add_usual_hotel("ritz")
     for days_ago in 0..7 { add_ratings("ritz", "s{days_ago}-", 1, stars: 1, days_ago) }
-    expect count("ritz") == 20 and stored_rows("bursts").size == 1
+    expect rating_count("ritz") == 20 and stored_rows("bursts").size == 1
   })
 }
 
@@ -68,7 +66,7 @@ test "a new hotel's first ratings are compared with its town" {
     _ = (add_hotel("fair"), add_hotel("puffed"))
     add_ratings("fair", "f", 6, stars: 4)
     add_ratings("puffed", "p", 6, stars: 5)
-    expect count("fair") == 6 and count("puffed") == 0
+    expect rating_count("fair") == 6 and rating_count("puffed") == 0
   })
 }
 
@@ -77,9 +75,9 @@ test "a busy hotel's bad week isn't held until its pace has doubled" {
     add_usual_hotel("ritz")
     add_ratings("ritz", "busy", 60, stars: 4, days_ago: 28)
     add_ratings("ritz", "bad", 9, stars: 1)
-    expect count("ritz") == 89
+    expect rating_count("ritz") == 89
     add_ratings("ritz", "tenth", 1, stars: 4)
-    expect count("ritz") == 81
+    expect rating_count("ritz") == 81
   })
 }
 
@@ -88,16 +86,8 @@ test "ratings that arrive together make one burst" {
     _ = add_hotel("ritz")
     for number in 0..6 { _ = add_stay("s{number}", "ritz") }
     _ = simulate(only: [], () => tasks.map_index(6, number => rate("s{number}", 5).status()))
-    expect count("ritz") == 0 and stored_rows("bursts").size == 1
+    expect rating_count("ritz") == 0 and stored_rows("bursts").size == 1
   })
-}
-
-// A hotel in Bath that has had a four-star rating each month for two years. Both score 4.00.
-fn add_inn() {
-  expect add_hotel("inn").status() == 201
-  for month in 0..24 {
-    add_ratings("inn", "inn-{month}-", 1, stars: 4, days_ago: 730 - 30 * month)
-  }
 }
 
 // Posts four ratings for each date, and returns the status in each reply.
@@ -117,7 +107,7 @@ fn add_fours(hotel: Str, stars: Int, dates: [Int]) -> List<Text> {
 fn average(town: Str) -> Text { anonymous().get("/towns/{town}").json_at("average.overall") }
 
 // The lean and the size of each open burst, oldest first.
-fn queue() -> List<Text> {
+fn burst_queue() -> List<Text> {
   reply = moderator().get("/bursts")
   List.filled_by(reply.int_at("bursts.size"), at => {
     "{reply.text_at("bursts.{at}.lean")} {reply.int_at("bursts.{at}.size")}"
@@ -128,9 +118,9 @@ test "a dozen one-star ratings in fifteen days are held, oldest or newest first"
   with_server(() => {
     add_inn()
     statuses = add_fours("inn", stars: 1, dates: each([14, 7, 0], [0, 7, 14]))
-    expect count("inn") == 24 and overall("inn") == "4.00" and average("bath") == "4.00"
+    expect count_and_score("inn") == (24, "4.00") and average("bath") == "4.00"
     expect statuses == List.filled_by(12, at => Text(if at < 4 { "counted" } else { "held" }))
-    expect queue() == ["low 12"]
+    expect burst_queue() == ["low 12"]
   })
 }
 
@@ -138,8 +128,11 @@ test "a dozen five-star ratings in fifteen days don't lift a new town" {
   with_server(() => {
     _ = (add_hotel("puffed", town: "ely"), add_hotel("neighbour", town: "ely"))
     _ = add_fours("puffed", stars: 5, dates: [14, 7, 0])
-    for hotel in ["puffed", "neighbour"] { expect overall(hotel) == "3.00" and count(hotel) == 0 }
-    expect average("ely") == "3.00" and queue() == ["high 12"]
+    for hotel in ["puffed", "neighbour"] {
+      expect overall(hotel) == "3.00" and rating_count(hotel) == 0
+    }
+
+    expect average("ely") == "3.00" and burst_queue() == ["high 12"]
   })
 }
 
@@ -148,7 +141,7 @@ test "a month's burst counts from its original dates once it's released" {
     add_inn()
     _ = add_fours("inn", stars: 1, dates: [14, 7, 0])
     expect rule_on(open_burst(), "release", 12).status() == 200
-    expect count("inn") == 36 and overall("inn") == "2.54"
+    expect count_and_score("inn") == (36, "2.54")
   })
 }
 
@@ -158,7 +151,7 @@ test "the fifth suspect in 28 days takes the first four out of the score" {
     (days_ago, ratings, score) = each((27, 24, "4.00"), (28, 29, "3.17"))
     add_ratings("inn", "early", 4, stars: 1, days_ago)
     add_ratings("inn", "late", 1, stars: 1)
-    expect count("inn") == ratings and overall("inn") == score
+    expect count_and_score("inn") == (ratings, score)
   })
 }
 
@@ -166,7 +159,7 @@ test "a dozen usual ratings in fifteen days count" {
   with_server(() => {
     add_inn()
     _ = add_fours("inn", stars: 4, dates: [14, 7, 0])
-    expect count("inn") == 36 and overall("inn") == "4.00" and queue().is_empty()
+    expect count_and_score("inn") == (36, "4.00") and burst_queue().is_empty()
   })
 }
 
@@ -178,10 +171,10 @@ test "a busy hotel's bad month isn't held until its pace has doubled" {
     add_ratings("spa", "usual", 8, stars: 4, days_ago: 21)
     add_ratings("spa", "early", 4, stars: 1, days_ago: 10)
     add_ratings("spa", "late", 3, stars: 1)
-    expect count("spa") == 39 and overall("spa") == "3.48" and average("bath") == "3.57"
+    expect count_and_score("spa") == (39, "3.48") and average("bath") == "3.57"
 
     add_ratings("spa", "last", 1, stars: 1)
-    expect count("spa") == 32 and overall("spa") == "4.00" and queue() == ["low 8"]
+    expect count_and_score("spa") == (32, "4.00") and burst_queue() == ["low 8"]
     expect moderator().get("/bursts").json_at("bursts.0.usual_per_week") == "2.0"
   })
 }
@@ -191,7 +184,7 @@ test "a run that the month's test catches, and then the week's, is one burst" {
     add_inn()
     add_ratings("inn", "early", 3, stars: 1, days_ago: 20)
     add_ratings("inn", "late", 5, stars: 1)
-    expect queue() == ["low 8"] and overall("inn") == "4.00"
+    expect burst_queue() == ["low 8"] and overall("inn") == "4.00"
   })
 }
 
@@ -206,10 +199,10 @@ test "a run that both tests catch at once is one burst" {
     add_ratings("spa", "first", 3, stars: 1, days_ago: first_date)
     add_ratings("spa", "second", 2, stars: 1, days_ago: 20)
     add_ratings("spa", "late", 4, stars: 1)
-    expect count("spa") == 24 - held_early
+    expect rating_count("spa") == 24 - held_early
 
     add_ratings("spa", "last", 1, stars: 1)
-    expect count("spa") == 15 and queue() == ["low 10"]
+    expect rating_count("spa") == 15 and burst_queue() == ["low 10"]
   })
 }
 
@@ -219,7 +212,7 @@ test "a burst that both tests open shows what the week's test compared it with" 
     _ = add_hotel("spa")
     add_ratings("spa", "usual", 12, stars: 4, days_ago: 10)
     add_ratings("spa", "planted", 5, stars: 1)
-    expect queue() == ["low 5"]
+    expect burst_queue() == ["low 5"]
     expect moderator().get("/bursts").json_at("bursts.0.usual_per_week") == "1.0"
   })
 }
@@ -232,7 +225,7 @@ test "two open bursts that the month's test links stay two, and the run goes on 
     add_ratings("spa", "early", 5, stars: 1, days_ago: 20)
     add_ratings("spa", "late", 5, stars: 1)
     add_ratings("spa", "between", 2, stars: 1, days_ago: 10)
-    expect queue() == ["low 5", "low 7"] and count("spa") == 18
+    expect burst_queue() == ["low 5", "low 7"] and rating_count("spa") == 18
   })
 }
 
@@ -243,7 +236,7 @@ test "a hotel that's too busy for the month's test still has the week's, of just
     (days_ago, ratings) = each((6, 80), (7, 92))
     add_ratings("ritz", "early", 6, stars: 1, days_ago)
     add_ratings("ritz", "late", 6, stars: 1)
-    expect count("ritz") == ratings
+    expect rating_count("ritz") == ratings
   })
 }
 
@@ -287,7 +280,7 @@ fn add_spread(stars: Int) {
 }
 
 // The inn's count and overall score, and the open bursts.
-fn standing() -> (Int, Text, List<Text>) { (count("inn"), overall("inn"), queue()) }
+fn standing() -> (Int, Text, List<Text>) { (rating_count("inn"), overall("inn"), burst_queue()) }
 
 test "held five-star ratings don't have honest one-star ones held" {
   with_server(() => {
@@ -370,7 +363,7 @@ test "a held rating's lean is judged by the test that's being made, and not by i
     // Once the bad ratings count, three stars lean high.
     expect rule_on(open_burst(), "release", 60).status() == 200
     add_spread(stars: 5)
-    expect count("inn") == 99 and queue() == ["low 6", "high 6"]
+    expect rating_count("inn") == 99 and burst_queue() == ["low 6", "high 6"]
   })
 }
 
@@ -398,8 +391,8 @@ test "whatever is held or rejected, ratings that lean the other way fare as if i
       add_ratings("castor", "planted-{number}-", 1, planted, days_ago)
     }
 
-    expect count("castor") == count("pollux")
-    while is_rejected and not queue().is_empty() {
+    expect rating_count("castor") == rating_count("pollux")
+    while is_rejected and not burst_queue().is_empty() {
       size = moderator().get("/bursts").int_at("bursts.0.size")
       expect rule_on(open_burst(), "reject", size).status() == 200
     }
@@ -409,7 +402,7 @@ test "whatever is held or rejected, ratings that lean the other way fare as if i
         add_ratings(twin, "{twin}-honest-{number}-", 1, honest, days_ago)
       }
 
-      expect count("castor") == count("pollux") and overall("castor") == overall("pollux")
+      expect count_and_score("castor") == count_and_score("pollux")
     }
   })
 }
@@ -426,7 +419,7 @@ test "four planted ratings in every 28 days aren't held" {
     add_inn()
     _ = (add_hotel("puffed", town: "ely"), add_hotel("neighbour", town: "ely"))
     _ = (add_fours("inn", stars: 1, dates), add_fours("puffed", stars: 5, dates))
-    expect overall("inn") == inn and average("bath") == inn and queue().is_empty()
+    expect overall("inn") == inn and average("bath") == inn and burst_queue().is_empty()
     expect overall("puffed") == alone and overall("neighbour") == neighbour
   })
 }
@@ -436,7 +429,7 @@ test "a dozen aren't held once ordinary ratings have raised the usual number abo
     add_inn()
     add_ratings("inn", "padding", 16, stars: 4, days_ago: 50)
     _ = add_fours("inn", stars: 1, dates: [14, 7, 0])
-    expect overall("inn") == "3.09" and queue().is_empty()
+    expect overall("inn") == "3.09" and burst_queue().is_empty()
   })
 }
 
@@ -444,13 +437,8 @@ test "a dozen in a day aren't held if eight of them don't lean" {
   with_server(() => {
     add_inn()
     add_ratings("inn", "low", 4, stars: 1)
-    mild = `{"stars":{"cleanliness":3,"service":4,"location":4}}`
-    for number in 0..8 {
-      _ = add_stay("mild{number}", "inn")
-      expect booking().put("/stays/mild{number}/rating", mild).status() == 201
-    }
-
-    expect overall("inn") == "3.40" and queue().is_empty()
+    for number in 0..8 { add_mixed_rating("mild{number}", "inn", (3, 4, 4)) }
+    expect overall("inn") == "3.40" and burst_queue().is_empty()
   })
 }
 
@@ -464,7 +452,7 @@ test "a dozen in a day aren't held if three hotels in a town get four each" {
       add_ratings(hotel, hotel, 4, stars)
     }
 
-    expect overall("inn") == inn and overall("unrated") == unrated and queue().is_empty()
+    expect overall("inn") == inn and overall("unrated") == unrated and burst_queue().is_empty()
   })
 }
 
@@ -474,7 +462,7 @@ test "one more one-star rating can raise a score, by having four others held" {
     add_ratings("inn", "honest", 4, stars: 1)
     expect overall("inn") == "3.27"
     add_ratings("inn", "planted", 1, stars: 1)
-    expect overall("inn") == "4.00" and queue() == ["low 5"]
+    expect overall("inn") == "4.00" and burst_queue() == ["low 5"]
   })
 }
 
@@ -500,7 +488,7 @@ test "ratings add to the month's pace even as the week's test holds them" {
     add_spread(stars: 5)
     add_ratings("inn", "early", planted - 1, stars: 1)
     add_ratings("inn", "usual", usual, stars: 4)
-    expect count("inn") == 50
+    expect rating_count("inn") == 50
     add_ratings("inn", "last", 1, stars: 1)
     expect standing() == (39 + usual, "4.00", ["low {planted}", "high 6"])
   })
@@ -527,8 +515,8 @@ test "a hold with no ruling feeds itself" {
       add_ratings("lodge", "week-{week}-", 2, stars: 1, days_ago: 7 * week)
     }
 
-    expect count("lodge") == 0 and overall("lodge") == "4.00" and queue() == ["low 52"]
+    expect count_and_score("lodge") == (0, "4.00") and burst_queue() == ["low 52"]
     expect rule_on(open_burst(), "release", 52).status() == 200
-    expect count("lodge") == 52 and overall("lodge") == "1.21"
+    expect count_and_score("lodge") == (52, "1.21")
   })
 }

@@ -1,7 +1,7 @@
 import tasks
 import server/scenarios { anonymous, as_user, kill, start }
 import ./scenes {
-  booking, add_hotel, add_inn_and_lodge, add_ratings, add_stay, overall, rate, with_server,
+  add_hotel, add_inn_and_lodge, add_ratings, add_stay, booking, overall, rate, with_server,
 }
 
 with scenarios

@@ -1,36 +1,22 @@
-import json
 import server/scenarios { anonymous, day, kill, move_clock, start }
 import ./scenes {
-  add_hotel, add_inn, add_ratings, add_stay, booking, count_and_score, date, dispute, fields, hold,
-  hotelier, moderator, open_burst, rule_on, with_server,
+  Given, add_hotel, add_inn_and_lodge, add_mixed_rating, add_ratings, add_stay, booking,
+  count_and_score, date, dispute, fields, hold, hotelier, moderator, open_burst, rating_count,
+  rating_json, rule_on, with_server,
 }
 
 with scenarios
 
-// Cleanliness, service and location.
-type Given = (Int, Int, Int)
-
 // The lodge and the manor have no ratings.
 fn with_town(scene: fn()) {
   with_server(() => {
-    add_inn()
-    _ = (add_hotel("lodge"), add_hotel("manor"))
+    add_inn_and_lodge()
+    _ = add_hotel("manor")
     scene()
   })
 }
 
-// A rating, as it's both posted and shown.
-fn rated(given: Given, days_ago: Int = 0) -> Text {
-  stars = json.object().put("cleanliness", given.0).put("service", given.1).put("location", given.2)
-  json.object().put("rated_on", date(days_ago)).object("stars", stars).finish()
-}
-
-fn fours(days_ago: [Int]) -> List<Text> { days_ago.map(days => rated((4, 4, 4), days)) }
-
-fn post(stay: Str, hotel: Str, given: Given, days_ago: Int = 0) {
-  expect add_stay(stay, hotel, days_ago).status() == 201
-  expect booking().put("/stays/{stay}/rating", rated(given, days_ago)).status() == 201
-}
+fn fours(days_ago: [Int]) -> List<Text> { days_ago.map(days => rating_json((4, 4, 4), days)) }
 
 // The hotel's latest ratings are exactly these, and `last_rated_on` is the date of the first.
 fn expect_latest(hotel: Str, wanted: [Text]) {
@@ -59,9 +45,9 @@ test "a hotel shows as many ratings as it has, and only its own" {
     _ = add_stay("unrated", "lodge")
     expect_latest("lodge", [])
 
-    post("l1", "lodge", (5, 4, 3), days_ago: 9)
-    post("l2", "lodge", (2, 3, 4), days_ago: 3)
-    expect_latest("lodge", [rated((2, 3, 4), 3), rated((5, 4, 3), 9)])
+    add_mixed_rating("l1", "lodge", (5, 4, 3), days_ago: 9)
+    add_mixed_rating("l2", "lodge", (2, 3, 4), days_ago: 3)
+    expect_latest("lodge", [rating_json((2, 3, 4), 3), rating_json((5, 4, 3), 9)])
     expect_latest("inn", fours([40, 70, 100, 130, 160]))
 
     // Its id is the start of the lodge's.
@@ -72,32 +58,32 @@ test "a hotel shows as many ratings as it has, and only its own" {
 
 test "ratings of one date go by their stays' ids, in character order" {
   with_town(() => {
-    post("t9", "inn", (5, 4, 3))
-    post("t10", "inn", (3, 4, 5))
-    expect_latest("inn", [rated((3, 4, 5)), rated((5, 4, 3))] + fours([40, 70, 100]))
+    add_mixed_rating("t9", "inn", (5, 4, 3))
+    add_mixed_rating("t10", "inn", (3, 4, 5))
+    expect_latest("inn", [rating_json((3, 4, 5)), rating_json((5, 4, 3))] + fours([40, 70, 100]))
   })
 }
 
 test "a rating goes by its date, whenever it was posted" {
   with_town(() => {
-    post("late", "inn", (3, 4, 4), days_ago: 85)
-    post("later", "inn", (5, 5, 5), days_ago: 200)
-    expect_latest("inn", fours([40, 70]) + [rated((3, 4, 4), 85)] + fours([100, 130]))
+    add_mixed_rating("late", "inn", (3, 4, 4), days_ago: 85)
+    add_mixed_rating("later", "inn", (5, 5, 5), days_ago: 200)
+    expect_latest("inn", fours([40, 70]) + [rating_json((3, 4, 4), 85)] + fours([100, 130]))
   })
 }
 
 test "the stay's id settles who gets the fifth place" {
   with_town(() => {
     given: List<Given> = [(4, 4, 5), (4, 5, 4), (5, 4, 4), (4, 4, 3), (4, 3, 4), (3, 4, 4)]
-    for at, stars in reverse given { post("u{at + 1}", "inn", stars) }
-    expect count_and_score("inn").0 == 30
-    expect_latest("inn", given[..5].map(stars => rated(stars)))
+    for at, stars in reverse given { add_mixed_rating("u{at + 1}", "inn", stars) }
+    expect rating_count("inn") == 30
+    expect_latest("inn", given[..5].map(stars => rating_json(stars)))
   })
 }
 
 test "a town's page says when each hotel was last rated, and lists no ratings" {
   with_town(() => {
-    post("l1", "lodge", (5, 4, 3), days_ago: 9)
+    add_mixed_rating("l1", "lodge", (5, 4, 3), days_ago: 9)
     town = anonymous().get("/towns/bath")
     expect fields(town, "hotels", "id") == ["inn", "lodge", "manor"]
     expect town.text_at("hotels.0.last_rated_on") == date(40)
@@ -131,7 +117,7 @@ test "a burst isn't shown while it's held or rejected, and is under its own date
 
     move_clock(day)
     expect rule_on(open_burst(), "reject", 5, except: ["p3"]).status() == 200
-    expect_latest("inn", [rated((1, 1, 1), 3)] + fours([41, 71, 101, 131]))
+    expect_latest("inn", [rating_json((1, 1, 1), 3)] + fours([41, 71, 101, 131]))
     expect anonymous().get("/towns/bath").text_at("hotels.0.last_rated_on") == date(3)
   })
 }
@@ -165,17 +151,17 @@ test "a hotel whose ratings are all held looks as if it had never been rated" {
 test "a rating that was saved while the clock ran ahead is shown, as it's counted" {
   with_town(() => {
     move_clock(day * 10)
-    post("ahead", "lodge", (5, 4, 3))
+    add_mixed_rating("ahead", "lodge", (5, 4, 3))
     move_clock(day * -10)
-    expect count_and_score("lodge").0 == 1
-    expect_latest("lodge", [rated((5, 4, 3), -10)])
+    expect rating_count("lodge") == 1
+    expect_latest("lodge", [rating_json((5, 4, 3), -10)])
   })
 }
 
 test "a rating that has faded away is still counted and shown, and moves no score" {
   with_town(() => {
-    post("ancient", "lodge", (1, 1, 1), days_ago: 8_000)
+    add_mixed_rating("ancient", "lodge", (1, 1, 1), days_ago: 8_000)
     expect count_and_score("lodge") == (1, "4.00") and count_and_score("inn") == (24, "4.00")
-    expect_latest("lodge", [rated((1, 1, 1), 8_000)])
+    expect_latest("lodge", [rating_json((1, 1, 1), 8_000)])
   })
 }

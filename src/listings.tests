@@ -1,5 +1,5 @@
 import server/scenarios { anonymous, day, kill, move_clock, start }
-import ./scenes { add_hotel, add_ratings, overall, with_server }
+import ./scenes { add_hotel, add_ratings, overall, rating_count, with_server }
 
 with scenarios
 
@@ -10,7 +10,7 @@ test "a hotel with no ratings shows its own town's average" {
 
     // The average is (4 * 5 + 6 * 3) / 10, and the Ritz has (4 * 5 + 20 * 3.8) / 24.
     expect ["ritz", "inn", "far"].map(id => overall(id)) == ["4.00", "3.80", "3.00"]
-    expect anonymous().get("/hotels/ritz").int_at("ratings") == 4
+    expect rating_count("ritz") == 4
     expect anonymous().get("/hotels/savoy").status() == 404
   })
 }

@@ -7,13 +7,11 @@ import server/scenarios {
   anonymous, fill_in_path, main_host, run_command, served_routes, stored_rows,
 }
 import ./scenes {
-  add_hotel, add_inn, add_ratings, add_review, add_stay, booking, count_and_score, dispute,
-  dispute_status, hold, hotelier, moderator, open_burst, overall, rate, rule_on, with_server,
+  add_hotel, add_inn, add_rating, add_ratings, add_stay, booking, dispute, dispute_status, hold,
+  hotelier, moderator, open_burst, overall, rate, rating_count, rule_on, with_server,
 }
 
 with scenarios
-
-fn count() -> Int { anonymous().get("/hotels/ritz").int_at("ratings") }
 
 // A scene's disk starts with the usual data folder, so this names another.
 test "the server won't start if a moderator has the booking system's name or token" {
@@ -40,13 +38,13 @@ test "whatever fails, acknowledged ratings are kept, and a burst is held whole o
     replies = simulate(() => tasks.map_index(2, number => rate("s{number}", 5)))
 
     saved = stored_rows("ratings").size
-    expect count() == if saved == 5 { 0 } else { saved }
+    expect rating_count("ritz") == if saved == 5 { 0 } else { saved }
     for number, reply in replies {
       retry = rate("s{number}", 5).status()
       expect retry == 200 or (retry == 201 and reply.end is not :status(201))
     }
 
-    expect count() == 0 and moderator().get("/bursts").int_at("bursts.0.size") == 5
+    expect rating_count("ritz") == 0 and moderator().get("/bursts").int_at("bursts.0.size") == 5
   })
 }
 
@@ -57,10 +55,10 @@ test "whatever fails, a release is saved whole and counts once" {
     burst = open_burst()
     reply = simulate(() => rule_on(burst, "release", 5))
 
-    was_saved = count() == 5
-    expect was_saved or (count() == 0 and reply.end is not :status(200))
+    was_saved = rating_count("ritz") == 5
+    expect was_saved or (rating_count("ritz") == 0 and reply.end is not :status(200))
     expect rule_on(burst, "release", 5).status() == if was_saved { 409 } else { 200 }
-    expect count() == 5 and overall("ritz") == "4.20"
+    expect rating_count("ritz") == 5 and overall("ritz") == "4.20"
   })
 }
 
@@ -72,14 +70,14 @@ test "whatever fails, a second hold and its ruling are saved whole, with the dis
     _ = (rule_on(first, "release", 5), dispute(hotelier("inn"), "s0"))
     held = simulate(() => hold(["s0", "s1"]))
 
-    was_held = count_and_score("inn").0 == 3
-    expect was_held or (count_and_score("inn").0 == 5 and held.end is not :status(201))
+    was_held = rating_count("inn") == 3
+    expect was_held or (rating_count("inn") == 5 and held.end is not :status(201))
     expect hold(["s0", "s1"]).status() == if was_held { 409 } else { 201 }
     second = open_burst()
     ruled = simulate(() => rule_on(second, "release", 2))
 
-    was_ruled = count_and_score("inn").0 == 5
-    expect was_ruled or (count_and_score("inn").0 == 3 and ruled.end is not :status(200))
+    was_ruled = rating_count("inn") == 5
+    expect was_ruled or (rating_count("inn") == 3 and ruled.end is not :status(200))
     expect dispute_status("s0") == if was_ruled { "dismissed" } else { "open" }
     expect moderator().get("/bursts/{first}").int_at("burst.size") == 5
   })
@@ -91,12 +89,12 @@ fn set_up_hotel(name: Str) -> Customer {
   add_ratings(name, "{name}-ruled", 5, stars: 1, days_ago: 30)
   ruled = newest_burst()
   add_ratings(name, "{name}-held", 5, stars: 5)
-  add_review("{name}-by-hand", name, stars: 3)
+  add_rating("{name}-by-hand", name, stars: 3)
   _ = add_stay("{name}-unrated", name)
   people = [hotelier(name)]
   expect rule_on(ruled, "release", 5).status() == 200
-  reason = json.object().put("reason", "Nobody like this stayed at {name}").finish()
-  expect people[0].put("/hotels/{name}/disputes/{name}-ruled0", reason).status() == 201
+  reason = "Nobody like this stayed at {name}"
+  expect dispute(people[0], "{name}-ruled0", reason, hotel: name).status() == 201
   expect hold(["{name}-by-hand", "{name}-ruled1"], name).status() == 201
   Customer {
     people,

@@ -2,7 +2,7 @@ import tasks
 import server/scenarios { anonymous, day, move_clock }
 import ./scenes {
   add_hotel, add_inn_and_lodge, add_ratings, add_usual_hotel, booking, fields, hold, hotelier,
-  moderator, open_burst, overall, rate, rule_on, with_server,
+  moderator, open_burst, overall, rate, rating_count, rule_on, with_server,
 }
 
 with scenarios
@@ -100,8 +100,7 @@ test "of two rulings that race, one stands" {
     statuses =
       simulate(only: [], () => tasks.map_index(2, i => rule_on(burst, verdicts[i], 5).status()))
     expect statuses.sorted() == [200, 409]
-    expect anonymous().get("/hotels/ritz").int_at("ratings")
-      == if statuses[0] == 200 { 5 } else { 0 }
+    expect rating_count("ritz") == if statuses[0] == 200 { 5 } else { 0 }
   })
 }
 
@@ -114,7 +113,7 @@ test "setting the clock back doesn't bring held ratings back, or lose released o
     move_clock(day * -2)
     expect overall("ritz") == "4.00"
     expect rule_on(open_burst(), "release", 5).status() == 200
-    expect anonymous().get("/hotels/ritz").int_at("ratings") == 25
+    expect rating_count("ritz") == 25
     expect moderator().get("/hotels/ritz/breakdown").json_at("after") == overall("ritz")
   })
 }

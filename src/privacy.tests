@@ -4,7 +4,7 @@ import json
 import server/scenarios { Reply, TestClient, anonymous, day, move_clock }
 import server/two_worlds
 import ./scenes {
-  add_hotel, add_ratings, add_stay, booking, hotelier, moderator, open_burst, rate, rule_on,
+  add_hotel, add_ratings, booking, dispute, hotelier, moderator, open_burst, rate, rule_on,
   with_server,
 }
 
@@ -56,10 +56,10 @@ test "outsiders can't tell that a hotelier has disputed a rating" {
   two_worlds.run(with_server, worlds => {
     (outsiders, ritz) = (set_up_town(), hotelier("ritz"))
     _ = worlds.secretly(owner: ritz, outsiders: outsiders, () => {
-      ritz.put("/hotels/ritz/disputes/ritz-usual0", `{"reason":"Fake"}`)
+      dispute(ritz, "ritz-usual0", hotel: "ritz")
     })
 
-    _ = outsiders[1].put("/hotels/inn/disputes/ritz-usual0", `{"reason":"Fake"}`)
+    _ = dispute(outsiders[1], "ritz-usual0")
   })
 }
 
@@ -68,7 +68,7 @@ test "a hotelier can't tell who a rating's guest is" {
   two_worlds.run(with_server, worlds => {
     outsiders = set_up_town()
     _ = worlds.secretly_either(moderator(), outsiders, () => book("ann"), () => book("bob"))
-    _ = (rate("secret", 1), outsiders[1].put("/hotels/inn/disputes/secret", `{"reason":"Fake"}`))
+    _ = (rate("secret", 1), dispute(outsiders[1], "secret"))
   })
 }
 

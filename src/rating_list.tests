@@ -1,6 +1,6 @@
 import server/scenarios { Reply, anonymous }
 import ./scenes {
-  add_hotel, add_planted_inn, add_ratings, add_review, booking, date, fields, hotelier, moderator,
+  add_hotel, add_planted_inn, add_rating, add_ratings, booking, date, fields, hotelier, moderator,
   open_burst, rule_on, with_server,
 }
 
@@ -51,13 +51,13 @@ test "from and to limit the dates, and both are included" {
 test "ratings of one date are in the character order of their stays, whatever their status" {
   with_server(() => {
     _ = add_hotel("inn")
-    for stay in ["s2", "_", "s10", "S3", "s1"] { add_review(stay, "inn", stars: 1) }
+    for stay in ["s2", "_", "s10", "S3", "s1"] { add_rating(stay, "inn", stars: 1) }
     _ = rule_on(open_burst(), "reject", 5, except: ["s2"])
-    add_review("-", "inn", stars: 1)
-    add_review("s", "inn", stars: 1)
-    add_review("s1-", "inn", stars: 3)
+    add_rating("-", "inn", stars: 1)
+    add_rating("s", "inn", stars: 1)
+    add_rating("s1-", "inn", stars: 3)
     _ = rule_on(open_burst(), "release", 2)
-    add_review("9", "inn", stars: 1)
+    add_rating("9", "inn", stars: 1)
 
     page = hotelier("inn").get("/hotels/inn/ratings")
     expect stays(page) == ["-", "9", "S3", "_", "s", "s1", "s1-", "s10", "s2"]

@@ -1,7 +1,7 @@
 import server/scenarios { Reply, anonymous, day, kill, move_clock, start }
 import ./scenes {
   add_hotel, add_inn_and_lodge, add_ratings, add_stay, add_usual_hotel, booking, changes, date,
-  fields, hold, hotelier, moderator, open_burst, overall, rule_on, with_server,
+  fields, hold, hotelier, moderator, open_burst, overall, rate, rule_on, with_server,
 }
 import ./stars { Star }
 import ./state { Verdict }

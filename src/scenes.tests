@@ -40,25 +40,44 @@ pub fn add_stay(id: Str, hotel: Str, days_ago: Int = 0) -> Reply {
   booking().put("/stays/{id}", body.finish())
 }
 
+// The stars for cleanliness, service and location.
+pub type Given = (Int, Int, Int)
+
+// A rating, as it's both posted and shown to the public.
+pub fn rating_json(given: Given, days_ago: Int = 0) -> Text {
+  stars = json.object().put("cleanliness", given.0).put("service", given.1).put("location", given.2)
+  json.object().put("rated_on", date(days_ago)).object("stars", stars).finish()
+}
+
 // Gives the same stars for all three aspects.
 pub fn rate(stay: Str, stars: Int, days_ago: Int = 0) -> Reply {
-  all = json.object().put("cleanliness", stars).put("service", stars).put("location", stars)
-  body = json.object().object("stars", all).put("rated_on", date(days_ago))
-  booking().put("/stays/{stay}/rating", body.finish())
+  rate_mixed(stay, (stars, stars, stars), days_ago)
+}
+
+fn rate_mixed(stay: Str, given: Given, days_ago: Int) -> Reply {
+  booking().put("/stays/{stay}/rating", rating_json(given, days_ago))
 }
 
 // Posts a stay and its rating.
-pub fn add_review(stay: Str, hotel: Str, stars: Int, days_ago: Int = 0) {
+pub fn add_rating(stay: Str, hotel: Str, stars: Int, days_ago: Int = 0) {
+  add_mixed_rating(stay, hotel, (stars, stars, stars), days_ago)
+}
+
+pub fn add_mixed_rating(stay: Str, hotel: Str, given: Given, days_ago: Int = 0) {
   expect add_stay(stay, hotel, days_ago).status() == 201
-  expect rate(stay, stars, days_ago).status() == 201
+  expect rate_mixed(stay, given, days_ago).status() == 201
 }
 
 // Posts stays and their ratings. The stays' ids are the prefix and a number from 0.
 pub fn add_ratings(hotel: Str, prefix: Str, count: Int, stars: Int, days_ago: Int = 0) {
-  for number in 0..count { add_review("{prefix}{number}", hotel, stars, days_ago) }
+  for number in 0..count { add_rating("{prefix}{number}", hotel, stars, days_ago) }
 }
 
 pub fn overall(hotel: Str) -> Text { anonymous().get("/hotels/{hotel}").json_at("scores.overall") }
+
+pub fn rating_count(hotel: Str) -> Int { anonymous().get("/hotels/{hotel}").int_at("ratings") }
+
+pub fn count_and_score(hotel: Str) -> (Int, Text) { (rating_count(hotel), overall(hotel)) }
 
 // A hotel in Bath with 20 four-star ratings, which are too old to count toward its pace. It scores
 // 4.00, and so does Bath.
@@ -73,7 +92,7 @@ pub fn add_usual_hotel(id: Str) {
 pub fn add_inn() {
   expect add_hotel("inn").status() == 201
   for number in 1..=24 {
-    add_review("s{number}", "inn", stars: 4, days_ago: 760 - 30 * number)
+    add_rating("s{number}", "inn", stars: 4, days_ago: 760 - 30 * number)
   }
 
   expect count_and_score("inn") == (24, "4.00")
@@ -89,13 +108,9 @@ pub fn add_inn_and_lodge() {
 // its hotelier.
 pub fn add_planted_inn() -> TestClient {
   add_inn()
-  for number in 1..=4 { add_review("p{number}", "inn", stars: 1) }
+  for number in 1..=4 { add_rating("p{number}", "inn", stars: 1) }
   expect count_and_score("inn") == (28, "3.27")
   hotelier("inn")
-}
-
-pub fn count_and_score(hotel: Str) -> (Int, Text) {
-  (anonymous().get("/hotels/{hotel}").int_at("ratings"), overall(hotel))
 }
 
 // One field of each item in a reply's list.
@@ -111,13 +126,12 @@ pub fn rule_on(burst: Str, verdict: Str, size: Int, except: List<Text> = []) -> 
   moderator().post("/bursts/{burst}/ruling", body.finish())
 }
 
-// Disputes a rating under the inn's id.
-pub fn dispute(by: TestClient, stay: Str, reason: Str = "Fake") -> Reply {
-  by.put("/hotels/inn/disputes/{stay}", json.object().put("reason", reason).finish())
+pub fn dispute(by: TestClient, stay: Str, reason: Str = "Fake", hotel: Str = "inn") -> Reply {
+  by.put("/hotels/{hotel}/disputes/{stay}", json.object().put("reason", reason).finish())
 }
 
-pub fn dismiss(stay: Str) -> Reply {
-  moderator().post("/hotels/inn/disputes/{stay}/dismissal", "")
+pub fn dismiss(stay: Str, hotel: Str = "inn") -> Reply {
+  moderator().post("/hotels/{hotel}/disputes/{stay}/dismissal", "")
 }
 
 // The status of the dispute of one of the inn's ratings, as the list of ratings shows it.

@@ -1,11 +1,8 @@
 // Compares the server with a slow model of README.md's rules, over long random histories. The model
 // keeps a plain list of ratings, and shares no code with the server.
-import json
 import random
 import server/scenarios { Reply, anonymous, day, move_clock }
-import ./scenes {
-  add_hotel, add_stay, booking, date, fields, hold, moderator, rule_on, with_server,
-}
+import ./scenes { add_hotel, add_mixed_rating, date, fields, hold, moderator, rule_on, with_server }
 
 with scenarios
 
@@ -98,11 +95,7 @@ fn post_some(edit reviews: List<Review>, edit rng: random.Rng, today: Int) {
   for _ in 0..=rng.below(12) {
     (stay, days_ago) = ("{reviews.size}", rng.below(spread))
     stars = List.filled_by(3, _ => if rng.below(4) == 0 { 1 + rng.below(5) } else { level })
-    given =
-      json.object().put("cleanliness", stars[0]).put("service", stars[1]).put("location", stars[2])
-    body = json.object().object("stars", given).put("rated_on", date(days_ago)).finish()
-    _ = add_stay(stay, hotels[hotel].0, days_ago)
-    expect booking().put("/stays/{stay}/rating", body).status() == 201
+    add_mixed_rating(stay, hotels[hotel].0, (stars[0], stars[1], stars[2]), days_ago)
 
     reviews.push(Review { hotel, dated: today - days_ago, stars })
     caught = model_screen(reviews, hotel, today - days_ago, days: 7, parts: 12)

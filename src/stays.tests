@@ -1,8 +1,8 @@
 import tasks
 import server/scenarios { anonymous, day, kill, move_clock, start, stored_rows }
 import ./scenes {
-  add_hotel, add_inn_and_lodge, add_inn, add_ratings, add_stay, booking, count_and_score, hold,
-  hotelier, moderator, open_burst, rate, rule_on, with_server,
+  add_hotel, add_inn, add_inn_and_lodge, add_ratings, add_stay, booking, count_and_score, hold,
+  hotelier, moderator, open_burst, rate, rating_count, rule_on, with_server,
 }
 
 with scenarios
@@ -76,7 +76,7 @@ test "a stay at the wrong hotel is removed and posted again, unless it has a rat
     start([])
     expect booking().delete("/stays/x").status() == 404 and rate("x", 4).status() == 404
     expect add_stay("x", "inn").status() == 201 and rate("x", 4).status() == 201
-    expect count_and_score("inn").0 == 25 and count_and_score("lodge").0 == 0
+    expect rating_count("inn") == 25 and rating_count("lodge") == 0
 
     refused = booking().delete("/stays/x")
     expect refused.status() == 409 and refused.text_at("error") == "already_rated"
@@ -138,7 +138,7 @@ test "any stay can be put right until it's rated, and its rating counts where it
 
     expect stored_rows("stays").size == known.size
     for hotel in Booked.all {
-      expect count_and_score(hotel.name).0
+      expect rating_count(hotel.name)
         == known.count((_, stay) => stay.hotel == hotel and stay.is_rated)
     }
   })
@@ -173,7 +173,7 @@ test "held ratings count toward a date's 1,000, and rejected ones don't" {
     expect hold(List.filled_by(1_000, number => "p{number}")).status() == 201
     expect rate("late", 4).text_at("error") == "over_quota"
     expect rule_on(open_burst(), "release", 1_000).status() == 200
-    expect count_and_score("inn").0 == 1_025 and rate("late", 4).text_at("error") == "over_quota"
+    expect rating_count("inn") == 1_025 and rate("late", 4).text_at("error") == "over_quota"
   })
 }
 
@@ -204,7 +204,7 @@ test "a rating with a misspelled name is refused, and not saved under today's da
     refused = booking().put("/stays/x/rating", `{"rated":"2027-02-28",` + stars + "}")
     expect refused.status() == 400 and refused.text_at("error") == "unknown_name"
     expect refused.text_at("message") == "rated: isn't a known field"
-    expect count_and_score("inn").0 == 24
+    expect rating_count("inn") == 24
     expect booking().put("/stays/x/rating", `{` + stars + "}").status() == 201
   })
 }
