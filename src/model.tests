@@ -13,66 +13,66 @@ const aspects: [Str; 4] = ["overall", "cleanliness", "service", "location"]
 type Fate = counted | held | released | rejected
 
 // `moves` has an H for each time that it left the score, and an R for each time that it came back.
-data Review { hotel: Int, dated: Int, stars: List<Int>, fate: Fate = :counted, moves: Text = "" }
+data Rating { hotel: Int, dated: Int, stars: List<Int>, fate: Fate = :counted, moves: Text = "" }
 
-fn Review.counts(self) -> Bool { @fate is :counted | :released }
+fn Rating.counts(self) -> Bool { @fate is :counted | :released }
 
-fn Review.become(edit self, fate: Fate) {
+fn Rating.become(edit self, fate: Fate) {
   if fate is :held and @counts() { @moves.add("H") }
   if fate is :released { @moves.add("R") }
   @fate = fate
 }
 
-fn Review.thirds(self, aspect: Int) -> Int {
+fn Rating.thirds(self, aspect: Int) -> Int {
   if aspect == 0 { @stars.sum() } else { 3 * @stars[aspect - 1] }
 }
 
-fn Review.weight(self, on: Int) -> Int {
+fn Rating.weight(self, on: Int) -> Int {
   if @dated > on or not @counts() { return 0 }
   (1e6 / F64(2).pow(F64(on - @dated) / 365)).round().to_int() else panic("it's at most a million")
 }
 
 // In hundredths.
-fn mean(reviews: [Review], on: Int, aspect: Int, extra_weight: Int, extra_at: Int) -> Int {
-  total = reviews.sum(it => 100 * it.weight(on) * it.thirds(aspect)) + 3 * extra_weight * extra_at
-  weight = reviews.sum(it => it.weight(on)) + extra_weight
+fn mean(ratings: [Rating], on: Int, aspect: Int, extra_weight: Int, extra_at: Int) -> Int {
+  total = ratings.sum(it => 100 * it.weight(on) * it.thirds(aspect)) + 3 * extra_weight * extra_at
+  weight = ratings.sum(it => it.weight(on)) + extra_weight
   total.mul_div(1, 3 * weight, :half_up) else panic("it's at most 500")
 }
 
-fn model_average(reviews: [Review], hotel: Int, on: Int, aspect: Int) -> Int {
-  town = reviews.filter(it => hotels[it.hotel].1 == hotels[hotel].1)
+fn model_average(ratings: [Rating], hotel: Int, on: Int, aspect: Int) -> Int {
+  town = ratings.filter(it => hotels[it.hotel].1 == hotels[hotel].1)
   mean(town, on, aspect, max(0, 10_000_000 - town.sum(it => it.weight(on))), 300)
 }
 
-fn pulled_to(average: Int, reviews: [Review], hotel: Int, on: Int, aspect: Int) -> Int {
-  mean(reviews.filter(it => it.hotel == hotel), on, aspect, 20_000_000, average)
+fn pulled_to(average: Int, ratings: [Rating], hotel: Int, on: Int, aspect: Int) -> Int {
+  mean(ratings.filter(it => it.hotel == hotel), on, aspect, 20_000_000, average)
 }
 
-fn model_score(reviews: [Review], hotel: Int, on: Int, aspect: Int) -> Int {
-  pulled_to(model_average(reviews, hotel, on, aspect), reviews, hotel, on, aspect)
+fn model_score(ratings: [Rating], hotel: Int, on: Int, aspect: Int) -> Int {
+  pulled_to(model_average(ratings, hotel, on, aspect), ratings, hotel, on, aspect)
 }
 
 // 1 for high, -1 for low and 0 for neither.
-fn model_lean(review: Review, usual: [Int]) -> Int {
-  gaps = List.filled_by(4, aspect => 100 * review.thirds(aspect) - 3 * usual[aspect])
+fn model_lean(rating: Rating, usual: [Int]) -> Int {
+  gaps = List.filled_by(4, aspect => 100 * rating.thirds(aspect) - 3 * usual[aspect])
   if gaps[0].abs() >= 150 { return gaps[0].sign() }
   if gaps.any(gap => gap <= -450) { -1 } else if gaps.any(gap => gap >= 450) { 1 } else { 0 }
 }
 
 // Tests the periods of `days` days that include `dated`, and returns the positions of the suspects
 // in any bursts. There are `parts` such periods in 12 weeks.
-fn model_screen(reviews: [Review], hotel: Int, dated: Int, days: Int, parts: Int) -> List<Int> {
-  baseline = reviews.filter(it => it.hotel != hotel or dated - it.dated >= days)
+fn model_screen(ratings: [Rating], hotel: Int, dated: Int, days: Int, parts: Int) -> List<Int> {
+  baseline = ratings.filter(it => it.hotel != hotel or dated - it.dated >= days)
   usual = List.filled_by(4, aspect => model_score(baseline, hotel, dated, aspect))
   in_12_weeks =
     baseline.count(it => it.hotel == hotel and it.counts() and dated - it.dated < days + 84)
   var caught = List<Int>()
   for start in dated - days + 1..=dated {
-    period = positions_where(reviews, it => it.hotel == hotel and start <= it.dated < start + days)
+    period = positions_where(ratings, it => it.hotel == hotel and start <= it.dated < start + days)
     for way in [-1, 1] {
-      pace = period.count(at => reviews[at].counts() or model_lean(reviews[at], usual) == way)
+      pace = period.count(at => ratings[at].counts() or model_lean(ratings[at], usual) == way)
       suspects =
-        period.filter(at => reviews[at].fate != :released and model_lean(reviews[at], usual) == way)
+        period.filter(at => ratings[at].fate != :released and model_lean(ratings[at], usual) == way)
       if suspects.size >= 5
           and parts * suspects.size >= in_12_weeks
           and parts * pace >= 2 * in_12_weeks {
@@ -84,33 +84,33 @@ fn model_screen(reviews: [Review], hotel: Int, dated: Int, days: Int, parts: Int
   caught
 }
 
-fn positions_where(reviews: [Review], is_wanted: fn(Review) -> Bool) -> List<Int> {
-  List.filled_by(reviews.size, at => at).filter(at => is_wanted(reviews[at]))
+fn positions_where(ratings: [Rating], is_wanted: fn(Rating) -> Bool) -> List<Int> {
+  List.filled_by(ratings.size, at => at).filter(at => is_wanted(ratings[at]))
 }
 
-// A stay's id is its review's position.
-fn post_some(edit reviews: List<Review>, edit rng: random.Rng, today: Int) {
+// A stay's id is its rating's position.
+fn post_some(edit ratings: List<Rating>, edit rng: random.Rng, today: Int) {
   (hotel, level) = (rng.below(3), 1 + rng.below(5))
   spread = if rng.below(3) == 0 { 36 } else { 9 }
   for _ in 0..=rng.below(12) {
-    (stay, days_ago) = ("{reviews.size}", rng.below(spread))
+    (stay, days_ago) = ("{ratings.size}", rng.below(spread))
     stars = List.filled_by(3, _ => if rng.below(4) == 0 { 1 + rng.below(5) } else { level })
     add_mixed_rating(stay, hotels[hotel].0, (stars[0], stars[1], stars[2]), days_ago)
 
-    reviews.push(Review { hotel, dated: today - days_ago, stars })
-    caught = model_screen(reviews, hotel, today - days_ago, days: 7, parts: 12)
-      + model_screen(reviews, hotel, today - days_ago, days: 28, parts: 3)
+    ratings.push(Rating { hotel, dated: today - days_ago, stars })
+    caught = model_screen(ratings, hotel, today - days_ago, days: 7, parts: 12)
+      + model_screen(ratings, hotel, today - days_ago, days: 28, parts: 3)
     for at in caught {
-      if reviews[at].fate is :counted { reviews[at].become(:held) }
+      if ratings[at].fate is :counted { ratings[at].become(:held) }
     }
   }
 }
 
 // Rules on the oldest open burst, and makes its first rating an exception.
-fn rule_on_one(edit reviews: List<Review>, releases: Bool) {
+fn rule_on_one(edit ratings: List<Rating>, releases: Bool) {
   queue = moderator().get("/bursts")
   if queue.int_at("bursts.size") == 0 {
-    expect not reviews.any(it => it.fate is :held)
+    expect not ratings.any(it => it.fate is :held)
     return
   }
 
@@ -120,20 +120,20 @@ fn rule_on_one(edit reviews: List<Review>, releases: Bool) {
   expect rule_on(id, if releases { "release" } else { "reject" }, stays.size, [stays[0]]).status()
     == 200
   for position, stay in stays {
-    edit review = reviews[stay.to_int() else panic("a stay's id is a number")]
-    expect review.fate is :held
-    review.become(if releases == (position > 0) { :released } else { :rejected })
+    edit rating = ratings[stay.to_int() else panic("a stay's id is a number")]
+    expect rating.fate is :held
+    rating.become(if releases == (position > 0) { :released } else { :rejected })
   }
 }
 
 // Holds some of a hotel's ratings by hand, and most of those that have had a ruling.
-fn hold_some(edit reviews: List<Review>, edit rng: random.Rng) {
+fn hold_some(edit ratings: List<Rating>, edit rng: random.Rng) {
   hotel = rng.below(3)
   var stays = List<Text>()
-  for at in positions_where(reviews, it => it.hotel == hotel and it.fate is not :held) {
-    if rng.below(8) < (if reviews[at].fate is :counted { 1 } else { 6 }) {
+  for at in positions_where(ratings, it => it.hotel == hotel and it.fate is not :held) {
+    if rng.below(8) < (if ratings[at].fate is :counted { 1 } else { 6 }) {
       stays.push("{at}")
-      reviews[at].become(:held)
+      ratings[at].become(:held)
     }
   }
 
@@ -145,31 +145,31 @@ fn hundredths(number: Str) -> Int {
 }
 
 // The model at the end of a day, or so far today.
-data Snapshot { date: Text, day: Int, reviews: List<Review> }
+data Snapshot { date: Text, day: Int, ratings: List<Rating> }
 
 // `at` is where a listing or a trend's point is in the reply.
 fn check_scores(reply: Reply, at: Str, hotel: Int, then: Snapshot) {
-  Snapshot { day: on, reviews, .. } = then
-  expect reply.int_at("{at}ratings") == reviews.count(it => it.hotel == hotel and it.counts())
+  Snapshot { day: on, ratings, .. } = then
+  expect reply.int_at("{at}ratings") == ratings.count(it => it.hotel == hotel and it.counts())
   for aspect, name in aspects {
-    expect hundredths(reply.json_at("{at}scores.{name}")) == model_score(reviews, hotel, on, aspect)
+    expect hundredths(reply.json_at("{at}scores.{name}")) == model_score(ratings, hotel, on, aspect)
     expect hundredths(reply.json_at("{at}town_average.{name}"))
-      == model_average(reviews, hotel, on, aspect)
+      == model_average(ratings, hotel, on, aspect)
   }
 }
 
 // The five newest that count, and of one date, the first by their stays' ids as text.
-fn model_latest(reviews: [Review], hotel: Int) -> List<Review> {
-  positions = positions_where(reviews, it => it.hotel == hotel and it.counts())
-  positions.sorted_by(at => (-reviews[at].dated, "{at}")).first_items(5).map(at => reviews[at])
+fn model_latest(ratings: [Rating], hotel: Int) -> List<Rating> {
+  positions = positions_where(ratings, it => it.hotel == hotel and it.counts())
+  positions.sorted_by(at => (-ratings[at].dated, "{at}")).first_items(5).map(at => ratings[at])
 }
 
 fn check_latest(reply: Reply, hotel: Int, now: Snapshot) {
-  wanted = model_latest(now.reviews, hotel)
+  wanted = model_latest(now.ratings, hotel)
   expect fields(reply, "latest_ratings", "rated_on") == wanted.map(it => date(now.day - it.dated))
-  for at, review in wanted {
+  for at, rating in wanted {
     expect aspects[1..].map(name => reply.int_at("latest_ratings.{at}.stars.{name}"))
-      == review.stars
+      == rating.stars
   }
 
   if wanted.first() is some(newest) {
@@ -184,43 +184,43 @@ fn model_stages(from: Snapshot, to: Snapshot, hotel: Int, aspect: Int) -> List<I
   with_new = with_new_ones(from, to)
   with_holds = List.filled_by(with_new.size, at => {
     is_newly_held = listed_moves(from, to, at).has('H')
-    Review { ..with_new[at], fate: if is_newly_held { :held } else { with_new[at].fate } }
+    Rating { ..with_new[at], fate: if is_newly_held { :held } else { with_new[at].fate } }
   })
 
   [
-    model_score(from.reviews, hotel, from.day, aspect),
-    score_if_others_stood(from, from.reviews, hotel, to.day, aspect),
+    model_score(from.ratings, hotel, from.day, aspect),
+    score_if_others_stood(from, from.ratings, hotel, to.day, aspect),
     score_if_others_stood(from, with_new, hotel, to.day, aspect),
     score_if_others_stood(from, with_holds, hotel, to.day, aspect),
-    score_if_others_stood(from, to.reviews, hotel, to.day, aspect),
-    model_score(to.reviews, hotel, to.day, aspect),
+    score_if_others_stood(from, to.ratings, hotel, to.day, aspect),
+    model_score(to.ratings, hotel, to.day, aspect),
   ]
 }
 
-// The hotel has its own `reviews`. The other hotels' are as they stood at `from`, and are redated
+// The hotel has its own `ratings`. The other hotels' are as they stood at `from`, and are redated
 // to be as old as they were then.
 fn score_if_others_stood(
   from: Snapshot,
-  reviews: [Review],
+  ratings: [Rating],
   hotel: Int,
   on: Int,
   aspect: Int,
 ) -> Int {
-  others = from.reviews
+  others = from.ratings
     .filter(it => it.hotel != hotel)
-    .map(it => Review { ..it, dated: it.dated + on - from.day })
-  model_score(others + reviews.filter(it => it.hotel == hotel), hotel, on, aspect)
+    .map(it => Rating { ..it, dated: it.dated + on - from.day })
+  model_score(others + ratings.filter(it => it.hotel == hotel), hotel, on, aspect)
 }
 
-// A review's moves in a period, without each release that a hold followed.
+// A rating's moves in a period, without each release that a hold followed.
 fn listed_moves(from: Snapshot, to: Snapshot, at: Int) -> Text {
-  earlier = from.reviews.get(at)?.moves else ""
-  to.reviews[at].moves.trim_prefix(earlier).replace("RH", "")
+  earlier = from.ratings.get(at)?.moves else ""
+  to.ratings[at].moves.trim_prefix(earlier).replace("RH", "")
 }
 
-// The reviews as they'd be at the end of a period, if it had had no holds or rulings.
-fn with_new_ones(from: Snapshot, to: Snapshot) -> List<Review> {
-  from.reviews + to.reviews[from.reviews.size..].map(it => Review { ..it, fate: :counted })
+// The ratings as they'd be at the end of a period, if it had had no holds or rulings.
+fn with_new_ones(from: Snapshot, to: Snapshot) -> List<Rating> {
+  from.ratings + to.ratings[from.ratings.size..].map(it => Rating { ..it, fate: :counted })
 }
 
 fn check_reports(hotel: Int, aspect: Int, from: Snapshot, to: Snapshot) {
@@ -236,9 +236,9 @@ fn check_reports(hotel: Int, aspect: Int, from: Snapshot, to: Snapshot) {
   expect List.filled_by(5, at => hundredths(breakdown.json_at("causes.{at}.change")))
     == List.filled_by(5, at => stages[at + 1] - stages[at])
 
-  moves = positions_where(to.reviews, it => it.hotel == hotel).map(at => listed_moves(from, to, at))
+  moves = positions_where(to.ratings, it => it.hotel == hotel).map(at => listed_moves(from, to, at))
   expect ["new", "held", "released"].map(name => breakdown.int_at("ratings.{name}")) == [
-    moves.size - from.reviews.count(it => it.hotel == hotel),
+    moves.size - from.ratings.count(it => it.hotel == hotel),
     moves.sum(it => it.count("H")),
     moves.sum(it => it.count("R")),
   ]
@@ -249,15 +249,15 @@ test "scores, holds, trends and breakdowns match the model" {
   (seed, holds_by_hand) = (each(0..8), each(false, true))
   with_server(() => {
     for (id, town) in hotels { _ = add_hotel(id, town) }
-    var rng = random.new(u64(seed)), reviews = List<Review>(), today = 0
-    var pasts: List<Snapshot> = [Snapshot { date: date(1), day: -1, reviews: [] }]
+    var rng = random.new(u64(seed)), ratings = List<Rating>(), today = 0
+    var pasts: List<Snapshot> = [Snapshot { date: date(1), day: -1, ratings: [] }]
     var picker = random.new(u64(seed + 100))
     for round in 0..80 {
       match rng.below(10) {
-        0..=4 => post_some(edit reviews, edit rng, today)
-        5..=6 => rule_on_one(edit reviews, rng.below(3) > 0)
+        0..=4 => post_some(edit ratings, edit rng, today)
+        5..=6 => rule_on_one(edit ratings, rng.below(3) > 0)
         else => {
-          pasts.push(Snapshot { date: date(0), day: today, reviews })
+          pasts.push(Snapshot { date: date(0), day: today, ratings })
           days = 1 + rng.below(if rng.below(8) == 0 { 400 } else { 8 })
           move_clock(day * days)
           today += days
@@ -265,12 +265,12 @@ test "scores, holds, trends and breakdowns match the model" {
       }
 
       if holds_by_hand and round % 4 == 3 {
-        rule_on_one(edit reviews, rng.below(4) > 0)
-        hold_some(edit reviews, edit rng)
+        rule_on_one(edit ratings, rng.below(4) > 0)
+        hold_some(edit ratings, edit rng)
       }
 
       // Each hotel gets one period that ends now, and one that has ended.
-      now = Snapshot { date: date(0), day: today, reviews }
+      now = Snapshot { date: date(0), day: today, ratings }
       for hotel in 0..3 {
         listing = anonymous().get("/hotels/{hotels[hotel].0}")
         check_scores(listing, "", hotel, now)
@@ -286,7 +286,7 @@ test "scores, holds, trends and breakdowns match the model" {
       }
     }
 
-    expect Fate.all.all(fate => reviews.any(it => it.fate == fate))
-    expect reviews.any(it => it.moves.contains("RH")) == holds_by_hand
+    expect Fate.all.all(fate => ratings.any(it => it.fate == fate))
+    expect ratings.any(it => it.moves.contains("RH")) == holds_by_hand
   })
 }
