@@ -1,5 +1,7 @@
 // What counts as a burst: a week or a month with far more ratings than a hotel usually gets, many
 // of which lean the same way from its usual scores. Days here are `Date.day_number()`s.
+//
+// The claims tie this code to burst_rule.stet, which proves what the rule catches and leaves alone.
 import json { Json }
 import ./burst_rule { Usual }
 import ./score { Scores }
@@ -66,10 +68,6 @@ pub fn is_rush(size: Int, period: Period, usual_count: Size) -> Bool {
 // The suspects are compared with the usual pace, and not with the period's other ratings, so
 // padding can't dilute them.
 fn is_burst(seen: [Seen], period: Period, start: Int, usual_count: Size) -> Bool {
-  // These say of one period what `find_burst` claims of them all.
-  spec leaning = suspects_in(seen, start, start + period.days - 1)
-  claim if result { leaning >= 5 }
-  claim if leaning >= 12 and usual_count <= (if period is :week { 72 } else { 18 }) { result }
   claim result == meets_rule(seen, period, start, usual_count)
 
   end = start + period.days
@@ -83,28 +81,6 @@ fn is_burst(seen: [Seen], period: Period, start: Int, usual_count: Size) -> Bool
 // Looks at every such period that includes `day`, since ratings don't always arrive in the order of
 // their dates. Returns the days that those with a burst cover.
 pub fn find_burst(seen: [Seen], period: Period, day: Int, usual_count: Size) -> Span? {
-  // A dozen suspects in one week are caught at any hotel that usually gets up to six ratings a
-  // week.
-  claim every start in day - 6..=day {
-    if period is :week and usual_count <= 72 and suspects_in(seen, start, start + 6) >= 12 {
-      result is some(span) and span.first <= start and start + 6 <= span.last
-    }
-  }
-
-  // So are a dozen in 28 days, at any hotel that usually gets up to six in that time.
-  claim every start in day - 27..=day {
-    if period is :month and usual_count <= 18 and suspects_in(seen, start, start + 27) >= 12 {
-      result is some(span) and span.first <= start and start + 27 <= span.last
-    }
-  }
-
-  // Fewer than five suspects in a period are left alone.
-  claim if result is some(span) {
-    spec rest = if period is :week { 6 } else { 27 }
-    suspects_in(seen, span.first, span.first + rest) >= 5
-      and suspects_in(seen, span.last - rest, span.last) >= 5
-  }
-
   // The span is exactly that of the periods which meet the rule.
   claim every start in day - burst_rule.length(period) + 1..=day {
     if meets_rule(seen, period, start, usual_count) {
