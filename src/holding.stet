@@ -1,7 +1,7 @@
 // Screens a hotel's ratings as each one arrives, and holds those that are part of a burst.
 part proofs/runs
 
-import time
+import time { Date }
 import server/saved_state { Tx }
 import ./burst_rule { Search, Usual }
 import ./ids { Id }
@@ -45,6 +45,12 @@ spec fn is_held_if(picked: Bool, was: Rating, now: Rating?) -> Bool {
     and if picked and was.status is :counted { later.status is :held(_) } else { later == was }
 }
 
+// What the proof of `State.rules` needs from each step of screening. None holds a rating that has
+// had a ruling, so `reholds` stays as it was, and every ruled burst keeps its ratings.
+spec fn keeps_rules(after: State, before: State, today: Date) -> Bool {
+  after.keeps_books(before, today) and identical(after.reholds, before.reholds)
+}
+
 fn screen(edit state: State, edit tx: Tx, new: Rating) {
   // It holds each rating that counts and is in a burst, and no other.
   claim every stay: Text {
@@ -53,8 +59,7 @@ fn screen(edit state: State, edit tx: Tx, new: Rating) {
     }
   }
 
-  claim state.keeps_books(old state, time.date(tx.now))
-  claim identical(state.reholds, (old state).reholds)
+  claim keeps_rules(state, old state, time.date(tx.now))
 
   runs = find_runs(state, new)
 
@@ -73,10 +78,9 @@ fn screen(edit state: State, edit tx: Tx, new: Rating) {
       }
     }
 
-    invariant state.keeps_books(old state, time.date(tx.now))
-    invariant identical(state.reholds, (old state).reholds)
+    invariant keeps_rules(state, old state, time.date(tx.now))
 
-    hold(edit state, edit tx, run, edit open)
+    hold_run(edit state, edit tx, run, edit open)
   }
 }
 
@@ -112,12 +116,14 @@ fn find_runs(state: State, new: Rating) -> List<Run> {
     usual_count = count_for_pace(state, own, new, period)
     spec earlier_runs = runs
     for tried, lean in Lean.all {
+      // They've gained just the ratings that this period's searches so far catch.
       invariant every row in state.ratings.entries() {
+        spec is_found = Lean.all[..tried].any(way => {
+          Search.of(state, new, period, way).catches(state.ratings, row.1)
+        })
+
         if state.has_right_sums() {
-          any_has(runs, row.1)
-            == (any_has(earlier_runs, row.1)
-              or (tried > 0 and Search.of(state, new, period, :high).catches(state.ratings, row.1))
-              or (tried > 1 and Search.of(state, new, period, :low).catches(state.ratings, row.1)))
+          any_has(runs, row.1) == (any_has(earlier_runs, row.1) or is_found)
         }
       }
 
@@ -253,15 +259,14 @@ fn count_for_pace(state: State, own: Sample, new: Rating, period: Period) -> Siz
 }
 
 // Holds the suspects that still count.
-fn hold(edit state: State, edit tx: Tx, run: Run, edit open: Map<Lean, Text>) {
+fn hold_run(edit state: State, edit tx: Tx, run: Run, edit open: Map<Lean, Text>) {
   claim every stay: Text {
     if (old state).ratings.row(stay) is some(was) {
       is_held_if(run.has(was), was, state.ratings.row(stay))
     }
   }
 
-  claim state.keeps_books(old state, time.date(tx.now))
-  claim identical(state.reholds, (old state).reholds)
+  claim keeps_rules(state, old state, time.date(tx.now))
 
   for done, batch in run.suspects {
     invariant every stay: Text {
@@ -271,8 +276,7 @@ fn hold(edit state: State, edit tx: Tx, run: Run, edit open: Map<Lean, Text>) {
       }
     }
 
-    invariant state.keeps_books(old state, time.date(tx.now))
-    invariant identical(state.reholds, (old state).reholds)
+    invariant keeps_rules(state, old state, time.date(tx.now))
 
     if batch.status is :counted { hold_batch(edit state, edit tx, batch, run, edit open) }
   }
@@ -287,8 +291,7 @@ fn hold_batch(edit state: State, edit tx: Tx, batch: Batch, run: Run, edit open:
     }
   }
 
-  claim state.keeps_books(old state, time.date(tx.now))
-  claim identical(state.reholds, (old state).reholds)
+  claim keeps_rules(state, old state, time.date(tx.now))
 
   // The stays are looked up only now, since an earlier run may have held some of them.
   stays = state.stays_in(run.hotel, batch)
@@ -301,8 +304,7 @@ fn hold_batch(edit state: State, edit tx: Tx, batch: Batch, run: Run, edit open:
       }
     }
 
-    invariant state.keeps_books(old state, time.date(tx.now))
-    invariant identical(state.reholds, (old state).reholds)
+    invariant keeps_rules(state, old state, time.date(tx.now))
 
     id = if open.get(lean) is some(id) and has_room(state, id) { id } else { tx.new_id() }
     if not state.bursts.has(id) { state.bursts.insert(id, burst) }

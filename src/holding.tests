@@ -2,7 +2,7 @@ import tasks
 import server/scenarios { anonymous, day, move_clock, stored_rows }
 import ./scenes {
   add_hotel, add_inn, add_inn_and_lodge, add_mixed_rating, add_ratings, add_stay, add_usual_hotel,
-  count_and_score, moderator, open_burst, overall, rate, rating_count, rule_on, with_server,
+  count_and_score, hold, moderator, open_burst, overall, rate, rating_count, rule_on, with_server,
 }
 
 with scenarios
@@ -499,7 +499,7 @@ test "each release makes room for four more planted ratings" {
     add_inn_and_lodge()
     for prefix in ["first", "second"] {
       add_ratings("inn", prefix, 4, stars: 1)
-      burst = scenes.hold(List.filled_by(4, number => "{prefix}{number}")).text_at("id")
+      burst = hold(List.filled_by(4, number => "{prefix}{number}")).text_at("id")
       expect rule_on(burst, "release", 4).status() == 200
     }
 
