@@ -21,23 +21,37 @@ pub type Explanation {
 
 pub Explanation is Json
 
-// What happened to a hotel over a period. `start` is its faded ratings at the start, and `aged` is
-// the same ratings with the weights that they have at the end, which `moves` has too. `town_start`
-// and `town_end` are the faded ratings of the town that it was in at each end, and `is_in_town`
-// says whether its own are among them.
-pub data Facts {
-  start: Tally,
-  aged: Tally,
-  moves: Moves,
-  town_start: Tally,
-  town_end: Tally,
-  is_in_town: Bool,
+// The town that the first four causes are tried in, as its faded ratings stood at the start.
+pub type Backdrop =
+  // The other hotels' ratings, which the hotel's own join in the town's average.
+  | neighbours(Tally)
+  // The whole town's, if reports have the hotel in a town whose average doesn't have its ratings.
+  | fixed(Tally)
+
+// The town's ratings, if the hotel had these.
+fn Backdrop.town_with(self, own: Tally) -> Tally {
+  match self {
+    :neighbours(others) => others.plus(own)
+    :fixed(all) => all
+  }
 }
+
+// Whether a town's sums are those of the backdrop, given the hotel's.
+pub spec fn Backdrop.fits(self, town: Sums, own: Sums) -> Bool {
+  match self {
+    :neighbours(others) => town.minus(own) == Sums.of(others)
+    :fixed(all) => town == Sums.of(all)
+  }
+}
+
+// What happened to a hotel over a period. `start` is its faded ratings at the start, and `aged` is
+// the same ratings with the weights that they have at the end, which `moves` has too. `town_end` is
+// the faded ratings of the town that it was in at the end.
+pub data Facts { start: Tally, aged: Tally, moves: Moves, backdrop: Backdrop, town_end: Tally }
 
 // The hotel's score if it had these ratings, and the other hotels' stood as they did at the start.
 fn Facts.score_with(self, own: Tally, aspect: Aspect) -> Score {
-  town = if @is_in_town { @town_start.minus(@start).plus(own) } else { @town_start }
-  score_in(town, own, aspect)
+  score_in(@backdrop.town_with(own), own, aspect)
 }
 
 fn score_in(town: Tally, own: Tally, aspect: Aspect) -> Score {
@@ -47,8 +61,12 @@ fn score_in(town: Tally, own: Tally, aspect: Aspect) -> Score {
 }
 
 pub fn explain(facts: Facts, aspect: Aspect) -> Explanation {
-  claim result.before.units
-    == formula.hotel_score(Sums.of(facts.start), Sums.of(facts.town_start), aspect)
+  claim every town: Sums {
+    if facts.backdrop.fits(town, Sums.of(facts.start)) {
+      result.before.units == formula.hotel_score(Sums.of(facts.start), town, aspect)
+    }
+  }
+
   claim result.after.units
     == formula.hotel_score(facts.moves.sums_after(facts.aged), Sums.of(facts.town_end), aspect)
 
@@ -57,8 +75,8 @@ pub fn explain(facts: Facts, aspect: Aspect) -> Explanation {
     if not happened(facts, effect.cause) { effect.change == 0 }
   }
 
-  Facts { start, aged, moves, town_start, town_end, .. } = facts
-  before = score_in(town_start, start, aspect)
+  Facts { start, aged, moves, town_end, .. } = facts
+  before = facts.score_with(start, aspect)
   faded = facts.score_with(aged, aspect)
   with_new = facts.score_with(aged.plus(moves.added), aspect)
   with_holds = facts.score_with(aged.plus(moves.added).minus(moves.held), aspect)
@@ -82,11 +100,7 @@ spec fn happened(facts: Facts, cause: Cause) -> Bool {
     :new_ratings => facts.moves.added.size > 0
     :held_ratings => facts.moves.held.size > 0
     :released_ratings => facts.moves.released.size > 0
-    :town_average => if facts.is_in_town {
-      Sums.of(facts.town_end).minus(facts.moves.sums_after(facts.aged))
-        != Sums.of(facts.town_start).minus(Sums.of(facts.start))
-    } else {
-      facts.town_end != facts.town_start
-    }
+    :town_average =>
+      not facts.backdrop.fits(Sums.of(facts.town_end), facts.moves.sums_after(facts.aged))
   }
 }

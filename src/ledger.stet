@@ -6,7 +6,7 @@ import ./proofs/table_sums
 import ./score { Weight }
 import ./stars { Stars }
 import ./tally { Part, Tally }
-import ./weighing { Measure, Weighing }
+import ./weighing { Measure, Weighing, one_each }
 
 // Ratings that entered or left a score. Every rating is added when it arrives, even if the same
 // change goes on to hold it.
@@ -113,7 +113,7 @@ pub spec fn Sample.is_present(self, ledger: Ledger, place: Text) -> Bool {
 pub fn Sample.faded(self, day: Int) -> Tally { @sum(Weighing { faded_on: day }) }
 
 // How many ratings there are, however much they've faded.
-pub fn Sample.size(self) -> Int { @sum(Weighing {}).size }
+pub fn Sample.size(self) -> Int { @sum(one_each).size }
 
 pub type Ledger {
   // What counts now, by place and the day that the ratings are dated.

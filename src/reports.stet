@@ -6,7 +6,7 @@ import time { Date }
 import server/http { Later, Request }
 import server/verbs { Verbs }
 import ./access { ReportReader }
-import ./explanation { Explanation, Facts }
+import ./explanation { Backdrop, Explanation, Facts }
 import ./formula { Sums }
 import ./ledger { Moves }
 import ./query
@@ -15,8 +15,8 @@ import ./score { Scores }
 import ./standings { AsOf, Standing }
 import ./stars { Aspect }
 import ./state { database, Hotel, State }
-import ./tally { Part }
-import ./weighing { Measure, Weighing }
+import ./tally { Part, Tally }
+import ./weighing { Measure, Weighing, one_each }
 
 const default_period_days = 30
 const max_points = 366
@@ -197,46 +197,69 @@ fn breakdown(
     }
   }
 
-  Period { from, to } = period
-  (start, end) = (AsOf(from, today), AsOf(to, today))
   id = reader.hotel
-  hotel = error.found(state.hotels.get(id))
-  var standing = Standing(state, id, hotel, today)
-  standing.rewind(state, end)
-  proof standing.has_sums_of(state, to, today)
-  spec at_end = standing.hotel.sums(Weighing { faded_on: end.day })
-  (town_end, ends_in_town) = (standing.town.faded(end.day), standing.is_in_town())
-  standing.rewind(state, start)
-  proof standing.has_sums_of(state, from, today)
-
-  (after, through) = (start.moves_through, end.moves_through)
-  facts = Facts {
-    start: standing.hotel.faded(start.day),
-    aged: standing.hotel.faded(end.day),
-    moves: listed_moves(state, id, after, through, Weighing { faded_on: end.day }),
-    town_start: standing.town.faded(start.day),
-    town_end,
-    is_in_town: standing.is_in_town() and ends_in_town,
+  facts = gather_facts(state, id, error.found(state.hotels.get(id)), period, today)
+  Breakdown {
+    hotel: id,
+    aspect,
+    from: period.from,
+    to: period.to,
+    explanation: format.Flat(explanation.explain(facts, aspect)),
+    ratings: count_activity(state, id, period, today),
   }
-
-  Moves { added, held, released } = listed_moves(state, id, after, through, Weighing {})
-  ratings = Activity { new: added.size, held: held.size, released: released.size }
-  explained = explanation.explain(facts, aspect)
-  prove facts.moves.sums_after(facts.aged) == at_end
-  Breakdown { hotel: id, aspect, from, to, explanation: format.Flat(explained), ratings }
 }
 
-// A hotel's moves after one day, to the end of another. A release cancels with the next hold of its
+fn gather_facts(state: State, id: Text, hotel: Hotel, period: Period, today: Date) -> Facts {
+  // The moves account for all that the hotel's ratings gained or lost.
+  claim if state.is_valid() {
+    result.moves.sums_after(result.aged) == state.faded_on(period.to, today, :hotel, id)
+  }
+
+  (start, end) = (AsOf(period.from, today), AsOf(period.to, today))
+  var standing = Standing(state, id, hotel, today)
+  standing.rewind(state, end)
+  proof standing.has_sums_of(state, period.to, today)
+  town_end = standing.town.faded(end.day)
+
+  standing.rewind(state, start)
+  proof standing.has_sums_of(state, period.from, today)
+  (own_start, town_start) = (standing.hotel.faded(start.day), standing.town.faded(start.day))
+  aged = standing.hotel.faded(end.day)
+  moves = listed_moves(state, id, start, end, Weighing { faded_on: end.day })
+
+  backdrop: Backdrop = if is_misplaced(hotel, start, own_start)
+      or is_misplaced(hotel, end, moves.applied_to(aged)) {
+    :fixed(town_start)
+  } else {
+    :neighbours(town_start.minus(own_start))
+  }
+
+  Facts { start: own_start, aged, moves, backdrop, town_end }
+}
+
+// Whether reports have a rated hotel in a former town, whose average doesn't have its ratings. A
+// rated hotel can't move, so that's only so if the clock was set back past its change of town.
+fn is_misplaced(hotel: Hotel, at: AsOf, own: Tally) -> Bool {
+  own.size > 0 and hotel.town_on(at.moves_through) != hotel.town
+}
+
+fn count_activity(state: State, id: Text, period: Period, today: Date) -> Activity {
+  moves = listed_moves(state, id, AsOf(period.from, today), AsOf(period.to, today), one_each)
+  Activity { new: moves.added.size, held: moves.held.size, released: moves.released.size }
+}
+
+// A hotel's moves between two times. A release cancels with the next hold of its
 // rating if both are among them, so no rating is left with a second hold or a second release.
-fn listed_moves(state: State, hotel: Text, after: Int, through: Int, weighing: Weighing) -> Moves {
-  require after <= through
+fn listed_moves(state: State, hotel: Text, start: AsOf, end: AsOf, weighing: Weighing) -> Moves {
+  require start.moves_through <= end.moves_through
   claim every part: Part {
     spec measure = Measure { weighing, part }
     result.net(part)
-      == state.hotel_ledger.gain_since(after, hotel, measure)
-        - state.hotel_ledger.gain_since(through, hotel, measure)
+      == state.hotel_ledger.gain_since(start.moves_through, hotel, measure)
+        - state.hotel_ledger.gain_since(end.moves_through, hotel, measure)
   }
 
+  (after, through) = (start.moves_through, end.moves_through)
   undone = rehold.undone_releases(state.reholds, hotel, after, through, weighing)
   state.hotel_ledger.moves(hotel, after, through, weighing).without(undone)
 }

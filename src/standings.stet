@@ -69,12 +69,6 @@ pub fn Standing.rewind(edit self, state: State, to: AsOf) {
 
 pub fn Standing.town_average(self) -> Scores { score.town_average(@town.faded(@at.day)) }
 
-// Whether the town's ratings take in the hotel's. A rated hotel keeps its town, so they do unless
-// the clock was set back past a change of town.
-pub fn Standing.is_in_town(self) -> Bool {
-  @town_id() == @listed.town or @hotel.faded(@at.day).size == 0
-}
-
 // A standing for a date has the sums that were displayed then.
 pub proof fn Standing.has_sums_of(self, state: State, date: Date, today: Date) {
   spec town = @listed.town_for(date, today)

@@ -10,6 +10,9 @@ pub data Weighing {
   faded_on: Int? = none,
 }
 
+// Takes in every rating as one, however old it is, so that a sum's size is a count.
+pub const one_each = Weighing {}
+
 pub inline fn Weighing.weight(self, rated: Int) -> Weight {
   claim result == @share(rated)
 
