@@ -68,7 +68,7 @@ fn open_dispute(
     return saved.shown(key)
   }
 
-  if rating.status is :held(_) | :rejected(_) {
+  if not rating.status.counts() {
     fail error.conflict("this rating isn't in the score", code: "not_counted")
   }
 

@@ -6,15 +6,13 @@ import server/http { Request, Response }
 import server/verbs { Verbs }
 import ./access { Moderator }
 import ./dispute { Reason }
-import ./holding { max_burst_size }
 import ./ids { Id }
 import ./moderation
-import ./state { Burst, database, is_moved_if, State }
+import ./state { Burst, database, is_moved_if, max_burst_body, max_burst_size, State }
 
 pub fn add_routes(edit router: http.Router<Text>) {
-  // There's room to list every stay of the largest burst.
   router.with(
-    http.Options { max_body: 131_072 },
+    http.Options { max_body: max_burst_body },
     group => group.write("POST /hotels/:id/holds", post_hold),
   )
 }

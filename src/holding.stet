@@ -11,12 +11,10 @@ import ./rating { Rating }
 import ./score { Scores }
 import ./screening { Lean, Period, Seen, pace_days }
 import ./state {
-  Batch, Burst, Finding, Ratings, State, are_batches_of, is_dated, number_dated, size_is_count,
+  Batch, Burst, Finding, Ratings, State, are_batches_of, is_dated, max_burst_size, number_dated,
+  size_is_count,
 }
 import ./weighing { Weighing }
-
-// A longer run goes on in a new burst, so that each can be read and ruled on in one request.
-pub const max_burst_size = 1_000
 
 // The suspects in a burst that one period's test found.
 data Run { hotel: Id, finding: Finding, suspects: List<Batch> }
@@ -228,7 +226,7 @@ fn find_run(
 fn as_seen(batch: Batch, finding: Finding) -> Seen {
   is_suspect = batch.status is not :released(_)
     and screening.lean(batch.stars, finding.usual) == some(finding.lean)
-  adds_to_pace = is_suspect or batch.status is :counted | :released(_)
+  adds_to_pace = is_suspect or batch.status.counts()
   Seen { day: batch.day, size: if adds_to_pace { batch.size } else { 0 }, is_suspect }
 }
 

@@ -8,21 +8,19 @@ import ./access { Moderator }
 import ./dispute { DisputeKey }
 import ./disputing
 import ./ids { Id }
-import ./paging { PageSize }
+import ./paging { PageSize, default_page_size }
 import ./query
 import ./rating { Rating, Status }
 import ./rating_list { ListedRating }
 import ./score { Scores }
 import ./screening { Lean, pace_weeks }
-import ./state { Burst, database, is_moved_if, Ruling, State, Verdict }
+import ./state { Burst, database, is_moved_if, max_burst_body, Ruling, State, Verdict }
 
 pub fn add_routes(edit router: http.Router<Text>) {
   router.read("GET /bursts", list_bursts)
   router.read("GET /bursts/:id", show_burst)
-
-  // There's room to list every stay of the largest burst as an exception.
   router.with(
-    http.Options { max_body: 131_072 },
+    http.Options { max_body: max_burst_body },
     group => group.write("POST /bursts/:id/ruling", rule),
   )
 }
@@ -65,7 +63,13 @@ pub fn summary(state: State, id: Str, burst: Burst) -> Summary {
 }
 
 type Queue = open | ruled
-data WantedBursts is http.Query { status: Queue = :open, cursor: Text = "", limit: PageSize = 50 }
+
+data WantedBursts is http.Query {
+  status: Queue = :open,
+  cursor: Text = "",
+  limit: PageSize = default_page_size,
+}
+
 data BurstList is Json { bursts: List<Summary>, next: Text? }
 
 // The oldest come first.

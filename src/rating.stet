@@ -20,6 +20,14 @@ pub fn Status.stage(self) -> Stage {
   }
 }
 
+// Whether the rating is in its hotel's score and its town's average.
+pub fn Status.counts(self) -> Bool {
+  match self {
+    :counted | :released(_) => true
+    :held(_) | :rejected(_) => false
+  }
+}
+
 pub fn Status.burst(self) -> Text? {
   match self {
     :counted => none

@@ -7,7 +7,7 @@ import server/store
 import server/verbs { Verbs }
 import ./access { ReportReader }
 import ./dispute { ShownDispute }
-import ./paging { PageSize }
+import ./paging { PageSize, default_page_size }
 import ./query
 import ./rating { Rating, Stage }
 import ./stars { Stars }
@@ -48,7 +48,13 @@ pub fn for_moderator(state: State, stay: Text, rating: Rating) -> ListedRating {
   }
 }
 
-data WantedRatings is http.Query { from: Date?, to: Date?, cursor: Text = "", limit: PageSize = 50 }
+data WantedRatings is http.Query {
+  from: Date?,
+  to: Date?,
+  cursor: Text = "",
+  limit: PageSize = default_page_size,
+}
+
 data RatingList is Json { ratings: List<ListedRating>, next: Text? }
 
 fn list_ratings(reader: ReportReader, request: Request, sent: Later<WantedRatings>) -> RatingList {

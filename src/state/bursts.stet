@@ -1,6 +1,12 @@
 // The stored bursts, and their rulings.
 part of state
 
+// A longer run goes on in a new burst, so that each can be read and ruled on in one request.
+pub const max_burst_size = 1_000
+
+// A request's body has room to list every stay of the largest burst.
+pub const max_burst_body = 131_072
+
 pub type Verdict = release | reject
 pub data Ruling is Json { verdict: Verdict, moderator: Text, ruled_on: Date }
 

@@ -16,6 +16,7 @@ pub DisputeIndexes is store.Indexes<DisputeKey, Dispute> {
 pub type Disputes = store.Table<DisputeKey, Dispute, store.InMemory, DisputeIndexes>
 
 fn dispute_rules(before: State, after: State, edit tx: Tx) {
+  // This checks the route's use of `Status.counts`, so it has its own list of statuses.
   disputes_have_ratings = after.disputes.all_changes(before.disputes, (key, was, _) => {
     was is not none or after.rating_at(key.0, key.1)?.status is some(:counted | :released(_))
   })

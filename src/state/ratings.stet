@@ -19,9 +19,10 @@ pub RatingIndexes is store.Indexes<Text, Rating> {
     day = rating.rated_on.day_number()
     @batch.add(batch_key(rating.hotel, day, rating.stars, rating.status))
     @newest.add((rating.hotel, -day))
-    match rating.status {
-      :counted | :released(_) => @newest_counting.add((rating.hotel, -day, stay))
-      :held(_) | :rejected(_) => @set_aside.add((rating.hotel, day))
+    if rating.status.counts() {
+      @newest_counting.add((rating.hotel, -day, stay))
+    } else {
+      @set_aside.add((rating.hotel, day))
     }
 
     if rating.status is :rejected(_) { @rejected.add((rating.hotel, day)) }
