@@ -6,13 +6,13 @@ import time
 import ./formula { Sums }
 import ./rating { Rating, Status }
 import ./score { Scores }
-import ./screening { Lean, Period }
+import ./screening { Lean, Window }
 import ./stars { Stars }
 import ./state { Level, Ratings, State, is_dated, number_dated, number_set_aside }
 import ./weighing { Measure, Weighing }
 
-pub spec fn length(period: Period) -> Int {
-  if period is :week { 7 } else { 28 }
+pub spec fn length(window: Window) -> Int {
+  if window is :week { 7 } else { 28 }
 }
 
 // A hotel's usual scores, in hundredths.
@@ -27,12 +27,12 @@ pub spec fn Usual.of(scores: Scores) -> Usual {
   }
 }
 
-// The scores on a new rating's date, without the hotel's ratings of the period up to then.
-pub spec fn usual_for(stored: State, new: Rating, period: Period) -> Usual {
+// The scores on a new rating's date, without the hotel's ratings of the window up to then.
+pub spec fn usual_for(stored: State, new: Rating, window: Window) -> Usual {
   opaque
   spec day = time.epoch_day(new.rated_on)
   spec earlier =
-    stored.sums(:hotel, new.hotel, Weighing { last: day - length(period), faded_on: day })
+    stored.sums(:hotel, new.hotel, Weighing { last: day - length(window), faded_on: day })
   spec own = stored.faded(:hotel, new.hotel, day)
   spec whole = stored.faded(:town, new.town, day)
   spec town = Sums {
@@ -50,9 +50,9 @@ pub spec fn usual_for(stored: State, new: Rating, period: Period) -> Usual {
   }
 }
 
-// How many of its ratings count from the 12 weeks before that period.
-pub spec fn pace_for(ratings: Ratings, new: Rating, period: Period) -> Int {
-  spec last = time.epoch_day(new.rated_on) - length(period)
+// How many of its ratings count from the 12 weeks before that window.
+pub spec fn pace_for(ratings: Ratings, new: Rating, window: Window) -> Int {
+  spec last = time.epoch_day(new.rated_on) - length(window)
   number_dated(ratings, new.hotel, last - 83, last)
     - number_set_aside(ratings, new.hotel, last - 83, last)
 }
@@ -71,23 +71,23 @@ pub spec fn leaning(stars: Stars, usual: Usual) -> Lean? {
   if cleanliness >= 150 or service >= 150 or location >= 150 { :high } else { none }
 }
 
-// Whether a period with `size` ratings, of which `suspects` lean one way, is a burst.
-pub spec fn is_enough(size: Int, suspects: Int, pace: Int, period: Period) -> Bool {
-  spec in_12_weeks = if period is :week { 12 } else { 3 }
+// Whether a window with `size` ratings, of which `suspects` lean one way, is a burst.
+pub spec fn is_enough(size: Int, suspects: Int, pace: Int, window: Window) -> Bool {
+  spec in_12_weeks = if window is :week { 12 } else { 3 }
   suspects >= 5 and in_12_weeks * suspects >= pace and in_12_weeks * size >= 2 * pace
 }
 
 // One of the four searches that a new rating sets off. `day` is its date.
-pub spec data Search { hotel: Text, day: Int, period: Period, lean: Lean, usual: Usual, pace: Int }
+pub spec data Search { hotel: Text, day: Int, window: Window, lean: Lean, usual: Usual, pace: Int }
 
-pub spec fn Search.of(stored: State, new: Rating, period: Period, lean: Lean) -> Search {
+pub spec fn Search.of(stored: State, new: Rating, window: Window, lean: Lean) -> Search {
   Search {
     hotel: new.hotel,
     day: time.epoch_day(new.rated_on),
-    period,
+    window,
     lean,
-    usual: usual_for(stored, new, period),
-    pace: pace_for(stored.ratings, new, period),
+    usual: usual_for(stored, new, window),
+    pace: pace_for(stored.ratings, new, window),
   }
 }
 
@@ -95,9 +95,9 @@ pub spec fn Search.suspects(self, stars: Stars, status: Status) -> Bool {
   status is not :released(_) and leaning(stars, @usual) == some(@lean)
 }
 
-// Whether a rating is a suspect in the period that begins on `start`.
+// Whether a rating is a suspect in the window that begins on `start`.
 pub spec fn Search.finds(self, rating: Rating, start: Int) -> Bool {
-  is_dated(rating, @hotel, start, start + length(@period) - 1)
+  is_dated(rating, @hotel, start, start + length(@window) - 1)
     and @suspects(rating.stars, rating.status)
 }
 
@@ -110,9 +110,9 @@ pub spec fn Search.heeds(self, stars: Stars, status: Status) -> Bool {
   status is :counted | :released(_) or leaning(stars, @usual) == some(@lean)
 }
 
-// Whether a rating adds to the pace of the period that begins on `start`.
+// Whether a rating adds to the pace of the window that begins on `start`.
 pub spec fn Search.paces(self, rating: Rating, start: Int) -> Bool {
-  is_dated(rating, @hotel, start, start + length(@period) - 1)
+  is_dated(rating, @hotel, start, start + length(@window) - 1)
     and @heeds(rating.stars, rating.status)
 }
 
@@ -122,9 +122,9 @@ pub spec fn Search.number_in_pace(self, ratings: Ratings, start: Int) -> Int {
 
 pub spec fn Search.has_burst(self, ratings: Ratings, start: Int) -> Bool {
   opaque
-  spec last = start + length(@period) - 1
+  spec last = start + length(@window) - 1
   start <= @day <= last
-    and is_enough(@number_in_pace(ratings, start), @number_found(ratings, start), @pace, @period)
+    and is_enough(@number_in_pace(ratings, start), @number_found(ratings, start), @pace, @window)
 }
 
 pub spec fn Search.catches(self, ratings: Ratings, rating: Rating) -> Bool {
@@ -138,9 +138,9 @@ pub spec fn is_caught(stored: State, new: Rating, rating: Rating) -> Bool {
   is_caught_in(stored, new, :week, rating) or is_caught_in(stored, new, :month, rating)
 }
 
-pub spec fn is_caught_in(stored: State, new: Rating, period: Period, rating: Rating) -> Bool {
-  Search.of(stored, new, period, :high).catches(stored.ratings, rating)
-    or Search.of(stored, new, period, :low).catches(stored.ratings, rating)
+pub spec fn is_caught_in(stored: State, new: Rating, window: Window, rating: Rating) -> Bool {
+  Search.of(stored, new, window, :high).catches(stored.ratings, rating)
+    or Search.of(stored, new, window, :low).catches(stored.ratings, rating)
 }
 
 // The harm that the rule is for. When a rating arrives, any dozen that lean one way in a week or in
@@ -148,15 +148,15 @@ pub spec fn is_caught_in(stored: State, new: Rating, period: Period, rating: Rat
 pub proof fn a_dozen_are_caught(
   stored: State,
   new: Rating,
-  period: Period,
+  window: Window,
   lean: Lean,
   start: Int,
 ) {
-  spec search = Search.of(stored, new, period, lean)
+  spec search = Search.of(stored, new, window, lean)
 
-  require start <= time.epoch_day(new.rated_on) < start + length(period)
+  require start <= time.epoch_day(new.rated_on) < start + length(window)
   require search.number_found(stored.ratings, start) >= 12
-  require search.pace <= if period is :week { 6 * 12 } else { 6 * 3 }
+  require search.pace <= if window is :week { 6 * 12 } else { 6 * 3 }
 
   claim every rating: Rating {
     if search.finds(rating, start) { is_caught(stored, new, rating) }
@@ -169,9 +169,9 @@ pub proof fn a_dozen_are_caught(
 pub proof fn it_takes_five(stored: State, new: Rating, rating: Rating) {
   require is_caught(stored, new, rating)
   claim rating.hotel == new.hotel and rating.status is not :released(_)
-  claim any period: Period {
+  claim any window: Window {
     any lean: Lean {
-      spec search = Search.of(stored, new, period, lean)
+      spec search = Search.of(stored, new, window, lean)
       any start in search.day - 27..=search.day {
         search.finds(rating, start) and search.number_found(stored.ratings, start) >= 5
       }
@@ -181,8 +181,8 @@ pub proof fn it_takes_five(stored: State, new: Rating, rating: Rating) {
 
 // Whether `aside` is held or rejected, and leans `rating`'s way in none of `new`'s tests.
 pub spec fn is_unrelated(stored: State, new: Rating, rating: Rating, aside: Rating) -> Bool {
-  aside.status is :held(_) | :rejected(_) and every period: Period {
-    spec usual = usual_for(stored, new, period)
+  aside.status is :held(_) | :rejected(_) and every window: Window {
+    spec usual = usual_for(stored, new, window)
     leaning(aside.stars, usual) != leaning(rating.stars, usual)
   }
 }
@@ -204,22 +204,22 @@ pub proof fn held_ratings_catch_only_their_own_lean(
 
   claim is_caught(stored, new, rating) == is_caught(without, new, rating)
 
-  prove every period: Period {
+  prove every window: Window {
     every lean: Lean {
-      Search.of(stored, new, period, lean) == Search.of(without, new, period, lean)
+      Search.of(stored, new, window, lean) == Search.of(without, new, window, lean)
     }
   } by {
-    same_search(stored, without, new, period, lean)
+    same_search(stored, without, new, window, lean)
   }
 
-  prove every period: Period {
+  prove every window: Window {
     every lean: Lean {
-      spec search = Search.of(stored, new, period, lean)
+      spec search = Search.of(stored, new, window, lean)
       if leaning(rating.stars, search.usual) == some(lean) {
         search.catches(stored.ratings, rating) == search.catches(without.ratings, rating)
       }
     }
   } by {
-    same_catch(stored.ratings, without.ratings, Search.of(stored, new, period, lean), rating)
+    same_catch(stored.ratings, without.ratings, Search.of(stored, new, window, lean), rating)
   }
 }

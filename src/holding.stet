@@ -9,14 +9,14 @@ import ./ledger { Sample }
 import ./proofs/table_sums
 import ./rating { Rating }
 import ./score { Scores }
-import ./screening { Lean, Period, Seen, pace_days }
+import ./screening { Lean, Window, Seen, pace_days }
 import ./state {
   Batch, Burst, Finding, Ratings, State, are_batches_of, is_dated, max_burst_size, number_dated,
   size_is_count,
 }
 import ./weighing { Weighing }
 
-// The suspects in a burst that one period's test found.
+// The suspects in a burst that one window's test found.
 data Run { hotel: Id, finding: Finding, suspects: List<Batch> }
 
 spec fn Run.has(self, rating: Rating) -> Bool {
@@ -90,34 +90,34 @@ fn find_runs(state: State, new: Rating) -> List<Run> {
     }
   }
 
-  // No one period has more ratings than all that include the date, so counting those is often
+  // No one window has more ratings than all that include the date, so counting those is often
   // enough.
   own = state.hotel_ledger.present(new.hotel)
-  periods = Period.all.filter(period => may_have_burst(state, own, new, period))
-  longest = periods.last() else return []
+  windows = Window.all.filter(window => may_have_burst(state, own, new, window))
+  longest = windows.last() else return []
 
   day = new.rated_on.day_number()
   (first, last) = (day - longest.days + 1, day + longest.days - 1)
   nearby = state.batches(new.hotel, first, last, count_near(state, own, new, longest))
   town = state.town_ledger.present(new.town)
   var runs = List<Run>()
-  for done, period in periods {
-    // The runs so far have just the ratings that the earlier periods' tests catch.
+  for done, window in windows {
+    // The runs so far have just the ratings that the earlier windows' tests catch.
     invariant every row in state.ratings.entries() {
       if state.has_right_sums() {
         any_has(runs, row.1)
-          == periods[..done].any(earlier => burst_rule.is_caught_in(state, new, earlier, row.1))
+          == windows[..done].any(earlier => burst_rule.is_caught_in(state, new, earlier, row.1))
       }
     }
 
-    usual = usual_scores(state, own, town, new, period)
-    usual_count = count_for_pace(state, own, new, period)
+    usual = usual_scores(state, own, town, new, window)
+    usual_count = count_for_pace(state, own, new, window)
     spec earlier_runs = runs
     for tried, lean in Lean.all {
-      // They've gained just the ratings that this period's searches so far catch.
+      // They've gained just the ratings that this window's searches so far catch.
       invariant every row in state.ratings.entries() {
         spec is_found = Lean.all[..tried].any(way => {
-          Search.of(state, new, period, way).catches(state.ratings, row.1)
+          Search.of(state, new, window, way).catches(state.ratings, row.1)
         })
 
         if state.has_right_sums() {
@@ -126,7 +126,7 @@ fn find_runs(state: State, new: Rating) -> List<Run> {
       }
 
       finding = Finding { lean, usual, usual_count }
-      if find_run(proof_only(state.ratings), nearby, new.hotel, period, day, finding) is some(run) {
+      if find_run(proof_only(state.ratings), nearby, new.hotel, window, day, finding) is some(run) {
         // Saying what one more run adds keeps the proof quick.
         prove every rating: Rating {
           any_has(runs + [run], rating) == (any_has(runs, rating) or run.has(rating))
@@ -140,32 +140,32 @@ fn find_runs(state: State, new: Rating) -> List<Run> {
   runs
 }
 
-fn may_have_burst(state: State, own: Sample, new: Rating, period: Period) -> Bool {
+fn may_have_burst(state: State, own: Sample, new: Rating, window: Window) -> Bool {
   claim every rating: Rating {
     if state.has_right_sums() and own.is_present(state.hotel_ledger, new.hotel) and not result {
-      not burst_rule.is_caught_in(state, new, period, rating)
+      not burst_rule.is_caught_in(state, new, window, rating)
     }
   }
 
-  count = count_near(state, own, new, period)
+  count = count_near(state, own, new, window)
   proof {
-    too_few_for_a_burst(state.ratings, Search.of(state, new, period, :high))
-    too_few_for_a_burst(state.ratings, Search.of(state, new, period, :low))
+    too_few_for_a_burst(state.ratings, Search.of(state, new, window, :high))
+    too_few_for_a_burst(state.ratings, Search.of(state, new, window, :low))
   }
 
-  screening.is_rush(count, period, count_for_pace(state, own, new, period))
+  screening.is_rush(count, window, count_for_pace(state, own, new, window))
 }
 
-// How many ratings the hotel has in all the periods that include this one's date.
-fn count_near(state: State, own: Sample, new: Rating, period: Period) -> Size {
+// How many ratings the hotel has in all the windows that include this one's date.
+fn count_near(state: State, own: Sample, new: Rating, window: Window) -> Size {
   spec rated = time.epoch_day(new.rated_on)
   claim if state.has_right_sums() and own.is_present(state.hotel_ledger, new.hotel) {
     result
-      == number_dated(state.ratings, new.hotel, rated - period.days + 1, rated + period.days - 1)
+      == number_dated(state.ratings, new.hotel, rated - window.days + 1, rated + window.days - 1)
   }
 
   day = new.rated_on.day_number()
-  (first, last) = (day - period.days + 1, day + period.days - 1)
+  (first, last) = (day - window.days + 1, day + window.days - 1)
   proof size_is_count(state.ratings, new.hotel, first, last)
   own.sum(Weighing { first, last }).size + state.count_set_aside(new.hotel, first, last)
 }
@@ -174,21 +174,21 @@ fn find_run(
   ratings: ProofOnly<Ratings>,
   nearby: [Batch],
   hotel: Id,
-  period: Period,
+  window: Window,
   day: Int,
   finding: Finding,
 ) -> Run? {
   spec search = Search {
     hotel,
     day,
-    period,
+    window,
     lean: finding.lean,
     usual: Usual.of(finding.usual),
     pace: finding.usual_count,
   }
 
   spec is_gathered =
-    are_batches_of(nearby, ratings, hotel, day - period.days + 1, day + period.days - 1)
+    are_batches_of(nearby, ratings, hotel, day - window.days + 1, day + window.days - 1)
   claim every row in ratings.entries() {
     if is_gathered {
       (result is some(run) and run.has(row.1)) == search.catches(ratings, row.1)
@@ -197,15 +197,15 @@ fn find_run(
 
   seen = nearby.map(batch => as_seen(batch, finding))
 
-  prove every start in day - period.days + 1..=day {
+  prove every start in day - window.days + 1..=day {
     if is_gathered {
-      screening.meets_rule(seen, period, start, search.pace) == search.has_burst(ratings, start)
+      screening.meets_rule(seen, window, start, search.pace) == search.has_burst(ratings, start)
     }
   } by {
     seen_as_ratings(seen, nearby, ratings, search, start)
   }
 
-  span = try screening.find_burst(seen, period, day, finding.usual_count)
+  span = try screening.find_burst(seen, window, day, finding.usual_count)
   var suspects = List<Batch>()
   for at, it in seen {
     invariant every batch: Batch {
@@ -230,28 +230,28 @@ fn as_seen(batch: Batch, finding: Finding) -> Seen {
   Seen { day: batch.day, size: if adds_to_pace { batch.size } else { 0 }, is_suspect }
 }
 
-// The hotel's scores on the new rating's date without its ratings of the period up to then, which
+// The hotel's scores on the new rating's date without its ratings of the window up to then, which
 // are left out of the town's average too. Otherwise a burst would help to make itself look usual.
-fn usual_scores(state: State, own: Sample, town: Sample, new: Rating, period: Period) -> Scores {
+fn usual_scores(state: State, own: Sample, town: Sample, new: Rating, window: Window) -> Scores {
   claim if state.has_right_sums()
       and own.is_present(state.hotel_ledger, new.hotel)
       and town.is_present(state.town_ledger, new.town) {
-    Usual.of(result) == burst_rule.usual_for(state, new, period)
+    Usual.of(result) == burst_rule.usual_for(state, new, window)
   }
 
   day = new.rated_on.day_number()
-  earlier = own.sum(Weighing { last: day - period.days, faded_on: day })
+  earlier = own.sum(Weighing { last: day - window.days, faded_on: day })
   average = score.town_average(town.faded(day).minus(own.faded(day)).plus(earlier))
   score.hotel_scores(earlier, average)
 }
 
-// How many ratings count from the weeks before that period.
-fn count_for_pace(state: State, own: Sample, new: Rating, period: Period) -> Size {
+// How many ratings count from the weeks before that window.
+fn count_for_pace(state: State, own: Sample, new: Rating, window: Window) -> Size {
   claim if state.has_right_sums() and own.is_present(state.hotel_ledger, new.hotel) {
-    result == burst_rule.pace_for(state.ratings, new, period)
+    result == burst_rule.pace_for(state.ratings, new, window)
   }
 
-  last = new.rated_on.day_number() - period.days
+  last = new.rated_on.day_number() - window.days
   proof size_is_count(state.ratings, new.hotel, last - pace_days + 1, last)
   own.sum(Weighing { first: last - pace_days + 1, last }).size
 }

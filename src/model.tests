@@ -59,8 +59,8 @@ fn model_lean(rating: Rating, usual: [Int]) -> Int {
   if gaps.any(gap => gap <= -450) { -1 } else if gaps.any(gap => gap >= 450) { 1 } else { 0 }
 }
 
-// Tests the periods of `days` days that include `dated`, and returns the positions of the suspects
-// in any bursts. There are `parts` such periods in 12 weeks.
+// Tests the windows of `days` days that include `dated`, and returns the positions of the suspects
+// in any bursts. There are `parts` such windows in 12 weeks.
 fn model_screen(ratings: [Rating], hotel: Int, dated: Int, days: Int, parts: Int) -> List<Int> {
   baseline = ratings.filter(it => it.hotel != hotel or dated - it.dated >= days)
   usual = List.filled_by(4, aspect => model_score(baseline, hotel, dated, aspect))
@@ -68,11 +68,11 @@ fn model_screen(ratings: [Rating], hotel: Int, dated: Int, days: Int, parts: Int
     baseline.count(it => it.hotel == hotel and it.counts() and dated - it.dated < days + 84)
   var caught = List<Int>()
   for start in dated - days + 1..=dated {
-    period = positions_where(ratings, it => it.hotel == hotel and start <= it.dated < start + days)
+    window = positions_where(ratings, it => it.hotel == hotel and start <= it.dated < start + days)
     for way in [-1, 1] {
-      pace = period.count(at => ratings[at].counts() or model_lean(ratings[at], usual) == way)
+      pace = window.count(at => ratings[at].counts() or model_lean(ratings[at], usual) == way)
       suspects =
-        period.filter(at => ratings[at].fate != :released and model_lean(ratings[at], usual) == way)
+        window.filter(at => ratings[at].fate != :released and model_lean(ratings[at], usual) == way)
       if suspects.size >= 5
           and parts * suspects.size >= in_12_weeks
           and parts * pace >= 2 * in_12_weeks {

@@ -8,6 +8,7 @@ import server/verbs { Verbs }
 import ./access { ReportReader }
 import ./dispute { ShownDispute }
 import ./paging { PageSize, default_page_size }
+import ./period
 import ./query
 import ./rating { Rating, Stage }
 import ./stars { Stars }
@@ -59,10 +60,7 @@ data RatingList is Json { ratings: List<ListedRating>, next: Text? }
 
 fn list_ratings(reader: ReportReader, request: Request, sent: Later<WantedRatings>) -> RatingList {
   wanted = query.read_strictly(request, sent)
-  if wanted.from is some(from) and wanted.to is some(to) and from > to {
-    fail error.bad_request("from can't be after to", code: "bad_period")
-  }
-
+  if wanted.from is some(from) and wanted.to is some(to) { period.check_order(from, to) }
   database.read(request, state => page_of_ratings(state, reader, wanted))
 }
 

@@ -9,6 +9,7 @@ import ./access { ReportReader }
 import ./explanation { Backdrop, Explanation, Facts }
 import ./formula { Sums }
 import ./ledger { Moves }
+import ./period { Period, Step }
 import ./query
 import ./rehold
 import ./score { Scores }
@@ -18,48 +19,9 @@ import ./state { database, Hotel, State }
 import ./tally { Part, Tally }
 import ./weighing { Measure, Weighing, one_each }
 
-const default_period_days = 30
-const max_points = 366
-
 pub fn add_routes(edit router: http.Router<Text>) {
   router.read("GET /hotels/:id/trend", show_trend)
   router.read("GET /hotels/:id/breakdown", show_breakdown)
-}
-
-// From the end of one day to the end of another, or to now if that's today.
-data Period { from: Date, to: Date }
-
-fn Period.new(from: Date?, to: Date?, today: Date) -> Period {
-  last = to else today
-  if last > today {
-    fail error.bad_request("to can't be after today", code: "bad_period")
-  }
-
-  first = from
-    else last.plus_days(-default_period_days)
-    else fail error.bad_request("to is too early", code: "bad_period")
-  if first > last {
-    fail error.bad_request("from can't be after to", code: "bad_period")
-  }
-
-  Period { from: first, to: last }
-}
-
-type Step = Int where 1 <= it <= 366
-
-// Both ends are included, so the last step may be shorter.
-fn Period.dates(self, step_days: Step) -> List<Date> {
-  if time.days_between(@from, @to).ceil_div(step_days) >= max_points {
-    fail error.bad_request("that's over 366 points, so raise step_days", code: "too_many_points")
-  }
-
-  var dates = List<Date>()
-  for day in @from.day_number()..@to.day_number() by step_days {
-    dates.push(Date.from_day_number(day))
-  }
-
-  dates.push(@to)
-  dates
 }
 
 data WantedTrend is http.Query { from: Date?, to: Date?, step_days: Step = 1 }

@@ -8,8 +8,8 @@ import ./score { Scores }
 import ./stars { Aspect, Stars }
 import ./tally { Tally }
 
-// How long a burst may take. A hotel's ratings are tested for each, in this order.
-pub table Period | days: Int {
+// How long a burst may take. A hotel's ratings are searched for each, shortest first.
+pub table Window | days: Int {
   week           | 7
   month          | 28
 }
@@ -59,62 +59,62 @@ pub data Seen { day: Int, size: Size, is_suspect: Bool }
 // The first and last days of a burst.
 pub data Span { first: Int, last: Int }
 
-// Whether a period with `size` ratings has enough of them for a burst. `usual_count` is how many
+// Whether a window with `size` ratings has enough of them for a burst. `usual_count` is how many
 // the hotel got in `pace_days`.
-pub fn is_rush(size: Int, period: Period, usual_count: Size) -> Bool {
-  size >= least_burst and size * pace_days >= 2 * usual_count * period.days
+pub fn is_rush(size: Int, window: Window, usual_count: Size) -> Bool {
+  size >= least_burst and size * pace_days >= 2 * usual_count * window.days
 }
 
-// The suspects are compared with the usual pace, and not with the period's other ratings, so
+// The suspects are compared with the usual pace, and not with the window's other ratings, so
 // padding can't dilute them.
-fn is_burst(seen: [Seen], period: Period, start: Int, usual_count: Size) -> Bool {
-  claim result == meets_rule(seen, period, start, usual_count)
+fn is_burst(seen: [Seen], window: Window, start: Int, usual_count: Size) -> Bool {
+  claim result == meets_rule(seen, window, start, usual_count)
 
-  end = start + period.days
+  end = start + window.days
   size = seen.sum(it => if start <= it.day < end { it.size } else { 0 })
   suspects = seen.sum(it => if start <= it.day < end and it.is_suspect { it.size } else { 0 })
   suspects >= least_burst
-    and suspects * pace_days >= usual_count * period.days
-    and is_rush(size, period, usual_count)
+    and suspects * pace_days >= usual_count * window.days
+    and is_rush(size, window, usual_count)
 }
 
-// Looks at every such period that includes `day`, since ratings don't always arrive in the order of
+// Looks at every such window that includes `day`, since ratings don't always arrive in the order of
 // their dates. Returns the days that those with a burst cover.
-pub fn find_burst(seen: [Seen], period: Period, day: Int, usual_count: Size) -> Span? {
-  // The span is exactly that of the periods which meet the rule.
-  claim every start in day - burst_rule.length(period) + 1..=day {
-    if meets_rule(seen, period, start, usual_count) {
+pub fn find_burst(seen: [Seen], window: Window, day: Int, usual_count: Size) -> Span? {
+  // The span is exactly that of the windows which meet the rule.
+  claim every start in day - burst_rule.length(window) + 1..=day {
+    if meets_rule(seen, window, start, usual_count) {
       result is some(span)
         and span.first <= start
-        and start + burst_rule.length(period) - 1 <= span.last
+        and start + burst_rule.length(window) - 1 <= span.last
     }
   }
 
   claim if result is some(span) {
-    spec last_start = span.last - burst_rule.length(period) + 1
-    day - burst_rule.length(period) < span.first <= last_start <= day
-      and meets_rule(seen, period, span.first, usual_count)
-      and meets_rule(seen, period, last_start, usual_count)
+    spec last_start = span.last - burst_rule.length(window) + 1
+    day - burst_rule.length(window) < span.first <= last_start <= day
+      and meets_rule(seen, window, span.first, usual_count)
+      and meets_rule(seen, window, last_start, usual_count)
   }
 
   var found: Span? = none
-  for start in day - period.days + 1..day + 1 {
-    if is_burst(seen, period, start, usual_count) {
-      found = Span { first: found?.first else start, last: start + period.days - 1 }
+  for start in day - window.days + 1..day + 1 {
+    if is_burst(seen, window, start, usual_count) {
+      found = Span { first: found?.first else start, last: start + window.days - 1 }
     }
   }
 
   found
 }
 
-pub spec fn meets_rule(seen: [Seen], period: Period, start: Int, usual_count: Int) -> Bool {
+pub spec fn meets_rule(seen: [Seen], window: Window, start: Int, usual_count: Int) -> Bool {
   opaque
-  spec last = start + burst_rule.length(period) - 1
+  spec last = start + burst_rule.length(window) - 1
   burst_rule.is_enough(
     ratings_in(seen, start, last),
     suspects_in(seen, start, last),
     usual_count,
-    period,
+    window,
   )
 }
 

@@ -16,7 +16,7 @@ proof fn seen_as_ratings(
   search: Search,
   start: Int,
 ) {
-  spec days = burst_rule.length(search.period)
+  spec days = burst_rule.length(search.window)
 
   require is_view_of(seen, batches, search), start <= search.day < start + days
   require are_batches_of(
@@ -27,7 +27,7 @@ proof fn seen_as_ratings(
     search.day + days - 1,
   )
 
-  claim screening.meets_rule(seen, search.period, start, search.pace)
+  claim screening.meets_rule(seen, search.window, start, search.pace)
     == search.has_burst(ratings, start)
 
   spec last = start + days - 1
@@ -70,9 +70,9 @@ proof fn same_sums(seen: [Seen], batches: [Batch], search: Search, first: Int, l
     )
 }
 
-// A burst has no more ratings than all the periods that include the day.
+// A burst has no more ratings than all the windows that include the day.
 proof fn too_few_for_a_burst(ratings: Ratings, search: Search) {
-  spec days = burst_rule.length(search.period)
+  spec days = burst_rule.length(search.window)
   spec near = number_dated(ratings, search.hotel, search.day - days + 1, search.day + days - 1)
   claim every rating: Rating {
     if search.catches(ratings, rating) { near >= 5 and near * 84 >= 2 * search.pace * days }

@@ -1,7 +1,7 @@
 // Why a search gives the same answer without the held and rejected ratings that don't lean its way.
 part of burst_rule
 
-proof fn same_search(stored: State, without: State, new: Rating, period: Period, lean: Lean) {
+proof fn same_search(stored: State, without: State, new: Rating, window: Window, lean: Lean) {
   require every stay: Text {
     without.ratings.row(stay) == stored.ratings.row(stay)
       or (without.ratings.row(stay) is none
@@ -9,7 +9,7 @@ proof fn same_search(stored: State, without: State, new: Rating, period: Period,
         and aside.status is :held(_) | :rejected(_))
   }
 
-  claim Search.of(stored, new, period, lean) == Search.of(without, new, period, lean)
+  claim Search.of(stored, new, window, lean) == Search.of(without, new, window, lean)
 
   prove every level: Level {
     every place: Text {
@@ -26,7 +26,7 @@ proof fn same_search(stored: State, without: State, new: Rating, period: Period,
     )
   }
 
-  spec last = time.epoch_day(new.rated_on) - length(period)
+  spec last = time.epoch_day(new.rated_on) - length(window)
   state.size_is_count(stored.ratings, new.hotel, last - 83, last)
   state.size_is_count(without.ratings, new.hotel, last - 83, last)
 }
