@@ -179,7 +179,7 @@ pub proof fn it_takes_five(stored: State, new: Rating, rating: Rating) {
   }
 }
 
-// Whether `aside` is held or rejected, and leans `rating`'s way in none of `new`'s tests.
+// Whether `aside` is held or rejected, and leans `rating`'s way in none of `new`'s searches.
 pub spec fn is_unrelated(stored: State, new: Rating, rating: Rating, aside: Rating) -> Bool {
   aside.status is :held(_) | :rejected(_) and every window: Window {
     spec usual = usual_for(stored, new, window)

@@ -1,4 +1,4 @@
-// The route by which a moderator holds ratings that no test has caught.
+// The route by which a moderator holds ratings that no search has caught.
 import error
 import json { Json }
 import time { Date }

@@ -74,7 +74,7 @@ test "a hold by hand is all or nothing" {
   })
 }
 
-test "a hold by hand sets off no test" {
+test "a hold by hand sets off no search" {
   with_server(() => {
     _ = add_hotel("inn")
     usual = List.filled_by(18, number => "usual{number}")
@@ -261,7 +261,7 @@ test "a release is canceled by its next hold even if the clock was set back in b
   })
 }
 
-test "a rating that's released after a hold by hand isn't held by a test" {
+test "a rating that's released after a hold by hand isn't held by screening" {
   with_server(() => {
     _ = add_planted_inn()
     for _ in 0..2 { hold_or_release() }

@@ -16,7 +16,7 @@ import ./state {
 }
 import ./weighing { Weighing }
 
-// The suspects in a burst that one window's test found.
+// The suspects in a burst that one window's search found.
 data Run { hotel: Id, finding: Finding, suspects: List<Batch> }
 
 spec fn Run.has(self, rating: Rating) -> Bool {
@@ -61,7 +61,8 @@ fn screen(edit state: State, edit tx: Tx, new: Rating) {
 
   runs = find_runs(state, new)
 
-  // Runs that lean the same way share a burst, so a moderator gets one for what both tests catch.
+  // Runs that lean the same way share a burst, so a moderator gets one for what both searches
+  // catch.
   var open = Map<Lean, Text>()
   for run in runs {
     if not open.has(run.finding.lean) and joinable_burst(state, run) is some(id) {
@@ -102,7 +103,7 @@ fn find_runs(state: State, new: Rating) -> List<Run> {
   town = state.town_ledger.present(new.town)
   var runs = List<Run>()
   for done, window in windows {
-    // The runs so far have just the ratings that the earlier windows' tests catch.
+    // The runs so far have just the ratings that the earlier windows' searches catch.
     invariant every row in state.ratings.entries() {
       if state.has_right_sums() {
         any_has(runs, row.1)

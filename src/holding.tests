@@ -179,7 +179,7 @@ test "a busy hotel's bad month isn't held until its pace has doubled" {
   })
 }
 
-test "a run that the month's test catches, and then the week's, is one burst" {
+test "a run that the month's search catches, and then the week's, is one burst" {
   with_server(() => {
     add_inn()
     add_ratings("inn", "early", 3, stars: 1, days_ago: 20)
@@ -188,9 +188,9 @@ test "a run that the month's test catches, and then the week's, is one burst" {
   })
 }
 
-// The spa's usual number for 28 days is five, so only its tenth rating meets the month's test. That
-// one is also the fifth of its week. The first five may be a week's burst already.
-test "a run that both tests catch at once is one burst" {
+// The spa's usual number for 28 days is five, so only its tenth rating meets the month's search.
+// That one is also the fifth of its week. The first five may be a week's burst already.
+test "a run that both searches catch at once is one burst" {
   with_server(() => {
     add_inn()
     _ = add_hotel("spa")
@@ -206,7 +206,7 @@ test "a run that both tests catch at once is one burst" {
   })
 }
 
-test "a burst that both tests open shows what the week's test compared it with" {
+test "a burst that both searches open shows what the week's search compared it with" {
   with_server(() => {
     add_inn()
     _ = add_hotel("spa")
@@ -217,7 +217,7 @@ test "a burst that both tests open shows what the week's test compared it with" 
   })
 }
 
-test "two open bursts that the month's test links stay two, and the run goes on in the later" {
+test "two open bursts that the month's search links stay two, and the run goes on in the later" {
   with_server(() => {
     add_inn()
     _ = add_hotel("spa")
@@ -229,7 +229,7 @@ test "two open bursts that the month's test links stay two, and the run goes on 
   })
 }
 
-test "a hotel that's too busy for the month's test still has the week's, of just seven days" {
+test "a hotel that's too busy for the month's search still has the week's, of just seven days" {
   with_server(() => {
     add_usual_hotel("ritz")
     add_ratings("ritz", "busy", 60, stars: 4, days_ago: 35)
@@ -272,7 +272,7 @@ fn add_busier_inn() {
   add_ratings("inn", "pace", 15, stars: 4, days_ago: 60)
 }
 
-// Six ratings in 28 days, which are too far apart for the week's test.
+// Six ratings in 28 days, which are too far apart for the week's search.
 fn add_spread(stars: Int) {
   for days_ago in [26, 22, 18, 14, 10, 8] {
     add_ratings("inn", "honest-{days_ago}-", 1, stars, days_ago)
@@ -344,7 +344,7 @@ test "released ratings add to the pace for both leans, from the next rating on" 
 }
 
 // Four stars lean high from the week's usual score of 3.45, but not from the month's 4.00.
-test "held ratings that lean neither way in a test add nothing to its pace" {
+test "held ratings that lean neither way in a search add nothing to its pace" {
   with_server(() => {
     add_busier_inn()
     add_spread(stars: 1)
@@ -353,7 +353,7 @@ test "held ratings that lean neither way in a test add nothing to its pace" {
   })
 }
 
-test "a held rating's lean is judged by the test that's being made, and not by its burst" {
+test "a held rating's lean is judged by the search that's being made, and not by its burst" {
   with_server(() => {
     add_busier_inn()
     add_ratings("inn", "bad", 60, stars: 1, days_ago: 200)
@@ -481,7 +481,7 @@ test "one rating can complete a high burst and a low one at once" {
 }
 
 // Eleven of the month's ratings count when the last arrives, and opens or joins a week's burst.
-test "ratings add to the month's pace even as the week's test holds them" {
+test "ratings add to the month's pace even as the week's search holds them" {
   (usual, planted) = each((1, 5), (5, 6))
   with_server(() => {
     add_busier_inn()

@@ -59,8 +59,8 @@ fn model_lean(rating: Rating, usual: [Int]) -> Int {
   if gaps.any(gap => gap <= -450) { -1 } else if gaps.any(gap => gap >= 450) { 1 } else { 0 }
 }
 
-// Tests the windows of `days` days that include `dated`, and returns the positions of the suspects
-// in any bursts. There are `parts` such windows in 12 weeks.
+// Searches the windows of `days` days that include `dated`, and returns the positions of the
+// suspects in any bursts. There are `parts` such windows in 12 weeks.
 fn model_screen(ratings: [Rating], hotel: Int, dated: Int, days: Int, parts: Int) -> List<Int> {
   baseline = ratings.filter(it => it.hotel != hotel or dated - it.dated >= days)
   usual = List.filled_by(4, aspect => model_score(baseline, hotel, dated, aspect))

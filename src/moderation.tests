@@ -27,7 +27,7 @@ test "a moderator sees a burst's ratings, and what they were compared with" {
   })
 }
 
-test "a burst that a test opened has its lean and usual figures, and no reason" {
+test "a burst that a search opened has its lean and usual figures, and no reason" {
   with_server(() => {
     id = plant_burst()
     expect moderator().get("/bursts").json_at("bursts.0").replace(id, "ID")
@@ -61,7 +61,7 @@ test "rejected ratings stay out, and the next one like them is held at once" {
   })
 }
 
-test "no test holds released ratings again, and they don't make others suspect" {
+test "no search holds released ratings again, and they don't make others suspect" {
   with_server(() => {
     _ = rule_on(plant_burst(), "release", 6)
     add_ratings("ritz", "more", 4, stars: 1)

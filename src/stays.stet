@@ -12,7 +12,7 @@ import ./rating { Rating, Stage }
 import ./stars { Stars }
 import ./state { database, Stay }
 
-// Several times what the largest hotel could get. It bounds how many ratings one test can hold.
+// Several times what the largest hotel could get. It bounds how many ratings one search can hold.
 // Rejected ratings are left out, or planted ones could shut out honest guests.
 const max_daily_ratings = 1_000
 

@@ -1,6 +1,6 @@
 // Runs the built server at its limits: a hotel's full day of ratings, the largest burst, the
 // largest ruling, the largest hold by hand and the longest trend. It's killed in between, to show
-// that the data is on the disk. slow/largest_hold.stet has the largest hold by a test.
+// that the data is on the disk. slow/largest_hold.stet has the largest hold by a search.
 import exec
 import json
 import time

@@ -1,4 +1,4 @@
-// Why testing a hotel's batches gives the same answer as testing its ratings one by one.
+// Why searching a hotel's batches gives the same answer as searching its ratings one by one.
 part of holding
 
 spec fn is_view_of(seen: [Seen], batches: [Batch], search: Search) -> Bool {

@@ -10,7 +10,7 @@ pub const max_burst_body = 131_072
 pub type Verdict = release | reject
 pub data Ruling is Json { verdict: Verdict, moderator: Text, ruled_on: Date }
 
-// What a test looked for. `usual` and `usual_count` are what it compared the ratings with.
+// What a search looked for. `usual` and `usual_count` are what it compared the ratings with.
 pub data Finding { lean: Lean, usual: Scores, usual_count: Int }
 
 // How a burst came to be opened.
@@ -32,7 +32,7 @@ pub Burst is store.Row {
   }
 }
 
-// A burst as it was saved while only a test could open one.
+// A burst as it was saved while only a search could open one.
 data BurstV1 {
   hotel: Id,
   lean: Lean,
