@@ -1,8 +1,9 @@
 import tasks
 import server/scenarios { anonymous, day, move_clock, stored_rows }
 import ./scenes {
-  add_hotel, add_inn, add_inn_and_lodge, add_mixed_rating, add_ratings, add_stay, add_usual_hotel,
-  count_and_score, hold, moderator, open_burst, overall, rate, rating_count, rule_on, with_server,
+  add_hotel, add_inn, add_inn_and_lodge, add_mixed_rating, add_rating, add_ratings, add_stay,
+  add_usual_hotel, count_and_score, hold, moderator, open_burst, overall, rate, rating_count,
+  rule_on, with_server,
 }
 
 with scenarios
@@ -518,5 +519,21 @@ test "a hold with no ruling feeds itself" {
     expect count_and_score("lodge") == (0, "4.00") and burst_queue() == ["low 52"]
     expect rule_on(open_burst(), "release", 52).status() == 200
     expect count_and_score("lodge") == (52, "1.21")
+  })
+}
+
+test "a seasonal hotel's honest ratings are held each time it reopens" {
+  with_server(() => {
+    add_inn_and_lodge()
+    for season in 0..3 {
+      for number in 0..5 {
+        for stars in [5, 4, 3] { add_rating("{season}-{number}-{stars}", "lodge", stars) }
+        move_clock(day)
+      }
+
+      expect burst_queue() == ["high 5", "low 5"]
+      for _ in 0..2 { expect rule_on(open_burst(), "release", 5).status() == 200 }
+      move_clock(day * 360)
+    }
   })
 }
