@@ -68,8 +68,9 @@ README.md explains the words that are used here, such as "counts", "burst", "lea
 
 ### Rulings, holds by hand and disputes
 - A ruling gets 409 `burst_changed` if its `size` is out of date, and `already_ruled` if it's the second.
+  Each stay in its `except` has to be in the burst.
 - A hold by hand replies with the burst as a ruling does, without its ratings. It gets 400 if a stay is
-  listed twice, and 404 at a hotel that doesn't exist.
+  listed twice, and 404 at a hotel that doesn't exist. Each stay needs a rating there that isn't held.
 - A dispute stays open while its rating is held, is still one of the hotel's 20, and can be dismissed.
 - A repeated dispute gets 200 and the dispute as it is now, even if it's closed. Its reason has to be
   exactly the same.

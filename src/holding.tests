@@ -408,7 +408,8 @@ test "whatever is held or rejected, ratings that lean the other way fare as if i
   })
 }
 
-// The rest check the figures in README.md's "What can still be planted".
+// The rest check the figures in README.md's "What can still be planted" and "When honest ratings
+// are held".
 test "four planted ratings in every 28 days aren't held" {
   (dates, inn, alone, neighbour) = each(
     ([0], "3.27", "4.00", "3.80"),
