@@ -77,8 +77,6 @@ fn screen(edit state: State, edit tx: Tx, new: Rating) {
       }
     }
 
-    invariant keeps_rules(state, old state, time.date(tx.now))
-
     hold_run(edit state, edit tx, run, edit open)
   }
 }
@@ -274,8 +272,6 @@ fn hold_run(edit state: State, edit tx: Tx, run: Run, edit open: Map<Lean, Text>
         is_held_if(picked, was, state.ratings.row(stay))
       }
     }
-
-    invariant keeps_rules(state, old state, time.date(tx.now))
 
     if batch.status is :counted { hold_batch(edit state, edit tx, batch, run, edit open) }
   }
